@@ -1,0 +1,57 @@
+// The shape of one piece of glass.
+import ./grid { Edge, Point, doubled_area, encloses }
+import ./vector { Vector, vector_to }
+
+// `edges` go clockwise round the outside, and then the other way round any holes. So a pane is
+// always to the right of its own edges, and its neighbor has the same edge reversed.
+pub data Pane { edges: List<Edge> }
+
+// A pane that's thinner than this would be hidden by its own lead.
+const least_thickness = 9.0
+
+pub fn Pane.area(self) -> F64 { F64(doubled_area(@edges)) / 2.0 }
+
+pub fn Pane.holds(self, point: Point) -> Bool { encloses(@edges, point) }
+
+pub fn Pane.is_sliver(self) -> Bool {
+  2.0 * @area() < least_thickness * @edges.sum(edge => edge.length())
+}
+
+// A point well inside the pane, where its label goes. The center of mass looks best, but in a ring
+// or a crescent that's outside the glass.
+pub fn Pane.heart(self) -> Point {
+  roomiest = @row_middles().max_by(point => @clearance(point)) else panic("a pane has an inside")
+  center = @center_of_mass().nearest_point()
+  if @holds(center) and @clearance(center) > 0.7 * @clearance(roomiest) { center } else { roomiest }
+}
+
+fn Pane.clearance(self, point: Point) -> F64 {
+  @edges.map(edge => vector_to(point).distance_to(edge)).min() else 0.0
+}
+
+pub fn Pane.center_of_mass(self) -> Vector {
+  var moment = Vector {}
+  for edge in @edges {
+    (from, to) = (vector_to(edge.from), vector_to(edge.to))
+    moment += (from + to) * from.cross(to)
+  }
+
+  moment / (6.0 * @area())
+}
+
+// The middle of each stretch of glass along a few rows across the pane.
+fn Pane.row_middles(self) -> List<Point> {
+  rows = 9
+  heights = @edges.map(edge => F64(edge.from.y))
+  (top, bottom) = (heights.min() else 0.0, heights.max() else 0.0)
+  var middles = List<Point>()
+  for row in 0..rows {
+    y = top + (bottom - top) * (F64(row) + 0.5) / F64(rows)
+    crossings = @edges.filter_map(edge => Vector { y }.reach(Vector { x: 1.0 }, edge)).sorted()
+    for pair in crossings.chunks(2) {
+      middles.push(Vector { x: (pair[0] + pair[1]) / 2.0, y }.nearest_point())
+    }
+  }
+
+  middles
+}
