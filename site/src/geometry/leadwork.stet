@@ -1,0 +1,129 @@
+// The lead of a window: a round rim, and the lines inside it. Edges meet only at their ends, none
+// hangs loose, and every pane that they enclose is big enough to see.
+import ./grid { Edge, Point, edge_between, edges_along, edges_around, encloses }
+import ./pane { Pane }
+import ./snap { junctions_of, snap_to }
+import ./trace { trace_panes }
+import ./vector { Vector, polar }
+
+pub const radius = 1000.0
+const rim_corners = 96
+
+pub type Leadwork { pub readonly rim: List<Edge>, pub readonly leads: List<Edge> }
+
+// A bare window, with no lines.
+pub fn Leadwork.new() -> Leadwork {
+  corners =
+    List.filled_by(rim_corners, i => polar(radius, F64(i) / F64(rim_corners)).nearest_point())
+  Leadwork { rim: edges_around(corners).map(undirected).sorted(), leads: [] }
+}
+
+fn undirected(edge: Edge) -> Edge { edge_between(edge.from, edge.to) }
+
+pub fn Leadwork.edges(self) -> List<Edge> { @rim + @leads }
+
+// Adds lines that may cross anything. What sticks out of the window, or past the last lead that it
+// crosses, is trimmed off.
+pub fn Leadwork.with_lines(self, lines: [List<Vector>]) -> Leadwork {
+  added = lines.flat_map(line => edges_along(line.map(spot => spot.nearest_point())))
+  junctions = junctions_of(@edges() + added)
+  rim = snap_to(@rim, junctions)
+  on_rim = Set.of(rim)
+  leads = snap_to(@leads + added, junctions).filter(lead => not on_rim.has(lead))
+  Leadwork { rim, leads: inside(rim, leads) }.tidied()
+}
+
+// An edge's middle may be between grid points, so this works at twice the size.
+fn inside(rim: [Edge], leads: [Edge]) -> List<Edge> {
+  big_rim = rim.map(edge => Edge { from: sum(edge.from, edge.from), to: sum(edge.to, edge.to) })
+  leads.filter(lead => encloses(big_rim, sum(lead.from, lead.to)))
+}
+
+fn sum(a: Point, b: Point) -> Point { Point { x: a.x + b.x, y: a.y + b.y } }
+
+// Takes out these leads, and any that are left hanging.
+pub fn Leadwork.without(self, removed: [Edge]) -> Leadwork { @minus(removed).tidied() }
+
+fn Leadwork.minus(self, removed: [Edge]) -> Leadwork {
+  gone = Set.of(removed)
+  Leadwork { rim: @rim, leads: @leads.filter(lead => not gone.has(lead)) }
+}
+
+// The stretch of lead that has this edge in it, from one junction to the next.
+pub fn Leadwork.stretch_through(self, start: Edge) -> List<Edge> {
+  meetings = @meetings()
+  var stretch = Set.of([start]), ends: List<Point> = [start.from, start.to]
+  while ends.pop() is some(end) {
+    edges = meetings.get(end) else continue
+    if edges.size != 2 { continue }
+    for edge in edges {
+      if stretch.add(edge) { ends.extend([edge.from, edge.to]) }
+    }
+  }
+
+  stretch.into_list()
+}
+
+// The edges that meet at each point.
+pub fn Leadwork.meetings(self) -> Map<Point, List<Edge>> {
+  var meetings = Map<Point, List<Edge>>()
+  for edge in @edges() {
+    meetings.get_or_insert(edge.from, []).push(edge)
+    meetings.get_or_insert(edge.to, []).push(edge)
+  }
+
+  meetings
+}
+
+fn Leadwork.tidied(take self) -> Leadwork {
+  var work = self
+  loop {
+    work = work.minus(work.loose_leads())
+    seams = sliver_seams(trace_panes(work.edges()))
+    if seams.is_empty() { return work }
+    work = work.minus(seams)
+  }
+}
+
+// The leads that end in the middle of a pane, and those that would once they were gone.
+fn Leadwork.loose_leads(self) -> List<Edge> {
+  var meetings = @meetings(), loose = List<Edge>()
+  var tips = meetings.keys()
+  while tips.pop() is some(tip) {
+    if meetings[tip].size != 1 { continue }
+    lead = copy meetings[tip][0]
+    loose.push(lead)
+    for end in [lead.from, lead.to] {
+      meetings[end].retain(edge => edge != lead)
+      tips.push(end)
+    }
+  }
+
+  loose
+}
+
+// A sliver would hide between two panes that seem to share an edge, and let them have the same
+// note. So each one is joined to the neighbor that it has the longest seam with.
+fn sliver_seams(panes: [Pane]) -> List<Edge> {
+  var owners = Map<Edge, Int>()
+  for i, pane in panes {
+    for edge in pane.edges { owners[edge] = i }
+  }
+
+  var seams = List<Edge>()
+  for i, pane in panes {
+    if pane.is_sliver() { seams.append(longest_seam(pane, i, owners)) }
+  }
+
+  seams
+}
+
+fn longest_seam(pane: Pane, own: Int, owners: Map<Edge, Int>) -> List<Edge> {
+  var seams = Map<Int, List<Edge>>()
+  for edge in pane.edges {
+    neighbor = owners.get(edge.reversed()) else continue
+    if neighbor != own { seams.get_or_insert(neighbor, []).push(undirected(edge)) }
+  }
+
+  seams.values().max_by(seam => seam.sum(edge => edge.length())) else []
+}
