@@ -44,7 +44,7 @@ fn sum(a: Point, b: Point) -> Point { Point { x: a.x + b.x, y: a.y + b.y } }
 // Takes out these leads, and any that are left hanging.
 pub fn Leadwork.without(self, removed: [Edge]) -> Leadwork { @minus(removed).tidied() }
 
-fn Leadwork.minus(self, removed: [Edge]) -> Leadwork {
+fn Leadwork.minus(take self, removed: [Edge]) -> Leadwork {
   gone = Set.of(removed)
   Leadwork { rim: @rim, leads: @leads.filter(lead => not gone.has(lead)) }
 }

@@ -1,5 +1,6 @@
 // Short ways for tests to write points and lines.
 import ./grid { Edge, Point, edge_between }
+import ./leadwork { Leadwork }
 import ./vector { Vector }
 
 pub fn at(x: Int, y: Int) -> Point { Point { x, y } }
@@ -20,3 +21,8 @@ pub fn scribbles(strokes: [List<(u8, u8)>]) -> List<List<Vector>> {
 }
 
 fn near_lattice(byte: u8) -> Int { (Int(byte) % 7 - 3) * 400 + Int(byte) / 7 % 12 }
+
+// Four quarters, which all meet at the center.
+pub fn quarters() -> Leadwork {
+  Leadwork().with_lines([through([(-1100, 0), (1100, 0)]), through([(0, -1100), (0, 1100)])])
+}

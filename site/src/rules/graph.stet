@@ -35,6 +35,28 @@ pub fn Graph.join(edit self, a: Int, b: Int) {
   @neighbors[b].push(a)
 }
 
+// Joins `a` to each of `others`, apart from itself.
+pub fn Graph.join_all(edit self, a: Int, others: [Int]) {
+  require 0 <= a < @size() and others.all(b => 0 <= b < @size())
+  claim adds_joins(old self, self, a, others)
+
+  for at, b in others {
+    invariant adds_joins(old self, self, a, others[..at])
+
+    if a != b { @join(a, b) }
+  }
+}
+
+pub spec fn adds_joins(before: Graph, after: Graph, a: Int, others: [Int]) -> Bool {
+  after.size() == before.size() and every x in 0..after.size() {
+    every y in 0..after.size() {
+      after.touches(x, y)
+        == (before.touches(x, y)
+          or (x != y and ((x == a and others.has(y)) or (y == a and others.has(x)))))
+    }
+  }
+}
+
 // Whether every pane has a color, and no two neighbors have the same one.
 pub fn Graph.is_proper<T: Equal>(self, colors: [T]) -> Bool {
   colors.size == @neighbors.size
