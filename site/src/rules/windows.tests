@@ -1,0 +1,31 @@
+// Small windows for other tests to use.
+import ../geometry/layout { Layout }
+import ../geometry/leadwork { Leadwork }
+import ../geometry/shapes { at, through }
+import ./glass { Glass }
+import ./notes { Note, Scale }
+
+// Upright stripes, 400 wide and centered on -800, -400, 0, 400 and 800.
+pub fn stripes() -> Leadwork {
+  Leadwork().with_lines([-600, -200, 200, 600].map(x => through([(x, -1100), (x, 1100)])))
+}
+
+pub fn stripe(glass: Glass, number: Int) -> Int {
+  glass.layout.pane_at(at(400 * number - 800, 1)) else panic("there is no such stripe")
+}
+
+// The stripes with these notes from left to right, in C, D, E, G and A.
+pub fn striped(notes: [Note; 5], locked: [Int] = []) -> Glass {
+  layout = Frozen.of(Layout(stripes()))
+  numbers = layout.hearts.map(heart => (heart.x + 1000) / 400)
+  Glass.of(
+    layout,
+    Scale.morning.palette(),
+    numbers.map(n => notes[n]),
+    numbers.map(n => locked.has(n)),
+  ) else panic("those notes break a rule")
+}
+
+pub fn left_to_right(glass: Glass) -> List<Note> {
+  List.filled_by(5, number => glass.notes[stripe(glass, number)])
+}
