@@ -1,0 +1,159 @@
+// The changes after which the page has to choose notes itself: new lead, a new palette, a shuffle.
+// Each keeps the locked panes' notes, or else is refused.
+import ../geometry/layout { Layout }
+import ../geometry/leadwork { Leadwork }
+import ./coloring { Wish, find_coloring }
+import ./glass { Glass }
+import ./motif { suggest_notes }
+import ./notes { Note, Palette }
+
+// Past these, a window is too fine to see or to hear, and slow to change.
+pub const most_panes = 250
+pub const most_edges = 5000
+
+pub type Refusal =
+  | too_intricate
+  // These locked panes would lose their notes, or would force two neighbors to be the same.
+  | locked(List<Int>)
+
+// Colors a window from nothing.
+pub fn glaze(take leadwork: Leadwork, palette: Palette, seed: Int) -> Glass {
+  layout = Frozen.of(Layout(leadwork))
+  wishes = suggest_notes(layout.value, palette, seed).map(note => Wish.prefers(note))
+  grant(layout, palette, wishes, seed) else panic("five notes are enough when nothing is locked")
+}
+
+// Runs the search, and keeps its answer only if that obeys every rule. The fixed panes are locked.
+fn grant(layout: Frozen<Layout>, palette: Palette, wishes: [Wish], seed: Int) -> Glass? {
+  claim if result is some(glass) {
+    identical(glass.layout, layout)
+      and glass.palette == palette
+      and glass.size() == wishes.size
+      and every pane, wish in wishes {
+        if wish is :fixed(note) {
+          glass.locks[pane] and glass.notes[pane] == note
+        } else {
+          not glass.locks[pane]
+        }
+      }
+  }
+
+  notes = try find_coloring(layout.graph, palette, wishes, seed)
+  if notes.size != wishes.size { return none }
+  for pane, wish in wishes {
+    if wish is :fixed(note) and notes[pane] != note { return none }
+  }
+
+  Glass.of(layout, palette, notes, wishes.map(wish => wish is :fixed(_)))
+}
+
+// Whether only the notes of unlocked panes differ, or the palette.
+pub spec fn keeps_lead_and_locks(before: Glass, after: Glass) -> Bool {
+  identical(after.layout, before.layout)
+    and after.locks == before.locks
+    and every pane, note in before.notes {
+      if before.locks[pane] { after.notes[pane] == note }
+    }
+}
+
+// Gives the unlocked panes these notes, as nearly as the rules allow.
+fn recast(glass: Glass, palette: Palette, wanted: [Note?], seed: Int) -> Glass {
+  require wanted.size == glass.size()
+  claim if succeeds {
+    keeps_lead_and_locks(glass, result) and result.palette == palette
+  }
+
+  wishes = List.filled_by(glass.size(), pane => {
+    if glass.locks[pane] { Wish.fixed(glass.notes[pane]) } else { preference(wanted[pane]) }
+  })
+
+  grant(glass.layout, palette, wishes, seed) else fail Refusal.locked(glass.locked_panes())
+}
+
+fn preference(note: Note?) -> Wish {
+  if note is some(wanted) { :prefers(wanted) } else { :anything }
+}
+
+pub fn shuffle(glass: Glass, seed: Int) -> Glass {
+  claim if succeeds {
+    keeps_lead_and_locks(glass, result) and result.palette == glass.palette
+  }
+
+  suggested = suggest_notes(glass.layout.value, glass.palette, seed)
+  recast(glass, glass.palette, suggested.map(note => some(note)), seed)
+}
+
+// Notes that are in both palettes stay, and the rest are replaced in order, so the tune keeps its
+// shape. A sixth note is given a share of the panes, so that it's heard at once.
+pub fn retune(glass: Glass, palette: Palette, seed: Int) -> Glass {
+  claim if succeeds {
+    keeps_lead_and_locks(glass, result) and result.palette == palette
+  }
+
+  stranded = glass.locked_panes().filter(pane => not palette.has(glass.notes[pane]))
+  if not stranded.is_empty() { fail Refusal.locked(stranded) }
+
+  dropped = glass.palette.filter(note => not palette.has(note))
+  added = palette.filter(note => not glass.palette.has(note))
+  var wanted = glass.notes.map(note => {
+    if dropped.find(note) is some(rank) { added.get(rank) } else { some(note) }
+  })
+
+  if added.get(dropped.size) is some(sixth) {
+    for pane in scattered_panes(glass) { wanted[pane] = sixth }
+  }
+
+  recast(glass, palette, wanted, seed)
+}
+
+// About a sixth of the unlocked panes, of which no two are neighbors.
+fn scattered_panes(glass: Glass) -> List<Int> {
+  unlocked = List.filled_by(glass.size(), pane => Int(pane)).filter(pane => not glass.locks[pane])
+  var picked = List<Int>()
+  for i in 0..unlocked.size by 6 {
+    pane = unlocked[i]
+    if not picked.any(other => glass.layout.graph.touches(pane, other)) { picked.push(pane) }
+  }
+
+  picked
+}
+
+// Fits the glass to new lead. Each old pane leaves its note and its lock to whichever new pane has
+// its heart, which is where its padlock is drawn.
+pub fn recut(glass: Glass, take leadwork: Leadwork, seed: Int) -> Glass {
+  claim if succeeds {
+    result.palette == glass.palette and every pane, note in glass.notes {
+      if glass.locks[pane] {
+        result.layout.value.pane_at(glass.layout.hearts[pane]) is some(heir)
+          and result.locks[heir]
+          and result.notes[heir] == note
+      }
+    }
+  }
+
+  if leadwork.rim.size + leadwork.leads.size > most_edges { fail Refusal.too_intricate }
+  layout = Frozen.of(Layout(leadwork))
+  if layout.panes.size > most_panes { fail Refusal.too_intricate }
+
+  heirs = glass.layout.hearts.map(heart => layout.value.pane_at(heart))
+  wishes = List.filled_by(layout.panes.size, heir => inheritance(glass, heirs, heir))
+  refitted =
+    grant(layout, glass.palette, wishes, seed) else fail Refusal.locked(glass.locked_panes())
+  for pane, note in glass.notes {
+    if not glass.locks[pane] { continue }
+    is_kept = heirs[pane] is some(heir) and refitted.locks[heir] and refitted.notes[heir] == note
+    if not is_kept {
+      fail Refusal.locked(glass.locked_panes().filter(it => heirs[it] == heirs[pane]))
+    }
+  }
+
+  refitted
+}
+
+// When several panes become one, a locked one decides its note, or else the largest.
+fn inheritance(glass: Glass, heirs: [Int?], heir: Int) -> Wish {
+  forebears = List.filled_by(glass.size(), pane => Int(pane)).filter(pane => heirs[pane] == heir)
+  pane =
+    forebears.max_by(it => (glass.locks[it], glass.layout.panes[it].area())) else return :anything
+  if glass.locks[pane] { :fixed(glass.notes[pane]) } else { :prefers(glass.notes[pane]) }
+}

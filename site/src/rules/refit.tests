@@ -1,0 +1,80 @@
+import ../geometry/shapes { at, scribbles, through }
+import ./notes { Scale, palette_of }
+import ./windows { left_to_right, stripe, striped, stripes }
+
+fn note_at(glass: Glass, x: Int, y: Int) -> Note? {
+  glass.notes[try glass.layout.pane_at(at(x, y))]
+}
+
+// The stripes, without the lead at this x.
+fn stripes_without(x: Int) -> Leadwork {
+  stripes().without(stripes().leads.filter(lead => lead.from.x == x))
+}
+
+fn palette(notes: [Note]) -> Palette { palette_of(notes) else panic("that isn't a palette") }
+
+test "a cut leaves the old notes on the main pieces, and gives new ones to the offcuts" {
+  glass = striped([:c, :g, :c, :e, :g], locked: [2])
+  cut = recut(glass, stripes().with_lines([through([(-1100, 400), (1100, 400)])]), 1)
+  expect cut.size() == 10 and left_to_right(cut) == [:c, :g, :c, :e, :g]
+  expect cut.locked_panes() == [stripe(cut, 2)]
+  expect note_at(cut, 0, 600) != some(:c)
+}
+
+test "joined panes take the larger one's note, unless the smaller is locked" {
+  expect note_at(recut(striped([:a, :g, :c, :e, :g]), stripes_without(-600), 1), -800, 0)
+    == some(:g)
+  locked = striped([:a, :g, :c, :e, :g], locked: [0])
+  expect note_at(recut(locked, stripes_without(-600), 1), -400, 0) == some(:a)
+}
+
+test "two locked panes can't be joined" {
+  glass = striped([:a, :g, :c, :e, :g], locked: [0, 1, 4])
+  expect recut(glass, stripes_without(-600), 1) fails Refusal.locked([0, 1])
+}
+
+test "two locked panes with the same note can't be made neighbors" {
+  glass = striped([:c, :g, :c, :e, :g], locked: [0, 2])
+  expect recut(glass, stripes_without(-600), 1) fails Refusal.locked([0, 2])
+}
+
+test "a window can't have too many panes" {
+  offsets = List.filled_by(21, i => 90 * Int(i) - 900)
+  mesh = offsets.flat_map(n => [through([(n, -1100), (n, 1100)]), through([(-1100, n), (1100, n)])])
+  glass = striped([:c, :g, :c, :e, :g])
+  expect recut(glass, Leadwork().with_lines(mesh), 1) fails Refusal.too_intricate
+}
+
+test "a new palette keeps the notes that it shares, and replaces the rest in order" {
+  retuned = retune(striped([:c, :d, :e, :g, :a]), Scale.vespers.palette(), 1)
+  expect left_to_right(retuned) == [:c, :e_flat, :f, :g, :b_flat]
+}
+
+test "a sixth note is heard at once, and can be taken out again" {
+  six = retune(striped([:c, :d, :e, :g, :a], locked: [0]), palette([:c, :d, :e, :g, :a, :b]), 1)
+  expect left_to_right(six) == [:c, :b, :e, :g, :a]
+  expect left_to_right(retune(six, Scale.morning.palette(), 1)) == [:c, :d, :e, :g, :a]
+}
+
+test "a locked pane's note can't leave the palette" {
+  glass = striped([:c, :d, :e, :g, :a], locked: [0, 2])
+  expect retune(glass, Scale.vespers.palette(), 1) fails Refusal.locked([stripe(glass, 2)])
+}
+
+test "a shuffle changes the notes" {
+  glass = striped([:c, :d, :c, :d, :c])
+  expect shuffle(glass, 1).notes != glass.notes
+}
+
+test "with nothing locked, no cut or palette is refused" (
+  strokes: List<List<(u8, u8)>>,
+  seed: u16,
+) {
+  var glass = glaze(Leadwork(), Scale.aurora.palette(), seed)
+  for stroke in scribbles(strokes) {
+    glass = recut(glass, glass.layout.leadwork.with_lines([stroke]), seed)
+    glass = retune(glass, Scale.all[(seed + glass.size()) % Scale.all.size].palette(), seed)
+  }
+
+  expect shuffle(glass, seed).size() == glass.size()
+}
