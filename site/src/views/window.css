@@ -1,0 +1,26 @@
+.window {
+  position: relative;
+  aspect-ratio: 1;
+  border-radius: 50%;
+  isolation: isolate;
+  box-shadow: 0 0 120px 10px rgb(255 170 90 / 0.12), 0 10px 40px #000;
+}
+
+svg {
+  position: absolute;
+  inset: 0;
+  width: 100%;
+  height: 100%;
+  pointer-events: none;
+  will-change: transform;
+}
+
+.grain { mix-blend-mode: soft-light; opacity: 0.55 }
+
+.leading { fill: none; stroke-linecap: round; stroke-linejoin: round }
+.lead-shadow { stroke: rgb(10 2 20 / 0.2); stroke-width: 30 }
+.lead { stroke: #15121a; stroke-width: 14 }
+.lead-shine { stroke: #4d4857; stroke-width: 3 }
+.stone { stroke: #2f2936; stroke-width: 100 }
+.stone-joints { stroke: #17131c; stroke-width: 100; stroke-dasharray: 0.02 0.98; stroke-linecap: butt }
+.stone-lip { stroke: #15121a; stroke-width: 22 }
