@@ -1,8 +1,9 @@
-// A window before it's colored: its lead, its panes, and which of those are neighbors.
+// A window before it's colored: its lead, its panes, their neighbors, and when the beam is on each.
 import ../rules/graph { Graph }
 import ./grid { Edge, Point }
 import ./leadwork { Leadwork }
 import ./pane { Pane }
+import ./sweep { Touch, is_sweep_of, sweep_over }
 import ./trace { trace_panes }
 
 // Two panes share an edge if one's outline runs back along a piece of the other's. A corner in
@@ -18,8 +19,10 @@ pub type Layout {
   pub readonly panes: List<Pane>,
   pub readonly hearts: List<Point>,
   pub readonly graph: Graph,
+  pub readonly sweep: List<List<Touch>>,
 }
   claim @hearts.size == @panes.size and @graph.size() == @panes.size
+  claim is_sweep_of(@sweep, @panes.size)
   // The graph joins all the panes that share an edge, and no others.
   claim every a in 0..@panes.size {
     every b in 0..@panes.size {
@@ -29,7 +32,8 @@ pub type Layout {
 
 pub fn Layout.new(take leadwork: Leadwork) -> Layout {
   panes = trace_panes(leadwork.edges())
-  Layout { leadwork, hearts: panes.map(pane => pane.heart()), graph: neighbors_of(panes), panes }
+  hearts = panes.map(pane => pane.heart())
+  Layout { leadwork, hearts, graph: neighbors_of(panes), sweep: sweep_over(panes), panes }
 }
 
 pub fn Layout.size(self) -> Size { @panes.size }
