@@ -1,0 +1,104 @@
+import ../geometry/patterns { Pattern }
+import ../rules/notes { Scale }
+import ../rules/refit
+import ./listening { strength }
+
+const rate = 16_000.0
+const a4 = 21
+const e5 = 28
+
+// Plays for that long, and gives the left and right channels added together.
+fn listen(edit synth: Synth, seconds: F64) -> List<F64> {
+  var heard = List<F64>(), block = List.filled(256, F32(0.0))
+  while F64(heard.size) < seconds * rate {
+    synth.fill(edit block)
+    expect block.all(sample => sample.abs() <= 1.0)
+    for pair in block.chunks(2) { heard.push(F64(pair[0] + pair[1])) }
+  }
+
+  heard
+}
+
+// An A for the first half of the turn, and an E for the second.
+fn playing(width: Int, speed: F64) -> Synth {
+  var synth = Synth(rate)
+  score = List.filled_by(720, step => {
+    [
+      if step < 360 {
+        Tone { pane: 0, width, pitch: a4 }
+      } else {
+        Tone { pane: 1, width, pitch: e5 }
+      },
+    ].list()
+  })
+
+  synth.obey(:play(score))
+  synth.obey(:aim(Beam { speed, is_lit: true }))
+  synth
+}
+
+// The last half second of that much playing.
+fn after(edit synth: Synth, seconds: F64) -> List<F64> {
+  _ = listen(edit synth, seconds - 0.5)
+  listen(edit synth, 0.5)
+}
+
+test "a pane is sustained at its pitch for as long as the beam is on it" {
+  var synth = playing(1000, 1.0 / 8.0)
+  first = after(edit synth, 3.9)
+  expect strength(first, rate, 440.0) > 0.2
+  expect strength(first, rate, 466.16) < 0.001 and strength(first, rate, 659.26) < 0.001
+  second = after(edit synth, 4.0)
+  expect strength(second, rate, 659.26) > 0.2 and strength(second, rate, 440.0) < 0.001
+}
+
+test "a pane four times as wide is twice as strong" {
+  var narrow = playing(200, 0.0), wide = playing(800, 0.0)
+  ratio =
+    strength(after(edit wide, 4.0), rate, 440.0) / strength(after(edit narrow, 4.0), rate, 440.0)
+  expect ratio.is_near(2.0, 0.01)
+}
+
+test "the sound dies away when the beam goes out" {
+  var synth = playing(1000, 0.0)
+  _ = listen(edit synth, 1.0)
+  synth.obey(:aim(Beam {}))
+  expect after(edit synth, 4.0).all(sample => sample.abs() < 0.001)
+}
+
+test "a note can be tried while the beam is out" {
+  var synth = Synth(rate)
+  synth.obey(:ring(a4))
+  expect strength(listen(edit synth, 0.3), rate, 440.0) > 0.05
+}
+
+test "the beam jumps to catch up with the page, but not for a little drift across twelve o'clock" {
+  var synth = playing(1000, 0.1)
+  synth.obey(:aim(Beam { turns: 0.999, speed: 0.1, is_lit: true }))
+  expect synth.beam.turns == 0.0
+  synth.obey(:aim(Beam { turns: 0.02, speed: 0.1, is_lit: true }))
+  expect synth.beam.turns == 0.02
+}
+
+test "a real window is loud enough to hear, and seldom needs limiting" {
+  var synth = Synth(rate)
+  synth.obey(
+    :play(score.score_of(refit.glaze(Pattern.rose.leadwork(), Scale.morning.palette(), 1)))
+  )
+  synth.obey(:aim(Beam { speed: 1.0 / 6.0, is_lit: true }))
+  heard = listen(edit synth, 6.0).map(sum => sum / 2.0)
+  expect 0.1 < (heard.sum(sample => sample * sample) / F64(heard.size)).sqrt() < 0.3
+  expect heard.count(sample => sample.abs() > 0.7) < heard.size / 200
+}
+
+// The room favors some pitches, and that mustn't drown the difference between wide and narrow.
+test "every pitch is about as strong as the others" {
+  strengths = List.filled_by(pitch_count, pitch => {
+    var synth = Synth(rate)
+    synth.obey(:play([[Tone { pane: 0, width: 500, pitch }]]))
+    synth.obey(:aim(Beam { is_lit: true }))
+    strength(after(edit synth, 2.0), rate, voice.frequency_of(pitch))
+  })
+
+  expect (strengths.max() else 0.0) < 1.5 * (strengths.min() else 0.0)
+}
