@@ -1,5 +1,6 @@
 import ./geometry/patterns { Pattern }
 import ./studio
+import ./views/transport { Transport }
 import ./views/window { RoundWindow }
 
 view Page() {
@@ -12,6 +13,7 @@ view Page() {
       <RoundWindow/>
     </div>
     <div class="bench">
+      <Transport/>
       <section aria-label="Start from">
         <h2>"Start from"</h2>
         <div class="choices">

@@ -1,19 +1,15 @@
 // The round window. It's a stack of pictures, so that what moves doesn't repaint what stands still.
 import ../studio
-import ./paths { path_along }
-
-// The pictures reach this far from the center, which leaves room for the stone.
-const reach = 1100.0
-const view_box = "{-reach} {-reach} {2.0 * reach} {2.0 * reach}"
-
-live layout = studio.glass.layout
-live outlines = @layout.panes.map(pane => path_along(pane.edges))
+import ./frame { view_box }
+import ./light { Glow, Sunbeam }
 
 pub view RoundWindow() {
   <div class="window">
     <Panes/>
+    <Glow/>
     <Grain/>
     <Lead/>
+    <Sunbeam/>
   </div>
 }
 
@@ -25,7 +21,7 @@ view Panes() {
       <stop offset="1" stop-color="#10031c" stop-opacity="0.4"/>
     </radialGradient>
     for pane, note in studio.glass.notes key pane {
-      outline = @outlines.get(pane) else continue
+      outline = frame.outlines.get(pane) else continue
       <path class="pane" d={outline} data-note={note.label} fill={note.color}/>
       <path d={outline} fill="url(#thickness)"/>
     }
@@ -45,12 +41,10 @@ view Grain() {
 }
 
 view Lead() {
-  live path = path_along(@layout.leadwork.leads)
-
   <svg class="leading" viewBox={view_box} aria-hidden="true">
-    <path class="lead-shadow" d={@path}/>
-    <path class="lead" d={@path}/>
-    <path class="lead-shine" d={@path}/>
+    <path class="lead-shadow" d={frame.lead_path}/>
+    <path class="lead" d={frame.lead_path}/>
+    <path class="lead-shine" d={frame.lead_path}/>
     <circle class="stone" r="1048"/>
     <circle class="stone-joints" r="1048" pathLength="24"/>
     <circle class="stone-lip" r="1002"/>

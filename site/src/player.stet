@@ -1,0 +1,63 @@
+// The sunbeam: where it is, and whether it's shining.
+import ./audio/synth { Beam }
+import ./geometry/sweep { step_at }
+import ./rules/score { Tone, score_of }
+import ./speaker
+import ./studio
+
+pub var is_playing = false
+pub var turns_a_minute = 3
+pub var turns = 0.0
+
+// While someone drags the beam, it shines where they hold it.
+var is_held = false
+
+pub live is_lit = @is_playing or @is_held
+pub live score = score_of(studio.glass)
+live step = step_at(@turns)
+pub live chord: List<Tone> = if @is_lit { @score[@step] } else { [] }
+live speed = if @is_playing and not @is_held { F64(@turns_a_minute) / 60.0 } else { 0.0 }
+
+pub fn play_or_pause() {
+  speaker.switch_on()
+  @is_playing = not @is_playing
+}
+
+pub fn set_speed(turns_a_minute: Int) { @turns_a_minute = turns_a_minute }
+
+// A hidden tab gets no frames while the music goes on, so a long gap counts in full.
+task move_beam {
+  run while @speed > 0.0
+
+  var last_frame = await Window.next_frame()
+  loop {
+    now = await Window.next_frame()
+    @turns = (@turns + @speed * (now - last_frame) / 1000.0).floor_mod(1.0)
+    last_frame = now
+  }
+}
+
+task send_score {
+  run while speaker.is_on
+  restart on @score
+
+  speaker.send(:play(@score))
+}
+
+// The synthesizer keeps time by another clock, so it's reminded now and then of where the beam is.
+task send_beam {
+  run while speaker.is_on
+  restart on @speed, @is_lit
+
+  aim()
+  while @speed > 0.0 {
+    await sleep(1s)
+    _ = await Window.next_frame()
+    await next_draw()
+    aim()
+  }
+}
+
+fn aim() {
+  speaker.send(:aim(Beam { turns: @turns, speed: @speed, is_lit: @is_lit }))
+}

@@ -1,0 +1,31 @@
+// The controls that start the beam and set its speed.
+import icons { Icon }
+import ../player
+import ../speaker
+
+pub view Transport() {
+  <section aria-label="Sunbeam">
+    <div class="transport">
+      <button class="primary" on.click={player.play_or_pause()}>
+        <Icon name={if player.is_playing { icons.pause } else { icons.play }}/>
+        if player.is_playing { "Pause" } else { "Let the sun in" }
+      </button>
+      <label>
+        <span>"{player.turns_a_minute.with_noun("turn", "turns")} a minute"</span>
+        <input
+          type="range"
+          aria-label="Turns a minute"
+          min="1"
+          max="12"
+          value={player.turns_a_minute}
+          on.input={player.set_speed(value)}
+        />
+      </label>
+    </div>
+    if speaker.has_failed {
+      <p class="alert warning" role="alert">
+        "This browser wouldn't start the sound, which needs the page to be served over https."
+      </p>
+    }
+  </section>
+}
