@@ -37,11 +37,16 @@ h1 span { display: block; font-size: 0.7em; font-style: italic; color: var(--mut
   gap: 0.6rem;
 }
 
+.caption { position: relative; min-height: 1.5em; margin: 0; text-align: center; color: var(--sunlight) }
+.caption.refusal { color: #ff9aa6; font-weight: 600 }
+
 .bench { grid-area: bench; display: grid; align-content: start; gap: 1.1rem }
 .bench section { display: grid; gap: 0.5rem }
 
+.bench section > header { display: flex; align-items: center; gap: 0.2rem; min-height: 1.5rem }
+
 .bench h2 {
-  margin: 0;
+  margin: 0 auto 0 0;
   font: 600 0.72rem var(--font-sans);
   letter-spacing: 0.12em;
   text-transform: uppercase;
@@ -51,6 +56,8 @@ h1 span { display: block; font-size: 0.7em; font-style: italic; color: var(--mut
 /* A row of buttons that share its width equally. */
 .choices { display: flex; gap: 0.35rem }
 .choices > * { flex: 1; min-width: 0; padding-inline: 0.3rem }
+
+.choices > [aria-pressed=true] { background: #4a3a22; color: var(--sunlight); box-shadow: inset 0 0 0 1px var(--primary) }
 
 @media (max-width: 56rem) {
   .nave { grid-template: "header" auto "stage" auto "bench" 1fr / minmax(0, 1fr); padding: 1rem }

@@ -1,5 +1,8 @@
 import ./geometry/patterns { Pattern }
+import ./hand
 import ./studio
+import ./views/palette { PaletteBench }
+import ./views/tools { Tools }
 import ./views/transport { Transport }
 import ./views/window { RoundWindow }
 
@@ -11,11 +14,14 @@ view Page() {
     </header>
     <div class="stage">
       <RoundWindow/>
+      <Caption/>
     </div>
     <div class="bench">
       <Transport/>
+      <Tools/>
+      <PaletteBench/>
       <section aria-label="Start from">
-        <h2>"Start from"</h2>
+        <header><h2>"Start from"</h2></header>
         <div class="choices">
           for pattern in Pattern.all {
             <button on.click={studio.start_from(pattern)}>{pattern.label}</button>
@@ -24,4 +30,13 @@ view Page() {
       </section>
     </div>
   </main>
+}
+
+// Says what just happened, or else how to use the tool.
+view Caption() {
+  live text = studio.last_report.text
+
+  <p class="caption" class.refusal={studio.last_report.is_refusal} role="status">
+    if @text.is_empty() { {hand.tool.hint} } else { {@text} }
+  </p>
 }

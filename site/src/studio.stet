@@ -1,10 +1,65 @@
-// The window that's being worked on.
+// The window that's being worked on, and every change that can be made to it.
+import extra/undo
 import ./geometry/patterns { Pattern }
-import ./rules/notes { Scale }
+import ./report { Report }
+import ./rules/glass { Glass }
+import ./rules/notes { Note, Scale }
 import ./rules/refit
 
 pub var glass = refit.glaze(Pattern.rose.leadwork(), Scale.morning.palette(), 1)
+pub var last_report = Report {}
+
+// This counts reports, so that the same one given twice is animated twice.
+pub var report_number = 0
+
+var history = undo.History<Glass>.new(max_steps: 200)
+
+pub live can_undo = @history.can_undo()
+pub live can_redo = @history.can_redo()
+
+pub fn tell(take news: Report) {
+  @last_report = news
+  @report_number += 1
+}
+
+fn keep(take changed: Glass, take news: Report) {
+  if changed != @glass {
+    @history.record(@glass)
+    @glass = changed
+  }
+
+  tell(news)
+}
+
+fn fresh_seed() -> Int { Random.below(1_000_000) }
+
+pub fn step_back() {
+  if @history.undo(edit @glass) { tell(Report { text: "Undone." }) }
+}
+
+pub fn step_forward() {
+  if @history.redo(edit @glass) { tell(Report { text: "Redone." }) }
+}
 
 pub fn start_from(pattern: Pattern) {
-  @glass = refit.glaze(pattern.leadwork(), @glass.palette, Random.below(1_000_000))
+  started = refit.glaze(pattern.leadwork(), @glass.palette, fresh_seed())
+  keep(started, Report { text: "This is a new window. Undo brings back the last one." })
+}
+
+pub fn recolor(pane: Int, note: Note) {
+  var changed = copy @glass
+  swap = changed.recolor(pane, note)
+  keep(changed, report.of_swap(swap))
+}
+
+pub fn toggle_lock(pane: Int) {
+  var changed = copy @glass
+  changed.set_lock(pane, not @glass.locks[pane])
+  text = if changed.locks[pane] {
+    "Locked. That pane will stay {changed.notes[pane].label}."
+  } else {
+    "Unlocked."
+  }
+
+  keep(changed, Report { text })
 }

@@ -15,6 +15,10 @@ svg {
   will-change: transform;
 }
 
+.surface { pointer-events: auto; border-radius: 50%; cursor: pointer; touch-action: manipulation }
+
+.pane.rippling { transition: fill 0.3s }
+
 .grain { mix-blend-mode: soft-light; opacity: 0.55 }
 
 .leading { fill: none; stroke-linecap: round; stroke-linejoin: round }

@@ -1,7 +1,11 @@
 // The round window. It's a stack of pictures, so that what moves doesn't repaint what stands still.
+import ../geometry/vector { Vector }
+import ../hand
+import ../rules/chain { Chain }
 import ../studio
-import ./frame { view_box }
+import ./frame { reach, view_box }
 import ./light { Glow, Sunbeam }
+import ./marks { Marks }
 
 pub view RoundWindow() {
   <div class="window">
@@ -10,7 +14,39 @@ pub view RoundWindow() {
     <Grain/>
     <Lead/>
     <Sunbeam/>
+    <Surface/>
   </div>
+}
+
+// The top picture, which takes the pointer.
+view Surface() {
+  <svg
+    class="surface"
+    viewBox={view_box}
+    role="application"
+    aria-label="The window"
+    on.pointerdown={if event.button == 0 { hand.press(event.id, spot_of(event)) }}
+    on.pointermove={hand.move_to(event.id, spot_of(event))}
+    on.pointerup={hand.release(event.id, spot_of(event))}
+    on.pointercancel={hand.cancel()}
+    on.pointerleave={hand.leave()}
+  >
+    <Marks/>
+  </svg>
+}
+
+fn spot_of(event: PointerEvent) -> Vector {
+  Vector { x: event.x, y: event.y } * (2.0 * reach / event.width) - reach
+}
+
+// How far along the last chain each of its panes was, so that a swap can be seen to travel.
+live ripple = distances_along(studio.last_report.swap?.chain)
+
+fn distances_along(swapped: Chain?) -> Map<Int, Int> {
+  chain = swapped else return Map()
+  var distances = Map<Int, Int>()
+  for i, distance in chain.distances() { distances[chain.panes[i]] = distance }
+  distances
 }
 
 view Panes() {
@@ -22,7 +58,15 @@ view Panes() {
     </radialGradient>
     for pane, note in studio.glass.notes key pane {
       outline = frame.outlines.get(pane) else continue
-      <path class="pane" d={outline} data-note={note.label} fill={note.color}/>
+      <path
+        class="pane"
+        data-pane={pane}
+        class.rippling={@ripple.has(pane)}
+        d={outline}
+        data-note={note.label}
+        fill={note.color}
+        style.transition-delay="{70 * (@ripple.get(pane) else 0)}ms"
+      />
       <path d={outline} fill="url(#thickness)"/>
     }
   </svg>

@@ -1,0 +1,87 @@
+// Steps and questions that the page tests share. Places are in the window's own units.
+import test_tabs { BrowserTab, css }
+
+const surface = ".surface"
+
+pub fn point(tab: BrowserTab, x: Int, y: Int) { tab.point_at(css(surface), F64(x), F64(y)) }
+
+// Presses at the first place, and lets go at the last.
+pub fn drag(tab: BrowserTab, places: [(Int, Int)]) {
+  for i, (x, y) in places {
+    point(tab, x, y)
+    if i == 0 { tab.pointer_down() }
+  }
+
+  tab.pointer_up()
+}
+
+pub fn click_at(tab: BrowserTab, x: Int, y: Int) { drag(tab, [(x, y)]) }
+
+pub fn caption(tab: BrowserTab) -> Text { tab.texts(css(".caption")).join("") }
+
+pub fn pane_count(tab: BrowserTab) -> Int { tab.count(css(".pane")) }
+
+// The pane that's drawn at a place, which is worked out from the outlines on the page.
+pub fn pane_drawn_at(tab: BrowserTab, x: Int, y: Int) -> Int {
+  for pane in 0..pane_count(tab) {
+    if is_inside(pane_attribute(tab, pane, "d"), F64(x), F64(y) + 0.5) { return pane }
+  }
+
+  panic("no pane is drawn at {x}, {y}")
+}
+
+pub fn note_at(tab: BrowserTab, x: Int, y: Int) -> Text {
+  pane_attribute(tab, pane_drawn_at(tab, x, y), "data-note")
+}
+
+pub fn pane_attribute(tab: BrowserTab, pane: Int, name: Str) -> Text {
+  tab.attribute(css(".pane[data-pane='{pane}']"), name) else panic("a pane has no {name}")
+}
+
+// The corners of each part of a path that's made of M and L.
+pub fn corners_of(path: Str) -> List<List<(F64, F64)>> {
+  path.split('M').list().filter(part => not part.is_empty()).map(part => {
+    part.split('L').list().map(pair => {
+      (x, y) = pair.cut(' ')
+      (x.to_float() else panic("bad x"), y?.to_float() else panic("bad y"))
+    })
+  })
+}
+
+fn is_inside(path: Str, x: F64, y: F64) -> Bool {
+  var crossings = 0
+  for corners in corners_of(path) {
+    for i in 1..corners.size {
+      ((x1, y1), (x2, y2)) = (corners[i - 1], corners[i])
+      if (y1 > y) != (y2 > y) and x < x1 + (x2 - x1) * (y - y1) / (y2 - y1) { crossings += 1 }
+    }
+  }
+
+  crossings % 2 == 1
+}
+
+pub fn drawn_notes(tab: BrowserTab) -> List<Text> {
+  List.filled_by(pane_count(tab), pane => pane_attribute(tab, pane, "data-note"))
+}
+
+// The pairs of panes whose drawn outlines have a piece in common, each pair in both orders.
+pub fn drawn_neighbors(tab: BrowserTab) -> List<(Int, Int)> {
+  var owners = Map<Text, Int>(), pairs = Set<(Int, Int)>()
+  for pane in 0..pane_count(tab) {
+    for corners in corners_of(pane_attribute(tab, pane, "d")) {
+      for i in 1..corners.size {
+        ((x1, y1), (x2, y2)) = (corners[i - 1], corners[i])
+        owners["{x1} {y1} {x2} {y2}"] = pane
+        other = owners.get("{x2} {y2} {x1} {y1}") else continue
+        if other != pane { pairs.extend([(Int(pane), other), (other, Int(pane))]) }
+      }
+    }
+  }
+
+  pairs.into_list()
+}
+
+pub fn expect_no_unisons(tab: BrowserTab) {
+  notes = drawn_notes(tab)
+  for (a, b) in drawn_neighbors(tab) { expect notes[a] != notes[b] }
+}

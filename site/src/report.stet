@@ -1,0 +1,42 @@
+// What the page says and shows about the last thing that was tried.
+import ./rules/glass { Swap }
+import ./rules/refit { Refusal, most_panes }
+
+// `swap` is a chain to draw, and `blockers` are the locked panes that were in the way.
+pub data Report {
+  text: Text = "",
+  is_refusal: Bool = false,
+  swap: Swap? = none,
+  blockers: List<Int> = [],
+}
+
+pub fn refused(text: Str) -> Report { Report { text, is_refusal: true } }
+
+pub fn of_swap(swap: Swap) -> Report {
+  (from, to, length) = (swap.from.label, swap.to.label, swap.chain.panes.size)
+  if swap.from == swap.to {
+    return Report { text: "That pane is already {to}. Pick another note to change it." }
+  }
+
+  locked = swap.blockers.size.with_noun("locked pane", "locked panes")
+  text = match (swap.is_refused(), length) {
+    (true, 1) => "Refused: that pane is locked."
+    (true, _) =>
+      "Refused: swapping {from} and {to} along this chain of {length} panes would alter {locked}."
+    (false, 1) => "One pane went from {from} to {to}."
+    (false, _) => "{from} and {to} changed places along a chain of {length} panes."
+  }
+
+  Report { text, is_refusal: swap.is_refused(), swap, blockers: swap.blockers }
+}
+
+pub fn of_refusal(refusal: Refusal) -> Report {
+  match refusal {
+    :too_intricate =>
+      refused("That's more lead than the window can hold, or over {most_panes} panes.")
+    :locked(blockers) => Report {
+      ..refused("Refused: found no way to do that and keep the locked panes' notes."),
+      blockers,
+    }
+  }
+}

@@ -1,0 +1,51 @@
+// What's drawn over the glass to explain it: chains, padlocks and the pane under the pointer.
+import ../hand
+import ../rules/glass { Swap }
+import ../studio
+import ./frame
+
+// The swap that a click would make.
+live preview = preview_at(hand.hovered_pane)
+
+fn preview_at(hovered: Int?) -> Swap? {
+  pane = try hovered
+  if hand.tool != :recolor or studio.glass.notes[pane] == hand.brush { return none }
+  studio.glass.plan_swap(pane, hand.brush)
+}
+
+pub view Marks() {
+  if hand.hovered_pane is some(pane) and hand.tool is :recolor | :lock {
+    <path class="hovered" d={frame.outlines.get(pane)}/>
+  }
+  if @preview is some(swap) {
+    <g class="preview" class.blocked={swap.is_refused()}><ChainMarks swap={swap}/></g>
+  }
+  if studio.last_report.swap is some(swap) {
+    <g key={studio.report_number} class={if swap.is_refused() { "refused" } else { "swapped" }}>
+      <ChainMarks swap={swap}/>
+    </g>
+  }
+  for pane in studio.glass.locked_panes() { <Padlock pane={pane}/> }
+}
+
+// The veil is the whole window with the chain's panes cut out of it.
+view ChainMarks(swap: Swap) {
+  live members = swap.chain.panes.filter_map(pane => frame.outlines.get(pane)).join("")
+
+  <path class="veil" d="{frame.rim_path}{@members}"/>
+  for pane in swap.chain.panes {
+    <path class="member" data-pane={pane} d={frame.outlines.get(pane)}/>
+  }
+}
+
+view Padlock(pane: Int) {
+  heart = studio.glass.layout.hearts.get(pane) else return
+
+  <g transform="translate({heart.x} {heart.y})">
+    <g class="padlock" class.blocker={studio.last_report.blockers.has(pane)} data-pane={pane}>
+      <circle r="38"/>
+      <path d="M-11 -3v-8a11 11 0 0 1 22 0v8"/>
+      <rect x="-18" y="-4" width="36" height="26" rx="5"/>
+    </g>
+  </g>
+}
