@@ -49,10 +49,11 @@ fn Leadwork.minus(take self, removed: [Edge]) -> Leadwork {
   Leadwork { rim: @rim, leads: @leads.filter(lead => not gone.has(lead)) }
 }
 
-// The stretch of lead that has this edge in it, from one junction to the next.
-pub fn Leadwork.stretch_through(self, start: Edge) -> List<Edge> {
+// The stretches of lead that have these edges in them, each from one junction to the next.
+pub fn Leadwork.stretches_through(self, starts: [Edge]) -> List<Edge> {
+  if starts.is_empty() { return [] }
   meetings = @meetings()
-  var stretch = Set.of([start]), ends: List<Point> = [start.from, start.to]
+  var stretch = Set.of(starts), ends = starts.flat_map(start => [start.from, start.to])
   while ends.pop() is some(end) {
     edges = meetings.get(end) else continue
     if edges.size != 2 { continue }

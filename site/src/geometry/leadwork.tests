@@ -33,7 +33,7 @@ test "a line right beside another leaves no pane that is too thin to see" {
 
 test "a stretch runs round bends, and stops at junctions" {
   work = Leadwork().with_lines([down, through([(-1100, 0), (300, 0), (300, 300), (0, 300)])])
-  stretch = work.stretch_through(line(300, 0, 300, 300))
+  stretch = work.stretches_through([line(300, 0, 300, 300)])
   expect stretch.sorted() == [line(0, 0, 300, 0), line(0, 300, 300, 300), line(300, 0, 300, 300)]
   expect pane_count(work) == 4 and pane_count(work.without(stretch)) == 3
 }

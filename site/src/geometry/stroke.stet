@@ -1,0 +1,124 @@
+// Turns what a hand drew into lines that will cut glass: smoothed, repeated round the center, and
+// with each end carried on to the next lead.
+import ./curves { Line, circle, mirrored, repeated }
+import ./grid { Edge, edges_along }
+import ./leadwork { Leadwork, radius }
+import ./vector { Vector, vector_to }
+
+// An end that's this near to the center or to a junction was meant to be on it.
+const snap_distance = 36.0
+
+// An end that's no further than this past a lead was meant to stop there.
+const overshoot = 60.0
+
+// A click, or a slip of the hand, draws nothing.
+const shortest_stroke = 50.0
+
+// The corners of a freehand line are about this far apart.
+pub const spacing = 28.0
+
+pub type Shape = freehand | straight | ring
+
+pub data Symmetry { copies: Int = 1, is_mirrored: Bool = false }
+
+pub fn Symmetry.images(self, line: Line) -> List<Line> {
+  repeated(if @is_mirrored { mirrored(line) } else { [line] }, @copies)
+}
+
+// The lead that's already there, in the form that fitting needs.
+pub type Guides { edges: List<Edge>, junctions: List<Vector> }
+
+pub fn Guides.new(leadwork: Leadwork) -> Guides {
+  var junctions = List<Vector>()
+  for point, edges in leadwork.meetings() {
+    if edges.size > 2 { junctions.push(vector_to(point)) }
+  }
+
+  Guides { edges: leadwork.edges(), junctions }
+}
+
+// The lines that a pointer's trail stands for.
+pub fn lines_from(trail: [Vector], shape: Shape, symmetry: Symmetry, guides: Guides) -> List<Line> {
+  line = shaped(trail, shape) else return []
+  images = symmetry.images(line)
+  if line.first() == line.last() { return images }
+
+  cuts = images.map(image => edges_along(image.map(spot => spot.nearest_point())))
+  List.filled_by(images.size, i => {
+    others = cuts[..i].flat_map(it => it) + cuts[i + 1..].flat_map(it => it)
+    guides.carried_on(guides.carried_on(images[i], others).reversed(), others)
+  })
+}
+
+fn shaped(trail: [Vector], shape: Shape) -> Line? {
+  (first, last) = (centered(try trail.first()), centered(try trail.last()))
+  reach = if shape == :freehand {
+    trail.map(it => (it - first).length()).max() else 0.0
+  } else {
+    (last - first).length()
+  }
+
+  if reach < shortest_stroke { return none }
+  match shape {
+    :ring => circle(first, reach)
+    :straight => straight_line(first, last)
+    :freehand => {
+      is_loop = trail.size > 8 and (last - first).length() < overshoot
+      smoothed([first].list() + trail[1..trail.size - 1] + [if is_loop { first } else { last }])
+    }
+  }
+}
+
+fn centered(spot: Vector) -> Vector {
+  if spot.length() < snap_distance { Vector {} } else { spot }
+}
+
+// A line that nearly passes through the center is moved onto it, so that its copies meet in a star.
+fn straight_line(from: Vector, to: Vector) -> Line {
+  is_diameter = from.dot(to) < 0.0 and Vector {}.distance_to_segment(from, to) < snap_distance
+  if not is_diameter { return [from, to] }
+  along = (to - from).with_length(1.0)
+  [along * from.dot(along), Vector {}, along * to.dot(along)]
+}
+
+// Evens out the tremble of a hand. A corner's neighbors only pull on it from nearby, so that a
+// quick stroke with few corners keeps its shape.
+fn smoothed(line: Line) -> Line {
+  List.filled_by(line.size, i => {
+    if i == 0 or i == line.size - 1 { return line[i] }
+    pull = (line[i - 1] + line[i + 1]) / 4.0 - line[i] / 2.0
+    line[i] + pull.with_length(min(pull.length(), spacing / 2.0))
+  })
+}
+
+// Settles the line's last end on a junction, or else runs it straight on until it crosses lead.
+fn Guides.carried_on(self, line: Line, others: [Edge]) -> Line {
+  (body, tip) = (line[..line.size - 1], line[line.size - 1])
+  if tip.length() > radius or (tip == Vector {} and not others.is_empty()) { return line }
+  if @junctions.min_by(it => (it - tip).length()) is some(junction)
+      and (junction - tip).length() < snap_distance {
+    return body + [junction]
+  }
+
+  behind = body.last_where(it => (it - tip).length() > spacing / 2.0) else return line
+  heading = (tip - behind).with_length(1.0)
+  gap = (@edges + others)
+      .filter_map(edge => tip.reach(heading, edge))
+      .filter(distance => distance > -overshoot)
+      .min_by(distance => distance.abs())
+    else return line
+
+  // It goes a little too far, to be sure of crossing. The excess is trimmed with other loose ends.
+  if gap < -4.0 { line } else { body + [tip + heading * (gap + 8.0)] }
+}
+
+// The nearest edge of lead to the spot and to each of its images, where there's one within reach.
+pub fn leads_near(leadwork: Leadwork, spot: Vector, symmetry: Symmetry) -> List<Edge> {
+  if lead_near(leadwork, spot) is none { return [] }
+  symmetry.images([spot]).filter_map(image => lead_near(leadwork, image[0]))
+}
+
+fn lead_near(leadwork: Leadwork, spot: Vector) -> Edge? {
+  nearest = try leadwork.leads.min_by(lead => spot.distance_to(lead))
+  if spot.distance_to(nearest) < overshoot { nearest } else { none }
+}

@@ -1,0 +1,69 @@
+import ./layout { Layout }
+import ./shapes { line, quarters, through }
+import ./vector { polar }
+
+fn drawn(
+  work: Leadwork,
+  trail: [(Int, Int)],
+  shape: Shape,
+  symmetry: Symmetry = Symmetry {},
+) -> Leadwork {
+  work.with_lines(lines_from(through(trail), shape, symmetry, Guides(work)))
+}
+
+fn size(work: Leadwork) -> Int { Layout(work).size() }
+
+test "a short line is carried on at both ends, as far as the next lead" {
+  work = drawn(quarters(), [(300, 300), (300, 400)], :straight)
+  expect work.leads.has(line(300, 0, 300, 953)) and size(work) == 5
+}
+
+test "a line that goes just past a lead stops at it, and one that goes well past carries on" {
+  expect size(drawn(quarters(), [(300, 400), (300, -40)], :straight)) == 5
+  expect size(drawn(quarters(), [(300, 400), (300, -100)], :straight)) == 6
+}
+
+test "an end near a junction lands on it" {
+  expect drawn(quarters(), [(980, 20), (15, 975)], :straight).leads.has(line(0, 1000, 1000, 0))
+}
+
+test "a click draws nothing" {
+  shape = each(Shape.freehand, Shape.straight, Shape.ring)
+  expect drawn(quarters(), [(300, 300)], shape) == quarters()
+  expect drawn(quarters(), [(300, 300), (310, 320)], shape) == quarters()
+}
+
+test "copies of a spoke, or of a line near the center, meet in one point" {
+  spokes = drawn(Leadwork(), [(10, -15), (100, -600)], :straight, symmetry: Symmetry { copies: 3 })
+  expect Layout(spokes).graph.neighbors.map(it => it.size) == [2; 3]
+  star = drawn(Leadwork(), [(-500, 120), (500, -80)], :straight, symmetry: Symmetry { copies: 6 })
+  expect Layout(star).graph.neighbors.map(it => it.size) == [2; 6]
+}
+
+test "a mirror doubles a line" {
+  work = drawn(Leadwork(), [(300, -200), (300, 200)], :straight, symmetry: Symmetry {
+    is_mirrored: true,
+  })
+
+  expect work.leads.map(lead => lead.from.x) == [-300, 300]
+}
+
+test "a ring that starts near the center is centered" {
+  work = drawn(Leadwork(), [(20, 10), (500, 0)], :ring)
+  expect size(work) == 2
+  expect work.leads.all(lead => vector_to(lead.from).length().is_near(500.0, 1.0))
+}
+
+test "a freehand loop that nearly closes becomes an island" {
+  trail = List.filled_by(30, i => polar(200.0, F64(i) / 30.0) + 300.0)
+  layout =
+    Layout(Leadwork().with_lines(lines_from(trail, :freehand, Symmetry {}, Guides(Leadwork()))))
+  expect layout.size() == 2 and layout.leadwork.rim == Leadwork().rim
+}
+
+test "the eraser finds the nearest lead and its copies, but never the rim" {
+  expect leads_near(quarters(), Vector { x: 500.0, y: 30.0 }, Symmetry {}) == [line(0, 0, 1000, 0)]
+  expect leads_near(quarters(), Vector { x: 500.0, y: 30.0 }, Symmetry { copies: 2 })
+    == [line(0, 0, 1000, 0), line(-1000, 0, 0, 0)]
+  expect leads_near(quarters(), Vector { x: 700.0, y: 700.0 }, Symmetry { copies: 8 }).is_empty()
+}
