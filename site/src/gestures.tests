@@ -1,5 +1,5 @@
 // Steps and questions that the page tests share. Places are in the window's own units.
-import test_tabs { BrowserTab, css }
+import test_tabs { BrowserTab, css, open_tab }
 
 const surface = ".surface"
 
@@ -84,4 +84,11 @@ pub fn drawn_neighbors(tab: BrowserTab) -> List<(Int, Int)> {
 pub fn expect_no_unisons(tab: BrowserTab) {
   notes = drawn_notes(tab)
   for (a, b) in drawn_neighbors(tab) { expect notes[a] != notes[b] }
+}
+
+// A bare window, with the straight tool in hand and no copies.
+pub fn open_bare() -> BrowserTab {
+  tab = open_tab("/")
+  for button in ["Bare", "Straight", "1 copy"] { tab.click(button) }
+  tab
 }

@@ -1,21 +1,29 @@
 // The tool that's in hand, and what the pointer is doing with it.
+import ./geometry/curves { Line }
+import ./geometry/grid { Edge }
+import ./geometry/stroke { Guides, Shape, Symmetry, leads_near, lines_from }
 import ./geometry/vector { Vector }
 import ./report { Report }
 import ./rules/notes { Note }
 import ./studio
 
-pub table Tool | label: Str | hint: Str {
-  recolor      | "Recolor"  | "Click a pane to give it the chosen note. Its chain swaps along with it."
-  lock         | "Lock"     | "Click a pane to lock its note, or to unlock it."
+pub table Tool | label: Str | shape: Shape? | hint: Str {
+  recolor      | "Recolor"  | none          | "Click a pane to give it the chosen note. Its chain swaps along with it."
+  lock         | "Lock"     | none          | "Click a pane to lock its note, or to unlock it."
+  freehand     | "Freehand" | :freehand     | "Drag across the glass. Each end runs on until it meets lead."
+  straight     | "Straight" | :straight     | "Drag a straight line. Each end runs on until it meets lead."
+  ring         | "Ring"     | :ring         | "Drag from the middle of a ring to its edge."
+  erase        | "Erase"    | none          | "Click a lead line to take it out and join its panes."
 }
 
 // A press that moves further than this before it's let go isn't a click.
 const click_slack = 70.0
 
-// `trail` has the places that the pointer has been since it was pressed.
+// `trail` has places that the pointer has passed since it was pressed.
 data Gesture { pointer_id: Int, trail: List<Vector> }
 
 pub var tool = Tool.recolor
+pub var symmetry = Symmetry { copies: 6 }
 pub var pointer: Vector? = none
 var gesture: Gesture? = none
 var chosen_note = Note.c
@@ -29,7 +37,25 @@ pub live brush = if studio.glass.palette.has(@chosen_note) {
 
 pub live hovered_pane = pane_under(@pointer)
 
+live leadwork = studio.glass.layout.leadwork
+live guides = Guides(@leadwork)
+
+// What letting go would draw, and what a click would erase.
+pub live sketch = sketch_of(@gesture, @pointer)
+pub live doomed_leads = @leadwork.stretches_through(@aimed_leads)
+
+live aimed_leads: List<Edge> = if @tool == :erase and @pointer is some(spot) {
+  leads_near(@leadwork, spot, @symmetry)
+} else {
+  []
+}
+
 fn pane_under(spot: Vector?) -> Int? { studio.glass.layout.pane_at((try spot).nearest_point()) }
+
+fn sketch_of(held: Gesture?, spot: Vector?) -> List<Line> {
+  (some(Gesture { trail, .. }), some(end), some(shape)) = (held, spot, @tool.shape) else return []
+  lines_from(trail + [end], shape, @symmetry, @guides)
+}
 
 pub fn pick_up(tool: Tool) {
   @tool = tool
@@ -41,6 +67,8 @@ pub fn choose_note(note: Note) {
   @chosen_note = note
   pick_up(:recolor)
 }
+
+pub fn set_symmetry(symmetry: Symmetry) { @symmetry = symmetry }
 
 // A second finger is ignored until the first one lifts.
 fn is_other(pointer_id: Int) -> Bool {
@@ -56,21 +84,33 @@ pub fn press(pointer_id: Int, spot: Vector) {
 pub fn move_to(pointer_id: Int, spot: Vector) {
   if is_other(pointer_id) { return }
   @pointer = spot
-  if edit @gesture is some(gesture) { gesture.trail.push(spot) }
+  if edit @gesture is some(gesture)
+      and (spot - gesture.trail[gesture.trail.size - 1]).length() >= stroke.spacing {
+    gesture.trail.push(spot)
+  }
 }
 
 pub fn release(pointer_id: Int, spot: Vector) {
   if is_other(pointer_id) { return }
-  move_to(pointer_id, spot)
+  @pointer = spot
   finished = @gesture.take() else return
-  if (spot - finished.trail[0]).length() <= click_slack { click(spot) }
+  if @tool.shape is not none {
+    draw(sketch_of(finished, spot))
+  } else if (spot - finished.trail[0]).length() <= click_slack {
+    click()
+  }
 }
 
-fn click(spot: Vector) {
-  pane = pane_under(spot) else return
-  match @tool {
-    :recolor => studio.recolor(pane, @brush)
-    :lock => studio.toggle_lock(pane)
+fn draw(lines: [Line]) {
+  if lines.is_empty() { studio.tell(Report {}) } else { studio.add_lead(lines) }
+}
+
+fn click() {
+  match (@tool, @hovered_pane) {
+    (:recolor, some(pane)) => studio.recolor(pane, @brush)
+    (:lock, some(pane)) => studio.toggle_lock(pane)
+    (:erase, _) => studio.remove_lead(@doomed_leads)
+    else => {}
   }
 }
 

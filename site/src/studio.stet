@@ -1,5 +1,8 @@
 // The window that's being worked on, and every change that can be made to it.
 import extra/undo
+import ./geometry/curves { Line }
+import ./geometry/grid { Edge }
+import ./geometry/leadwork { Leadwork }
 import ./geometry/patterns { Pattern }
 import ./report { Report }
 import ./rules/glass { Glass }
@@ -62,4 +65,29 @@ pub fn toggle_lock(pane: Int) {
   }
 
   keep(changed, Report { text })
+}
+
+pub fn add_lead(lines: [Line]) {
+  leadwork = @glass.layout.leadwork
+  if lines.sum(line => line.size) > refit.most_edges {
+    return tell(report.of_refusal(:too_intricate))
+  }
+
+  recut(
+    leadwork.with_lines(lines),
+    if_unchanged: "That line cut no glass that's wide enough to keep.",
+  )
+}
+
+pub fn remove_lead(leads: [Edge]) {
+  recut(@glass.layout.leadwork.without(leads), if_unchanged: "There's no lead there to take out.")
+}
+
+fn recut(take leadwork: Leadwork, if_unchanged: Str) {
+  if leadwork == @glass.layout.leadwork { return tell(Report { text: if_unchanged }) }
+  changed = refit.recut(@glass, leadwork, fresh_seed()) catch refusal {
+    return tell(report.of_refusal(refusal))
+  }
+
+  keep(changed, Report { text: "The window has {changed.size().with_noun("pane", "panes")}." })
 }

@@ -12,6 +12,10 @@ path { fill: none; stroke-linecap: round; stroke-linejoin: round }
 .swapped .veil { fill: rgb(11 6 24 / 0.4) }
 .refused .veil { fill: rgb(11 6 24 / 0.7) }
 
+.sketch-shadow { stroke: #15121a; stroke-width: 18 }
+.sketch { stroke: #fff; stroke-width: 8 }
+.doomed { stroke: #fff; stroke-width: 16 }
+
 .padlock circle { fill: #15121a; stroke: var(--sunlight); stroke-width: 4 }
 .padlock path { stroke: var(--sunlight); stroke-width: 6 }
 .padlock rect { fill: var(--sunlight) }

@@ -1,8 +1,9 @@
-// What's drawn over the glass to explain it: chains, padlocks and the pane under the pointer.
+// What's drawn over the glass to explain it: chains, padlocks, and what the tool is about to do.
 import ../hand
 import ../rules/glass { Swap }
 import ../studio
 import ./frame
+import ./paths { path_along, path_through }
 
 // The swap that a click would make.
 live preview = preview_at(hand.hovered_pane)
@@ -26,6 +27,17 @@ pub view Marks() {
     </g>
   }
   for pane in studio.glass.locked_panes() { <Padlock pane={pane}/> }
+  <Sketch/>
+}
+
+view Sketch() {
+  live path = hand.sketch.map(line => path_through(line)).join("")
+
+  if not @path.is_empty() {
+    <path class="sketch-shadow" d={@path}/>
+    <path class="sketch" d={@path}/>
+  }
+  if not hand.doomed_leads.is_empty() { <path class="doomed" d={path_along(hand.doomed_leads)}/> }
 }
 
 // The veil is the whole window with the chain's panes cut out of it.

@@ -1,4 +1,5 @@
 // Shapes, written as an SVG path's `d`.
+import ../geometry/curves { Line }
 import ../geometry/grid { Edge, Point }
 
 // The pen is only lifted where an edge doesn't begin at the end of the one before.
@@ -11,4 +12,8 @@ pub fn path_along(edges: [Edge]) -> Text {
   }
 
   path
+}
+
+pub fn path_through(line: Line) -> Text {
+  "M" + line.map(spot => "{spot.x.to_fixed(0)} {spot.y.to_fixed(0)}").join("L")
 }

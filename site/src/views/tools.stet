@@ -1,5 +1,6 @@
 // The tools, with Undo and Redo.
 import icons { Icon }
+import ../geometry/stroke { Symmetry }
 import ../hand { Tool }
 import ../studio
 
@@ -24,12 +25,47 @@ pub view Tools() {
         </button>
       }
     </div>
+    <SymmetryChoice/>
   </section>
+}
+
+view SymmetryChoice() {
+  live symmetry = hand.symmetry
+
+  <div
+    class="choices symmetry"
+    class.idle={hand.tool is :recolor | :lock}
+    role="group"
+    aria-label="Copies of each lead line"
+  >
+    <span>"Copies"</span>
+    for copies in [1, 2, 3, 4, 6, 8] {
+      <button
+        class="small"
+        aria-label={copies.with_noun("copy", "copies")}
+        aria-pressed={@symmetry.copies == copies}
+        on.click={hand.set_symmetry(Symmetry { ..@symmetry, copies })}
+      >
+        "{copies}"
+      </button>
+    }
+    <button
+      class="small mirror"
+      aria-pressed={@symmetry.is_mirrored}
+      on.click={hand.set_symmetry(Symmetry { ..@symmetry, is_mirrored: not @symmetry.is_mirrored })}
+    >
+      "Mirror"
+    </button>
+  </div>
 }
 
 view ToolIcon(tool: Tool) {
   match tool {
     :recolor => <Icon name={icons.paint_bucket}/>
     :lock => <Icon name={icons.lock}/>
+    :freehand => <Icon name={icons.spline}/>
+    :straight => <Icon name={icons.slash}/>
+    :ring => <Icon name={icons.circle}/>
+    :erase => <Icon name={icons.eraser}/>
   }
 }

@@ -3,6 +3,8 @@
   aspect-ratio: 1;
   border-radius: 50%;
   isolation: isolate;
+  user-select: none;
+  -webkit-tap-highlight-color: transparent;
   box-shadow: 0 0 120px 10px rgb(255 170 90 / 0.12), 0 10px 40px #000;
 }
 
@@ -16,6 +18,7 @@ svg {
 }
 
 .surface { pointer-events: auto; border-radius: 50%; cursor: pointer; touch-action: manipulation }
+.surface.drawing { cursor: crosshair; touch-action: none }
 
 .pane.rippling { transition: fill 0.3s }
 

@@ -22,6 +22,7 @@ pub view RoundWindow() {
 view Surface() {
   <svg
     class="surface"
+    class.drawing={hand.tool.shape is not none}
     viewBox={view_box}
     role="application"
     aria-label="The window"
