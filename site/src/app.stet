@@ -1,7 +1,7 @@
 import ./geometry/patterns { Pattern }
 import ./hand
 import ./studio
-import ./views/palette { PaletteBench }
+import ./views/palette { PalettePicker, Swatches }
 import ./views/tools { Tools }
 import ./views/transport { Transport }
 import ./views/window { RoundWindow }
@@ -19,7 +19,8 @@ view Page() {
     <div class="bench">
       <Transport/>
       <Tools/>
-      <PaletteBench/>
+      <Swatches/>
+      <PalettePicker/>
       <section aria-label="Start from">
         <header><h2>"Start from"</h2></header>
         <div class="choices">

@@ -92,3 +92,17 @@ pub fn open_bare() -> BrowserTab {
   for button in ["Bare", "Straight", "1 copy"] { tab.click(button) }
   tab
 }
+
+// Three upright stripes, with C, G and C from left to right. The middle one is 600 wide.
+pub fn open_stripes() -> BrowserTab {
+  tab = open_bare()
+  for x in [-300, 300] { drag(tab, [(x, -300), (x, 300)]) }
+  for (x, note) in [(0, "G"), (-600, "C"), (600, "C")] {
+    tab.click("Recolor with {note}")
+    click_at(tab, x, 0)
+  }
+
+  tab
+}
+
+pub fn stripe_notes(tab: BrowserTab) -> List<Text> { [-600, 0, 600].map(x => note_at(tab, x, 0)) }

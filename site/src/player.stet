@@ -1,6 +1,7 @@
 // The sunbeam: where it is, and whether it's shining.
 import ./audio/synth { Beam }
 import ./geometry/sweep { step_at }
+import ./rules/notes { Note }
 import ./rules/score { Tone, score_of }
 import ./speaker
 import ./studio
@@ -60,4 +61,10 @@ task send_beam {
 
 fn aim() {
   speaker.send(:aim(Beam { turns: @turns, speed: @speed, is_lit: @is_lit }))
+}
+
+// Lets someone hear a note that they've picked, in the middle octave.
+pub fn try_note(note: Note) {
+  speaker.switch_on()
+  if not @is_lit { speaker.send(:ring(12 + Int(note))) }
 }

@@ -6,7 +6,7 @@ import ./geometry/leadwork { Leadwork }
 import ./geometry/patterns { Pattern }
 import ./report { Report }
 import ./rules/glass { Glass }
-import ./rules/notes { Note, Scale }
+import ./rules/notes { Note, Palette, Scale, palette_of }
 import ./rules/refit
 
 pub var glass = refit.glaze(Pattern.rose.leadwork(), Scale.morning.palette(), 1)
@@ -90,4 +90,38 @@ fn recut(take leadwork: Leadwork, if_unchanged: Str) {
   }
 
   keep(changed, Report { text: "The window has {changed.size().with_noun("pane", "panes")}." })
+}
+
+pub fn shuffle() {
+  changed = refit.shuffle(@glass, fresh_seed()) catch refusal {
+    return tell(report.of_refusal(refusal))
+  }
+
+  keep(changed, Report { text: "The unlocked panes are colored afresh, over the same rhythm." })
+}
+
+pub fn retune(palette: Palette) {
+  changed = refit.retune(@glass, palette, fresh_seed()) catch refusal {
+    return tell(report.of_refusal(refusal))
+  }
+
+  keep(changed, Report { text: "The palette is {palette.map(note => note.label).join(" ")}." })
+}
+
+// Puts a note in the palette, or takes it out.
+pub fn toggle_note(note: Note) {
+  is_in = @glass.palette.has(note)
+  wanted = if is_in {
+    @glass.palette.filter(other => other != note)
+  } else {
+    @glass.palette + [note]
+  }
+
+  if palette_of(wanted) is some(palette) {
+    retune(palette)
+  } else if is_in {
+    tell(report.refused("A palette needs five notes. Add another before taking {note.label} out."))
+  } else {
+    tell(report.refused("A palette holds six notes. Take one out to make room for {note.label}."))
+  }
 }

@@ -1,10 +1,18 @@
-// The palette's notes, one of which is on the brush.
+// The palette: its notes, one of which is on the brush, and the keyboard that they're picked from.
+import icons { Icon }
 import ../hand
+import ../player
+import ../rules/notes { Note, Scale }
 import ../studio
 
-pub view PaletteBench() {
-  <section aria-label="Notes">
-    <header><h2>"Notes"</h2></header>
+pub view Swatches() {
+  <section aria-label="Recolor with">
+    <header>
+      <h2>"Recolor with"</h2>
+      <button class="ghost small" on.click={studio.shuffle()}>
+        <Icon name={icons.shuffle}/>"Shuffle"
+      </button>
+    </header>
     <div class="choices">
       for note in studio.glass.palette key note.name {
         <button
@@ -12,11 +20,50 @@ pub view PaletteBench() {
           aria-label="Recolor with {note.label}"
           aria-pressed={hand.tool == :recolor and hand.brush == note}
           style.--glass={note.color}
-          on.click={hand.choose_note(note)}
+          on.click={
+            hand.choose_note(note)
+            player.try_note(note)
+          }
         >
           <span>{note.label}</span>
         </button>
       }
     </div>
   </section>
+}
+
+pub view PalettePicker() {
+  <section aria-label="Palette">
+    <header><h2>"Palette"</h2><small class="muted">"Pick five or six notes"</small></header>
+    <div class="piano">
+      for note in Note.all key note.name { <PianoKey note={note}/> }
+    </div>
+    <div class="choices">
+      for scale in Scale.all {
+        <button
+          class="small scale"
+          aria-pressed={studio.glass.palette == scale.palette()}
+          on.click={studio.retune(scale.palette())}
+        >
+          {scale.label}
+        </button>
+      }
+    </div>
+  </section>
+}
+
+view PianoKey(note: Note) {
+  <button
+    class="plain key"
+    class.black={note is :c_sharp | :e_flat | :f_sharp | :a_flat | :b_flat}
+    aria-label="{note.label} in the palette"
+    aria-pressed={studio.glass.palette.has(note)}
+    style.--glass={note.color}
+    on.click={
+      studio.toggle_note(note)
+      player.try_note(note)
+    }
+  >
+    <span>{note.label}</span>
+  </button>
 }
