@@ -31,8 +31,7 @@ h1 span { display: block; font-size: 0.7em; font-style: italic; color: var(--mut
 .stage {
   grid-area: stage;
   display: grid;
-  grid-template-columns: min(100%, max(22rem, 100dvh - 13.5rem));
-  justify-content: center;
+  grid-template-columns: minmax(0, 1fr);
   align-content: start;
   gap: 0.6rem;
 }

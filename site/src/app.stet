@@ -2,6 +2,7 @@ import ./geometry/patterns { Pattern }
 import ./hand
 import ./studio
 import ./views/palette { PalettePicker, Swatches }
+import ./views/roll { PianoRoll }
 import ./views/tools { Tools }
 import ./views/transport { Transport }
 import ./views/window { RoundWindow }
@@ -15,6 +16,7 @@ view Page() {
     <div class="stage">
       <RoundWindow/>
       <Caption/>
+      <PianoRoll/>
     </div>
     <div class="bench">
       <Transport/>

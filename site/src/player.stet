@@ -11,7 +11,7 @@ pub var turns_a_minute = 3
 pub var turns = 0.0
 
 // While someone drags the beam, it shines where they hold it.
-var is_held = false
+pub var is_held = false
 
 pub live is_lit = @is_playing or @is_held
 pub live score = score_of(studio.glass)
@@ -25,6 +25,18 @@ pub fn play_or_pause() {
 }
 
 pub fn set_speed(turns_a_minute: Int) { @turns_a_minute = turns_a_minute }
+
+pub fn hold_beam() {
+  speaker.switch_on()
+  @is_held = true
+}
+
+pub fn let_go_of_beam() { @is_held = false }
+
+pub fn place_beam(turns: F64) {
+  @turns = turns.floor_mod(1.0)
+  if speaker.is_on { aim() }
+}
 
 // A hidden tab gets no frames while the music goes on, so a long gap counts in full.
 task move_beam {

@@ -1,5 +1,7 @@
 .window {
   position: relative;
+  width: min(100%, max(22rem, 100dvh - 14rem));
+  margin: 0 auto;
   aspect-ratio: 1;
   border-radius: 50%;
   isolation: isolate;

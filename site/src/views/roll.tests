@@ -1,0 +1,49 @@
+import test_tabs { BrowserTab, css }
+import ../gestures { click_at, corners_of, open_stripes, pane_drawn_at }
+
+with test_tabs
+
+fn ribbon(tab: BrowserTab, x: Int, name: Str) -> Text {
+  tab.attribute(css(".ribbon[data-pane='{pane_drawn_at(tab, x, 0)}']"), name) else ""
+}
+
+fn lit(tab: BrowserTab, note: Str) -> Text? {
+  tab.attribute(css(".lit[data-note='{note}']"), "data-width")
+}
+
+test "a ribbon spans the steps at which its pane sounds, and is thickest where that's widest" {
+  tab = open_stripes()
+  [corners] = corners_of(ribbon(tab, 600, "d")) else panic("the right stripe sounds once")
+
+  // The stripe's corners are asin(0.3) = 17.5 degrees from the top and the bottom.
+  steps = corners.map(corner => corner.0)
+  expect steps.min() == 35.0 and steps.max() == 325.0
+
+  // It's 700 wide at three o'clock, and 9 × √0.7 is 7.5.
+  expect corners.has((180.0, 7.5)) and corners.map(corner => corner.1).max() == 7.5
+}
+
+test "recoloring moves ribbons to their new pitches, and leaves their shapes alone" {
+  tab = open_stripes()
+  shapes = [-600, 0, 600].map(x => ribbon(tab, x, "d"))
+
+  // The middle is the low G, 7 semitones up from 115. The sides are middle C, which is 12.
+  expect ribbon(tab, 0, "style").contains(" 94px") and ribbon(tab, 600, "style").contains(" 79px")
+  click_at(tab, 0, 0)
+  expect ribbon(tab, 0, "style").contains(" 115px") and ribbon(tab, 600, "style").contains(" 58px")
+  expect [-600, 0, 600].map(x => ribbon(tab, x, "d")) == shapes
+}
+
+test "holding the roll shines the beam there, on panes of the right widths, until it's let go" {
+  tab = open_stripes()
+  roll = css(".roll")
+  tab.point_at(roll, tab.bounding_box(roll).width / 4.0, 20.0)
+  tab.pointer_down()
+  expect tab.count(css(".lit")) == 2 and lit(tab, "G") == "300" and lit(tab, "C") == "700"
+  tab.point_at(roll, -20.0, 20.0)
+  expect tab.count(css(".lit")) == 1 and lit(tab, "G") == "1000"
+  tab.pointer_up()
+  expect tab.count(css(".lit")) == 0
+  tab.press_in(roll, "left")
+  expect tab.attribute(roll, "aria-valuenow") == "352"
+}
