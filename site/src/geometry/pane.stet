@@ -39,6 +39,15 @@ pub fn Pane.center_of_mass(self) -> Vector {
   moment / (6.0 * @area())
 }
 
+// How far the glass is from the window's center, as a root mean square.
+pub fn Pane.distance(self) -> Int {
+  moment = @edges.sum(edge => {
+    (from, to) = (vector_to(edge.from), vector_to(edge.to))
+    from.cross(to) * (from.dot(from) + from.dot(to) + to.dot(to))
+  })
+  (moment / (12.0 * @area())).sqrt().to_int_clamped()
+}
+
 // The middle of each stretch of glass along a few rows across the pane.
 fn Pane.row_middles(self) -> List<Point> {
   rows = 9

@@ -9,3 +9,10 @@ test "the rose has every pane that it was drawn with" {
 test "every pattern's lead meets only at its ends" {
   for pattern in Pattern.all { expect snap.is_flat(pattern.leadwork().edges()) }
 }
+
+test "the rose's twelve arches, which each go round a leaf, are equally far out" {
+  layout = Layout(Pattern.rose.leadwork())
+  arches =
+    List.filled_by(12, i => layout.pane_at(polar(850.0, F64(i) / 12.0).nearest_point()) else -1)
+  expect arches.all(arch => (layout.distances[arch] - layout.distances[arches[0]]).abs() <= 1)
+}

@@ -1,8 +1,6 @@
 // The music that a window makes. Its lead decides when each pane sounds, how loudly and in which
 // octave. Its colors decide only the notes.
-import ../geometry/grid { Point }
 import ../geometry/sweep { steps_per_turn }
-import ../geometry/vector { vector_to }
 import ./glass { Glass }
 
 // Pitches count semitones from the C below middle C, for three octaves.
@@ -14,17 +12,16 @@ pub data Tone { pane: Int, width: Int, pitch: Int }
 pub type Score = List<List<Tone>>
 
 // The middle of the window is low, and its edge is high.
-pub fn octave_at(heart: Point) -> Int {
+fn octave_at(distance: Int) -> Int {
   claim 0 <= result <= 2
 
-  distance = vector_to(heart).length()
-  if distance < 330.0 { 0 } else if distance < 760.0 { 1 } else { 2 }
+  if distance < 480 { 0 } else if distance < 790 { 1 } else { 2 }
 }
 
 pub fn pitch_of(glass: Glass, pane: Int) -> Int {
   claim 0 <= result < pitch_count and result % 12 == Int(glass.notes[pane])
 
-  12 * octave_at(glass.layout.hearts[pane]) + Int(glass.notes[pane])
+  12 * octave_at(glass.layout.distances[pane]) + Int(glass.notes[pane])
 }
 
 // Every pane that the beam touches sounds its own note, and no other pane sounds.

@@ -27,10 +27,10 @@ test "recoloring moves ribbons to their new pitches, and leaves their shapes alo
   tab = open_stripes()
   shapes = [-600, 0, 600].map(x => ribbon(tab, x, "d"))
 
-  // The middle is the low G, 7 semitones up from 115. The sides are middle C, which is 12.
-  expect ribbon(tab, 0, "style").contains(" 94px") and ribbon(tab, 600, "style").contains(" 79px")
+  // All are in the middle octave, whose C is drawn at 79. G is 7 semitones of 3 above that.
+  expect ribbon(tab, 0, "style").contains(" 58px") and ribbon(tab, 600, "style").contains(" 79px")
   click_at(tab, 0, 0)
-  expect ribbon(tab, 0, "style").contains(" 115px") and ribbon(tab, 600, "style").contains(" 58px")
+  expect ribbon(tab, 0, "style").contains(" 79px") and ribbon(tab, 600, "style").contains(" 58px")
   expect [-600, 0, 600].map(x => ribbon(tab, x, "d")) == shapes
 }
 
