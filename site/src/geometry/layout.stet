@@ -22,7 +22,9 @@ pub type Layout {
   pub readonly graph: Graph,
   pub readonly sweep: List<List<Touch>>,
 }
-  claim @hearts.size == @panes.size and @distances.size == @panes.size and @graph.size() == @panes.size
+  claim @hearts.size == @panes.size
+    and @distances.size == @panes.size
+    and @graph.size() == @panes.size
   claim is_sweep_of(@sweep, @panes.size)
   // The graph joins all the panes that share an edge, and no others.
   claim every a in 0..@panes.size {
@@ -35,7 +37,14 @@ pub fn Layout.new(take leadwork: Leadwork) -> Layout {
   panes = trace_panes(leadwork.edges())
   hearts = panes.map(pane => pane.heart())
   distances = panes.map(pane => pane.distance())
-  Layout { leadwork, hearts, distances, graph: neighbors_of(panes), sweep: sweep_over(panes), panes }
+  Layout {
+    leadwork,
+    hearts,
+    distances,
+    graph: neighbors_of(panes),
+    sweep: sweep_over(panes),
+    panes,
+  }
 }
 
 pub fn Layout.size(self) -> Size { @panes.size }

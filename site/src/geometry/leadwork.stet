@@ -2,9 +2,9 @@
 // hangs loose, and every pane that they enclose is big enough to see.
 import ./grid { Edge, Point, edge_between, edges_along, edges_around, encloses }
 import ./pane { Pane }
-import ./snap { junctions_of, snap_to }
+import ./snap { is_flat, junctions_of, snap_to }
 import ./trace { trace_panes }
-import ./vector { Vector, polar }
+import ./vector { Vector, polar, vector_to }
 
 pub const radius = 1000.0
 const rim_corners = 96
@@ -16,6 +16,22 @@ pub fn Leadwork.new() -> Leadwork {
   corners =
     List.filled_by(rim_corners, i => polar(radius, F64(i) / F64(rim_corners)).nearest_point())
   Leadwork { rim: edges_around(corners).map(undirected).sorted(), leads: [] }
+}
+
+// Accepts edges from outside, but only if they could have been drawn here.
+pub fn Leadwork.of(rim: [Edge], leads: [Edge]) -> Leadwork? {
+  work = Leadwork { rim: rim.map(undirected).sorted(), leads: leads.map(undirected).sorted() }
+  corners = work.edges().flat_map(edge => [edge.from, edge.to])
+  if corners.any(corner => vector_to(corner).length() > 1.02 * radius) { return none }
+  if not is_flat(work.edges()) { return none }
+
+  [disc] = trace_panes(work.rim) else return none
+  is_round = disc.area() > 3.1 * radius * radius
+  if is_round and inside(work.rim, work.leads) == work.leads and work.tidied() == work {
+    work
+  } else {
+    none
+  }
 }
 
 fn undirected(edge: Edge) -> Edge { edge_between(edge.from, edge.to) }

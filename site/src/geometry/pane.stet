@@ -45,6 +45,7 @@ pub fn Pane.distance(self) -> Int {
     (from, to) = (vector_to(edge.from), vector_to(edge.to))
     from.cross(to) * (from.dot(from) + from.dot(to) + to.dot(to))
   })
+
   (moment / (12.0 * @area())).sqrt().to_int_clamped()
 }
 

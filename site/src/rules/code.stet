@@ -1,0 +1,113 @@
+// A window written as text, to be saved or put in a link. The text is base64 of a list of numbers:
+// a version, the rim, the leads, the palette, and each pane's note and lock in the order of
+// tracing.
+import codec
+import leb128
+import ../geometry/grid { Edge, Point, edge_between }
+import ../geometry/layout { Layout }
+import ../geometry/leadwork { Leadwork }
+import ./glass { Glass }
+import ./notes { Note, palette_of }
+import ./refit { most_edges, most_panes }
+
+const version = 1
+
+// No number in a true code is larger, and a sum of them can't overflow.
+const largest_number = most_edges
+
+pub fn encode(glass: Glass) -> Text {
+  leadwork = glass.layout.leadwork
+  var numbers: List<Int> = [version]
+  put_edges(edit numbers, leadwork.rim)
+  put_edges(edit numbers, leadwork.leads)
+  numbers.push(glass.palette.size)
+  for note in glass.palette { numbers.push(Int(note)) }
+  for pane, note in glass.notes {
+    numbers.push(2 * Int(note) + (if glass.locks[pane] { 1 } else { 0 }))
+  }
+
+  var bytes = List<u8>()
+  for number in numbers { leb128.put_signed(edit bytes, number) }
+  codec.base64_url(bytes)
+}
+
+// Edges are joined into strands, so that most take only a short step from the point before.
+fn put_edges(edit numbers: List<Int>, edges: [Edge]) {
+  strands = strands_of(edges)
+  numbers.push(strands.size)
+  for strand in strands {
+    numbers.extend([strand.size - 1, strand[0].x, strand[0].y])
+    for i in 1..strand.size {
+      numbers.extend([strand[i].x - strand[i - 1].x, strand[i].y - strand[i - 1].y])
+    }
+  }
+}
+
+fn strands_of(edges: [Edge]) -> List<List<Point>> {
+  var exits = Map<Point, List<Point>>()
+  for edge in edges {
+    exits.get_or_insert(edge.from, []).push(edge.to)
+    exits.get_or_insert(edge.to, []).push(edge.from)
+  }
+
+  var strands = List<List<Point>>()
+  for start in exits.keys() {
+    while not exits[start].is_empty() {
+      var strand: List<Point> = [start], at = start
+      while exits[at].pop() is some(next) {
+        exits[next].retain(other => other != at)
+        strand.push(next)
+        at = next
+      }
+
+      strands.push(strand)
+    }
+  }
+
+  strands
+}
+
+// Gives none for text that's damaged, or that describes a window that breaks a rule.
+pub fn decode(code: Str) -> Glass? {
+  var reader = Reader { bytes: try codec.from_base64_exact(code, codec.base64_url_safe) }
+  if reader.number() != version { return none }
+  rim = try reader.edges()
+  leads = try reader.edges()
+  if rim.size + leads.size > most_edges { return none }
+  layout = Frozen.of(Layout(try Leadwork.of(rim, leads)))
+  if layout.panes.size > most_panes { return none }
+
+  var picked = List<Note>(), notes = List<Note>(), locks = List<Bool>()
+  for _ in 0..try reader.number() { picked.push(try Note.all.get(try reader.number())) }
+  while not reader.is_done() {
+    number = try reader.number()
+    notes.push(try Note.all.get(number.floor_div(2)))
+    locks.push(number % 2 == 1)
+  }
+
+  Glass.of(layout, try palette_of(picked), notes, locks)
+}
+
+type Reader { bytes: List<u8>, at: Int = 0 }
+
+fn Reader.is_done(self) -> Bool { @at >= @bytes.size }
+
+fn Reader.number(edit self) -> Int? {
+  number = try leb128.read_signed(@bytes, edit @at)
+  if -largest_number <= number <= largest_number { number } else { none }
+}
+
+fn Reader.edges(edit self) -> List<Edge>? {
+  var edges = List<Edge>()
+  for _ in 0..try @number() {
+    steps = try @number()
+    var at = Point { x: try @number(), y: try @number() }
+    for _ in 0..steps {
+      next = Point { x: at.x + (try @number()), y: at.y + (try @number()) }
+      edges.push(edge_between(at, next))
+      at = next
+    }
+  }
+
+  edges
+}
