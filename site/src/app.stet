@@ -1,11 +1,15 @@
-import ./geometry/patterns { Pattern }
+import site
 import ./hand
 import ./studio
 import ./views/palette { PalettePicker, Swatches }
 import ./views/roll { PianoRoll }
+import ./views/shelf { Shelf }
 import ./views/tools { Tools }
 import ./views/transport { Transport }
 import ./views/window { RoundWindow }
+
+// The built page works in any folder of a site.
+const config = site.Config { base: "./" }
 
 view Page() {
   <main class="nave dark">
@@ -23,14 +27,7 @@ view Page() {
       <Tools/>
       <Swatches/>
       <PalettePicker/>
-      <section aria-label="Start from">
-        <header><h2>"Start from"</h2></header>
-        <div class="choices">
-          for pattern in Pattern.all {
-            <button on.click={studio.start_from(pattern)}>{pattern.label}</button>
-          }
-        </div>
-      </section>
+      <Shelf/>
     </div>
   </main>
 }

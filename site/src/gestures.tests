@@ -1,5 +1,6 @@
 // Steps and questions that the page tests share. Places are in the window's own units.
 import test_tabs { BrowserTab, css, open_tab }
+import ./rules/windows { striped_code }
 
 const surface = ".surface"
 
@@ -106,3 +107,10 @@ pub fn open_stripes() -> BrowserTab {
 }
 
 pub fn stripe_notes(tab: BrowserTab) -> List<Text> { [-600, 0, 600].map(x => note_at(tab, x, 0)) }
+
+// Five stripes in C, G, D, E and A, which are centered on -800, -400, 0, 400 and 800. G is locked.
+pub fn open_five_stripes() -> BrowserTab { open_tab("/#{striped_code}") }
+
+pub fn five_notes(tab: BrowserTab) -> Text {
+  [-800, -400, 0, 400, 800].map(x => note_at(tab, x, 0)).join(" ")
+}

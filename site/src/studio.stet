@@ -4,12 +4,13 @@ import ./geometry/curves { Line }
 import ./geometry/grid { Edge }
 import ./geometry/leadwork { Leadwork }
 import ./geometry/patterns { Pattern }
+import ./keeping
 import ./report { Report }
 import ./rules/glass { Glass }
 import ./rules/notes { Note, Palette, Scale, palette_of }
 import ./rules/refit
 
-pub var glass = refit.glaze(Pattern.rose.leadwork(), Scale.morning.palette(), 1)
+pub var glass = keeping.saved_glass() else first_window()
 pub var last_report = Report {}
 
 // This counts reports, so that the same one given twice is animated twice.
@@ -25,23 +26,41 @@ pub fn tell(take news: Report) {
   @report_number += 1
 }
 
+fn first_window() -> Glass {
+  refit.glaze(Pattern.rose.leadwork(), Scale.morning.palette(), 1)
+}
+
+fn fresh_seed() -> Int { Random.below(1_000_000) }
+
+// Makes a change as one step that can be undone, and saves it.
 fn keep(take changed: Glass, take news: Report) {
   if changed != @glass {
     @history.record(@glass)
     @glass = changed
+    keeping.save(@glass)
   }
 
   tell(news)
 }
 
-fn fresh_seed() -> Int { Random.below(1_000_000) }
+// Shows a window from elsewhere, without saving it.
+pub fn open(take other: Glass, text: Str) {
+  if other == @glass { return }
+  @history.record(@glass)
+  @glass = other
+  tell(Report { text })
+}
 
 pub fn step_back() {
-  if @history.undo(edit @glass) { tell(Report { text: "Undone." }) }
+  if not @history.undo(edit @glass) { return }
+  keeping.save(@glass)
+  tell(Report { text: "Undone." })
 }
 
 pub fn step_forward() {
-  if @history.redo(edit @glass) { tell(Report { text: "Redone." }) }
+  if not @history.redo(edit @glass) { return }
+  keeping.save(@glass)
+  tell(Report { text: "Redone." })
 }
 
 pub fn start_from(pattern: Pattern) {

@@ -31,8 +31,9 @@ pub fn left_to_right(glass: Glass) -> List<Note> {
 }
 
 // The stripes in C, G, D, E and A with the G locked, as the first version of the page wrote them.
-pub const striped_code = "AQHoAJh4AALBAAfCAArAAA_AABM-Fz4bOx86IzgmNSkyLTAwLTIpCQYsIDgjOh87Gz4XPhM7DgUBwAAK"
-  + "wgAHwQACwQB-wgB5wAB2BX87cj5tPmk7ZTphOF0sYAl6MlcwUy1QKU4mSyNIH0YbRRdCE0IPQApAB75_"
-  + "Ar9_fr9_eb5_dkBxQG1CaUJlRWFGXUhaS1dOU1BQU05Xd3pUYEhdRmFFZUJpQm1Fcnt_QHa-f3m_f36_"
-  + "fwK-fwdACnsBRQ5CE0IXRRtGH0gjVCB3Bk4pUC1TMFcyWjVdOGE6ZTtpPm0-ccAAdsAAecIAfsEABAGo"
-  + "e-F5AL4MAbh-rHgAqA8ByAGseACoDwHYBOF5AL4MBQACBAcJAA8ECBI"
+pub const striped_code =
+  "AQHoAJh4AALBAAfCAArAAA_AABM-Fz4bOx86IzgmNSkyLTAwLTIpCQYsIDgjOh87Gz4XPhM7DgUBwAAK"
+    + "wgAHwQACwQB-wgB5wAB2BX87cj5tPmk7ZTphOF0sYAl6MlcwUy1QKU4mSyNIH0YbRRdCE0IPQApAB75_"
+    + "Ar9_fr9_eb5_dkBxQG1CaUJlRWFGXUhaS1dOU1BQU05Xd3pUYEhdRmFFZUJpQm1Fcnt_QHa-f3m_f36_"
+    + "fwK-fwdACnsBRQ5CE0IXRRtGH0gjVCB3Bk4pUC1TMFcyWjVdOGE6ZTtpPm0-ccAAdsAAecIAfsEABAGo"
+    + "e-F5AL4MAbh-rHgAqA8ByAGseACoDwHYBOF5AL4MBQACBAcJAA8ECBI"

@@ -1,0 +1,48 @@
+// Keeps the window in the browser between visits, and shares it by a link.
+import browser
+import router
+import storage
+import ./report { Report }
+import ./rules/code
+import ./rules/glass { Glass }
+import ./studio
+
+live saved = storage.slot("stained-glass-window", "", on.outside_change: follow_other_tab())
+
+pub fn saved_glass() -> Glass? { code.decode(@saved.value) }
+
+pub fn save(glass: Glass) {
+  @saved.set(code.encode(glass))
+
+  // Otherwise a reload would bring back the link's window in place of this one.
+  if not router.fragment().is_empty() { router.replace("/") }
+}
+
+fn follow_other_tab() {
+  if saved_glass() is some(glass) {
+    studio.open(glass, "This window was changed in another tab.")
+  }
+}
+
+// Looking at a friend's window doesn't replace one's own until something is changed.
+task open_link {
+  restart on router.fragment()
+
+  if router.fragment().is_empty() { return }
+  if code.decode(router.fragment()) is some(glass) {
+    studio.open(glass, "This window came from a link. Undo goes back to your own.")
+  } else {
+    studio.tell(report.refused("That link is damaged or cut short, so this is your own window."))
+  }
+}
+
+pub action copy_link() {
+  skip if running
+
+  link = "{window.location.origin}{window.location.pathname}#{code.encode(studio.glass)}"
+  if await Clipboard.write(link) {
+    studio.tell(Report { text: "Copied a link to this window." })
+  } else {
+    studio.tell(report.refused("This browser wouldn't copy the link."))
+  }
+}

@@ -1,0 +1,21 @@
+// Windows to start from, and ways to take this one away.
+import icons { Icon }
+import ../geometry/patterns { Pattern }
+import ../keeping
+import ../studio
+
+pub view Shelf() {
+  <section aria-label="Start from">
+    <header><h2>"Start from"</h2></header>
+    <div class="choices">
+      for pattern in Pattern.all {
+        <button on.click={studio.start_from(pattern)}>{pattern.label}</button>
+      }
+    </div>
+  </section>
+  <footer class="choices">
+    <button class="ghost small" on.click={keeping.copy_link()}>
+      <Icon name={icons.link}/>"Copy link"
+    </button>
+  </footer>
+}
