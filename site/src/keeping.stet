@@ -1,7 +1,10 @@
-// Keeps the window in the browser between visits, and shares it by a link.
+// Keeps the window in the browser between visits, and shares it as a link or a recording.
 import browser
 import router
 import storage
+import worker
+import ./audio/recording { record }
+import ./player
 import ./report { Report }
 import ./rules/code
 import ./rules/glass { Glass }
@@ -45,4 +48,15 @@ pub action copy_link() {
   } else {
     studio.tell(report.refused("This browser wouldn't copy the link."))
   }
+}
+
+pub action download_sound() {
+  skip if running
+
+  (score, turns_a_minute) = (copy player.score, player.turns_a_minute)
+  file = await worker.run(() => record(score, turns_a_minute))
+    else return studio.tell(report.refused("The recording couldn't be made."))
+
+  Files.download(File([Uint8Array(file)], "stained-glass.wav", type: "audio/wav"))
+  studio.tell(Report { text: "Recorded one turn of the beam." })
 }

@@ -1,4 +1,5 @@
-import test_tabs { css, open_blank_tab, open_tab, wait }
+import test_tabs { becomes_true, css, open_blank_tab, open_tab, wait }
+import ./audio/listening { strength }
 import ./gestures { caption, click_at, five_notes, open_five_stripes, pane_count }
 import ./rules/windows { striped_code }
 
@@ -54,4 +55,30 @@ test "two tabs follow each other's changes, and either can undo them" {
   first.click("Undo")
   wait(100ms)
   expect five_notes(first) == "C G D E C" and five_notes(second) == "C G D E C"
+}
+
+// How strong a frequency is in the left channel, for a quarter of a second from this time.
+fn heard(file: [u8], seconds: F64, frequency: F64) -> F64 {
+  first = (seconds * 44100.0).to_int_clamped()
+  samples = List.filled_by(11_025, i => {
+    F64(i16.wrap(file.le16(44 + 4 * (first + i)) else panic("the file is short"))) / 32767.0
+  })
+
+  strength(samples, 44100.0, frequency)
+}
+
+test "the saved sound is one turn of the window that's on the page" {
+  tab = open_five_stripes()
+  tab.type("Turns a minute", "12")
+  tab.click("Save sound")
+  expect becomes_true(10s, () => tab.downloads().size == 1)
+  file = tab.downloads()[0].body
+  expect file.starts_with("RIFF") and file.size == 44 + (5 + 2) * 44_100 * 4
+  expect file.le32(4) == u32(file.size - 8) and file.le32(40) == u32(file.size - 44)
+
+  // E is at three o'clock, G is at nine, and D is always there.
+  (d, e, g) = (293.66, 329.63, 392.0)
+  expect heard(file, 1.2, e) > 0.05 and heard(file, 1.2, g) < 0.005
+  expect heard(file, 3.7, g) > 0.05 and heard(file, 3.7, e) < 0.005
+  expect heard(file, 1.2, d) > 0.05 and heard(file, 3.7, d) > 0.05
 }

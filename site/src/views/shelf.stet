@@ -17,5 +17,12 @@ pub view Shelf() {
     <button class="ghost small" on.click={keeping.copy_link()}>
       <Icon name={icons.link}/>"Copy link"
     </button>
+    <button
+      class="ghost small"
+      aria-busy={keeping.download_sound.running}
+      on.click={keeping.download_sound()}
+    >
+      <Icon name={icons.download}/>"Save sound"
+    </button>
   </footer>
 }
