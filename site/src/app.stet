@@ -1,6 +1,8 @@
 import site
+import ./commands
 import ./hand
 import ./studio
+import ./views/help { Help }
 import ./views/palette { PalettePicker, Swatches }
 import ./views/roll { PianoRoll }
 import ./views/shelf { Shelf }
@@ -12,7 +14,7 @@ import ./views/window { RoundWindow }
 const config = site.Config { base: "./" }
 
 view Page() {
-  <main class="nave dark">
+  <main class="nave dark" on.keydown={commands.hear(event)}>
     <header>
       <h1>"Stained Glass " <span>"Without Unisons"</span></h1>
       <p>"Every color is a note, and panes that share an edge never have the same one."</p>
@@ -29,6 +31,7 @@ view Page() {
       <PalettePicker/>
       <Shelf/>
     </div>
+    if commands.shows_help { <Help/> }
   </main>
 }
 

@@ -1,6 +1,7 @@
 // The tool that's in hand, and what the pointer is doing with it.
 import ./geometry/curves { Line }
 import ./geometry/grid { Edge }
+import ./geometry/leadwork { radius }
 import ./geometry/stroke { Guides, Shape, Symmetry, leads_near, lines_from }
 import ./geometry/vector { Vector }
 import ./report { Report }
@@ -37,15 +38,15 @@ pub live brush = if studio.glass.palette.has(@chosen_note) {
 
 pub live hovered_pane = pane_under(@pointer)
 
-live leadwork = studio.glass.layout.leadwork
-live guides = Guides(@leadwork)
+live lead = studio.glass.layout.leadwork
+live guides = Guides(@lead)
 
 // What letting go would draw, and what a click would erase.
 pub live sketch = sketch_of(@gesture, @pointer)
-pub live doomed_leads = @leadwork.stretches_through(@aimed_leads)
+pub live doomed_leads = @lead.stretches_through(@aimed_leads)
 
 live aimed_leads: List<Edge> = if @tool == :erase and @pointer is some(spot) {
-  leads_near(@leadwork, spot, @symmetry)
+  leads_near(@lead, spot, @symmetry)
 } else {
   []
 }
@@ -76,6 +77,7 @@ fn is_other(pointer_id: Int) -> Bool {
 }
 
 pub fn press(pointer_id: Int, spot: Vector) {
+  drop_keyboard_line()
   if is_other(pointer_id) { return }
   @pointer = spot
   @gesture = Gesture { pointer_id, trail: [spot] }
@@ -118,4 +120,25 @@ pub fn cancel() { @gesture = none }
 
 pub fn leave() {
   if @gesture is none { @pointer = none }
+}
+
+// The arrow keys move a pointer of their own, and Enter stands in for its button.
+const keyboard_id = -1
+
+pub fn nudge(offset: Vector) {
+  spot = (@pointer else Vector {}) + offset
+  move_to(keyboard_id, spot.with_length(min(spot.length(), radius + 20.0)))
+}
+
+// One press clicks, but a line takes two: one where it starts, and one where it ends.
+pub fn press_enter() {
+  spot = @pointer else Vector {}
+  is_starting = @gesture is none
+  if is_starting { press(keyboard_id, spot) }
+  if not is_starting or @tool.shape is none { release(keyboard_id, spot) }
+}
+
+// Nothing lets go of the keyboard's line, so it's dropped when the person turns to something else.
+pub fn drop_keyboard_line() {
+  if not is_other(keyboard_id) { cancel() }
 }

@@ -16,6 +16,18 @@ path { fill: none; stroke-linecap: round; stroke-linejoin: round }
 .sketch { stroke: #fff; stroke-width: 8 }
 .doomed { stroke: #fff; stroke-width: 16 }
 
+.name {
+  fill: #fff;
+  stroke: #15121a;
+  stroke-width: 11;
+  stroke-linejoin: round;
+  paint-order: stroke;
+  font-size: 46px;
+  font-weight: 700;
+  text-anchor: middle;
+  dominant-baseline: central;
+}
+
 .padlock circle { fill: #15121a; stroke: var(--sunlight); stroke-width: 4 }
 .padlock path { stroke: var(--sunlight); stroke-width: 6 }
 .padlock rect { fill: var(--sunlight) }

@@ -1,4 +1,5 @@
 // What's drawn over the glass to explain it: chains, padlocks, and what the tool is about to do.
+import ../commands
 import ../hand
 import ../rules/glass { Swap }
 import ../studio
@@ -26,6 +27,7 @@ pub view Marks() {
       <ChainMarks swap={swap}/>
     </g>
   }
+  if commands.shows_names { <Names/> }
   for pane in studio.glass.locked_panes() { <Padlock pane={pane}/> }
   <Sketch/>
 }
@@ -47,6 +49,16 @@ view ChainMarks(swap: Swap) {
   <path class="veil" d="{frame.rim_path}{@members}"/>
   for pane in swap.chain.panes {
     <path class="member" data-pane={pane} d={frame.outlines.get(pane)}/>
+  }
+}
+
+// A locked pane's name goes below its padlock.
+view Names() {
+  for pane, note in studio.glass.notes key pane {
+    heart = studio.glass.layout.hearts.get(pane) else continue
+    <text class="name" x={heart.x} y={heart.y + (if studio.glass.locks[pane] { 66 } else { 0 })}>
+      {note.label}
+    </text>
   }
 }
 

@@ -1,5 +1,6 @@
 // The palette: its notes, one of which is on the brush, and the keyboard that they're picked from.
 import icons { Icon }
+import ../commands
 import ../hand
 import ../player
 import ../rules/notes { Note, Scale }
@@ -9,6 +10,13 @@ pub view Swatches() {
   <section aria-label="Recolor with">
     <header>
       <h2>"Recolor with"</h2>
+      <button
+        class="ghost small"
+        aria-pressed={commands.shows_names}
+        on.click={commands.run(:name_notes)}
+      >
+        <Icon name={icons.music}/>"Names"
+      </button>
       <button class="ghost small" on.click={studio.shuffle()}>
         <Icon name={icons.shuffle}/>"Shuffle"
       </button>
@@ -20,10 +28,7 @@ pub view Swatches() {
           aria-label="Recolor with {note.label}"
           aria-pressed={hand.tool == :recolor and hand.brush == note}
           style.--glass={note.color}
-          on.click={
-            hand.choose_note(note)
-            player.try_note(note)
-          }
+          on.click={commands.run(:choose(note))}
         >
           <span>{note.label}</span>
         </button>

@@ -1,5 +1,6 @@
 // Windows to start from, and ways to take this one away.
 import icons { Icon }
+import ../commands
 import ../geometry/patterns { Pattern }
 import ../keeping
 import ../studio
@@ -23,6 +24,9 @@ pub view Shelf() {
       on.click={keeping.download_sound()}
     >
       <Icon name={icons.download}/>"Save sound"
+    </button>
+    <button class="ghost small" on.click={commands.run(:help)}>
+      <Icon name={icons.circle_question_mark}/>"Help"
     </button>
   </footer>
 }

@@ -22,6 +22,11 @@ svg {
 .surface { pointer-events: auto; border-radius: 50%; cursor: pointer; touch-action: manipulation }
 .surface.drawing { cursor: crosshair; touch-action: none }
 
+/* Only the keyboard's pointer needs drawing. */
+.cursor { display: none; fill: #fff; stroke: #15121a; stroke-width: 8 }
+.surface:focus-visible .cursor { display: inline }
+.surface:focus:not(:focus-visible) { outline: none }
+
 .pane.rippling { transition: fill 0.3s }
 
 .grain { mix-blend-mode: soft-light; opacity: 0.55 }

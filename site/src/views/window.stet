@@ -25,7 +25,13 @@ view Surface() {
     class.drawing={hand.tool.shape is not none}
     viewBox={view_box}
     role="application"
-    aria-label="The window"
+    tabindex="0"
+    aria-label="The window. The arrows move a pointer, and Enter uses the tool."
+    on.keydown={steer(event)}
+    on.blur={
+      hand.drop_keyboard_line()
+      hand.leave()
+    }
     on.pointerdown={if event.button == 0 { hand.press(event.id, spot_of(event)) }}
     on.pointermove={hand.move_to(event.id, spot_of(event))}
     on.pointerup={hand.release(event.id, spot_of(event))}
@@ -33,7 +39,22 @@ view Surface() {
     on.pointerleave={hand.leave()}
   >
     <Marks/>
+    if hand.pointer is some(spot) { <circle class="cursor" cx={spot.x} cy={spot.y} r="16"/> }
   </svg>
+}
+
+fn steer(key: KeyEvent) {
+  stride = if key.shift { 10.0 } else { 50.0 }
+  match key.key {
+    "ArrowLeft" => hand.nudge(Vector { x: -stride })
+    "ArrowRight" => hand.nudge(Vector { x: stride })
+    "ArrowUp" => hand.nudge(Vector { y: -stride })
+    "ArrowDown" => hand.nudge(Vector { y: stride })
+    "Enter" => if not key.repeat { hand.press_enter() }
+    else => return
+  }
+
+  key.prevent_default()
 }
 
 fn spot_of(event: PointerEvent) -> Vector {

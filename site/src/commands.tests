@@ -1,0 +1,71 @@
+import test_tabs { BrowserTab, css, role }
+import ./gestures { drag, five_notes, open_five_stripes, pane_count, point }
+
+with test_tabs
+
+fn press_all(tab: BrowserTab, keys: Str) {
+  for key in keys.words() { tab.press(key) }
+}
+
+test "the keyboard alone can recolor, lock, draw and undo" {
+  tab = open_five_stripes()
+  tab.press_in("1 copy", "enter")
+  tab.focus(css(".surface"))
+  press_all(tab, "right right right right right 2 enter")
+  expect five_notes(tab) == "C G E D A"
+  press_all(tab, "l enter")
+  expect tab.count(css(".padlock")) == 2
+  press_all(tab, "s down down down enter right right enter")
+  expect pane_count(tab) == 6
+  press_all(tab, "ctrl+z ctrl+z ctrl+z")
+  expect five_notes(tab) == "C G D E A" and pane_count(tab) == 5
+  tab.press("ctrl+shift+z")
+  expect five_notes(tab) == "C G E D A"
+}
+
+test "Escape or another tool drops a line that's half drawn" {
+  tab = open_five_stripes()
+  for key in ["escape", "f"] {
+    tab.press("s")
+    point(tab, -300, 300)
+    tab.pointer_down()
+    point(tab, 300, 300)
+    expect tab.count(css(".sketch")) == 1
+    tab.press(key)
+    tab.pointer_up()
+    expect pane_count(tab) == 5 and tab.count(css(".sketch")) == 0
+  }
+}
+
+test "a line that the keyboard began doesn't outlast the window's focus" {
+  tab = open_five_stripes()
+  tab.focus(css(".surface"))
+  press_all(tab, "s enter right right")
+  expect tab.count(css(".sketch")) == 1
+  tab.press("tab")
+  expect tab.count(css(".sketch")) == 0
+}
+
+test "the mouse takes over from a line that the keyboard began" {
+  tab = open_five_stripes()
+  tab.click("1 copy")
+  tab.focus(css(".surface"))
+  press_all(tab, "s enter right right")
+  drag(tab, [(-100, 500), (500, 500)])
+  expect pane_count(tab) == 7
+}
+
+test "the notes can be named on their panes" {
+  tab = open_five_stripes()
+  expect tab.count(css(".name")) == 0
+  tab.click("Names")
+  expect tab.texts(css(".name")) == ["C", "G", "D", "E", "A"]
+}
+
+test "the help opens and closes" {
+  tab = open_five_stripes()
+  tab.click("Help")
+  expect tab.has_text(role(:dialog), "Play or pause")
+  tab.press("escape")
+  expect tab.count(role(:dialog)) == 0
+}

@@ -1,0 +1,32 @@
+import widgets/dialog
+import widgets/shortcuts
+import ../commands
+
+pub view Help() {
+  <dialog.Dialog class="help" aria-label="How it works" on.close={commands.run(:help)}>
+    <header>
+      <h2>"How it works"</h2>
+      <button on.click={commands.run(:help)}>"Close"</button>
+    </header>
+    <p>
+      <strong>"The lead is the rhythm. "</strong>
+      "The beam sounds every pane that it touches, louder where more of it lies on the pane. "
+      "Glass near the middle is low, and glass near the rim is high."
+    </p>
+    <p>
+      <strong>"The colors are the tune. "</strong>
+      "Panes that share an edge never have the same note, though panes that meet at a point may. "
+      "So when you turn a C into a G, any G beside it becomes a C, and so on down the chain."
+    </p>
+    <p>
+      <strong>"A lock keeps a note. "</strong>
+      "A swap that would alter a locked pane is refused, and you're shown its chain."
+    </p>
+    <h3>"Keys"</h3>
+    <p>
+      "On the window, the arrows move a pointer, finely with Shift. "
+      "Enter clicks, or starts and ends a line."
+    </p>
+    <shortcuts.Sheet class="keys" commands={commands.all}/>
+  </dialog.Dialog>
+}
