@@ -58,6 +58,22 @@ h1 span { display: block; font-size: 0.7em; font-style: italic; color: var(--mut
 
 .choices > [aria-pressed=true] { background: #4a3a22; color: var(--sunlight); box-shadow: inset 0 0 0 1px var(--primary) }
 
+.bench > footer { padding-top: 0.5rem; border-top: 1px solid #2a2432 }
+
+/* On a phone the controls are below the window, so the caption follows the page down to them. */
 @media (max-width: 56rem) {
-  .nave { grid-template: "header" auto "stage" auto "bench" 1fr / minmax(0, 1fr); padding: 1rem }
+  .nave { display: flex; flex-direction: column; gap: 0.7rem; padding: 0.9rem }
+  .stage { display: contents }
+  h1 { font-size: 1.5rem }
+  h1 span { display: inline; font-size: 0.8em }
+
+  .caption {
+    position: sticky;
+    top: 0;
+    z-index: 2;
+    display: grid;
+    align-items: center;
+    min-height: 3.4em;
+    background: #0e0b13;
+  }
 }

@@ -26,8 +26,9 @@ pub fn tell(take news: Report) {
   @report_number += 1
 }
 
+// This seed gives ruby and cobalt arches round a low C.
 fn first_window() -> Glass {
-  refit.glaze(Pattern.rose.leadwork(), Scale.morning.palette(), 1)
+  refit.glaze(Pattern.rose.leadwork(), Scale.morning.palette(), 14)
 }
 
 fn fresh_seed() -> Int { Random.below(1_000_000) }

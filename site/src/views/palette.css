@@ -40,4 +40,4 @@
 .key[aria-pressed=true] { background: var(--glass) }
 .key:hover { filter: brightness(1.2) }
 
-.scale { font-size: 0.8rem }
+.scale { font-size: 0.76rem }

@@ -32,3 +32,7 @@ svg { display: block; width: 100%; height: 100% }
 @media (prefers-reduced-motion: reduce) {
   .ribbon, .ribbon.hovered { transition: none }
 }
+
+@media (max-width: 56rem) {
+  .roll { height: 5.5rem }
+}

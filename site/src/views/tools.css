@@ -1,4 +1,4 @@
-.tool { flex-direction: column; gap: 0.3rem; height: 3.6rem; font-size: 0.8rem }
+.tool { flex-direction: column; gap: 0.3rem; height: 3.6rem; font-size: 0.74rem }
 .tool :global(svg) { width: 1.25rem; height: 1.25rem }
 
 .symmetry { align-items: center; transition: opacity 0.2s }
