@@ -21,16 +21,16 @@ pub fn Pattern.leadwork(self) -> Leadwork {
 
 // Six petals, twelve arches and a border in eighteen parts.
 fn rose_lines() -> List<Line> {
-  rings = [120.0, 420.0, 915.0].map(radius => circle(Vector {}, radius))
+  rings = [120.0, 420.0, 916.0].map(radius => circle(Vector {}, radius))
   petal = mirrored(bow(polar(120.0, 1.0 / 12.0), polar(340.0, 0.085), polar(420.0, 0.0)))
   half_bay = 1.0 / 24.0
-  arch = mirrored(bow(polar(670.0, half_bay), polar(820.0, 0.036), polar(915.0, 0.0)))
+  arch = mirrored(bow(polar(670.0, half_bay), polar(820.0, 0.036), polar(916.0, 0.0)))
   leaf = mirrored(bow(polar(420.0, 0.0), polar(640.0, 0.036), polar(790.0, 0.0)))
   roundel = circle(polar(850.0, half_bay), 40.0)
   rings
     + repeated(petal, 6)
     + repeated(arch + leaf + [roundel, spoke(420.0, 670.0, half_bay)], 12)
-    + repeated([spoke(905.0, 1050.0, 1.0 / 36.0)], 18)
+    + repeated([spoke(914.0, 1050.0, 1.0 / 36.0)], 18)
 }
 
 // Eight spirals cross thirteen, as in a seed head, so no two panes begin together.
@@ -47,14 +47,14 @@ fn spiral(turns: F64) -> Line {
 
 // The shell winds inward from the rim, and each chamber's wall joins one coil to the next.
 fn nautilus_lines() -> List<Line> {
-  coil = List.filled_by(220, i => on_shell(F64(i) / 72.0))
-  walls = List.filled_by(36, i => {
+  coil = List.filled_by(198, i => on_shell(F64(i) / 72.0))
+  walls = List.filled_by(40, i => {
     turns = (F64(i) - 10.0) / 12.5
     (outer, inner) = (on_shell(turns) * 1.02, on_shell(turns + 1.0) * 0.97)
     bow(outer, ((outer + inner) / 2.0).turned(0.04), inner)
   })
 
-  walls + [coil, circle(Vector {}, on_shell(3.0).length())]
+  walls + [coil, circle(Vector {}, on_shell(2.66).length())]
 }
 
 fn on_shell(turns: F64) -> Vector { polar(1010.0 * 0.54.pow(turns), turns) }
