@@ -8,7 +8,7 @@
   --sunlight: #ffe6b0;
 }
 
-body { background: #0e0b13 }
+html, body { background: #0e0b13 }
 
 /* The window takes what room it can, and the controls stand beside it. */
 .nave {

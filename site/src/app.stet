@@ -1,4 +1,5 @@
 import site
+import widgets/tooltips { Tooltips }
 import ./commands
 import ./hand
 import ./studio
@@ -32,6 +33,7 @@ view Page() {
       <Shelf/>
     </div>
     if commands.shows_help { <Help/> }
+    <Tooltips delay={700ms}/>
   </main>
 }
 

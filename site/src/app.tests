@@ -1,4 +1,5 @@
 import test_tabs { css, open_tab }
+import ./gestures { expect_no_unisons, open_five_stripes }
 
 with test_tabs
 
@@ -7,4 +8,22 @@ test "the page opens on a rose window, and can start again from a bare one" {
   expect tab.count(css(".pane")) > 40
   tab.click("Bare")
   expect tab.count(css(".pane")) == 1
+}
+
+test "the page fits a phone, and the window is round and whole" {
+  tab = open_tab("/")
+  tab.click("Mist")
+  tab.resize(360, 740)
+  expect not tab.overflows_horizontally(css("html"))
+  expect not tab.overflows_horizontally(css(".choices > button"))
+  window = tab.bounding_box(css(".window"))
+  expect window.width.is_near(window.height, 0.5) and window.width > 320.0
+}
+
+test "no run of clicks and keys breaks the page, or leaves a unison on it" {
+  set_time_limit(240s)
+  tab = open_five_stripes()
+  tab.set_frame_rate(4)
+  tab.run_random_steps(60)
+  expect_no_unisons(tab)
 }

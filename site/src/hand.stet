@@ -112,7 +112,7 @@ fn click() {
     (:recolor, some(pane)) => studio.recolor(pane, @brush)
     (:lock, some(pane)) => studio.toggle_lock(pane)
     (:erase, _) => studio.remove_lead(@doomed_leads)
-    else => {}
+    else => studio.tell(Report {})
   }
 }
 

@@ -10,6 +10,7 @@ fn beam_turns(tab: BrowserTab) -> F64 {
 
 test "the beam turns at the chosen speed, and stays where it is paused" {
   tab = open_tab("/")
+  tab.set_frame_rate(20)
   wait(1s)
   expect beam_turns(tab) == 0.0 and tab.count(css(".lit")) == 0
   tab.click("Let the sun in")
@@ -26,6 +27,7 @@ test "the beam turns at the chosen speed, and stays where it is paused" {
 
 test "the beam keeps its place in the music while the tab is hidden" {
   tab = open_tab("/")
+  tab.set_frame_rate(20)
   tab.click("Let the sun in")
   wait(1s)
   tab.hide()

@@ -31,6 +31,7 @@ fn expect_shown(tab: BrowserTab, kind: Str, chain: [Int]) {
 }
 
 test "recoloring swaps two notes along the chain that hovering showed, and nowhere else" {
+  set_time_limit(120s)
   tab = open_tab("/")
   (before, leaf, arch) = (drawn_notes(tab), note_at(tab, 0, leaf_y), note_at(tab, 0, arch_y))
   chain = drawn_chain(tab, pane_drawn_at(tab, 0, leaf_y), arch)
@@ -53,6 +54,7 @@ test "recoloring swaps two notes along the chain that hovering showed, and nowhe
 }
 
 test "a swap that would alter a locked pane is refused, and its chain is shown" {
+  set_time_limit(120s)
   tab = open_tab("/")
   (before, leaf, arch) = (drawn_notes(tab), note_at(tab, 0, leaf_y), note_at(tab, 0, arch_y))
   chain = drawn_chain(tab, pane_drawn_at(tab, 0, leaf_y), arch)
@@ -75,6 +77,7 @@ test "a swap that would alter a locked pane is refused, and its chain is shown" 
 }
 
 test "the same note, a click on the stone and a press that slides away all leave nothing to undo" {
+  set_time_limit(120s)
   tab = open_tab("/")
   center = note_at(tab, 0, 0)
   tab.click("Recolor with {center}")

@@ -11,7 +11,8 @@ pub view Help() {
     <p>
       <strong>"The lead is the rhythm. "</strong>
       "The beam sounds every pane that it touches, louder where more of it lies on the pane. "
-      "Glass near the middle is low, and glass near the rim is high."
+      "Glass near the middle is low, and glass near the rim is high. "
+      "The strip below the window is one turn, unrolled. Drag along it to hold the beam."
     </p>
     <p>
       <strong>"The colors are the tune. "</strong>

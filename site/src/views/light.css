@@ -5,9 +5,6 @@ svg, .dusk, .beam { will-change: transform }
 .dusk { border-radius: 50%; background: #0b0618; opacity: 0; transition: opacity 0.8s }
 .dusk.fallen { opacity: 0.24 }
 
-.beam { opacity: 0.55; transition: opacity 0.5s }
-.beam.shining { opacity: 1 }
-
 .beam.shining::before {
   content: "";
   position: absolute;
@@ -22,7 +19,11 @@ svg, .dusk, .beam { will-change: transform }
   border-radius: 1px;
   background: #fffaf0;
   box-shadow: 0 0 9px 2px rgb(255 226 160 / 0.8);
+  opacity: 0.4;
+  transition: opacity 0.5s;
 }
+
+.shining .ray { opacity: 1 }
 
 .sun {
   position: absolute;

@@ -12,12 +12,17 @@ pub view Swatches() {
       <h2>"Recolor with"</h2>
       <button
         class="ghost small"
+        data-tip="Write each note on its pane"
         aria-pressed={commands.shows_names}
         on.click={commands.run(:name_notes)}
       >
         <Icon name={icons.music}/>"Names"
       </button>
-      <button class="ghost small" on.click={studio.shuffle()}>
+      <button
+        class="ghost small"
+        data-tip="Color the unlocked panes afresh"
+        on.click={studio.shuffle()}
+      >
         <Icon name={icons.shuffle}/>"Shuffle"
       </button>
     </header>

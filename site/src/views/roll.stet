@@ -29,6 +29,7 @@ pub view PianoRoll() {
     role="slider"
     tabindex="0"
     aria-label="The beam's place in the music"
+    data-tip="One turn, with high notes at the top. Drag to hold the beam."
     aria-valuemin="0"
     aria-valuemax="359"
     aria-valuenow={@degrees}

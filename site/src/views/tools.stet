@@ -38,7 +38,7 @@ view SymmetryChoice() {
     role="group"
     aria-label="Copies of each lead line"
   >
-    <span>"Copies"</span>
+    <span data-tip="Repeats what you draw or erase round the center">"Copies"</span>
     for copies in [1, 2, 3, 4, 6, 8] {
       <button
         class="small"

@@ -24,7 +24,7 @@ pub view Transport() {
     </div>
     if speaker.has_failed {
       <p class="alert warning" role="alert">
-        "This browser wouldn't start the sound, which needs the page to be served over https."
+        "The sound couldn't start. It needs Web Audio, and a page that's served over https."
       </p>
     }
   </section>
