@@ -1,13 +1,14 @@
 // The lead of a window: a round rim, and the lines inside it. Edges meet only at their ends, none
 // hangs loose, and every pane that they enclose is big enough to see.
 import ./grid { Edge, Point, edge_between, edges_along, edges_around, encloses }
-import ./pane { Pane }
+import ./slivers { neck_cuts, sliver_seams }
 import ./snap { is_flat, junctions_of, snap_to }
 import ./trace { trace_panes }
 import ./vector { Vector, polar, vector_to }
 
 pub const radius = 1000.0
 const rim_corners = 96
+const most_neck_passes = 4
 
 pub type Leadwork { pub readonly rim: List<Edge>, pub readonly leads: List<Edge> }
 
@@ -41,7 +42,19 @@ pub fn Leadwork.edges(self) -> List<Edge> { @rim + @leads }
 // Adds lines that may cross anything. What sticks out of the window, or past the last lead that it
 // crosses, is trimmed off.
 pub fn Leadwork.with_lines(self, lines: [List<Vector>]) -> Leadwork {
-  added = lines.flat_map(line => edges_along(line.map(spot => spot.nearest_point())))
+  var work = @plus(lines.flat_map(line => edges_along(line.map(spot => spot.nearest_point()))))
+
+  // Closing one neck can bring two more panes face to face, though seldom more than once.
+  for _ in 0..most_neck_passes {
+    cuts = neck_cuts(trace_panes(work.edges()))
+    if cuts.is_empty() { break }
+    work = work.plus(cuts)
+  }
+
+  work
+}
+
+fn Leadwork.plus(take self, added: [Edge]) -> Leadwork {
   junctions = junctions_of(@edges() + added)
   rim = snap_to(@rim, junctions)
   on_rim = Set.of(rim)
@@ -117,30 +130,4 @@ fn Leadwork.loose_leads(self) -> List<Edge> {
   }
 
   loose
-}
-
-// A sliver would hide between two panes that seem to share an edge, and let them have the same
-// note. So each one is joined to the neighbor that it has the longest seam with.
-fn sliver_seams(panes: [Pane]) -> List<Edge> {
-  var owners = Map<Edge, Int>()
-  for i, pane in panes {
-    for edge in pane.edges { owners[edge] = i }
-  }
-
-  var seams = List<Edge>()
-  for i, pane in panes {
-    if pane.is_sliver() { seams.append(longest_seam(pane, i, owners)) }
-  }
-
-  seams
-}
-
-fn longest_seam(pane: Pane, own: Int, owners: Map<Edge, Int>) -> List<Edge> {
-  var seams = Map<Int, List<Edge>>()
-  for edge in pane.edges {
-    neighbor = owners.get(edge.reversed()) else continue
-    if neighbor != own { seams.get_or_insert(neighbor, []).push(undirected(edge)) }
-  }
-
-  seams.values().max_by(seam => seam.sum(edge => edge.length())) else []
 }

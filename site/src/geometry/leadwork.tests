@@ -55,7 +55,7 @@ test "whatever is drawn, the panes fill the window and can all be seen" (
   expect panes.sum(pane => pane.area()).is_near(3_139_000.0, 3000.0)
   expect panes.sum(pane => pane.edges.size) == work.rim.size + 2 * work.leads.size
   for pane in panes {
-    expect not pane.is_sliver()
+    expect not slivers.is_sliver(pane)
     expect pane.holds(pane.heart()) and panes.count(other => other.holds(pane.heart())) == 1
   }
 }

@@ -6,16 +6,9 @@ import ./vector { Vector, vector_to }
 // always to the right of its own edges, and its neighbor has the same edge reversed.
 pub data Pane { edges: List<Edge> }
 
-// A pane that's thinner than this would be hidden by its own lead.
-const least_thickness = 9.0
-
 pub fn Pane.area(self) -> F64 { F64(doubled_area(@edges)) / 2.0 }
 
 pub fn Pane.holds(self, point: Point) -> Bool { encloses(@edges, point) }
-
-pub fn Pane.is_sliver(self) -> Bool {
-  2.0 * @area() < least_thickness * @edges.sum(edge => edge.length())
-}
 
 // A point well inside the pane, where its label goes. The center of mass looks best, but in a ring
 // or a crescent that's outside the glass.

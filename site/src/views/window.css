@@ -32,8 +32,8 @@ svg {
 .grain { mix-blend-mode: soft-light; opacity: 0.55 }
 
 .leading { fill: none; stroke-linecap: round; stroke-linejoin: round }
-.lead-shadow { stroke: rgb(10 2 20 / 0.2); stroke-width: 30 }
-.lead { stroke: #15121a; stroke-width: 14 }
+.lead-shadow { stroke: rgb(10 2 20 / 0.22); stroke-width: 26 }
+.lead { stroke: #15121a; stroke-width: 12 }
 .lead-shine { stroke: #4d4857; stroke-width: 3 }
 .stone { stroke: #2f2936; stroke-width: 100 }
 .stone-joints { stroke: #17131c; stroke-width: 100; stroke-dasharray: 0.02 0.98; stroke-linecap: butt }
