@@ -13,7 +13,7 @@ It's written in Stet, whose pages are experimental, and it has been tried only i
 - **Recolor** gives a pane the chosen note, and swaps the two notes along its chain. Hover to see the chain first. **Lock** keeps a pane's note.
 - **Freehand**, **Straight** and **Ring** draw lead, and **Erase** takes it out. **Copies** and **Mirror** repeat either round the center.
 - **Palette** picks five or six of the twelve notes, from a keyboard or a ready-made scale.
-- The window is saved in the browser. **Copy link** shares it, and **Save sound** records one turn as a WAV file. **Help** lists the keys, which can do all of this without a mouse.
+- The window is saved in the browser. **Copy link** shares it, and **Save sound** records one turn as a WAV file. **Help** lists the keys, including those for drawing without a mouse.
 
 ## The rules that it keeps
 

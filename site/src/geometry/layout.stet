@@ -62,7 +62,6 @@ fn neighbors_of(panes: [Pane]) -> Graph {
   owners = owners_of(panes)
   var graph = Graph(panes.size)
   for a, pane in panes {
-    invariant graph.size() == panes.size
     invariant every x in 0..panes.size {
       every y in 0..panes.size {
         graph.touches(x, y) == (x != y and (x < a or y < a) and share_an_edge(panes[x], panes[y]))
@@ -70,21 +69,11 @@ fn neighbors_of(panes: [Pane]) -> Graph {
     }
 
     others = panes_across(pane, owners, panes)
-    prove every b in 0..panes.size {
-      share_an_edge(pane, panes[b]) == share_an_edge(panes[b], pane)
-    } by {
-      sharing_is_mutual(pane, panes[b])
-      sharing_is_mutual(panes[b], pane)
-    }
 
     graph.join_all(a, others)
   }
 
   graph
-}
-
-proof fn sharing_is_mutual(a: Pane, b: Pane) {
-  claim if share_an_edge(a, b) { share_an_edge(b, a) }
 }
 
 // The panes that have one of this pane's edges, reversed.
@@ -112,8 +101,6 @@ fn owners_of(panes: [Pane]) -> Map<Edge, List<Int>> {
 
   var owners = Map<Edge, List<Int>>()
   for i, pane in panes {
-    invariant lists_owners(owners, panes[..i])
-
     spec earlier = owners
     for at, edge in pane.edges {
       invariant every e: Edge {

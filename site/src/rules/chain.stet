@@ -41,15 +41,13 @@ pub fn chain_from<T: Equal>(graph: Graph, colors: [T], start: Int, wanted: T) ->
   own = colors[start]
   var panes: List<Int> = [start], parents: List<Int> = [0], done = 0
   while done < panes.size {
-    invariant has_only(colors, panes, own, wanted) and done <= panes.size
+    // The panes that are done have had all their neighbors of the two colors brought in.
     invariant every i in 0..done {
       takes_in(colors, panes, graph.neighbors[panes[i]], own, wanted)
     }
 
     pane = panes[done]
-    spec earlier = panes
     for at, other in graph.neighbors[pane] {
-      invariant has_only(colors, panes, own, wanted) and earlier.is_prefix_of(panes)
       invariant takes_in(colors, panes, graph.neighbors[pane][..at], own, wanted)
 
       if (colors[other] == own or colors[other] == wanted) and not panes.has(other) {

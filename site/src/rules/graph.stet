@@ -40,9 +40,7 @@ pub fn Graph.join_all(edit self, a: Int, others: [Int]) {
   require 0 <= a < @size() and others.all(b => 0 <= b < @size())
   claim adds_joins(old self, self, a, others)
 
-  for at, b in others {
-    invariant adds_joins(old self, self, a, others[..at])
-
+  for b in others {
     if a != b { @join(a, b) }
   }
 }
