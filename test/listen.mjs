@@ -1,13 +1,15 @@
 #!/usr/bin/env node
 // Listens to the built page in a real Chromium, since page tests can't hear the audio thread.
 import { spawn, spawnSync } from "node:child_process"
+import { once } from "node:events"
 import { mkdtempSync, readFileSync, rmSync, writeFileSync } from "node:fs"
 import { createServer } from "node:http"
 import { tmpdir } from "node:os"
 import { join } from "node:path"
 import { setTimeout as sleep } from "node:timers/promises"
 
-const { SITE, PORT, SKIP_FILE, CHROME_PATH = "chromium" } = process.env
+const { SITE, SKIP_FILE, CHROME_PATH = "chromium" } = process.env
+const folder = "/some/folder/"
 const hertz = { C: 261.63, D: 293.66, E: 329.63, G: 392, A: 440 }
 
 // This runs in the page, and taps whatever is connected to the speakers.
@@ -29,7 +31,7 @@ function installEar() {
 
 function serveSite() {
   return createServer((request, response) => {
-    const path = request.url === "/" ? "index.html" : request.url
+    const path = request.url.slice(folder.length) || "index.html"
     try {
       const body = readFileSync(join(SITE, path))
       response.setHeader("content-type", path.endsWith(".js") ? "text/javascript" : "text/html")
@@ -37,7 +39,7 @@ function serveSite() {
     } catch {
       response.writeHead(404).end()
     }
-  }).listen(PORT, "127.0.0.1")
+  }).listen(0, "127.0.0.1")
 }
 
 // Gives a function that sends the browser a DevTools command, and waits for its result.
@@ -56,13 +58,13 @@ function connectTo(browser) {
   })
 }
 
-async function openPage(command) {
+async function openPage(command, url) {
   const { targetId } = await command("Target.createTarget", { url: "about:blank" })
   const { sessionId } = await command("Target.attachToTarget", { targetId, flatten: true })
   const send = (method, params) => command(method, params, sessionId)
   await send("Page.enable")
   await send("Page.addScriptToEvaluateOnNewDocument", { source: `(${installEar})()` })
-  await send("Page.navigate", { url: `http://127.0.0.1:${PORT}/` })
+  await send("Page.navigate", { url })
   return send
 }
 
@@ -106,6 +108,8 @@ async function playAndListen(send) {
   // A bare window is one pane, in the middle octave.
   await click("[aria-label='Start from'] button:last-child")
   await recolor(0.5, "A")
+  await until("the link is gone, and the folder isn't", async () =>
+    await evaluate("location.pathname + location.hash") === folder)
   await hears("")
   await click("button.primary")
   await hears("A")
@@ -136,6 +140,8 @@ if (spawnSync(CHROME_PATH, ["--version"]).error) {
 }
 
 const server = serveSite()
+await once(server, "listening")
+const url = `http://127.0.0.1:${server.address().port}${folder}#a-damaged-link`
 const profile = mkdtempSync(join(tmpdir(), "listen-"))
 const flags = ["--headless", "--no-sandbox", "--remote-debugging-pipe", "--window-size=1280,1000"]
 const browser = spawn(CHROME_PATH, [...flags, `--user-data-dir=${profile}`], {
@@ -145,7 +151,7 @@ const browser = spawn(CHROME_PATH, [...flags, `--user-data-dir=${profile}`], {
 const exited = new Promise(resolve => browser.on("close", resolve))
 
 try {
-  await playAndListen(await openPage(connectTo(browser)))
+  await playAndListen(await openPage(connectTo(browser), url))
 } finally {
   browser.kill()
   server.close()

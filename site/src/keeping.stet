@@ -18,7 +18,8 @@ pub fn save(glass: Glass) {
   @saved.set(code.encode(glass))
 
   // Otherwise a reload would bring back the link's window in place of this one.
-  if not router.fragment().is_empty() { router.replace("/") }
+  if router.fragment().is_empty() { return }
+  if Href.on_this_site(window.location.pathname) is some(page) { router.replace(page) }
 }
 
 fn follow_other_tab() {
