@@ -28,7 +28,7 @@ pub fn tell(take news: Report) {
 
 // This seed gives ruby and cobalt arches round a low C.
 fn first_window() -> Glass {
-  refit.glaze(Pattern.rose.leadwork(), Scale.morning.palette(), 14)
+  refit.glaze(Pattern.rose.leadwork(), Scale.morning.palette(), 351)
 }
 
 fn fresh_seed() -> Int { Random.below(1_000_000) }

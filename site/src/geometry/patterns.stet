@@ -22,26 +22,26 @@ pub fn Pattern.leadwork(self) -> Leadwork {
 // Six petals, twelve arches and a border in eighteen parts.
 fn rose_lines() -> List<Line> {
   rings = [120.0, 420.0, 916.0].map(radius => circle(Vector {}, radius))
-  petal = mirrored(bow(polar(120.0, 1.0 / 12.0), polar(340.0, 0.085), polar(420.0, 0.0)))
+  petal = mirrored(bow(polar(190.0, 1.0 / 12.0), polar(340.0, 0.072), polar(420.0, 0.0)))
   half_bay = 1.0 / 24.0
   arch = mirrored(bow(polar(670.0, half_bay), polar(820.0, 0.036), polar(916.0, 0.0)))
   leaf = mirrored(bow(polar(420.0, 0.0), polar(640.0, 0.036), polar(790.0, 0.0)))
   roundel = circle(polar(850.0, half_bay), 40.0)
   rings
-    + repeated(petal, 6)
+    + repeated(petal + [spoke(120.0, 190.0, 1.0 / 12.0)], 6)
     + repeated(arch + leaf + [roundel, spoke(420.0, 670.0, half_bay)], 12)
     + repeated([spoke(914.0, 1050.0, 1.0 / 36.0)], 18)
 }
 
 // Eight spirals cross thirteen, as in a seed head, so no two panes begin together.
 fn sunflower_lines() -> List<Line> {
-  [circle(Vector {}, 190.0)].list() + repeated([spiral(0.36)], 8) + repeated([spiral(-0.2)], 13)
+  [circle(Vector {}, 190.0)].list() + repeated([spiral(0.4)], 8) + repeated([spiral(-0.22)], 13)
 }
 
 fn spiral(turns: F64) -> Line {
   List.filled_by(25, i => {
     share = F64(i) / 24.0
-    polar(180.0 + 850.0 * share, turns * share.pow(0.8))
+    polar(180.0 + 850.0 * share, turns * share.pow(1.1))
   })
 }
 
