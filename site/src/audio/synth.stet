@@ -22,11 +22,21 @@ pub type Synth {
   voices: List<Voice>,
   reverb: Reverb,
   score: Score = [],
-  beam: Beam = Beam {},
-  chord: List<Tone> = [],
+  pub readonly beam: Beam = Beam {},
+  pub readonly chord: List<Tone> = [],
+}
+  // Each voice is held as loudly as all the chord's panes of its pitch are wide together.
+  claim @voices.size == pitch_count and are_holding(@voices, @chord)
+
+spec fn are_holding(voices: [Voice], chord: [Tone]) -> Bool {
+  every pitch, voice in voices {
+    total = chord.sum(tone => if tone.pitch == pitch { tone.width } else { 0 })
+    Int.of(total) is some(width) and identical(voice.held, (F64(width) / radius).sqrt())
+  }
 }
 
 pub fn Synth.new(rate: F64) -> Synth {
+  prove identical((F64(0) / radius).sqrt(), 0.0)  // So silent voices hold an empty chord.
   Synth {
     rate,
     voices: List.filled_by(pitch_count, pitch => Voice(pitch, rate)),
@@ -35,6 +45,13 @@ pub fn Synth.new(rate: F64) -> Synth {
 }
 
 pub fn Synth.obey(edit self, order: Order) {
+  // A new score is all that a recoloring sends. It doesn't move the beam or touch a voice.
+  claim if order is :play(score) { identical(self, Synth { ..old self, score }) }
+  claim if order is :ring(_) { identical(self, Synth { ..old self, voices: @voices }) }
+  claim if order is :aim(beam) {
+    identical(self, Synth { ..old self, beam: Beam { ..beam, turns: @beam.turns } })
+  }
+
   match order {
     :play(score) => @score = score
     :aim(beam) => @aim(beam)
@@ -50,6 +67,14 @@ fn Synth.aim(edit self, beam: Beam) {
 
 // Fills a short block of left and right samples.
 pub fn Synth.fill(edit self, edit block: [F32]) {
+  claim @chord == lit_chord(old @score, old @beam) and @score == old @score
+
+  // Where the beam goes depends on its speed and the time, and on nothing in the score.
+  spec moved = old @beam.speed * F64(block.size / 2) / old @rate
+  claim identical(@beam, Beam { ..old @beam, turns: (old @beam.turns + moved).floor_mod(1.0) })
+  claim identical(@rate, old @rate)
+  claim never uses Voice.strike except [Synth.follow_beam]
+
   @follow_beam()
   block.fill(0.0)
   for edit voice in @voices { voice.add_to(edit block) }
@@ -58,11 +83,33 @@ pub fn Synth.fill(edit self, edit block: [F32]) {
   @beam.turns = (@beam.turns + @beam.speed * F64(block.size / 2) / @rate).floor_mod(1.0)
 }
 
+spec fn lit_chord(score: Score, beam: Beam) -> [Tone] {
+  step = step_at(beam.turns)
+  if beam.is_lit and step < score.size { score[step] } else { [] }
+}
+
+// A voice chimes when the beam reaches a pane, and not when a pane under it gets another note.
+spec fn chime_on_arrival(before: [Voice], after: [Voice], held: [Tone], chord: [Tone]) -> Bool {
+  after.size == before.size and every pitch, was in before {
+    is_due = any tone in chord {
+      tone.pitch == pitch and not held.any(it => it.pane == tone.pane)
+    }
+
+    identical(after[pitch].struck, if is_due { max(was.struck, chime_level) } else { was.struck })
+  }
+}
+
 fn Synth.follow_beam(edit self) {
+  claim @chord == lit_chord(@score, @beam)
+  claim chime_on_arrival(old @voices, @voices, old @chord, @chord)
+  claim identical(self, Synth { ..old self, voices: @voices, chord: @chord })
+
   step = step_at(@beam.turns)
   chord: List<Tone> = if @beam.is_lit and step < @score.size { @score[step] } else { [] }
   if chord == @chord { return }
-  for tone in chord {
+  for at, tone in chord {
+    invariant chime_on_arrival(old @voices, @voices, @chord, chord[..at])
+
     if not @chord.any(held => held.pane == tone.pane) { @voices[tone.pitch].strike(chime_level) }
   }
 

@@ -1,9 +1,10 @@
 import ../geometry/patterns { Pattern }
-import ../rules/notes { Scale }
+import ../rules/notes { Note, Scale }
 import ../rules/refit
 import ./listening { strength }
 
 const rate = 16_000.0
+const c4 = 12
 const a4 = 21
 const e5 = 28
 
@@ -57,6 +58,73 @@ test "a pane four times as wide is twice as strong" {
   ratio =
     strength(after(edit wide, 4.0), rate, 440.0) / strength(after(edit narrow, 4.0), rate, 440.0)
   expect ratio.is_near(2.0, 0.01)
+}
+
+// The strengths of A and E, once a chord of these widths and pitches has settled.
+fn settled(tones: [(Int, Int)]) -> (F64, F64) {
+  var synth = Synth(rate)
+  chord = List.filled_by(tones.size, i => Tone { pane: i, width: tones[i].0, pitch: tones[i].1 })
+  synth.obey(:play([chord]))
+  synth.obey(:aim(Beam { is_lit: true }))
+  heard = after(edit synth, 4.0)
+  (strength(heard, rate, 440.0), strength(heard, rate, 659.26))
+}
+
+test "two panes of one pitch are as strong as one that's as wide as both" {
+  (a, e) = settled([(100, a4), (600, e5), (300, a4)])
+  expect (a / settled([(400, a4)]).0).is_near(1.0, 0.01)
+  expect (e / settled([(600, e5)]).1).is_near(1.0, 0.01)
+}
+
+test "being sent the same score again changes not one sample" {
+  var steady = playing(1000, 1.0), reminded = playing(1000, 1.0)
+  for _ in 0..8 {
+    expect listen(edit reminded, 0.15) == listen(edit steady, 0.15)
+    reminded.obey(:play(copy reminded.score))
+  }
+}
+
+test "a pane that's recolored under the beam glides to its note, and the next pane comes on time" {
+  var synth = playing(1000, 1.0 / 8.0)
+  _ = listen(edit synth, 2.0)
+  recolored = synth.score.map(chord => {
+    chord.map(tone => if tone.pane == 0 { Tone { ..tone, pitch: c4 } } else { tone })
+  })
+
+  synth.obey(:play(recolored))
+  gliding = listen(edit synth, 0.2)
+  held = after(edit synth, 1.78)
+  expect strength(held, rate, 261.63) > 0.2 and strength(held, rate, 659.26) < 0.001
+
+  // The chime alone has the fourth harmonic. E is due at four seconds.
+  expect strength(gliding, rate, 4.0 * 261.63) < 0.001
+  expect strength(listen(edit synth, 0.2), rate, 4.0 * 659.26) > 0.005
+}
+
+test "the beam goes round in the chosen time, whatever the sound card's rate" {
+  (frames_a_second, turns_a_minute) = (each(16_000, 44_100, 96_000), each(1, 7, 12))
+  var synth = Synth(F64(frames_a_second)), block = List.filled(200, F32(0.0))
+  synth.obey(:aim(Beam { turns: 0.9, speed: F64(turns_a_minute) / 60.0 }))
+  for _ in 0..frames_a_second / 100 { synth.fill(edit block) }
+  expect synth.beam.turns.is_near((0.9 + F64(turns_a_minute) / 60.0) % 1.0, 1e-9)
+}
+
+// The frequencies are a piano's, from middle C up.
+test "every note is in tune with its name, in all three octaves" {
+  names = "C C♯ D E♭ E F F♯ G A♭ A B♭ B".words().list()
+  piano = [
+    261.63, 277.18, 293.66, 311.13, 329.63, 349.23, 369.99, 392.0, 415.3, 440.0, 466.16, 493.88,
+  ]
+  for note in Note.all {
+    middle = piano[names.find(note.label) else panic("a piano has no {note.label}")]
+    for octave, hertz in [middle / 2.0, middle, middle * 2.0] {
+      var synth = Synth(rate)
+      synth.obey(:ring(12 * octave + Int(note)))
+      heard = listen(edit synth, 0.5)
+      peak = strength(heard, rate, hertz)
+      expect peak > 0.05 and [0.995, 1.005].all(off => strength(heard, rate, hertz * off) < peak)
+    }
+  }
 }
 
 test "the sound dies away when the beam goes out" {

@@ -18,13 +18,15 @@ pub type Voice {
   pan: F64,
   sin: F64 = 0.0,
   cos: F64 = 1.0,
-  held: F64 = 0.0,
+  pub readonly held: F64 = 0.0,
   level: F64 = 0.0,
-  struck: F64 = 0.0,
+  pub readonly struck: F64 = 0.0,
   chime: F64 = 0.0,
 }
 
 pub fn Voice.new(pitch: Int, rate: F64) -> Voice {
+  claim identical(result.held, 0.0)
+
   angle = tau * frequency_of(pitch) / rate
   Voice {
     turn_sin: angle.sin(),
