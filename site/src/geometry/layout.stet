@@ -25,7 +25,7 @@ pub type Layout {
   claim @hearts.size == @panes.size
     and @distances.size == @panes.size
     and @graph.size() == @panes.size
-  claim is_sweep_of(@sweep, @panes.size)
+  claim is_sweep_of(@sweep, @panes)
   // The graph joins all the panes that share an edge, and no others.
   claim every a in 0..@panes.size {
     every b in 0..@panes.size {

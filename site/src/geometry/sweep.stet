@@ -15,23 +15,42 @@ pub fn step_at(turns: F64) -> Int {
   (turns.floor_mod(1.0) * F64(steps_per_turn)).to_int_clamped(0, steps_per_turn - 1)
 }
 
-pub spec fn is_sweep_of(sweep: [List<Touch>], pane_count: Int) -> Bool {
-  sweep.size == steps_per_turn and every touches in sweep {
-    every touch in touches { 0 <= touch.pane < pane_count }
+// Each step is measured in its middle, so that the beam doesn't run along a spoke.
+fn heading_at(step: Int) -> Vector { polar(1.0, (F64(step) + 0.5) / F64(steps_per_turn)) }
+
+pub spec fn is_sweep_of(sweep: [List<Touch>], panes: [Pane]) -> Bool {
+  sweep.size == steps_per_turn and every step, touches in sweep { lists(touches, panes, step) }
+}
+
+// These are all the panes that have some width at this step, once each, and with their own widths.
+spec fn lists(touches: [Touch], panes: [Pane], step: Int) -> Bool {
+  are_true = every touch in touches {
+    0 <= touch.pane < panes.size
+      and touch.width > 0
+      and widths(panes[touch.pane]).get(step) == touch.width
   }
+
+  are_all = every pane, shape in panes {
+    if widths(shape).get(step) is some(width) and width > 0 { touches.has(Touch { pane, width }) }
+  }
+
+  are_true and are_all and every i in 1..touches.size { touches[i - 1].pane < touches[i].pane }
 }
 
 // For each step, the panes that the beam touches.
 pub fn sweep_over(panes: [Pane]) -> List<List<Touch>> {
-  claim is_sweep_of(result, panes.size)
+  claim is_sweep_of(result, panes)
 
-  // Each step is measured in its middle, so that the beam doesn't run along a spoke.
-  headings =
-    List.filled_by(steps_per_turn, step => polar(1.0, (F64(step) + 0.5) / F64(steps_per_turn)))
   var sweep = List.filled(steps_per_turn, List<Touch>())
   for pane, shape in panes {
-    for step, length in widths(shape, headings) {
-      width = length.round().to_int_clamped()
+    invariant is_sweep_of(sweep, panes[..pane])
+
+    spec earlier = sweep
+    for step, width in widths(shape) {
+      invariant sweep.size == steps_per_turn
+      invariant every done in 0..step { lists(sweep[done], panes[..pane + 1], done) }
+      invariant every later in step..steps_per_turn { sweep[later] == earlier[later] }
+
       if width > 0 { sweep[step].push(Touch { pane, width }) }
     }
   }
@@ -40,19 +59,21 @@ pub fn sweep_over(panes: [Pane]) -> List<List<Touch>> {
 }
 
 // The beam's length on a pane is the distances at which it leaves, less those at which it enters.
-fn widths(pane: Pane, headings: [Vector]) -> List<F64> {
-  var lengths = List.filled(headings.size, 0.0)
+fn widths(pane: Pane) -> List<Int> {
+  claim result.size == steps_per_turn
+
+  var lengths = List.filled(steps_per_turn, 0.0)
   for edge in pane.edges {
     leaving = vector_to(edge.from).cross(vector_to(edge.to))
     if leaving == 0.0 { continue }
     for step in steps_near(if leaving > 0.0 { edge } else { edge.reversed() }) {
-      if Vector {}.reach(headings[step], edge) is some(distance) and distance > 0.0 {
+      if Vector {}.reach(heading_at(step), edge) is some(distance) and distance > 0.0 {
         lengths[step] += distance * leaving.sign()
       }
     }
   }
 
-  lengths
+  lengths.map(length => length.round().to_int_clamped())
 }
 
 // The steps from one end of a clockwise edge to the other.
