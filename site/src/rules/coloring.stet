@@ -1,6 +1,7 @@
 // A search for notes that make all neighbors differ. Nothing here is proved, so glass.stet checks
 // each answer before it uses one.
 import random
+import ./backtrack { is_free }
 import ./chain { chain_from, swapped }
 import ./graph { Graph }
 import ./notes { Note }
@@ -46,10 +47,6 @@ fn crowded_first(graph: Graph) -> List<Int> {
   }
 
   order.reversed()
-}
-
-fn is_free(graph: Graph, notes: [Note?], pane: Int, note: Note) -> Bool {
-  graph.neighbors[pane].all(other => notes[other] != note)
 }
 
 fn Draft.grant_preferences(edit self, graph: Graph, wishes: [Wish]) {
