@@ -35,6 +35,10 @@ pub fn of_refusal(refusal: Refusal) -> Report {
     :too_intricate =>
       refused("That's more lead than the window can hold, or over {most_panes} panes.")
     :locked(blockers) => Report {
+      ..refused("Refused: there's no way to do that and keep the locked panes' notes."),
+      blockers,
+    }
+    :undecided(blockers) => Report {
       ..refused("Refused: found no way to do that and keep the locked panes' notes."),
       blockers,
     }

@@ -113,10 +113,7 @@ fn recut(take leadwork: Leadwork, if_unchanged: Str) {
 }
 
 pub fn shuffle() {
-  changed = refit.shuffle(@glass, fresh_seed()) catch refusal {
-    return tell(report.of_refusal(refusal))
-  }
-
+  changed = refit.shuffle(@glass, fresh_seed())
   keep(changed, Report { text: "The unlocked panes are colored afresh, over the same rhythm." })
 }
 

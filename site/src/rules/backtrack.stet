@@ -8,7 +8,7 @@ pub const most_dead_ends = 2000
 pub data GaveUp {}
 
 // Each pane has one of its choices, and no two neighbors have the same.
-pub spec fn solves<T: Equal>(graph: Graph, choices: [List<T>], colors: [T]) -> Bool {
+pub fn is_solution<T: Equal>(graph: Graph, choices: [List<T>], colors: [T]) -> Bool {
   colors.size == choices.size
     and graph.is_proper(colors)
     and every pane, color in colors { choices[pane].has(color) }
@@ -23,9 +23,9 @@ pub fn search<T: Equal + Copy>(
   require choices.size == graph.size()
   claim if succeeds {
     if result is some(colors) {
-      solves(graph, choices, colors)
+      is_solution(graph, choices, colors)
     } else {
-      every colors: List<T> { not solves(graph, choices, colors) }
+      every colors: List<T> { not is_solution(graph, choices, colors) }
     }
   }
 
@@ -45,7 +45,7 @@ spec fn is_sound<T: Equal>(graph: Graph, choices: [List<T>], draft: [T?]) -> Boo
 }
 
 spec fn completes<T: Equal>(graph: Graph, choices: [List<T>], draft: [T?], colors: [T]) -> Bool {
-  solves(graph, choices, colors) and draft.size == colors.size and every pane, given in draft {
+  is_solution(graph, choices, colors) and draft.size == colors.size and every pane, given in draft {
     if given is some(color) { colors[pane] == color }
   }
 }

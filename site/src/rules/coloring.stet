@@ -1,5 +1,5 @@
-// A search for notes that make all neighbors differ. Nothing here is proved, so glass.stet checks
-// each answer before it uses one.
+// A quick search for notes that make all neighbors differ. Nothing here is proved, so refit.stet
+// checks each answer before it uses one, and asks backtrack.stet if there's none.
 import random
 import ./backtrack { is_free }
 import ./chain { chain_from, swapped }

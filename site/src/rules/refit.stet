@@ -2,6 +2,7 @@
 // Each keeps the locked panes' notes, or else is refused.
 import ../geometry/layout { Layout }
 import ../geometry/leadwork { Leadwork }
+import ./backtrack { is_solution, search }
 import ./coloring { Wish, find_coloring }
 import ./glass { Glass }
 import ./motif { suggest_notes }
@@ -15,36 +16,65 @@ pub type Refusal =
   | too_intricate
   // These locked panes would lose their notes, or would force two neighbors to be the same.
   | locked(List<Int>)
+  // These locked panes leave so little room that the search gave up.
+  | undecided(List<Int>)
 
 // Colors a window from nothing.
 pub fn glaze(take leadwork: Leadwork, palette: Palette, seed: Int) -> Glass {
   layout = Frozen.of(Layout(leadwork))
   wishes = suggest_notes(layout.value, palette, seed).map(note => Wish.prefers(note))
-  grant(layout, palette, wishes, seed) else panic("five notes are enough when nothing is locked")
+  (grant(layout, palette, wishes, seed) catch _ { none })
+    else panic("five notes are enough when nothing is locked")
 }
 
-// Runs the search, and keeps its answer only if that obeys every rule. The fixed panes are locked.
+// The window has this lead and palette, and each fixed pane has its note.
+spec fn grants(glass: Glass, layout: Frozen<Layout>, palette: Palette, wishes: [Wish]) -> Bool {
+  identical(glass.layout, layout)
+    and glass.palette == palette
+    and glass.size() == wishes.size
+    and every pane, wish in wishes {
+      if wish is :fixed(note) { glass.notes[pane] == note }
+    }
+}
+
+// Gives a window in which the fixed panes are locked, or none if there can't be one. The quick
+// search's answer is used if it obeys every rule, and otherwise the full search decides.
 fn grant(layout: Frozen<Layout>, palette: Palette, wishes: [Wish], seed: Int) -> Glass? {
-  claim if result is some(glass) {
-    identical(glass.layout, layout)
-      and glass.palette == palette
-      and glass.size() == wishes.size
-      and every pane, wish in wishes {
-        if wish is :fixed(note) {
-          glass.locks[pane] and glass.notes[pane] == note
-        } else {
-          not glass.locks[pane]
-        }
-      }
+  require wishes.size == layout.size()
+  claim if succeeds and result is some(glass) {
+    grants(glass, layout, palette, wishes)
+      and every pane, wish in wishes { glass.locks[pane] == (wish is :fixed(_)) }
   }
 
-  notes = try find_coloring(layout.graph, palette, wishes, seed)
-  if notes.size != wishes.size { return none }
-  for pane, wish in wishes {
-    if wish is :fixed(note) and notes[pane] != note { return none }
+  claim if succeeds and result is none {
+    every other: Glass { not grants(other, layout, palette, wishes) }
+  }
+
+  choices = wishes.map(wish => choices_for(wish, palette))
+  prove every other: Glass {
+    if grants(other, layout, palette, wishes) { is_solution(layout.graph, choices, other.notes) }
+  }
+
+  notes = if find_coloring(layout.graph, palette, wishes, seed) is some(quick)
+      and is_solution(layout.graph, choices, quick) {
+    quick
+  } else {
+    try search(layout.graph, choices)
   }
 
   Glass.of(layout, palette, notes, wishes.map(wish => wish is :fixed(_)))
+}
+
+// The notes that a pane may have, with its preference first.
+fn choices_for(wish: Wish, palette: Palette) -> List<Note> {
+  claim every note: Note {
+    result.has(note) == (palette.has(note) and (if wish is :fixed(only) { note == only }))
+  }
+
+  match wish {
+    :fixed(only) => palette.filter(note => note == only)
+    else => palette.sorted_by(note => wish != :prefers(note))
+  }
 }
 
 // Whether only the notes of unlocked panes differ, or the palette.
@@ -56,18 +86,35 @@ pub spec fn keeps_lead_and_locks(before: Glass, after: Glass) -> Bool {
     }
 }
 
-// Gives the unlocked panes these notes, as nearly as the rules allow.
+// No window has this lead and palette, and keeps the locked notes.
+pub spec fn cannot_retune(glass: Glass, palette: Palette) -> Bool {
+  every other: Glass {
+    not (keeps_lead_and_locks(glass, other) and other.palette == palette)
+  }
+}
+
+// Gives the unlocked panes these notes, as nearly as the rules allow. If the search gives up, the
+// notes stay as they are, so long as the palette has them.
 fn recast(glass: Glass, palette: Palette, wanted: [Note?], seed: Int) -> Glass {
   require wanted.size == glass.size()
   claim if succeeds {
     keeps_lead_and_locks(glass, result) and result.palette == palette
   }
 
+  claim if fails Refusal.locked(_) { cannot_retune(glass, palette) }
+  claim never fails Refusal.too_intricate
+  claim if glass.notes.all(note => palette.has(note)) { succeeds }
+
   wishes = List.filled_by(glass.size(), pane => {
     if glass.locks[pane] { Wish.fixed(glass.notes[pane]) } else { preference(wanted[pane]) }
   })
 
-  grant(glass.layout, palette, wishes, seed) else fail Refusal.locked(glass.locked_panes())
+  unchanged = Glass.of(glass.layout, palette, glass.notes, glass.locks)
+  granted = grant(glass.layout, palette, wishes, seed) catch _ {
+    return unchanged else fail Refusal.undecided(glass.locked_panes())
+  }
+
+  granted else fail Refusal.locked(glass.locked_panes())
 }
 
 fn preference(note: Note?) -> Wish {
@@ -75,9 +122,7 @@ fn preference(note: Note?) -> Wish {
 }
 
 pub fn shuffle(glass: Glass, seed: Int) -> Glass {
-  claim if succeeds {
-    keeps_lead_and_locks(glass, result) and result.palette == glass.palette
-  }
+  claim succeeds and keeps_lead_and_locks(glass, result) and result.palette == glass.palette
 
   suggested = suggest_notes(glass.layout.value, glass.palette, seed)
   recast(glass, glass.palette, suggested.map(note => some(note)), seed)
@@ -89,6 +134,12 @@ pub fn retune(glass: Glass, palette: Palette, seed: Int) -> Glass {
   claim if succeeds {
     keeps_lead_and_locks(glass, result) and result.palette == palette
   }
+
+  claim if fails Refusal.locked(_) { cannot_retune(glass, palette) }
+  claim never fails Refusal.too_intricate
+
+  // So adding a sixth note is never refused.
+  claim if glass.notes.all(note => palette.has(note)) { succeeds }
 
   stranded = glass.locked_panes().filter(pane => not palette.has(glass.notes[pane]))
   if not stranded.is_empty() { fail Refusal.locked(stranded) }
@@ -137,8 +188,11 @@ pub fn recut(glass: Glass, take leadwork: Leadwork, seed: Int) -> Glass {
 
   heirs = glass.layout.hearts.map(heart => layout.value.pane_at(heart))
   wishes = List.filled_by(layout.panes.size, heir => inheritance(glass, heirs, heir))
-  refitted =
-    grant(layout, glass.palette, wishes, seed) else fail Refusal.locked(glass.locked_panes())
+  granted = grant(layout, glass.palette, wishes, seed) catch _ {
+    fail Refusal.undecided(glass.locked_panes())
+  }
+
+  refitted = granted else fail Refusal.locked(glass.locked_panes())
   for pane, note in glass.notes {
     if not glass.locks[pane] { continue }
     is_kept = heirs[pane] is some(heir) and refitted.locks[heir] and refitted.notes[heir] == note

@@ -1,4 +1,8 @@
+import random
+import ../geometry/curves { circle, repeated, spoke }
+import ../geometry/patterns { Pattern }
 import ../geometry/shapes { at, scribbles, through }
+import ../geometry/vector { Vector, vector_to }
 import ./notes { Scale, palette_of }
 import ./windows { left_to_right, stripe, striped, stripes }
 
@@ -77,4 +81,39 @@ test "with nothing locked, no cut or palette is refused" (
   }
 
   expect shuffle(glass, seed).size() == glass.size()
+}
+
+// The same lead with jumbled notes, and about this percentage of its panes locked.
+fn jumbled(take glass: Glass, percent: Int, seed: Int) -> Glass {
+  var rng = random.new(seed), out = glass
+  for _ in 0..200 {
+    _ = out.recolor(rng.below(out.size()), out.palette[rng.below(5)])
+  }
+
+  for pane in 0..out.size() { out.set_lock(pane, rng.below(100) < percent) }
+  out
+}
+
+// The quick search misses three of these, which were once refused.
+test "a half locked nautilus can always be shuffled into a new tune" {
+  leadwork = Pattern.nautilus.leadwork()
+  for seed in 0..60 {
+    glass = jumbled(glaze(leadwork, Scale.morning.palette(), seed), 50, seed)
+    expect shuffle(glass, seed).notes != glass.notes
+  }
+}
+
+test "a palette is refused if the locked notes leave none for a pane between them" {
+  wheel = Leadwork()
+    .with_lines([circle(Vector {}, 300.0)].list() + repeated([spoke(290.0, 1100.0, 0.0)], 5))
+  layout = Frozen.of(Layout(wheel))
+  morning = Scale.morning.palette()
+  ring = layout.hearts.map(heart => morning[(vector_to(heart).turns() * 5.0).to_int_clamped(0, 4)])
+  locks = layout.distances.map(distance => distance > 300)
+  notes = List.filled_by(6, pane => if locks[pane] { ring[pane] } else { Note.b })
+  var glass =
+    Glass.of(layout, palette(morning + [Note.b]), notes, locks) else panic("all six differ")
+  expect retune(glass, morning, 1) fails Refusal.locked(glass.locked_panes())
+  glass.set_lock(glass.locked_panes()[0], false)
+  expect retune(glass, morning, 1) succeeds
 }
