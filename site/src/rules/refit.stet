@@ -172,42 +172,99 @@ fn scattered_panes(glass: Glass) -> List<Int> {
 // Fits the glass to new lead. Each old pane leaves its note and its lock to whichever new pane has
 // its heart, which is where its padlock is drawn.
 pub fn recut(glass: Glass, take leadwork: Leadwork, seed: Int) -> Glass {
+  spec lead = old leadwork
   claim if succeeds {
-    result.palette == glass.palette and every pane, note in glass.notes {
-      if glass.locks[pane] {
-        result.layout.value.pane_at(glass.layout.hearts[pane]) is some(heir)
-          and result.locks[heir]
-          and result.notes[heir] == note
-      }
-    }
+    result.layout.leadwork == lead
+      and result.palette == glass.palette
+      and inherits_locks(glass, result)
+      and adds_no_locks(glass, result)
   }
+
+  claim (fails Refusal.too_intricate)
+    == (lead.rim.size + lead.leads.size > 5000 or Layout(lead).size() > 250)
+  claim if fails Refusal.locked(_) { cannot_refit(glass, Layout(lead)) }
 
   if leadwork.rim.size + leadwork.leads.size > most_edges { fail Refusal.too_intricate }
   layout = Frozen.of(Layout(leadwork))
   if layout.panes.size > most_panes { fail Refusal.too_intricate }
+  refit_to(glass, layout, glass.layout.hearts.map(heart => layout.value.pane_at(heart)), seed)
+}
 
-  heirs = glass.layout.hearts.map(heart => layout.value.pane_at(heart))
-  wishes = List.filled_by(layout.panes.size, heir => inheritance(glass, heirs, heir))
-  granted = grant(layout, glass.palette, wishes, seed) catch _ {
-    fail Refusal.undecided(glass.locked_panes())
+// The pane that's now under each old padlock is locked, and has the same note.
+pub spec fn inherits_locks(before: Glass, after: Glass) -> Bool {
+  every pane, note in before.notes {
+    if before.locks[pane] {
+      after.layout.value.pane_at(before.layout.hearts[pane]) is some(heir)
+        and after.locks[heir]
+        and after.notes[heir] == note
+    }
+  }
+}
+
+spec fn adds_no_locks(before: Glass, after: Glass) -> Bool {
+  every heir, is_locked in after.locks {
+    if is_locked {
+      any pane, heart in before.layout.hearts {
+        before.locks[pane] and after.layout.value.pane_at(heart) == heir
+      }
+    }
+  }
+}
+
+// No window has the new lead and the old palette, and keeps the locked notes.
+spec fn cannot_refit(glass: Glass, layout: Layout) -> Bool {
+  every other: Glass {
+    if identical(other.layout.value, layout) and other.palette == glass.palette {
+      not inherits_locks(glass, other)
+    }
+  }
+}
+
+// `heirs` has the new pane, if any, to which each old one leaves its note.
+fn refit_to(glass: Glass, layout: Frozen<Layout>, heirs: [Int?], seed: Int) -> Glass {
+  proved require heirs.size == glass.size()
+    and every pane, heir in heirs { heir == layout.value.pane_at(glass.layout.hearts[pane]) }
+  claim if succeeds {
+    identical(result.layout, layout)
+      and result.palette == glass.palette
+      and inherits_locks(glass, result)
+      and adds_no_locks(glass, result)
   }
 
-  refitted = granted else fail Refusal.locked(glass.locked_panes())
+  claim if fails Refusal.locked(_) { cannot_refit(glass, layout.value) }
+  claim never fails Refusal.too_intricate
+
+  wishes = List.filled_by(layout.panes.size, heir => inheritance(glass, heirs, heir))
   for pane, note in glass.notes {
     if not glass.locks[pane] { continue }
-    is_kept = heirs[pane] is some(heir) and refitted.locks[heir] and refitted.notes[heir] == note
+    is_kept = heirs[pane] is some(heir) and wishes[heir] == :fixed(note)
     if not is_kept {
       fail Refusal.locked(glass.locked_panes().filter(it => heirs[it] == heirs[pane]))
     }
   }
 
-  refitted
+  granted = grant(layout, glass.palette, wishes, seed) catch _ {
+    fail Refusal.undecided(glass.locked_panes())
+  }
+
+  granted else fail Refusal.locked(glass.locked_panes())
 }
 
 // When several panes become one, a locked one decides its note, or else the largest.
 fn inheritance(glass: Glass, heirs: [Int?], heir: Int) -> Wish {
+  require heirs.size == glass.size()
+  claim if result is :fixed(note) {
+    any pane, it in heirs {
+      it == heir and glass.locks[pane] and glass.notes[pane] == note
+    }
+  } else {
+    every pane, it in heirs {
+      if it == heir { not glass.locks[pane] }
+    }
+  }
+
   forebears = List.filled_by(glass.size(), pane => Int(pane)).filter(pane => heirs[pane] == heir)
-  pane =
-    forebears.max_by(it => (glass.locks[it], glass.layout.panes[it].area())) else return :anything
-  if glass.locks[pane] { :fixed(glass.notes[pane]) } else { :prefers(glass.notes[pane]) }
+  if forebears.first_where(it => glass.locks[it]) is some(pane) { return :fixed(glass.notes[pane]) }
+  largest = forebears.max_by(it => glass.layout.panes[it].area()) else return :anything
+  :prefers(glass.notes[largest])
 }

@@ -117,3 +117,43 @@ test "a palette is refused if the locked notes leave none for a pane between the
   glass.set_lock(glass.locked_panes()[0], false)
   expect retune(glass, morning, 1) succeeds
 }
+
+// A search that gave up would meet the claims. Here that refusal isn't caught, and fails the test.
+test "however a pattern is locked, the search decides each erasure, cut and smaller palette" {
+  leadwork = Pattern.all[each(0..3)].leadwork()
+  six = glaze(leadwork, Scale.blues.palette(), 1)
+  five = glaze(leadwork, Scale.morning.palette(), 1)
+  for seed in 0..16 {
+    percent = 15 + 5 * seed
+    glass = jumbled(five, percent, seed)
+    lead = leadwork.leads[seed * 37 % leadwork.leads.size]
+    erased = leadwork.without(leadwork.stretches_through([lead]))
+    cut = leadwork.with_lines([circle(Vector { x: 20.0 * F64(seed) }, 500.0)])
+    _ = recut(glass, erased, seed) catch Refusal.locked(_) { copy glass }
+    expect recut(glass, leadwork, seed).notes == glass.notes
+    _ = recut(glass, cut, seed) catch Refusal.locked(_) { copy glass }
+
+    var wide = jumbled(six, percent, seed)
+    for pane, note in copy wide.notes {
+      if note == :e_flat { wide.set_lock(pane, false) }
+    }
+
+    _ = retune(wide, Scale.morning.palette(), seed) catch Refusal.locked(_) { copy wide }
+  }
+}
+
+test "a scale that has the locked notes, and is no smaller, keeps the tune's shape" (seed: u16) {
+  var glass = jumbled(
+    glaze(stripes().with_lines([circle(Vector {}, 700.0)]), Scale.morning.palette(), seed),
+    70,
+    seed,
+  )
+  for pane, note in copy glass.notes {
+    if note is not :c | :g { glass.set_lock(pane, false) }
+  }
+
+  expected = glass.notes.map(
+    note => Scale.vespers.notes[glass.palette.find(note) else panic("a stray note")]
+  )
+  expect retune(glass, Scale.vespers.palette(), seed).notes == expected
+}
