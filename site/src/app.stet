@@ -2,6 +2,8 @@ import site
 import widgets/tooltips { Tooltips }
 import ./commands
 import ./hand
+import ./player
+import ./speaker
 import ./studio
 import ./views/help { Help }
 import ./views/palette { PalettePicker, Swatches }
@@ -13,6 +15,16 @@ import ./views/window { RoundWindow }
 
 // The built page works in any folder of a site.
 const config = site.Config { base: "./" }
+
+// Only these give the synthesizer orders, and each claims what it sends.
+claim never uses speaker.send except [player.aim, player.send_score, player.try_note]
+
+// Only the beam's own controls move, start or stop it, so no change to the window does.
+claim never uses player.place_beam except [roll.PianoRoll]
+claim never uses player.hold_beam except [roll.PianoRoll]
+claim never uses player.let_go_of_beam except [roll.PianoRoll]
+claim never uses player.set_speed except [transport.Transport]
+claim never uses player.play_or_pause except [transport.Transport, commands.run]
 
 view Page() {
   <main class="nave dark" on.keydown={commands.hear(event)}>

@@ -45,6 +45,8 @@ pub fn hear(key: KeyEvent) {
 }
 
 pub fn run(action: Action) {
+  claim before player.play_or_pause() { action == :play }
+
   match action {
     :play => player.play_or_pause()
     :pick_up(tool) => hand.pick_up(tool)

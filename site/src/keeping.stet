@@ -14,8 +14,11 @@ live saved = storage.slot("stained-glass-window", "", on.outside_change: follow_
 
 pub fn saved_glass() -> Glass? { code.decode(@saved.value) }
 
-pub fn save(glass: Glass) {
-  @saved.set(code.encode(glass))
+task save_edits {
+  restart on studio.edit_count
+
+  if studio.edit_count == 0 { return }
+  @saved.set(code.encode(studio.glass))
 
   // Otherwise a reload would bring back the link's window in place of this one.
   if router.fragment().is_empty() { return }

@@ -54,6 +54,8 @@ task send_score {
   run while speaker.is_on
   restart on @score
 
+  claim before speaker.send(order) { order == :play(score_of(studio.glass)) }
+
   speaker.send(:play(@score))
 }
 
@@ -72,11 +74,26 @@ task send_beam {
 }
 
 fn aim() {
+  // The synthesizer is told the drawn beam's place, speed and light.
+  claim before speaker.send(order) {
+    order is :aim(beam)
+      and identical(beam.turns, @turns)
+      and identical(
+        beam.speed,
+        if @is_playing and not @is_held { F64(@turns_a_minute) / 60.0 } else { 0.0 },
+      )
+      and beam.is_lit == (@is_playing or @is_held)
+  }
+
+  claim speaker.send called
+
   speaker.send(:aim(Beam { turns: @turns, speed: @speed, is_lit: @is_lit }))
 }
 
 // Lets someone hear a note that they've picked, in the middle octave.
 pub fn try_note(note: Note) {
+  claim before speaker.send(order) { order == :ring(12 + Int(note)) and not @is_lit }
+
   speaker.switch_on()
   if not @is_lit { speaker.send(:ring(12 + Int(note))) }
 }

@@ -8,7 +8,7 @@ import ./keeping
 import ./report { Report }
 import ./rules/glass { Glass }
 import ./rules/notes { Note, Palette, Scale, palette_of }
-import ./rules/refit
+import ./rules/refit { inherits_locks, keeps_lead_and_locks }
 
 pub var glass = keeping.saved_glass() else first_window()
 pub var last_report = Report {}
@@ -16,12 +16,18 @@ pub var last_report = Report {}
 // This counts reports, so that the same one given twice is animated twice.
 pub var report_number = 0
 
+// This counts the changes that are to be saved. A task saves them, since a proof can't tell what a
+// call to the browser's storage leaves alone.
+pub var edit_count = 0
+
 var history = undo.History<Glass>.new(max_steps: 200)
 
 pub live can_undo = @history.can_undo()
 pub live can_redo = @history.can_redo()
 
 pub fn tell(take news: Report) {
+  claim identical(@last_report, old news) and identical(@glass, old @glass)
+
   @last_report = news
   @report_number += 1
 }
@@ -33,12 +39,14 @@ fn first_window() -> Glass {
 
 fn fresh_seed() -> Int { Random.below(1_000_000) }
 
-// Makes a change as one step that can be undone, and saves it.
+// Makes a change as one step that can be undone, and has it saved.
 fn keep(take changed: Glass, take news: Report) {
+  claim identical(@glass, old changed) and identical(@last_report, old news)
+
   if changed != @glass {
     @history.record(@glass)
     @glass = changed
-    keeping.save(@glass)
+    @edit_count += 1
   }
 
   tell(news)
@@ -54,13 +62,13 @@ pub fn open(take other: Glass, text: Str) {
 
 pub fn step_back() {
   if not @history.undo(edit @glass) { return }
-  keeping.save(@glass)
+  @edit_count += 1
   tell(Report { text: "Undone." })
 }
 
 pub fn step_forward() {
   if not @history.redo(edit @glass) { return }
-  keeping.save(@glass)
+  @edit_count += 1
   tell(Report { text: "Redone." })
 }
 
@@ -70,12 +78,32 @@ pub fn start_from(pattern: Pattern) {
 }
 
 pub fn recolor(pane: Int, note: Note) {
+  spec swap_due = (old @glass).plan_swap(pane, note)
+  claim keeps_lead_and_locks(old @glass, @glass) and @glass.palette == old @glass.palette
+
+  // The swap is made on all of its chain or refused, and either way the chain is reported.
+  claim every other, was in old @glass.notes {
+    is_swapped = not swap_due.is_refused() and swap_due.chain.panes.has(other)
+    @glass.notes[other]
+      == if not is_swapped { was } else if was == note { swap_due.from } else { note }
+  }
+
+  claim @last_report.is_refusal == swap_due.is_refused()
+  claim if note != swap_due.from {
+    @last_report.swap == swap_due and @last_report.blockers == swap_due.blockers
+  }
+
   var changed = copy @glass
   swap = changed.recolor(pane, note)
   keep(changed, report.of_swap(swap))
 }
 
 pub fn toggle_lock(pane: Int) {
+  claim identical(@glass.layout, old @glass.layout)
+    and @glass.notes == old @glass.notes
+    and @glass.palette == old @glass.palette
+  claim every other, was in old @glass.locks { @glass.locks[other] == (was != (other == pane)) }
+
   var changed = copy @glass
   changed.set_lock(pane, not @glass.locks[pane])
   text = if changed.locks[pane] {
@@ -87,7 +115,14 @@ pub fn toggle_lock(pane: Int) {
   keep(changed, Report { text })
 }
 
+// A refused cut leaves the window as it was.
+pub spec fn keeps_locks_through_cut(before: Glass, after: Glass) -> Bool {
+  identical(after, before) or (after.palette == before.palette and inherits_locks(before, after))
+}
+
 pub fn add_lead(lines: [Line]) {
+  claim keeps_locks_through_cut(old @glass, @glass)
+
   leadwork = @glass.layout.leadwork
   if lines.sum(line => line.size) > refit.most_edges {
     return tell(report.of_refusal(:too_intricate))
@@ -100,10 +135,14 @@ pub fn add_lead(lines: [Line]) {
 }
 
 pub fn remove_lead(leads: [Edge]) {
+  claim keeps_locks_through_cut(old @glass, @glass)
+
   recut(@glass.layout.leadwork.without(leads), if_unchanged: "There's no lead there to take out.")
 }
 
 fn recut(take leadwork: Leadwork, if_unchanged: Str) {
+  claim keeps_locks_through_cut(old @glass, @glass)
+
   if leadwork == @glass.layout.leadwork { return tell(Report { text: if_unchanged }) }
   changed = refit.recut(@glass, leadwork, fresh_seed()) catch refusal {
     return tell(report.of_refusal(refusal))
@@ -113,11 +152,20 @@ fn recut(take leadwork: Leadwork, if_unchanged: Str) {
 }
 
 pub fn shuffle() {
+  claim keeps_lead_and_locks(old @glass, @glass) and @glass.palette == old @glass.palette
+
   changed = refit.shuffle(@glass, fresh_seed())
   keep(changed, Report { text: "The unlocked panes are colored afresh, over the same rhythm." })
 }
 
 pub fn retune(palette: Palette) {
+  claim keeps_lead_and_locks(old @glass, @glass)
+  claim if @last_report.is_refusal {
+    identical(@glass, old @glass)
+  } else {
+    @glass.palette == palette
+  }
+
   changed = refit.retune(@glass, palette, fresh_seed()) catch refusal {
     return tell(report.of_refusal(refusal))
   }
@@ -127,6 +175,8 @@ pub fn retune(palette: Palette) {
 
 // Puts a note in the palette, or takes it out.
 pub fn toggle_note(note: Note) {
+  claim keeps_lead_and_locks(old @glass, @glass)
+
   is_in = @glass.palette.has(note)
   wanted = if is_in {
     @glass.palette.filter(other => other != note)
