@@ -3,7 +3,7 @@ import widgets/tooltips { Tooltips }
 import ./commands
 import ./hand
 import ./player
-import ./speaker
+import ./speaker { BrowserSpeaker, Speaker }
 import ./studio
 import ./views/help { Help }
 import ./views/palette { PalettePicker, Swatches }
@@ -16,8 +16,10 @@ import ./views/window { RoundWindow }
 // The built page works in any folder of a site.
 const config = site.Config { base: "./" }
 
+with Speaker = BrowserSpeaker {}
+
 // Only these give the synthesizer orders, and each claims what it sends.
-claim never uses speaker.send except [player.aim, player.send_score, player.try_note]
+claim never uses Speaker.send except [player.aim, player.send_score, player.try_note]
 
 // Only the beam's own controls move, start or stop it, so no change to the window does.
 claim never uses player.place_beam except [roll.PianoRoll]

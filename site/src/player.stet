@@ -3,7 +3,7 @@ import ./audio/synth { Beam }
 import ./geometry/sweep { step_at }
 import ./rules/notes { Note }
 import ./rules/score { Tone, score_of }
-import ./speaker
+import ./speaker { Speaker }
 import ./studio
 
 pub var is_playing = false
@@ -13,6 +13,8 @@ pub var turns = 0.0
 // While someone drags the beam, it shines where they hold it.
 pub var is_held = false
 
+var has_speaker = false
+
 pub live is_lit = @is_playing or @is_held
 pub live score = score_of(studio.glass)
 live step = step_at(@turns)
@@ -20,14 +22,14 @@ pub live chord: List<Tone> = if @is_lit { @score[@step] } else { [] }
 live speed = if @is_playing and not @is_held { F64(@turns_a_minute) / 60.0 } else { 0.0 }
 
 pub fn play_or_pause() {
-  speaker.switch_on()
+  Speaker.switch_on()
   @is_playing = not @is_playing
 }
 
 pub fn set_speed(turns_a_minute: Int) { @turns_a_minute = turns_a_minute }
 
 pub fn hold_beam() {
-  speaker.switch_on()
+  Speaker.switch_on()
   @is_held = true
 }
 
@@ -35,7 +37,7 @@ pub fn let_go_of_beam() { @is_held = false }
 
 pub fn place_beam(turns: F64) {
   @turns = turns.floor_mod(1.0)
-  if speaker.is_on { aim() }
+  if @has_speaker { aim() }
 }
 
 // A hidden tab gets no frames while the music goes on, so a long gap counts in full.
@@ -50,18 +52,21 @@ task move_beam {
   }
 }
 
+// An order that waited for the sound to start would be out of date by then.
+task wait_for_speaker { @has_speaker = await Speaker.wait_until_on() is :on }
+
 task send_score {
-  run while speaker.is_on
+  run while @has_speaker
   restart on @score
 
-  claim before speaker.send(order) { order == :play(score_of(studio.glass)) }
+  claim before Speaker.send(order) { order == :play(score_of(studio.glass)) }
 
-  speaker.send(:play(@score))
+  Speaker.send(:play(@score))
 }
 
 // The synthesizer keeps time by another clock, so it's reminded now and then of where the beam is.
 task send_beam {
-  run while speaker.is_on
+  run while @has_speaker
   restart on @speed, @is_lit
 
   aim()
@@ -75,7 +80,7 @@ task send_beam {
 
 fn aim() {
   // The synthesizer is told the drawn beam's place, speed and light.
-  claim before speaker.send(order) {
+  claim before Speaker.send(order) {
     order is :aim(beam)
       and identical(beam.turns, @turns)
       and identical(
@@ -85,15 +90,15 @@ fn aim() {
       and beam.is_lit == (@is_playing or @is_held)
   }
 
-  claim speaker.send called
+  claim Speaker.send called
 
-  speaker.send(:aim(Beam { turns: @turns, speed: @speed, is_lit: @is_lit }))
+  Speaker.send(:aim(Beam { turns: @turns, speed: @speed, is_lit: @is_lit }))
 }
 
 // Lets someone hear a note that they've picked, in the middle octave.
 pub fn try_note(note: Note) {
-  claim before speaker.send(order) { order == :ring(12 + Int(note)) and not @is_lit }
+  claim before Speaker.send(order) { order == :ring(12 + Int(note)) and not @is_lit }
 
-  speaker.switch_on()
-  if not @is_lit { speaker.send(:ring(12 + Int(note))) }
+  Speaker.switch_on()
+  if not @is_lit { Speaker.send(:ring(12 + Int(note))) }
 }

@@ -3,21 +3,41 @@ import browser
 import sound
 import ./audio/synth { Order, Synth }
 
+// A page test can't hear the audio thread, so it puts a synthesizer of its own behind this.
+pub port Speaker {
+  switch_on()
+  wait_until_on() within forever -> on
+  send(order: Order)
+}
+
 // A browser allows sound only after a click or a key press, so this is made at the first of those
 // that asks for any.
 var audio: AudioContext? = none
 var orders: List<Order> = []
 
-pub var is_on = false
+var is_on = false
 pub var has_failed = false
 
-pub fn switch_on() {
-  if @audio is not none {
-    resume()
-  } else if window.supports("AudioContext") {
-    @audio = AudioContext()
-  } else {
-    @has_failed = true
+pub data BrowserSpeaker {}
+
+pub BrowserSpeaker is Speaker {
+  fn switch_on(self) {
+    if speaker.audio is not none {
+      resume()
+    } else if window.supports("AudioContext") {
+      speaker.audio = AudioContext()
+    } else {
+      speaker.has_failed = true
+    }
+  }
+
+  fn wait_until_on(self) -> Speaker.wait_until_on {
+    await until speaker.is_on
+    :on
+  }
+
+  fn send(self, order: Order) {
+    if not speaker.has_failed { speaker.orders.push(order) }
   }
 }
 
@@ -27,10 +47,6 @@ action resume() {
 
   context = @audio else return
   await context.resume() catch _ { @has_failed = true }
-}
-
-pub fn send(take order: Order) {
-  if not @has_failed { @orders.push(order) }
 }
 
 task perform {

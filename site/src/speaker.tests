@@ -1,0 +1,176 @@
+// Plays the page's orders on a real synthesizer, and compares what that holds with what's drawn.
+import random
+import test_tabs { BrowserTab, css, wait }
+import ./audio/synth { Beam }
+import ./gestures { five_notes, open_five_stripes }
+import ./rules/notes { Note }
+
+with test_tabs, Speaker = FakeSpeaker {}
+
+shared type FakeSpeaker { is_ready: Bool = true, orders: List<(Moment, Order)> = [] }
+
+FakeSpeaker is Speaker {
+  fn switch_on(self) {}
+
+  fn wait_until_on(self) -> Speaker.wait_until_on {
+    if @is_ready { :on } else { :timed_out }
+  }
+
+  fn send(edit self, order: Order) { @orders.push((Clock.now(), order)) }
+}
+
+// Only the timing matters here, so a block is one frame, and lasts five milliseconds.
+const rate = 200.0
+
+type Listener { synth: Synth = Synth(rate), time: Moment, obeyed: Int = 0 }
+
+fn Listener.play_until(edit self, end: Moment) {
+  var block = [F32(0.0); 2]
+  while @time + 5ms <= end {
+    @synth.fill(edit block)
+    @time += 5ms
+  }
+}
+
+fn Listener.catch_up(edit self) {
+  for (time, order) in Speaker.orders[@obeyed..] {
+    @play_until(time)
+    @synth.obey(order)
+    @obeyed += 1
+  }
+
+  @play_until(Clock.now())
+}
+
+fn drawn_degrees(tab: BrowserTab) -> Int {
+  tab.attribute(css(".roll"), "aria-valuenow")?.to_int() else panic("the roll has no place")
+}
+
+fn degrees_apart(a: F64, b: F64) -> F64 { ((a - b + 180.0).floor_mod(360.0) - 180.0).abs() }
+
+// Whether the synthesizer would sound just the panes that glow, if its beam were at this step.
+fn sounds_as_drawn(tab: BrowserTab, take synth: Synth, step: Int) -> Bool {
+  var probe = synth, block = [F32(0.0); 2]
+  probe.obey(:aim(Beam { turns: (F64(step) + 0.5) / 720.0, is_lit: probe.beam.is_lit }))
+  probe.fill(edit block)
+  tab.count(css(".lit")) == probe.chord.size and probe.chord.all(tone => {
+    note = Note.all[tone.pitch % 12].label
+    tab.count(css(".lit[data-note='{note}'][data-width='{tone.width}']")) > 0
+  })
+}
+
+// The two beams are within a tenth of a second, and a degree for the roll's rounding.
+fn Listener.expect_in_step(edit self, tab: BrowserTab, degrees_a_second: F64) {
+  @catch_up()
+  drawn = drawn_degrees(tab)
+  expect degrees_apart(360.0 * @synth.beam.turns, F64(drawn)) <= 1.0 + 0.1 * degrees_a_second
+  expect sounds_as_drawn(tab, @synth, 2 * drawn) or sounds_as_drawn(tab, @synth, 2 * drawn + 1)
+}
+
+type Change = recolor(Int) | lock | shuffle | retune | cut | undo
+type Step = play_or_pause | set_speed(Int) | skip_ahead | hide_for_a_while | change(Change)
+
+fn make(tab: BrowserTab, change: Change) {
+  keys = match change {
+    :recolor(key) => "{key} enter"
+    :lock => "l enter"
+    :cut => "o enter right right enter"
+    :undo => "ctrl+z"
+    :shuffle => return tab.click("Shuffle")
+    :retune => return tab.click("Blues")
+  }
+
+  for key in keys.words() { tab.press_in(css(".surface"), key) }
+}
+
+fn expect_in_step_through(steps: [Step]) {
+  var listener = Listener { time: Clock.now() }, is_playing = true, turns_a_minute = 3
+  tab = open_five_stripes()
+  tab.set_frame_rate(50)
+  tab.click("Let the sun in")
+  for step in steps {
+    match step {
+      :play_or_pause => {
+        tab.click(if is_playing { "Pause" } else { "Let the sun in" })
+        is_playing = not is_playing
+      }
+      :set_speed(speed) => {
+        turns_a_minute = speed
+        tab.type("Turns a minute", "{turns_a_minute}")
+      }
+      :skip_ahead => tab.press_in(css(".roll"), "right")
+      :hide_for_a_while => {
+        tab.hide()
+        wait(7s)
+        tab.show()
+        wait(40ms)
+      }
+      :change(change) => {
+        (place, sent) = (drawn_degrees(tab), Speaker.orders.size)
+        make(tab, change)
+        expect drawn_degrees(tab) == place
+        expect Speaker.orders[sent..].all(((_, order)) => {
+          order is :play(_) or (order is :ring(_) and not is_playing)
+        })
+      }
+    }
+
+    // These looks fall between the reminders that the synthesizer gets each second.
+    degrees_a_second = if is_playing { 6.0 * F64(turns_a_minute) } else { 0.0 }
+    for _ in 0..2 {
+      listener.expect_in_step(tab, degrees_a_second)
+      due = F64(drawn_degrees(tab)) + 0.7 * degrees_a_second
+      wait(700ms)
+      expect degrees_apart(F64(drawn_degrees(tab)), due) <= 1.0 + 0.05 * degrees_a_second
+    }
+
+    listener.expect_in_step(tab, degrees_a_second)
+    expect listener.synth.beam.is_lit == is_playing
+  }
+}
+
+test "the sound keeps time with the drawn beam through every control and change, in any order" {
+  set_time_limit(120s)
+  changes: List<Change> = [
+    :recolor(1), :recolor(3), :recolor(4), :lock, :shuffle, :retune, :cut, :undo,
+  ]
+  controls: List<Step> = [
+    :set_speed(12), :set_speed(1), :skip_ahead, :hide_for_a_while, :play_or_pause,
+  ]
+
+  // In the order that's written here, each is done once while playing and once while paused.
+  once = changes.map(it => Step.change(it)) + controls
+  var steps = once + once
+  seed = each(0..4)
+  var rng = random.new(seed)
+  if seed > 0 { rng.shuffle(edit steps) }
+  expect_in_step_through(steps)
+}
+
+test "sound that's slow to start joins in where the beam has got to" {
+  Speaker.is_ready = false
+  var listener = Listener { time: Clock.now() }
+  tab = open_five_stripes()
+  tab.click("Let the sun in")
+  make(tab, :recolor(3))
+  wait(2s)
+  expect Speaker.orders.is_empty() and five_notes(tab) == "C G E D A"
+  Speaker.is_ready = true
+  wait(700ms)
+  listener.expect_in_step(tab, 18.0)
+}
+
+test "a beam that's held sounds where it's held, and goes on from there" {
+  var listener = Listener { time: Clock.now() }
+  tab = open_five_stripes()
+  tab.click("Let the sun in")
+  tab.point_at(css(".roll"), tab.bounding_box(css(".roll")).width * 0.7, 20.0)
+  tab.pointer_down()
+  wait(700ms)
+  listener.expect_in_step(tab, 0.0)
+  expect 251 <= drawn_degrees(tab) <= 252 and listener.synth.chord.size == 3
+  tab.pointer_up()
+  wait(700ms)
+  listener.expect_in_step(tab, 18.0)
+  expect drawn_degrees(tab) > 260
+}
