@@ -27,6 +27,20 @@ function installEar() {
     ear.getFloatFrequencyData(bins)
     return Math.max(-200, bins[Math.round((frequency * ear.fftSize) / ear.context.sampleRate)])
   }
+
+  // Sets `lag` to the milliseconds from when a note next glows to when it's heard.
+  window.timeArrival = (note, frequency) => {
+    let seenAt, heardAt
+    window.lag = undefined
+    const timer = setInterval(() => {
+      if (document.querySelector(`.lit[data-note='${note}']`)) seenAt ??= performance.now()
+      if (decibelsAt(frequency) > -40) heardAt ??= performance.now()
+      if (seenAt && heardAt) {
+        window.lag = heardAt - seenAt
+        clearInterval(timer)
+      }
+    }, 10)
+  }
 }
 
 function serveSite() {
@@ -132,6 +146,29 @@ async function playAndListen(send) {
   await hears("")
   await click("button.primary")
   await hears("E G")
+
+  // The beam starts a third of a second short of the island, and the pane under it is recolored.
+  // A synthesizer that stalled or jumped would be put right only by the reminder, a second in.
+  async function lagAfterRecoloring(note) {
+    await click("button.primary")
+    await hears("")
+    await click(".roll", 55 / 360)
+    await evaluate(`timeArrival("G", ${hertz.G})`)
+    await click("button.primary")
+    await recolor(0.5, note)
+    await until("the island is seen and heard", () => evaluate("window.lag !== undefined"))
+    await hears(`${note} G`)
+    return evaluate("lag")
+  }
+
+  // A busy machine can delay any one try, but those faults would delay them all.
+  const lags = []
+  for (const note of ["A", "D", "C"]) {
+    lags.push(Math.round(await lagAfterRecoloring(note)))
+    if (Math.abs(lags.at(-1)) < 400) return console.log(`ok: heard ${lags.at(-1)} ms after the glow`)
+  }
+
+  throw new Error(`the sound is out of step with the beam, by ${lags.join(", ")} ms`)
 }
 
 if (spawnSync(CHROME_PATH, ["--version"]).error) {
