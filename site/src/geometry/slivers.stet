@@ -60,8 +60,16 @@ pub fn neck_cuts(panes: [Pane]) -> List<Edge> {
   across = panes_across(panes)
   var cuts = List<Edge>()
   for i, pane in panes {
-    probes = List.filled_by(pane.edges.size, side => probe_along(pane, side, across[i], across))
-    cuts.append(ends_of_long_runs(probes.flat_map(it => it)))
+    var probes = List<Probe>()
+    for side, edge in pane.edges {
+      probes.append(probe_along(pane, side, across[i], across))
+
+      // The outside and each hole are loops of their own.
+      if pane.edges.get(side + 1)?.from != edge.to {
+        cuts.append(ends_of_long_runs(from_a_change(probes)))
+        probes.clear()
+      }
+    }
   }
 
   cuts
@@ -104,6 +112,13 @@ fn are_close(a: Edge, b: Edge) -> Bool {
     and F64(min(b.from.x, b.to.x) - max(a.from.x, a.to.x)) < least_thickness
     and F64(min(a.from.y, a.to.y) - max(b.from.y, b.to.y)) < least_thickness
     and F64(min(b.from.y, b.to.y) - max(a.from.y, a.to.y)) < least_thickness
+}
+
+// A loop may begin in the middle of a run, so this turns it to begin where one does.
+fn from_a_change(probes: [Probe]) -> List<Probe> {
+  last = probes[probes.size - 1].pinch?.between
+  start = probes.find_where(probe => probe.pinch?.between != last) else 0
+  probes[start..] + probes[..start]
 }
 
 fn ends_of_long_runs(probes: [Probe]) -> List<Edge> {

@@ -5,7 +5,7 @@ import ./shapes { at, scribbles, through }
 
 // Walks along each lead as it's drawn, 12 wide, and looks at the glass that shows on its two sides.
 // Gives the longest stretch over which those are two panes that aren't neighbors.
-fn longest_false_edge(layout: Layout) -> F64 {
+pub fn longest_false_edge(layout: Layout) -> F64 {
   var longest = 0.0
   for own, pane in layout.panes {
     var run = 0.0, last: Int? = none
@@ -33,6 +33,17 @@ test "two panes that a hidden tail would keep apart are made neighbors" {
   expect layout.graph.touches(
     layout.pane_at(at(0, -500)) else -1,
     layout.pane_at(at(0, 500)) else -1,
+  )
+}
+
+// An inner pane's outline begins at its leftmost corner, which here is halfway along the thin tip.
+test "a thin tip is measured whole, even if the pane's outline begins in the middle of it" {
+  outer = through([(0, -1100), (0, 0), (-3, 36), (0, 73), (20, 200), (20, 1100)])
+  inner = through([(1100, -300), (0, 0), (4, 36), (14, 71), (200, 300), (1100, 300)])
+  layout = Layout(Leadwork().with_lines([outer, inner, through([(20, 300), (200, 300)])]))
+  expect layout.graph.touches(
+    layout.pane_at(at(-500, 0)) else -1,
+    layout.pane_at(at(500, 50)) else -1,
   )
 }
 

@@ -77,7 +77,7 @@ fn surrounds(pane: Pane, x: F64, y: F64) -> Bool {
   crossings % 2 == 1
 }
 
-fn expect_true_widths(layout: Layout) {
+pub fn expect_true_widths(layout: Layout) {
   for step, touches in layout.sweep {
     for pane, length in walked_widths(layout, step) {
       width = touches.sum(touch => if touch.pane == pane { touch.width } else { 0 })
