@@ -1,7 +1,7 @@
 import test_tabs { BrowserTab, css, open_tab }
 import ./gestures {
-  caption, click_at, drag, drawn_neighbors, drawn_notes, expect_no_unisons, note_at, pane_drawn_at,
-  point,
+  caption, click_at, drag, drawn_neighbors, drawn_notes, expect_no_unisons, five_notes, note_at,
+  open_five_stripes, pane_drawn_at, point,
 }
 
 with test_tabs
@@ -87,4 +87,13 @@ test "the same note, a click on the stone and a press that slides away all leave
   click_at(tab, 1050, 0)
   drag(tab, [(0, 0), (0, leaf_y)])
   expect tab.is_disabled("Undo")
+}
+
+test "a locked pane refuses a note that no neighbor has, as a chain of one" {
+  tab = open_five_stripes()
+  tab.click("Recolor with A")
+  click_at(tab, -400, 0)
+  expect caption(tab) == "Refused: that pane is locked." and five_notes(tab) == "C G D E A"
+  expect_shown(tab, "refused", [pane_drawn_at(tab, -400, 0)])
+  expect tab.count(css(".blocker")) == 1
 }

@@ -69,6 +69,11 @@ fn strands_of(edges: [Edge]) -> List<List<Point>> {
 
 // Gives none for text that's damaged, or that describes a window that breaks a rule.
 pub fn decode(code: Str) -> Glass? {
+  claim if result is some(glass) {
+    lead = glass.layout.leadwork
+    glass.size() <= 250 and lead.rim.size + lead.leads.size <= 5000
+  }
+
   var reader = Reader { bytes: try codec.from_base64_exact(code, codec.base64_url_safe) }
   if reader.number() != version { return none }
   rim = try reader.edges()

@@ -32,6 +32,12 @@ test "a code that gives neighbors the same note is refused" {
   expect decode(codec.base64_url(bytes)) is none
 }
 
+test "a code that gives a pane a note from outside the palette is refused" {
+  var bytes = bytes_of(striped([:c, :g, :d, :e, :a]))
+  bytes[bytes.size - 1] = u8(2 * Int(Note.b))
+  expect decode(codec.base64_url(bytes)) is none
+}
+
 test "a code that's cut short is refused" {
   code = encode(striped([:c, :g, :d, :e, :a]))
   for size in 0..code.size { expect decode(code.first_bytes(size)) is none }

@@ -28,6 +28,8 @@ pub type Palette = List<Note>
 
 // Gives none unless there are five or six different notes.
 pub fn palette_of(notes: [Note]) -> Palette? {
+  claim if result is some(palette) { every note: Note { palette.has(note) == notes.has(note) } }
+
   Palette.of(Note.all.filter(note => notes.has(note)))
 }
 

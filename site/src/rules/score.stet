@@ -47,13 +47,15 @@ pub fn score_of(glass: Glass) -> Score {
   List.filled_by(steps_per_turn, step => chord_at(glass, step))
 }
 
-// Windows with the same lead have the same panes sounding at each step, and each as widely. A
-// recoloring, a shuffle and a new palette all claim to leave the lead as it was.
+// Windows with the same lead have the same panes sounding at each step, each as widely and in the
+// same octave. A recoloring, a shuffle and a new palette all claim to leave the lead as it was.
 pub proof fn same_lead_same_rhythm(before: Glass, after: Glass, step: Int) {
   require identical(before.layout, after.layout) and 0 <= step < steps_per_turn
   claim has_same_rhythm(chord_at(before, step), chord_at(after, step))
 }
 
 spec fn has_same_rhythm(a: [Tone], b: [Tone]) -> Bool {
-  a.size == b.size and every i in 0..a.size { a[i].pane == b[i].pane and a[i].width == b[i].width }
+  a.size == b.size and every i in 0..a.size {
+    a[i].pane == b[i].pane and a[i].width == b[i].width and a[i].pitch / 12 == b[i].pitch / 12
+  }
 }
