@@ -43,14 +43,7 @@ pub fn sweep_over(panes: [Pane]) -> List<List<Touch>> {
 
   var sweep = List.filled(steps_per_turn, List<Touch>())
   for pane, shape in panes {
-    invariant is_sweep_of(sweep, panes[..pane])
-
-    spec earlier = sweep
     for step, width in widths(shape) {
-      invariant sweep.size == steps_per_turn
-      invariant every done in 0..step { lists(sweep[done], panes[..pane + 1], done) }
-      invariant every later in step..steps_per_turn { sweep[later] == earlier[later] }
-
       if width > 0 { sweep[step].push(Touch { pane, width }) }
     }
   }

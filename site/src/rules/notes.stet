@@ -28,7 +28,9 @@ pub type Palette = List<Note>
 
 // Gives none unless there are five or six different notes.
 pub fn palette_of(notes: [Note]) -> Palette? {
-  claim if result is some(palette) { every note: Note { palette.has(note) == notes.has(note) } }
+  claim if result is some(palette) {
+    every note: Note { palette.has(note) == notes.has(note) }
+  }
 
   Palette.of(Note.all.filter(note => notes.has(note)))
 }

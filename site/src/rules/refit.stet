@@ -51,6 +51,8 @@ fn grant(layout: Frozen<Layout>, palette: Palette, wishes: [Wish], seed: Int) ->
   }
 
   choices = wishes.map(wish => choices_for(wish, palette))
+
+  // Any such window is a solution, so a search that finds no solution has ruled them all out.
   prove every other: Glass {
     if grants(other, layout, palette, wishes) { is_solution(layout.graph, choices, other.notes) }
   }
