@@ -17,6 +17,13 @@ test "a change to a linked window is there after a reload, and so is an Undo" {
   expect five_notes(tab) == "C G D E C"
 }
 
+test "a Redo is there after a reload too" {
+  tab = open_five_stripes()
+  for button in ["Bare", "Undo", "Redo"] { tab.click(button) }
+  tab.reload()
+  expect pane_count(tab) == 1
+}
+
 test "a copied link shows a friend the same window" {
   tab = open_five_stripes()
   click_at(tab, 400, 0)
