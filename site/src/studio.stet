@@ -8,7 +8,7 @@ import ./keeping
 import ./report { Report }
 import ./rules/glass { Glass }
 import ./rules/notes { Note, Palette, Scale, palette_of }
-import ./rules/refit { inherits_locks, keeps_lead_and_locks }
+import ./rules/refit { adds_no_locks, inherits_locks, keeps_lead_and_locks }
 
 pub var glass = keeping.saved_glass() else first_window()
 pub var last_report = Report {}
@@ -117,7 +117,10 @@ pub fn toggle_lock(pane: Int) {
 
 // A refused cut leaves the window as it was.
 pub spec fn keeps_locks_through_cut(before: Glass, after: Glass) -> Bool {
-  identical(after, before) or (after.palette == before.palette and inherits_locks(before, after))
+  identical(after, before)
+    or (after.palette == before.palette
+      and inherits_locks(before, after)
+      and adds_no_locks(before, after))
 }
 
 pub fn add_lead(lines: [Line]) {
@@ -165,6 +168,8 @@ pub fn retune(palette: Palette) {
   } else {
     @glass.palette == palette
   }
+
+  claim if (old @glass).notes.all(note => palette.has(note)) { @glass.palette == palette }
 
   changed = refit.retune(@glass, palette, fresh_seed()) catch refusal {
     return tell(report.of_refusal(refusal))

@@ -203,7 +203,7 @@ pub spec fn inherits_locks(before: Glass, after: Glass) -> Bool {
   }
 }
 
-spec fn adds_no_locks(before: Glass, after: Glass) -> Bool {
+pub spec fn adds_no_locks(before: Glass, after: Glass) -> Bool {
   every heir, is_locked in after.locks {
     if is_locked {
       any pane, heart in before.layout.hearts {
