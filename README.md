@@ -17,22 +17,36 @@ It's written in Stet, whose pages are experimental, and it has been tried only i
 
 ## The rules that it keeps
 
-**Proved,** by `stet prove`, of the code in site/src/rules and site/src/geometry/layout.stet:
+**Proved,** by `stet prove`:
 
 - Panes whose outlines share an edge never have the same note, and every note is in a palette of five or six. That holds for any window, however it was made or loaded.
 - Panes that meet only at a point aren't neighbors, so they may have the same note.
 - Recoloring swaps two notes on all the panes that are connected to the chosen one through those notes, and on no others.
-- A swap is refused exactly when it would alter a locked pane. The window is then unchanged, and the refusal names the chain and its locked panes.
-- Recoloring never changes when a pane sounds, or how wide it is then. Nor does a shuffle or a new palette. This is proved of the score that the synthesizer is given, in which each pane sounds its own note.
+- A swap is refused exactly when it would alter a locked pane. The window is then unchanged, and the page's report names the chain and its locked panes.
+- Recoloring never changes when a pane sounds, how wide it is then, or its octave. Nor does a shuffle or a new palette. That's proved link by link:
+  - The page's handlers for those three leave the lead and the locks alone, and none calls the functions that move, start or stop the beam.
+  - The same lead gives a score with the same rhythm. Each step has just the panes that were measured to have a width there, each with its own width and note.
+  - The synthesizer is only sent the score of the window that's shown, and the place and speed of the beam that's drawn.
+  - A new score moves neither the synthesizer's beam nor a voice. That beam goes by its speed alone, and a voice chimes when the beam reaches a pane, never when a pane changes note.
+- Each pitch is held at a level that's set by all of its panes under the beam, with their widths added together.
+- A locked pane keeps its note and its lock through a shuffle, a new palette, a cut and an erasure, and none of those locks another pane. After a cut, that's the pane that is found under its padlock.
+- A shuffle is never refused, and nor is a palette that has all the notes in use. A cut or a palette is refused as impossible only if no window could keep the locked notes. New lead that has been fitted is refused as too intricate exactly when it's over the limits below, and no link or save gets past them.
 
-**Checked on every call.** After a cut, an erasure, a shuffle or a new palette, an unproved search chooses the notes. It's proved that its answer is used only if neighbors differ and every locked pane has kept its note.
+**Where the proofs stop.**
+
+- The search for notes may give up, after 2,000 dead ends. A cut, an erasure or a palette is then refused with "found no way", and a shuffle leaves the notes as they are. Nothing proves that this is rare.
+- The quick search that's tried first isn't proved. Its answer is checked on every call, and a proved search takes over if it has none.
+- The claims say what the synthesizer is sent, and not that it's sent in time or reaches the audio thread. They end at the levels that the voices glide toward.
+- A handler's claims cover that handler. One that's added later can't make a unison, but could change the lead or a lock, as Undo and **Start from** do.
+- The claims about handlers assume Stet's model of a page, which is experimental. No claim covers a call that panics.
 
 **Only tested:**
 
-- Turning strokes into outlines, and measuring the beam on them. Generated scribbles check that the panes fill the window, that each is heard, and that panes which look as if they share an edge are neighbors.
-- That the search finds a coloring whenever nothing is locked. With locks it can miss one that exists, and then refuses the change.
-- The synthesizer's pitches and loudness, by measuring its samples. test/listen.mjs listens to the built page in Chromium. Nobody has yet judged the sound by ear.
-- Saving and links, and all that the page draws and does, including showing a refused chain.
+- Turning strokes into outlines, and measuring the beam on them. Generated scribbles and sessions of drawing and erasing check that the panes fill the window, that each is heard, and that panes which look as if they share an edge are neighbors. A slow model checks each pane's width at every step.
+- That the search doesn't give up, on generated windows and on the patterns with up to nine panes in ten locked. That with nothing locked there's always a coloring, and that a shuffle gives a new tune.
+- That the sound keeps time with the drawn beam, to a tenth of a second. site/src/speaker.tests plays the page's orders on a real synthesizer, through every control and kind of change.
+- The synthesizer's tuning and loudness, by measuring its samples. test/listen.mjs listens to the built page in Chromium, and times a pane's sound against its glow. Nobody has yet judged the sound by ear.
+- Saving, links and Undo, finding the pane under a click or a padlock, and all that the page draws and says, including a refused chain.
 
 `stet test --scripts` runs the tests.
 
@@ -42,7 +56,7 @@ It's written in Stet, whose pages are experimental, and it has been tried only i
 - Each end of a line runs on until it meets lead, and an end that just overshoots is trimmed.
 - Glass that's too thin to see is joined to a neighbor. Lines that miss a junction by a hair leave a very short edge, which counts as an edge.
 - A lock also holds through other changes. Erasing between two locked panes is refused, and so is taking a locked note out of the palette. When a locked pane is cut, the piece with the padlock keeps the lock and the note. Undo and **Start from** replace the whole window, locks and all.
-- A window has at most 250 panes, and 5,000 straight pieces of lead.
+- A window has at most 250 panes, and 5,000 straight pieces of lead. A stroke that has over 5,000 pieces with its copies is refused before it's fitted.
 - Opening a link doesn't replace your saved window until you change something. Undo brings yours back until you leave the page.
 
 ## The code
@@ -50,7 +64,7 @@ It's written in Stet, whose pages are experimental, and it has been tried only i
 | In site/src | What it has |
 |-|-|
 | geometry/ | Strokes, lead on an exact grid, the panes that it encloses, and the beam's sweep |
-| rules/ | Notes, chains, the colored window and its claims, the score, and the saved form |
+| rules/ | Notes, chains, the colored window and its claims, the two searches for notes, the score, and the saved form |
 | audio/ | The synthesizer, as plain functions |
 | studio, hand, player, speaker, keeping, commands | The page's state |
 | views/ | What it draws |
