@@ -1,7 +1,7 @@
 import test_tabs { becomes_true, css, open_blank_tab, open_tab, wait }
 import ./audio/listening { strength }
 import ./gestures { caption, click_at, five_notes, open_five_stripes, pane_count }
-import ./rules/windows { striped_code }
+import ./rules/windows { striped, striped_code }
 
 with test_tabs
 
@@ -42,6 +42,32 @@ test "only looking at a link leaves one's own window saved, and Undo goes back t
   expect pane_count(open_tab("/")) == 1
   tab.click("Undo")
   expect pane_count(tab) == 1 and tab.address() == "/"
+}
+
+const other_code = code.encode(striped([:a, :e, :a, :e, :a]))
+
+test "looking at a link again, by Undo and Redo, leaves one's own window saved" {
+  tab = open_tab("/")
+  tab.click("Bare")
+  tab.visit("/#{striped_code}")
+  for button in ["Undo", "Redo"] { tab.click(button) }
+  expect pane_count(tab) == 5 and pane_count(open_tab("/")) == 1
+}
+
+test "Undo goes back to one's own window after a second link, as the page says" {
+  tab = open_tab("/")
+  tab.click("Bare")
+  tab.visit("/#{striped_code}")
+  tab.visit("/#{other_code}")
+  expect caption(tab).ends_with("Undo goes back to your own.")
+  tab.click("Undo")
+  expect pane_count(tab) == 1 and pane_count(open_tab("/")) == 1
+}
+
+test "a damaged link doesn't pass off a friend's window as one's own" {
+  tab = open_five_stripes()
+  tab.visit("/#{other_code.first_bytes(200)}")
+  expect caption(tab).starts_with("That link is damaged") and not caption(tab).contains("your own")
 }
 
 test "a damaged link or save gives a window all the same" {
