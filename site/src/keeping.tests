@@ -1,4 +1,5 @@
-import test_tabs { becomes_true, css, open_blank_tab, open_tab, wait }
+import random
+import test_tabs { BrowserTab, becomes_true, css, open_blank_tab, open_tab, wait }
 import ./audio/listening { strength }
 import ./gestures { caption, click_at, five_notes, open_five_stripes, pane_count }
 import ./rules/windows { striped, striped_code }
@@ -68,6 +69,45 @@ test "a damaged link doesn't pass off a friend's window as one's own" {
   tab = open_five_stripes()
   tab.visit("/#{other_code.first_bytes(200)}")
   expect caption(tab).starts_with("That link is damaged") and not caption(tab).contains("your own")
+}
+
+type Look = first_link | second_link | damaged_link | undo | redo | reload
+
+fn take_a_look(tab: BrowserTab, look: Look) {
+  match look {
+    :first_link => tab.visit("/#{striped_code}")
+    :second_link => tab.visit("/#{other_code}")
+    :damaged_link => tab.visit("/#{other_code.first_bytes(200)}")
+    :undo => tab.press("ctrl+z")
+    :redo => tab.press("ctrl+shift+z")
+    :reload => tab.reload()
+  }
+}
+
+const own_code = code.encode(striped([:d, :c, :d, :c, :d]))
+
+fn open_own_window() -> BrowserTab {
+  tab = open_blank_tab()
+  tab.store(:local, "stained-glass-window", "\"{own_code}\"")
+  tab.visit("/")
+  tab
+}
+
+fn saved_code(tab: BrowserTab) -> Text {
+  (tab.stored(:local, "stained-glass-window") else "").replace("\"", "")
+}
+
+test "however one looks at links, one's own window stays saved, and is where the page says" {
+  set_time_limit(120s)
+  var rng = random.new(each(0..8))
+  tab = open_own_window()
+  for _ in 0..20 {
+    look = Look.all[rng.below(Look.all.size)]
+    is_promised = look == :undo and caption(tab).ends_with("Undo goes back to your own.")
+    take_a_look(tab, look)
+    expect saved_code(tab) == own_code
+    if is_promised or caption(tab).contains("is your own") { expect five_notes(tab) == "D C D C D" }
+  }
 }
 
 test "a damaged link or save gives a window all the same" {
