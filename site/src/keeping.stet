@@ -18,11 +18,16 @@ task save_edits {
   restart on studio.edit_count
 
   if studio.edit_count == 0 { return }
-  @saved.set(code.encode(studio.glass))
+  text = code.encode(studio.glass)
 
-  // Otherwise a reload would bring back the link's window in place of this one.
-  if router.fragment().is_empty() { return }
-  if Href.on_this_site(window.location.pathname) is some(page) { router.replace(page) }
+  // A reload opens the link in the address if there is one, and otherwise the saved window.
+  if studio.is_linked { return put_in_address("#{text}") }
+  @saved.set(text)
+  if not router.fragment().is_empty() { put_in_address("") }
+}
+
+fn put_in_address(ending: Str) {
+  if Href.on_this_site(window.location.pathname + ending) is some(page) { router.replace(page) }
 }
 
 fn follow_other_tab() {
@@ -37,9 +42,9 @@ task open_link {
 
   if router.fragment().is_empty() { return }
   if code.decode(router.fragment()) is some(glass) {
-    studio.open(glass, "This window came from a link. Undo goes back to your own.")
+    studio.open(glass, "This window came from a link. Undo goes back to your own.", is_linked: true)
   } else {
-    studio.tell(report.refused("That link is damaged or cut short, so this is your own window."))
+    studio.tell(report.refused("That link is damaged or cut short, so this isn't its window."))
   }
 }
 

@@ -65,6 +65,14 @@ test "Undo goes back to one's own window after a second link, as the page says" 
   expect pane_count(tab) == 1 and pane_count(open_tab("/")) == 1
 }
 
+test "a change to a linked window that's been undone stays undone after a reload" {
+  tab = open_five_stripes()
+  click_at(tab, 800, 0)
+  tab.click("Undo")
+  tab.reload()
+  expect five_notes(tab) == "C G D E A"
+}
+
 test "a damaged link doesn't pass off a friend's window as one's own" {
   tab = open_five_stripes()
   tab.visit("/#{other_code.first_bytes(200)}")

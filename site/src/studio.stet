@@ -13,6 +13,9 @@ import ./rules/refit { adds_no_locks, inherits_locks, keeps_lead_and_locks }
 pub var glass = keeping.saved_glass() else first_window()
 pub var last_report = Report {}
 
+// A window that came from a link is only being looked at, until it's changed.
+pub var is_linked = false
+
 // This counts reports, so that the same one given twice is animated twice.
 pub var report_number = 0
 
@@ -20,7 +23,9 @@ pub var report_number = 0
 // call to the browser's storage leaves alone.
 pub var edit_count = 0
 
-var history = undo.History<Glass>.new(max_steps: 200)
+data Version { glass: Glass, is_linked: Bool }
+
+var history = undo.History<Version>.new(max_steps: 200)
 
 pub live can_undo = @history.can_undo()
 pub live can_redo = @history.can_redo()
@@ -39,37 +44,47 @@ fn first_window() -> Glass {
 
 fn fresh_seed() -> Int { Random.below(1_000_000) }
 
+fn version() -> Version { Version { glass: @glass, is_linked: @is_linked } }
+
 // Makes a change as one step that can be undone, and has it saved.
 fn keep(take changed: Glass, take news: Report) {
   claim identical(@glass, old changed) and identical(@last_report, old news)
 
   if changed != @glass {
-    @history.record(@glass)
+    @history.record(version())
     @glass = changed
+    @is_linked = false
     @edit_count += 1
   }
 
   tell(news)
 }
 
-// Shows a window from elsewhere, without saving it.
-pub fn open(take other: Glass, text: Str) {
+// Shows a window from elsewhere, without saving it. One link takes the place of another, so that
+// Undo goes straight back to one's own window.
+pub fn open(take other: Glass, text: Str, is_linked: Bool = false) {
   if other == @glass { return }
-  @history.record(@glass)
+  if not (is_linked and @is_linked) { @history.record(version()) }
   @glass = other
+  @is_linked = is_linked
   tell(Report { text })
 }
 
 pub fn step_back() {
-  if not @history.undo(edit @glass) { return }
-  @edit_count += 1
-  tell(Report { text: "Undone." })
+  var shown = version()
+  if @history.undo(edit shown) { return_to(shown, "Undone.") }
 }
 
 pub fn step_forward() {
-  if not @history.redo(edit @glass) { return }
+  var shown = version()
+  if @history.redo(edit shown) { return_to(shown, "Redone.") }
+}
+
+fn return_to(take shown: Version, text: Str) {
+  @is_linked = shown.is_linked
+  @glass = shown.glass
   @edit_count += 1
-  tell(Report { text: "Redone." })
+  tell(Report { text })
 }
 
 pub fn start_from(pattern: Pattern) {
