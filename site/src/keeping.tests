@@ -118,6 +118,24 @@ test "however one looks at links, one's own window stays saved, and is where the
   }
 }
 
+// The saved window and any that the page has links to, as someone who came back later would find.
+fn codes_on_offer() -> List<Text> {
+  tab = open_tab("/")
+  links =
+    List.filled_by(tab.count(css("a")), i => tab.attribute(css("a:nth-of-type({i + 1})"), "href"))
+  codes = links.filter_map(link => link?.cut('#').1?.text()) + [saved_code(tab)]
+  tab.close()
+  codes
+}
+
+test "one's own window can be had back after a click on a friend's, and a reload" {
+  tab = open_own_window()
+  tab.visit("/#{striped_code}")
+  click_at(tab, 800, 0)
+  tab.reload()
+  expect five_notes(tab) == "C G D E C" and codes_on_offer().has(own_code)
+}
+
 test "a damaged link or save gives a window all the same" {
   tab = open_blank_tab()
   tab.store(:local, "stained-glass-window", `"AQHo"`)
