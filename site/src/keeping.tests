@@ -2,7 +2,7 @@ import random
 import test_tabs { BrowserTab, becomes_true, css, open_blank_tab, open_tab, wait }
 import ./audio/listening { strength }
 import ./gestures { caption, click_at, five_notes, open_five_stripes, pane_count }
-import ./rules/windows { striped, striped_code }
+import ./rules/windows { left_to_right, striped, striped_code }
 
 with test_tabs
 
@@ -134,6 +134,32 @@ test "one's own window can be had back after a click on a friend's, and a reload
   click_at(tab, 800, 0)
   tab.reload()
   expect five_notes(tab) == "C G D E C" and codes_on_offer().has(own_code)
+}
+
+fn notes_in(text: Str) -> Text {
+  glass = code.decode(text) else panic("the saved window can't be read")
+  left_to_right(glass).map(note => note.label).join(" ")
+}
+
+test "in any run of links and changes in two tabs, no saved window is lost unseen" {
+  set_time_limit(120s)
+  var rng = random.new(each(0..6)), replaced_unseen = List<Text>()
+  tabs = [open_own_window(), open_tab("/")]
+  for _ in 0..24 {
+    tab = tabs[rng.below(2)]
+    (was, shown) = (saved_code(tab), five_notes(tab))
+    if rng.below(4) == 0 {
+      tab.click("Shuffle")
+    } else {
+      take_a_look(tab, Look.all[rng.below(Look.all.size)])
+    }
+
+    wait(100ms)
+    if saved_code(tab) != was and shown != notes_in(was) { replaced_unseen.push(was) }
+  }
+
+  offered = codes_on_offer()
+  expect replaced_unseen.filter(text => not offered.has(text)).map(text => notes_in(text)) == []
 }
 
 test "a damaged link or save gives a window all the same" {
