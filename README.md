@@ -57,7 +57,7 @@ It's written in Stet, whose pages are experimental, and it has been tried only i
 - Glass that's too thin to see is joined to a neighbor. Lines that miss a junction by a hair leave a very short edge, which counts as an edge.
 - A lock also holds through other changes. Erasing between two locked panes is refused, and so is taking a locked note out of the palette. When a locked pane is cut, the piece with the padlock keeps the lock and the note. Undo and **Start from** replace the whole window, locks and all.
 - A window has at most 250 panes, and 5,000 straight pieces of lead. A stroke that has over 5,000 pieces with its copies is refused before it's fitted.
-- Opening a link doesn't replace your saved window until you change something. Undo brings yours back until you leave the page.
+- Looking at a link never replaces your saved window. Changing a link's window makes it the saved one, and yours is kept under **Your earlier windows**, where each opens as a link does.
 
 ## The code
 

@@ -1,5 +1,6 @@
 // Keeps the window in the browser between visits, and shares it as a link or a recording.
 import browser
+import json { Json }
 import router
 import storage
 import worker
@@ -12,6 +13,16 @@ import ./studio
 
 live saved = storage.slot("stained-glass-window", "", on.outside_change: follow_other_tab())
 
+// The codes of saved windows that were replaced while a link's was showing, oldest first.
+data SetAside { codes: List<Text> = [] }
+SetAside is Json
+
+live set_aside = storage.slot("stained-glass-set-aside", SetAside {})
+pub live earlier_codes = @set_aside.value.codes
+
+// Whether a link's window has been shown since the saved one was.
+var is_saved_hidden = false
+
 pub fn saved_glass() -> Glass? { code.decode(@saved.value) }
 
 task save_edits {
@@ -22,8 +33,27 @@ task save_edits {
 
   // A reload opens the link in the address if there is one, and otherwise the saved window.
   if studio.is_linked { return put_in_address("#{text}") }
+  if @is_saved_hidden and @saved.value != text and not put_aside(@saved.value) { return }
   @saved.set(text)
+  note_that_saved_is_shown()
+}
+
+task notice_links {
+  restart on studio.is_linked
+
+  if studio.is_linked { @is_saved_hidden = true }
+}
+
+fn note_that_saved_is_shown() {
+  @is_saved_hidden = false
   if not router.fragment().is_empty() { put_in_address("") }
+}
+
+// Returns false if the browser wouldn't keep it.
+fn put_aside(text: Str) -> Bool {
+  if text.is_empty() { return true }
+  @set_aside.change(it => if not it.codes.has(text) { it.codes.push(text) })
+  not @set_aside.has_failed
 }
 
 fn put_in_address(ending: Str) {
@@ -33,6 +63,7 @@ fn put_in_address(ending: Str) {
 fn follow_other_tab() {
   if saved_glass() is some(glass) {
     studio.open(glass, "This window was changed in another tab.")
+    if not studio.is_linked { note_that_saved_is_shown() }
   }
 }
 

@@ -136,6 +136,37 @@ test "one's own window can be had back after a click on a friend's, and a reload
   expect five_notes(tab) == "C G D E C" and codes_on_offer().has(own_code)
 }
 
+test "going back to an earlier window and changing it keeps the later one too" {
+  tab = open_own_window()
+  tab.visit("/#{striped_code}")
+  click_at(tab, 800, 0)
+  tab.click("Window 1")
+  expect five_notes(tab) == "D C D C D"
+  tab.click("Bare")
+  tab.reload()
+  expect pane_count(tab) == 1 and tab.texts(css("a")) == ["Window 1", "Window 2"]
+  tab.click("Window 2")
+  expect five_notes(tab) == "C G D E C"
+}
+
+test "nothing is set aside by looking at a link, or by changing one's own window" {
+  tab = open_own_window()
+  tab.visit("/#{striped_code}")
+  for button in ["Undo", "Redo", "Undo", "Shuffle", "Shuffle"] { tab.click(button) }
+  expect tab.count(css("a")) == 0
+}
+
+test "a window that there's no room to set aside stays saved" {
+  tab = open_own_window()
+  tab.visit("/#{striped_code}")
+  tab.set_storage_full(true)
+  tab.click("Bare")
+  expect saved_code(tab) == own_code
+  tab.set_storage_full(false)
+  tab.click("Rose")
+  expect saved_code(tab) != own_code and codes_on_offer().has(own_code)
+}
+
 fn notes_in(text: Str) -> Text {
   glass = code.decode(text) else panic("the saved window can't be read")
   left_to_right(glass).map(note => note.label).join(" ")

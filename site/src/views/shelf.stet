@@ -14,6 +14,7 @@ pub view Shelf() {
       }
     </div>
   </section>
+  if not keeping.earlier_codes.is_empty() { <EarlierWindows/> }
   <footer class="choices">
     <button class="ghost small" on.click={keeping.copy_link()}>
       <Icon name={icons.link}/>"Copy link"
@@ -29,4 +30,16 @@ pub view Shelf() {
       <Icon name={icons.circle_question_mark}/>"Help"
     </button>
   </footer>
+}
+
+// Each opens as any link does, so going back to one sets the latest aside in its turn.
+view EarlierWindows() {
+  <section aria-label="Your earlier windows">
+    <header><h2>"Your earlier windows"</h2></header>
+    <div class="row">
+      for i, code in keeping.earlier_codes key i {
+        <a class="button small" href="#{code}">"Window {i + 1}"</a>
+      }
+    </div>
+  </section>
 }
