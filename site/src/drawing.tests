@@ -63,6 +63,18 @@ test "erasing joins two panes, unless both are locked" {
   expect tab.count(css(".padlock")) == 1
 }
 
+test "a line along a thin locked pane doesn't hand its note and lock to a neighbor" {
+  tab = open_bare()
+  for y in [200, 226] { drag(tab, [(-300, y), (300, y)]) }
+  tab.click("Lock")
+  click_at(tab, 0, 213)
+  notes = [-400, 213, 600].map(y => note_at(tab, 0, y))
+  tab.click("Straight")
+  drag(tab, [(-1050, 213), (1050, 213)])
+  expect [-400, 213, 600].map(y => note_at(tab, 0, y)) == notes
+  expect caption(tab).starts_with("Refused") and tab.count(css(".blocker")) == 1
+}
+
 test "a line over an old one changes nothing, and says so" {
   tab = open_bare()
   drag(tab, [(-300, 200), (300, 200)])
