@@ -12,6 +12,10 @@ pub data Report {
 
 pub fn refused(text: Str) -> Report { Report { text, is_refusal: true } }
 
+pub fn of_pane_count(count: Int) -> Report {
+  Report { text: "The window has {count.with_noun("pane", "panes")}." }
+}
+
 pub fn of_swap(swap: Swap) -> Report {
   (from, to, length) = (swap.from.label, swap.to.label, swap.chain.panes.size)
   if swap.from == swap.to {

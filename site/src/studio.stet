@@ -2,13 +2,14 @@
 import extra/undo
 import ./geometry/curves { Line }
 import ./geometry/grid { Edge }
-import ./geometry/leadwork { Leadwork }
 import ./geometry/patterns { Pattern }
 import ./keeping
 import ./report { Report }
 import ./rules/glass { Glass }
 import ./rules/notes { Note, Palette, Scale, palette_of }
-import ./rules/refit { adds_no_locks, inherits_locks, keeps_lead_and_locks }
+import ./rules/refit {
+  adds_no_locks, inherits_locks, keeps_lead_and_locks, locks_only_locked_glass,
+}
 
 pub var glass = keeping.saved_glass() else first_window()
 pub var last_report = Report {}
@@ -140,33 +141,37 @@ pub spec fn keeps_locks_through_cut(before: Glass, after: Glass) -> Bool {
 
 pub fn add_lead(lines: [Line]) {
   claim keeps_locks_through_cut(old @glass, @glass)
+  claim identical(@glass, old @glass) or locks_only_locked_glass(old @glass, @glass)
 
-  leadwork = @glass.layout.leadwork
   if lines.sum(line => line.size) > refit.most_edges {
     return tell(report.of_refusal(:too_intricate))
   }
 
-  recut(
-    leadwork.with_lines(lines),
-    if_unchanged: "That line cut no glass that's wide enough to keep.",
-  )
+  leadwork = @glass.layout.leadwork.with_lines(lines)
+  if leadwork == @glass.layout.leadwork {
+    return tell(Report { text: "That line cut no glass that's wide enough to keep." })
+  }
+
+  changed = refit.cut(@glass, leadwork, fresh_seed()) catch refusal {
+    return tell(report.of_refusal(refusal))
+  }
+
+  keep(changed, report.of_pane_count(changed.size()))
 }
 
 pub fn remove_lead(leads: [Edge]) {
   claim keeps_locks_through_cut(old @glass, @glass)
 
-  recut(@glass.layout.leadwork.without(leads), if_unchanged: "There's no lead there to take out.")
-}
+  leadwork = @glass.layout.leadwork.without(leads)
+  if leadwork == @glass.layout.leadwork {
+    return tell(Report { text: "There's no lead there to take out." })
+  }
 
-fn recut(take leadwork: Leadwork, if_unchanged: Str) {
-  claim keeps_locks_through_cut(old @glass, @glass)
-
-  if leadwork == @glass.layout.leadwork { return tell(Report { text: if_unchanged }) }
   changed = refit.recut(@glass, leadwork, fresh_seed()) catch refusal {
     return tell(report.of_refusal(refusal))
   }
 
-  keep(changed, Report { text: "The window has {changed.size().with_noun("pane", "panes")}." })
+  keep(changed, report.of_pane_count(changed.size()))
 }
 
 pub fn shuffle() {

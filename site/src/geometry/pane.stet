@@ -42,6 +42,29 @@ pub fn Pane.distance(self) -> Int {
   (moment / (12.0 * @area())).sqrt().to_int_clamped()
 }
 
+// Whether over half of this pane's glass is inside the other's outline, as measured along rows.
+pub fn Pane.lies_mostly_in(self, other: Pane) -> Bool {
+  if self == other { return true }
+  heights = @edges.map(edge => edge.from.y)
+  var inside = 0.0, whole = 0.0
+  for row in (heights.min() else 0)..(heights.max() else 0) by 4 {
+    y = F64(row) + 0.5
+    others = other.stretches_at(y)
+    for (left, right) in @stretches_at(y) {
+      whole += right - left
+      inside += others.sum(((from, to)) => max(0.0, min(right, to) - max(left, from)))
+    }
+  }
+
+  2.0 * inside > whole
+}
+
+// The left and right ends of each stretch of glass along a row.
+fn Pane.stretches_at(self, y: F64) -> List<(F64, F64)> {
+  crossings = @edges.filter_map(edge => Vector { y }.reach(Vector { x: 1.0 }, edge)).sorted()
+  crossings.chunks(2).map(pair => (pair[0], pair[1]))
+}
+
 // The middle of each stretch of glass along a few rows across the pane.
 fn Pane.row_middles(self) -> List<Point> {
   rows = 9
@@ -50,9 +73,8 @@ fn Pane.row_middles(self) -> List<Point> {
   var middles = List<Point>()
   for row in 0..rows {
     y = top + (bottom - top) * (F64(row) + 0.5) / F64(rows)
-    crossings = @edges.filter_map(edge => Vector { y }.reach(Vector { x: 1.0 }, edge)).sorted()
-    for pair in crossings.chunks(2) {
-      middles.push(Vector { x: (pair[0] + pair[1]) / 2.0, y }.nearest_point())
+    for (left, right) in @stretches_at(y) {
+      middles.push(Vector { x: (left + right) / 2.0, y }.nearest_point())
     }
   }
 

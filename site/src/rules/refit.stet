@@ -192,6 +192,38 @@ pub fn recut(glass: Glass, take leadwork: Leadwork, seed: Int) -> Glass {
   refit_to(glass, layout, glass.layout.hearts.map(heart => layout.value.pane_at(heart)), seed)
 }
 
+// Fits the glass to lead that has had lines added. Unlike an erasure, that isn't meant to join a
+// locked pane to a neighbor.
+pub fn cut(glass: Glass, take leadwork: Leadwork, seed: Int) -> Glass {
+  spec lead = old leadwork
+  claim if succeeds {
+    result.layout.leadwork == lead
+      and result.palette == glass.palette
+      and inherits_locks(glass, result)
+      and adds_no_locks(glass, result)
+      and locks_only_locked_glass(glass, result)
+  }
+
+  claim (fails Refusal.too_intricate)
+    == (lead.rim.size + lead.leads.size > 5000 or Layout(lead).size() > 250)
+  claim if fails Refusal.locked(_) { cannot_refit(glass, Layout(lead)) }
+
+  recut(glass, leadwork, seed)
+}
+
+// Each pane that's locked now is mostly glass that was locked before, in the same note.
+pub spec fn locks_only_locked_glass(before: Glass, after: Glass) -> Bool {
+  every heir, is_locked in after.locks {
+    if is_locked {
+      any pane, shape in before.layout.panes {
+        before.locks[pane]
+          and before.notes[pane] == after.notes[heir]
+          and after.layout.panes[heir].lies_mostly_in(shape)
+      }
+    }
+  }
+}
+
 // The pane that's now under each old padlock is locked, and has the same note.
 pub spec fn inherits_locks(before: Glass, after: Glass) -> Bool {
   every pane, note in before.notes {
