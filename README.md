@@ -29,7 +29,8 @@ It's written in Stet, whose pages are experimental, and it has been tried only i
   - The synthesizer is only sent the score of the window that's shown, and the place and speed of the beam that's drawn.
   - A new score moves neither the synthesizer's beam nor a voice. That beam goes by its speed alone, and a voice chimes when the beam reaches a pane, never when a pane changes note.
 - Each pitch is held at a level that's set by all of its panes under the beam, with their widths added together.
-- A locked pane keeps its note and its lock through a shuffle, a new palette, a cut and an erasure, and none of those locks another pane. After a cut, that's the pane that is found under its padlock.
+- A locked pane keeps its note and its lock through a shuffle and a new palette. After a cut or an erasure, the pane under its padlock has them. None of those locks any other pane.
+- After a cut, each locked pane is mostly glass that was locked before. That's checked on every cut, and the measuring is only tested.
 - A shuffle is never refused, and nor is a palette that has all the notes in use. A cut or a palette is refused as impossible only if no window could keep the locked notes. New lead that has been fitted is refused as too intricate exactly when it's over the limits below, and no link or save gets past them.
 
 **Where the proofs stop.**
@@ -55,7 +56,7 @@ It's written in Stet, whose pages are experimental, and it has been tried only i
 - A palette holds note names. A pane's octave comes from where it lies: low in the middle, and high at the rim.
 - Each end of a line runs on until it meets lead, and an end that just overshoots is trimmed.
 - Glass that's too thin to see is joined to a neighbor. Lines that miss a junction by a hair leave a very short edge, which counts as an edge.
-- A lock also holds through other changes. Erasing between two locked panes is refused, and so is taking a locked note out of the palette. When a locked pane is cut, the piece with the padlock keeps the lock and the note. Undo and **Start from** replace the whole window, locks and all.
+- A lock also holds through other changes. Erasing between two locked panes is refused, and so is taking a locked note out of the palette. Erasing between a locked pane and an unlocked one leaves the joined pane locked. When a locked pane is cut, the piece with the padlock keeps the lock and the note, and the cut is refused if that piece would be lost in a neighbor. Undo and **Start from** replace the whole window, locks and all.
 - A window has at most 250 panes, and 5,000 straight pieces of lead. A stroke that has over 5,000 pieces with its copies is refused before it's fitted.
 - Looking at a link never replaces your saved window. Changing a link's window makes it the saved one, and yours is kept under **Your earlier windows**, where each opens as a link does.
 

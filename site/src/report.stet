@@ -42,6 +42,10 @@ pub fn of_refusal(refusal: Refusal) -> Report {
       ..refused("Refused: there's no way to do that and keep the locked panes' notes."),
       blockers,
     }
+    :too_thin(blockers) => Report {
+      ..refused("Refused: that would cut a locked pane too thin to keep."),
+      blockers,
+    }
     :undecided(blockers) => Report {
       ..refused("Refused: found no way to do that and keep the locked panes' notes."),
       blockers,

@@ -18,6 +18,8 @@ pub type Refusal =
   | locked(List<Int>)
   // These locked panes leave so little room that the search gave up.
   | undecided(List<Int>)
+  // These locked panes would be cut so thin that a neighbor would take them in, lock and all.
+  | too_thin(List<Int>)
 
 // Colors a window from nothing.
 pub fn glaze(take leadwork: Leadwork, palette: Palette, seed: Int) -> Glass {
@@ -208,7 +210,17 @@ pub fn cut(glass: Glass, take leadwork: Leadwork, seed: Int) -> Glass {
     == (lead.rim.size + lead.leads.size > 5000 or Layout(lead).size() > 250)
   claim if fails Refusal.locked(_) { cannot_refit(glass, Layout(lead)) }
 
-  recut(glass, leadwork, seed)
+  changed = recut(glass, leadwork, seed)
+  lost = glass.locked_panes()
+    .filter(pane => not outlasts(glass.layout.value, pane, changed.layout.value))
+  if not lost.is_empty() { fail Refusal.too_thin(lost) }
+  changed
+}
+
+// Whether the new pane that has an old one's heart is a piece of it, and not a neighbor.
+fn outlasts(before: Layout, pane: Int, after: Layout) -> Bool {
+  after.pane_at(before.hearts[pane]) is some(heir)
+    and after.panes[heir].lies_mostly_in(before.panes[pane])
 }
 
 // Each pane that's locked now is mostly glass that was locked before, in the same note.
