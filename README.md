@@ -15,12 +15,18 @@ It's written in Stet, whose pages are experimental, and it has been tried only i
 - **Palette** picks five or six of the twelve notes, from a keyboard or a ready-made scale.
 - The window is saved in the browser. **Copy link** shares it, and **Save sound** records one turn as a WAV file. **Help** lists the keys, including those for drawing without a mouse.
 
+## Questions for the owner
+
+- **Should Start from keep the window that it replaces?** Today Undo brings that back, but only until you leave the page. It could go under **Your earlier windows**, which would then need a way to remove one. That list only grows.
+- **Should an edge that's too short to see count as a point?** Today it's an edge, so its two panes never share a note, and a chain can cross it. The Sunflower has three such pairs. Treating it as a point would let like panes touch under the lead.
+- **Should the keyboard be able to hold the beam?** A mouse can hold it on the strip and hear one chord for as long as it likes. The arrows only move it.
+
 ## The rules that it keeps
 
 **Proved,** by `stet prove`:
 
 - Panes whose outlines share an edge never have the same note, and every note is in a palette of five or six. That holds for any window, however it was made or loaded.
-- Panes that meet only at a point aren't neighbors, so they may have the same note.
+- Panes whose outlines meet only at a point aren't neighbors, so they may have the same note. What looks like a point may be a very short edge.
 - Recoloring swaps two notes on all the panes that are connected to the chosen one through those notes, and on no others.
 - A swap is refused exactly when it would alter a locked pane. The window is then unchanged, and the page's report names the chain and its locked panes.
 - Recoloring never changes when a pane sounds, how wide it is then, or its octave. Nor does a shuffle or a new palette. That's proved link by link:
@@ -38,6 +44,7 @@ It's written in Stet, whose pages are experimental, and it has been tried only i
 - The search for notes may give up, after 2,000 dead ends. A cut, an erasure or a palette is then refused with "found no way", and a shuffle leaves the notes as they are. Nothing proves that this is rare.
 - The quick search that's tried first isn't proved. Its answer is checked on every call, and a proved search takes over if it has none.
 - The claims say what the synthesizer is sent, and not that it's sent in time or reaches the audio thread. They end at the levels that the voices glide toward.
+- The claims about a cut, an erasure and a shuffle say what each leaves alone. That the page makes them at all, and that a cut keeps the unlocked panes' notes where it can, is only tested.
 - A handler's claims cover that handler. One that's added later can't make a unison, but could change the lead or a lock, as Undo and **Start from** do.
 - The claims about handlers assume Stet's model of a page, which is experimental. No claim covers a call that panics.
 
@@ -47,7 +54,8 @@ It's written in Stet, whose pages are experimental, and it has been tried only i
 - That the search doesn't give up, on generated windows and on the patterns with up to nine panes in ten locked. That with nothing locked there's always a coloring, and that a shuffle gives a new tune.
 - That the sound keeps time with the drawn beam, to a tenth of a second. site/src/speaker.tests plays the page's orders on a real synthesizer, through every control and kind of change.
 - The synthesizer's tuning and loudness, by measuring its samples. test/listen.mjs listens to the built page in Chromium, and times a pane's sound against its glow. Nobody has yet judged the sound by ear.
-- Saving, links and Undo, finding the pane under a click or a padlock, and all that the page draws and says, including a refused chain.
+- That looking at links saves nothing, and that a saved window which a link's replaces is kept, in random runs of links, Undo, Redo, changes and reloads in two tabs.
+- The rest of saving and Undo, finding the pane under a click or a padlock, and all that the page draws and says, including a refused chain.
 
 `stet test --scripts` runs the tests.
 
