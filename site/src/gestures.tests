@@ -114,3 +114,13 @@ pub fn open_five_stripes() -> BrowserTab { open_tab("/#{striped_code}") }
 pub fn five_notes(tab: BrowserTab) -> Text {
   [-800, -400, 0, 400, 800].map(x => note_at(tab, x, 0)).join(" ")
 }
+
+// The codes of the windows under "Your earlier windows", in the order that they're shown.
+pub fn listed_codes(tab: BrowserTab) -> List<Text> {
+  List.filled_by(tab.count(css("a")), i => {
+    link = tab.attribute(listed(i), "href") else panic("an earlier window has no link")
+    (link.cut('#').1 else panic("that link has no window")).text()
+  })
+}
+
+pub fn listed(place: Int) -> Text { css("a:nth-of-type({place + 1})") }

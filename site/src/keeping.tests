@@ -1,7 +1,10 @@
 import random
 import test_tabs { BrowserTab, becomes_true, css, open_blank_tab, open_tab, wait }
 import ./audio/listening { strength }
-import ./gestures { caption, click_at, five_notes, open_five_stripes, pane_count }
+import ./gestures {
+  caption, click_at, drag, drawn_notes, five_notes, listed, listed_codes, open_bare,
+  open_five_stripes, pane_count,
+}
 import ./rules/windows { left_to_right, striped, striped_code }
 
 with test_tabs
@@ -121,9 +124,7 @@ test "however one looks at links, one's own window stays saved, and is where the
 // The saved window and any that the page has links to, as someone who came back later would find.
 fn codes_on_offer() -> List<Text> {
   tab = open_tab("/")
-  links =
-    List.filled_by(tab.count(css("a")), i => tab.attribute(css("a:nth-of-type({i + 1})"), "href"))
-  codes = links.filter_map(link => link?.cut('#').1?.text()) + [saved_code(tab)]
+  codes = listed_codes(tab) + [saved_code(tab)]
   tab.close()
   codes
 }
@@ -191,6 +192,20 @@ test "in any run of links and changes in two tabs, no saved window is lost unsee
 
   offered = codes_on_offer()
   expect replaced_unseen.filter(text => not offered.has(text)).map(text => notes_in(text)) == []
+}
+
+test "a window that Start from replaces can be had back after a reload" {
+  tab = open_bare()
+  drag(tab, [(-500, 0), (500, 0)])
+  drag(tab, [(0, -500), (0, 500)])
+  tab.click("Lock")
+  click_at(tab, 400, 400)
+  (notes, mine) = (drawn_notes(tab), saved_code(tab))
+  tab.click("Rose")
+  tab.reload()
+  expect pane_count(tab) == 79 and listed_codes(tab) == [mine]
+  tab.click(listed(0))
+  expect notes.size == 4 and drawn_notes(tab) == notes and tab.count(css(".padlock")) == 1
 }
 
 test "a damaged link or save gives a window all the same" {
