@@ -208,6 +208,57 @@ test "a window that Start from replaces can be had back after a reload" {
   expect notes.size == 4 and drawn_notes(tab) == notes and tab.count(css(".padlock")) == 1
 }
 
+fn shown_code(tab: BrowserTab) -> Text {
+  tab.click("Copy link")
+  (tab.copied()?.cut('#').1 else panic("no link was copied")).text()
+}
+
+// The only pattern in these runs is Bare, so a saved window with a lead or a lock has had work.
+fn is_worked_on(text: Str) -> Bool {
+  glass = code.decode(text) else panic("the saved window can't be read")
+  glass.size() > 1 or glass.locks[0]
+}
+
+type Move = look(Look) | start | open_earlier | lock | shuffle
+
+fn make_move(tab: BrowserTab, move: Move) {
+  match move {
+    :look(look) => take_a_look(tab, look)
+    :start => tab.click("Bare")
+    :open_earlier => if not listed_codes(tab).is_empty() { tab.click(listed(0)) }
+    :lock => for key in ["l", "enter"] { tab.press_in(css(".surface"), key) }
+    :shuffle => tab.click("Shuffle")
+  }
+}
+
+test "whatever is done in two tabs, a window that's had work stays saved or on the list" {
+  set_time_limit(120s)
+  moves: List<Move> =
+    Look.all.map(it => Move.look(it)) + [:start, :start, :open_earlier, :lock, :lock, :shuffle]
+  var rng = random.new(each(0..6)), ever_saved = Set.of([own_code])
+  tabs = [open_own_window(), open_tab("/")]
+  for _ in 0..24 {
+    (tab, move) = (tabs[rng.below(2)], moves[rng.below(moves.size)])
+    (was_saved, was_listed) = (saved_code(tab), listed_codes(tab))
+
+    // A change to the saved window itself, or an Undo or a Redo of one, is meant to take its place.
+    is_revised = move is :lock | :shuffle | :look(:undo | :redo) and shown_code(tab) == was_saved
+    make_move(tab, move)
+    wait(100ms)
+    (now_saved, now_listed) = (saved_code(tab), listed_codes(tab))
+    ever_saved.add(now_saved)
+    if is_worked_on(was_saved) and not is_revised {
+      expect now_saved == was_saved or now_listed.has(was_saved)
+    }
+
+    // The list loses nothing, has nothing twice, and has no window that was only looked at.
+    expect was_listed.all(text => now_listed.has(text))
+      and Set.of(now_listed).size == now_listed.size
+    expect now_listed.all(text => ever_saved.has(text))
+    expect listed_codes(tabs[0]) == listed_codes(tabs[1])
+  }
+}
+
 test "a damaged link or save gives a window all the same" {
   tab = open_blank_tab()
   tab.store(:local, "stained-glass-window", `"AQHo"`)
