@@ -17,7 +17,6 @@ It's written in Stet, whose pages are experimental, and it has been tried only i
 
 ## Questions for the owner
 
-- **Should Start from keep the window that it replaces?** Today Undo brings that back, but only until you leave the page. It could go under **Your earlier windows**, which would then need a way to remove one. That list only grows.
 - **Should an edge that's too short to see count as a point?** Today it's an edge, so its two panes never share a note, and a chain can cross it. The Sunflower has three such pairs. Treating it as a point would let like panes touch under the lead.
 - **Should the keyboard be able to hold the beam?** A mouse can hold it on the strip and hear one chord for as long as it likes. The arrows only move it.
 
@@ -54,7 +53,7 @@ It's written in Stet, whose pages are experimental, and it has been tried only i
 - That the search doesn't give up, on generated windows and on the patterns with up to nine panes in ten locked. That with nothing locked there's always a coloring, and that a shuffle gives a new tune.
 - That the sound keeps time with the drawn beam, to a tenth of a second. site/src/speaker.tests plays the page's orders on a real synthesizer, through every control and kind of change.
 - The synthesizer's tuning and loudness, by measuring its samples. test/listen.mjs listens to the built page in Chromium, and times a pane's sound against its glow. Nobody has yet judged the sound by ear.
-- That looking at links saves nothing, and that a saved window which a link's replaces is kept, in random runs of links, Undo, Redo, changes and reloads in two tabs.
+- That looking at links saves nothing, and that a window which you've worked on stays saved or on the list, in random runs of **Start from**, links, earlier windows, Undo, Redo, changes and reloads in two tabs.
 - The rest of saving and Undo, finding the pane under a click or a padlock, and all that the page draws and says, including a refused chain.
 
 `stet test --scripts` runs the tests.
@@ -66,7 +65,13 @@ It's written in Stet, whose pages are experimental, and it has been tried only i
 - Glass that's too thin to see is joined to a neighbor. Lines that miss a junction by a hair leave a very short edge, which counts as an edge.
 - A lock also holds through other changes. Erasing between two locked panes is refused, and so is taking a locked note out of the palette. Erasing between a locked pane and an unlocked one leaves the joined pane locked. When a locked pane is cut, the piece with the padlock keeps the lock and the note, and the cut is refused if that piece would be lost in a neighbor. Undo and **Start from** replace the whole window, locks and all.
 - A window has at most 250 panes, and 5,000 straight pieces of lead. A stroke that has over 5,000 pieces with its copies is refused before it's fitted.
-- Looking at a link never replaces your saved window. Changing a link's window makes it the saved one, and yours is kept under **Your earlier windows**, where each opens as a link does.
+
+## Your earlier windows
+
+- **Start from** keeps the window that it replaces under **Your earlier windows**, where each opens as a link does. No window is listed twice, and Undo takes none off.
+- A pattern that you haven't changed isn't kept. After a reload, or in another tab, the page can't tell, and keeps it.
+- Looking at a link never replaces your saved window, and the link's window isn't kept. Changing it, or starting from a pattern, saves the new window and keeps yours.
+- If the browser has no room to keep your window, it stays the saved one, and the page says that it couldn't save the new one. It tries again at each change.
 
 ## The code
 

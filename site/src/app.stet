@@ -2,6 +2,7 @@ import site
 import widgets/tooltips { Tooltips }
 import ./commands
 import ./hand
+import ./keeping
 import ./player
 import ./speaker { BrowserSpeaker, Speaker }
 import ./studio
@@ -58,4 +59,9 @@ view Caption() {
   <p class="caption" class.refusal={studio.last_report.is_refusal} role="status">
     if @text.is_empty() { {hand.tool.hint} } else { {@text} }
   </p>
+  if keeping.is_unable_to_save {
+    <p class="alert warning" role="alert">
+      "The browser has no room to keep your last window, so the page couldn't save this one over it."
+    </p>
+  }
 }

@@ -11,19 +11,59 @@ import ./rules/code
 import ./rules/glass { Glass }
 import ./studio
 
-live saved = storage.slot("stained-glass-window", "", on.outside_change: follow_other_tab())
+const saved_key = "stained-glass-window"
 
-// The codes of saved windows that were replaced while a link's was showing, oldest first.
+live saved = storage.slot(saved_key, "", on.outside_change: follow_other_tab())
+
+// The codes of the windows under "Your earlier windows", oldest first.
 data SetAside { codes: List<Text> = [] }
 SetAside is Json
 
-live set_aside = storage.slot("stained-glass-set-aside", SetAside {})
-pub live earlier_codes = @set_aside.value.codes
+live earlier = storage.slot("stained-glass-set-aside", SetAside {})
+pub live earlier_codes = @earlier.value.codes
 
-// Whether a link's window has been shown since the saved one was.
-var is_saved_hidden = false
+// The saved window as this tab last saw it. The slot's own value may be one that it failed to save.
+var last_saved = stored_code()
+
+// One's own windows that have made way for another, and have yet to go on the list.
+var displaced: List<Text> = []
+
+var has_no_room = false
+pub live is_unable_to_save = @has_no_room and studio.origin != :link
+
+fn stored_code() -> Text {
+  json.try_decode<Text>(Storage.get(:local, saved_key) else "") else ""
+}
 
 pub fn saved_glass() -> Glass? { code.decode(@saved.value) }
+
+pub fn is_saved(glass: Glass) -> Bool { code.encode(glass) == @last_saved }
+
+// The window will be put on the list before another is saved.
+pub fn set_aside(glass: Glass) { @displaced.push(code.encode(glass)) }
+
+pub type Listing = nothing_to_keep | kept | no_room
+
+// Lists all that a save would lose, which includes a window that another tab has saved unheard.
+pub fn prepare_to_save() -> Listing {
+  stored = stored_code()
+  if stored != @last_saved and not stored.is_empty() { @displaced.push(stored) }
+  @last_saved = stored
+  list_displaced()
+}
+
+fn list_displaced() -> Listing {
+  had_any = not @displaced.is_empty()
+  while @displaced.first() is some(text) and add_to_list(copy text) { _ = @displaced.remove(0) }
+  @has_no_room = not @displaced.is_empty()
+  if @has_no_room { :no_room } else if had_any { :kept } else { :nothing_to_keep }
+}
+
+// Returns false if the browser wouldn't keep it.
+fn add_to_list(text: Str) -> Bool {
+  @earlier.change(it => if not it.codes.has(text) { it.codes.push(text) })
+  not @earlier.has_failed
+}
 
 task save_edits {
   restart on studio.edit_count
@@ -32,28 +72,18 @@ task save_edits {
   text = code.encode(studio.glass)
 
   // A reload opens the link in the address if there is one, and otherwise the saved window.
-  if studio.is_linked { return put_in_address("#{text}") }
-  if @is_saved_hidden and @saved.value != text and not put_aside(@saved.value) { return }
+  if studio.origin == :link { return put_in_address("#{text}") }
+  take_link_from_address()
+
+  // Undo or Redo may have brought back a window that had made way.
+  if studio.origin == :own { @displaced.retain(other => other != text) }
+  if prepare_to_save() == :no_room { return }
   @saved.set(text)
-  note_that_saved_is_shown()
+  if not @saved.has_failed { @last_saved = text }
 }
 
-task notice_links {
-  restart on studio.is_linked
-
-  if studio.is_linked { @is_saved_hidden = true }
-}
-
-fn note_that_saved_is_shown() {
-  @is_saved_hidden = false
+fn take_link_from_address() {
   if not router.fragment().is_empty() { put_in_address("") }
-}
-
-// Returns false if the browser wouldn't keep it.
-fn put_aside(text: Str) -> Bool {
-  if text.is_empty() { return true }
-  @set_aside.change(it => if not it.codes.has(text) { it.codes.push(text) })
-  not @set_aside.has_failed
 }
 
 fn put_in_address(ending: Str) {
@@ -61,10 +91,14 @@ fn put_in_address(ending: Str) {
 }
 
 fn follow_other_tab() {
-  if saved_glass() is some(glass) {
-    studio.open(glass, "This window was changed in another tab.")
-    if not studio.is_linked { note_that_saved_is_shown() }
-  }
+  glass = saved_glass() else return
+
+  // The other tab has either changed the window that was saved, or put it on the list.
+  @displaced.retain(text => text != @last_saved)
+  studio.follow(glass)
+  @last_saved = @saved.value
+  _ = list_displaced()
+  take_link_from_address()
 }
 
 // Looking at a friend's window doesn't replace one's own until something is changed.
@@ -73,7 +107,7 @@ task open_link {
 
   if router.fragment().is_empty() { return }
   if code.decode(router.fragment()) is some(glass) {
-    studio.open(glass, "This window came from a link. Undo goes back to your own.", is_linked: true)
+    studio.look_at(glass, "This window came from a link. Undo goes back to your own.")
   } else {
     studio.tell(report.refused("That link is damaged or cut short, so this isn't its window."))
   }

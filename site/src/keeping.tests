@@ -1,8 +1,9 @@
 import random
-import test_tabs { BrowserTab, becomes_true, css, open_blank_tab, open_tab, wait }
+import test_tabs { BrowserTab, becomes_true, css, open_blank_tab, open_tab, role, wait }
 import ./audio/listening { strength }
+import ./geometry/patterns { Pattern }
 import ./gestures {
-  caption, click_at, drag, drawn_notes, five_notes, listed, listed_codes, open_bare,
+  caption, click_at, drag, drawn_notes, five_notes, listed, listed_codes, note_at, open_bare,
   open_five_stripes, pane_count,
 }
 import ./rules/windows { left_to_right, striped, striped_code }
@@ -208,6 +209,133 @@ test "a window that Start from replaces can be had back after a reload" {
   expect notes.size == 4 and drawn_notes(tab) == notes and tab.count(css(".padlock")) == 1
 }
 
+// The middle pane is recolored to whichever of C and D it isn't.
+fn recolor_middle(tab: BrowserTab) {
+  tab.click(if note_at(tab, 0, 0) == "C" { "Recolor with D" } else { "Recolor with C" })
+  click_at(tab, 0, 0)
+}
+
+fn lock_middle(tab: BrowserTab) {
+  for key in ["l", "enter"] { tab.press_in(css(".surface"), key) }
+}
+
+test "browsing the patterns keeps none, and one that's been changed is kept once" {
+  set_time_limit(120s)
+  tab = open_tab("/")
+  for pattern in ["Sunflower", "Nautilus", "Bare", "Rose"] { tab.click(pattern) }
+  expect not tab.is_visible("Your earlier windows")
+  expect caption(tab) == "This is a new window. Undo brings back the last one."
+  untouched = saved_code(tab)
+  recolor_middle(tab)
+  rose = saved_code(tab)
+  tab.click("Bare")
+  expect tab.is_visible("Your earlier windows")
+    and listed_codes(tab) == [rose]
+    and rose != untouched
+  expect caption(tab) == "This is a new window. Your last one is under Your earlier windows."
+  tab.click("Undo")
+  expect pane_count(tab) == 79 and saved_code(tab) == rose and listed_codes(tab) == [rose]
+  tab.click("Bare")
+  expect listed_codes(tab) == [rose] and caption(tab).ends_with("under Your earlier windows.")
+}
+
+test "a pattern isn't kept after Undo or a link either, but is after a reload or in another tab" {
+  (tab, other) = (open_tab("/"), open_tab("/"))
+  tab.click("Bare")
+  lock_middle(tab)
+  tab.click("Undo")
+  tab.visit("/#{striped_code}")
+  for button in ["Nautilus", "Undo", "Undo", "Redo", "Redo", "Bare"] { tab.click(button) }
+  expect listed_codes(tab) == []
+  bare = saved_code(tab)
+  tab.reload()
+  tab.click("Nautilus")
+  wait(100ms)
+  expect listed_codes(tab) == [bare]
+  nautilus = saved_code(tab)
+  other.click("Bare")
+  expect listed_codes(other) == [bare, nautilus]
+}
+
+test "Start from keeps one's own window behind a link, and not the link's" {
+  tab = open_tab("/")
+  lock_middle(tab)
+  mine = saved_code(tab)
+  tab.visit("/#{other_code}")
+  tab.click("Nautilus")
+  expect caption(tab).ends_with("under Your earlier windows.")
+  tab.reload()
+  expect code.decode(saved_code(tab))?.layout.leadwork == Pattern.nautilus.leadwork()
+  expect shown_code(tab) == saved_code(tab) and listed_codes(tab) == [mine]
+  tab.click(listed(0))
+  expect pane_count(tab) == 79 and tab.count(css(".padlock")) == 1
+}
+
+test "when Start from can't keep a window, that stays saved and the page says so" {
+  tab = open_own_window()
+  if each(false, true) { tab.visit("/#{striped_code}") }
+  tab.set_storage_full(true)
+  tab.click("Bare")
+  expect caption(tab).contains("couldn't save") and tab.has_text(role(:alert), "couldn't save")
+  lock_middle(tab)
+  expect saved_code(tab) == own_code and tab.has_text(role(:alert), "couldn't save")
+  tab.reload()
+  expect five_notes(tab) == "D C D C D" and tab.count(role(:alert)) == 0
+}
+
+test "windows that there was no room for are kept once there is, even if they were never saved" {
+  tab = open_own_window()
+  tab.set_storage_full(true)
+  tab.click("Bare")
+  lock_middle(tab)
+  unsaved = shown_code(tab)
+  tab.click("Nautilus")
+  tab.set_storage_full(false)
+  tab.click("Shuffle")
+  expect listed_codes(tab) == [own_code, unsaved] and saved_code(tab) == shown_code(tab)
+  expect tab.count(role(:alert)) == 0
+}
+
+test "a window that's waiting for room isn't lost to another tab's Start from" {
+  (tab, other) = (open_own_window(), open_tab("/"))
+  tab.set_storage_full(true)
+  tab.click("Bare")
+  lock_middle(tab)
+  unsaved = shown_code(tab)
+  tab.set_storage_full(false)
+  other.click("Nautilus")
+  wait(100ms)
+  expect shown_code(tab) == shown_code(other) and listed_codes(tab) == [own_code, unsaved]
+}
+
+// A slot that has failed to save holds on to its own value, and stops following other tabs.
+test "after a failed save, Start from keeps both that window and what another tab has made since" {
+  (tab, other) = (open_own_window(), open_tab("/"))
+  tab.set_storage_full(true)
+  lock_middle(tab)
+  tab.set_storage_full(false)
+  other.click("Bare")
+  lock_middle(other)
+  (unsaved, others) = (shown_code(tab), shown_code(other))
+  tab.click("Nautilus")
+  expect listed_codes(tab) == [own_code, unsaved, others]
+}
+
+test "Start from keeps a window that another tab saved while this one wasn't listening" {
+  tab = open_tab("/")
+  tab.store(:local, "stained-glass-window", "\"{own_code}\"", is_heard: false)
+  tab.click("Bare")
+  expect pane_count(tab) == 1 and listed_codes(tab) == [own_code]
+}
+
+test "a link's window that another tab has saved is one's own, and is kept" {
+  tab = open_five_stripes()
+  tab.store(:local, "stained-glass-window", "\"{striped_code}\"")
+  wait(100ms)
+  tab.click("Bare")
+  expect listed_codes(tab) == [striped_code]
+}
+
 fn shown_code(tab: BrowserTab) -> Text {
   tab.click("Copy link")
   (tab.copied()?.cut('#').1 else panic("no link was copied")).text()
@@ -226,7 +354,7 @@ fn make_move(tab: BrowserTab, move: Move) {
     :look(look) => take_a_look(tab, look)
     :start => tab.click("Bare")
     :open_earlier => if not listed_codes(tab).is_empty() { tab.click(listed(0)) }
-    :lock => for key in ["l", "enter"] { tab.press_in(css(".surface"), key) }
+    :lock => lock_middle(tab)
     :shuffle => tab.click("Shuffle")
   }
 }

@@ -11,11 +11,13 @@ import ./rules/refit {
   adds_no_locks, inherits_locks, keeps_lead_and_locks, locks_only_locked_glass,
 }
 
-pub var glass = keeping.saved_glass() else first_window()
-pub var last_report = Report {}
+// A pattern's window or a link's is only being looked at. Changing it makes it one's own.
+pub type Origin = pattern | link | own
 
-// A window that came from a link is only being looked at, until it's changed.
-pub var is_linked = false
+var found_saved = keeping.saved_glass()
+pub var glass = @found_saved else first_window()
+pub var origin: Origin = if @found_saved is none { :pattern } else { :own }
+pub var last_report = Report {}
 
 // This counts reports, so that the same one given twice is animated twice.
 pub var report_number = 0
@@ -24,7 +26,7 @@ pub var report_number = 0
 // call to the browser's storage leaves alone.
 pub var edit_count = 0
 
-data Version { glass: Glass, is_linked: Bool }
+data Version { glass: Glass, origin: Origin }
 
 var history = undo.History<Version>.new(max_steps: 200)
 
@@ -45,44 +47,68 @@ fn first_window() -> Glass {
 
 fn fresh_seed() -> Int { Random.below(1_000_000) }
 
-fn version() -> Version { Version { glass: @glass, is_linked: @is_linked } }
+fn version() -> Version { Version { glass: @glass, origin: @origin } }
 
 // Makes a change as one step that can be undone, and has it saved.
-fn keep(take changed: Glass, take news: Report) {
+fn keep(take changed: Glass, take news: Report, origin: Origin = :own) {
   claim identical(@glass, old changed) and identical(@last_report, old news)
 
   if changed != @glass {
     @history.record(version())
     @glass = changed
-    @is_linked = false
+    @origin = origin
     @edit_count += 1
   }
 
   tell(news)
 }
 
-// Shows a window from elsewhere, without saving it. One link takes the place of another, so that
-// Undo goes straight back to one's own window.
-pub fn open(take other: Glass, text: Str, is_linked: Bool = false) {
-  if other == @glass { return }
-  if not (is_linked and @is_linked) { @history.record(version()) }
-  @glass = other
-  @is_linked = is_linked
+// One's own window is set aside whenever it makes way for one that wasn't made from it.
+fn make_way() {
+  if @origin == :own { keeping.set_aside(@glass) }
+}
+
+// Shows a link's window, without saving it. One link takes the place of another, so that Undo goes
+// straight back to one's own window.
+pub fn look_at(take linked: Glass, text: Str) {
+  if linked == @glass { return }
+  make_way()
+  if @origin != :link { @history.record(version()) }
+  @glass = linked
+  @origin = :link
   tell(Report { text })
+}
+
+// Shows the window that another tab has saved. This tab can't tell whether it has had any work.
+pub fn follow(take saved: Glass) {
+  if saved != @glass {
+    if not keeping.is_saved(@glass) { make_way() }
+    @history.record(version())
+    @glass = saved
+    tell(Report { text: "This window was changed in another tab." })
+  }
+
+  @origin = :own
 }
 
 pub fn step_back() {
   var shown = version()
-  if @history.undo(edit shown) { return_to(shown, "Undone.") }
+  if not @history.undo(edit shown) { return }
+
+  // A link's window isn't saved, so the change that's being undone stays saved behind it.
+  if shown.origin == :link and keeping.is_saved(@glass) { make_way() }
+  return_to(shown, "Undone.")
 }
 
 pub fn step_forward() {
   var shown = version()
-  if @history.redo(edit shown) { return_to(shown, "Redone.") }
+  if not @history.redo(edit shown) { return }
+  if shown.origin != :own { make_way() }
+  return_to(shown, "Redone.")
 }
 
 fn return_to(take shown: Version, text: Str) {
-  @is_linked = shown.is_linked
+  @origin = shown.origin
   @glass = shown.glass
   @edit_count += 1
   tell(Report { text })
@@ -90,7 +116,15 @@ fn return_to(take shown: Version, text: Str) {
 
 pub fn start_from(pattern: Pattern) {
   started = refit.glaze(pattern.leadwork(), @glass.palette, fresh_seed())
-  keep(started, Report { text: "This is a new window. Undo brings back the last one." })
+  make_way()
+  news = match keeping.prepare_to_save() {
+    :nothing_to_keep => Report { text: "This is a new window. Undo brings back the last one." }
+    :kept => Report { text: "This is a new window. Your last one is under Your earlier windows." }
+    :no_room =>
+      report.refused("The page couldn't save this new window. Undo brings back the last one.")
+  }
+
+  keep(started, news, origin: :pattern)
 }
 
 pub fn recolor(pane: Int, note: Note) {
