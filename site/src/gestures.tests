@@ -1,5 +1,6 @@
 // Steps and questions that the page tests share. Places are in the window's own units.
-import test_tabs { BrowserTab, css, open_tab }
+import json
+import test_tabs { BrowserTab, css, open_blank_tab, open_tab }
 import ./rules/windows { striped_code }
 
 const surface = ".surface"
@@ -49,7 +50,7 @@ pub fn corners_of(path: Str) -> List<List<(F64, F64)>> {
   })
 }
 
-fn is_inside(path: Str, x: F64, y: F64) -> Bool {
+pub fn is_inside(path: Str, x: F64, y: F64) -> Bool {
   var crossings = 0
   for corners in corners_of(path) {
     for i in 1..corners.size {
@@ -123,4 +124,12 @@ pub fn listed_codes(tab: BrowserTab) -> List<Text> {
   })
 }
 
-pub fn listed(place: Int) -> Text { css("a:nth-of-type({place + 1})") }
+// A first visit, but for these earlier windows. They're given oldest first.
+pub fn open_with_earlier(codes: List<Text>) -> BrowserTab {
+  tab = open_blank_tab()
+  tab.store(:local, "stained-glass-set-aside", "\{\"codes\":{json.encode(codes)}}")
+  tab.visit("/")
+  tab
+}
+
+pub fn listed(place: Int) -> Text { css(".gallery li:nth-child({place + 1}) a") }

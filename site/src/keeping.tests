@@ -142,12 +142,12 @@ test "going back to an earlier window and changing it keeps the later one too" {
   tab = open_own_window()
   tab.visit("/#{striped_code}")
   click_at(tab, 800, 0)
-  tab.click("Window 1")
+  tab.click("Window 1, 5 panes")
   expect five_notes(tab) == "D C D C D"
   tab.click("Bare")
   tab.reload()
-  expect pane_count(tab) == 1 and tab.texts(css("a")) == ["Window 1", "Window 2"]
-  tab.click("Window 2")
+  expect pane_count(tab) == 1 and listed_codes(tab).size == 2 and listed_codes(tab)[1] == own_code
+  tab.click("Window 1, 5 panes")
   expect five_notes(tab) == "C G D E C"
 }
 
@@ -254,7 +254,7 @@ test "a pattern isn't kept after Undo or a link either, but is after a reload or
   expect listed_codes(tab) == [bare]
   nautilus = saved_code(tab)
   other.click("Bare")
-  expect listed_codes(other) == [bare, nautilus]
+  expect listed_codes(other) == [nautilus, bare]
 }
 
 test "Start from keeps one's own window behind a link, and not the link's" {
@@ -292,7 +292,7 @@ test "windows that there was no room for are kept once there is, even if they we
   tab.click("Nautilus")
   tab.set_storage_full(false)
   tab.click("Shuffle")
-  expect listed_codes(tab) == [own_code, unsaved] and saved_code(tab) == shown_code(tab)
+  expect listed_codes(tab) == [unsaved, own_code] and saved_code(tab) == shown_code(tab)
   expect tab.count(role(:alert)) == 0
 }
 
@@ -305,7 +305,7 @@ test "a window that's waiting for room isn't lost to another tab's Start from" {
   tab.set_storage_full(false)
   other.click("Nautilus")
   wait(100ms)
-  expect shown_code(tab) == shown_code(other) and listed_codes(tab) == [own_code, unsaved]
+  expect shown_code(tab) == shown_code(other) and listed_codes(tab) == [unsaved, own_code]
 }
 
 // A slot that has failed to save holds on to its own value, and stops following other tabs.
@@ -318,7 +318,7 @@ test "after a failed save, Start from keeps both that window and what another ta
   lock_middle(other)
   (unsaved, others) = (shown_code(tab), shown_code(other))
   tab.click("Nautilus")
-  expect listed_codes(tab) == [own_code, unsaved, others]
+  expect listed_codes(tab) == [others, unsaved, own_code]
 }
 
 test "Start from keeps a window that another tab saved while this one wasn't listening" {

@@ -6,6 +6,8 @@ import leb128
 import ../geometry/grid { Edge, Point, edge_between }
 import ../geometry/layout { Layout }
 import ../geometry/leadwork { Leadwork }
+import ../geometry/pane { Pane }
+import ../geometry/trace { trace_panes }
 import ./glass { Glass }
 import ./notes { Note, palette_of }
 import ./refit { most_edges, most_panes }
@@ -74,24 +76,41 @@ pub fn decode(code: Str) -> Glass? {
     glass.size() <= 250 and lead.rim.size + lead.leads.size <= 5000
   }
 
+  parts = try read_parts(code)
+  layout = Frozen.of(Layout(try Leadwork.of(parts.rim, parts.leads)))
+  if layout.panes.size > most_panes { return none }
+  Glass.of(layout, try palette_of(parts.palette), parts.notes, parts.locks)
+}
+
+// What a code says, before any of it has been checked against the rules.
+pub data Parts {
+  rim: List<Edge>,
+  leads: List<Edge>,
+  palette: List<Note>,
+  notes: List<Note>,
+  locks: List<Bool>,
+}
+
+pub fn read_parts(code: Str) -> Parts? {
   var reader = Reader { bytes: try codec.from_base64_exact(code, codec.base64_url_safe) }
   if reader.number() != version { return none }
   rim = try reader.edges()
   leads = try reader.edges()
   if rim.size + leads.size > most_edges { return none }
-  layout = Frozen.of(Layout(try Leadwork.of(rim, leads)))
-  if layout.panes.size > most_panes { return none }
 
-  var picked = List<Note>(), notes = List<Note>(), locks = List<Bool>()
-  for _ in 0..try reader.number() { picked.push(try Note.all.get(try reader.number())) }
+  var palette = List<Note>(), notes = List<Note>(), locks = List<Bool>()
+  for _ in 0..try reader.number() { palette.push(try Note.all.get(try reader.number())) }
   while not reader.is_done() {
     number = try reader.number()
     notes.push(try Note.all.get(number.floor_div(2)))
     locks.push(number % 2 == 1)
   }
 
-  Glass.of(layout, try palette_of(picked), notes, locks)
+  Parts { rim, leads, palette, notes, locks }
 }
+
+// The outlines that go with `notes`. This is enough for a picture, and far quicker than `decode`.
+pub fn Parts.panes(self) -> List<Pane> { trace_panes(@rim.sorted() + @leads.sorted()) }
 
 type Reader { bytes: List<u8>, at: Int = 0 }
 

@@ -13,6 +13,8 @@ test "any window reads back as it was" (strokes: List<List<(u8, u8)>>, seed: u16
   var glass = refit.glaze(leadwork, Scale.all[seed % 6].palette(), seed)
   glass.set_lock(seed % glass.size(), true)
   expect decode(encode(glass)) == glass
+  parts = read_parts(encode(glass)) else panic("it can't be read")
+  expect parts.panes() == glass.layout.panes and parts.notes == glass.notes
 }
 
 test "every pattern reads back, and fits in a link" {
@@ -55,6 +57,7 @@ test "lead that crosses, hangs loose or lies outside the rim is refused" {
 test "a damaged code never panics, and what it gives can be drawn on" (at: u16, byte: u8) {
   var bytes = bytes_of(striped([:c, :g, :d, :e, :a]))
   bytes[at % bytes.size] = byte
+  if read_parts(codec.base64_url(bytes)) is some(parts) { _ = parts.panes() }
   glass = decode(codec.base64_url(bytes)) else return
   expect Layout(glass.layout.leadwork.with_lines(scribbles([[(0, 3), (6, 4)]]))).size()
     > glass.size()

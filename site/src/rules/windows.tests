@@ -1,7 +1,9 @@
 // Small windows for other tests to use.
+import ../geometry/curves { repeated, spoke }
 import ../geometry/layout { Layout }
 import ../geometry/leadwork { Leadwork }
 import ../geometry/shapes { at, through }
+import ../geometry/vector { polar }
 import ./glass { Glass }
 import ./notes { Note, Scale }
 
@@ -28,6 +30,16 @@ pub fn striped(notes: [Note; 5], locked: [Int] = []) -> Glass {
 
 pub fn left_to_right(glass: Glass) -> List<Note> {
   List.filled_by(5, number => glass.notes[stripe(glass, number)])
+}
+
+// Ten wavy rings and 24 spokes, which is nearly as much lead and as many panes as a window holds.
+pub fn web() -> Leadwork {
+  rings = List.filled_by(10, ring => List.filled_by(409, i => {
+    turns = F64(i % 408) / 408.0
+    polar(200.0 + 80.0 * F64(ring) + 8.0 * (turns * 75.398).sin(), turns)
+  }))
+
+  Leadwork().with_lines(rings + repeated([spoke(185.0, 1050.0, 0.01)], 24))
 }
 
 // The stripes in C, G, D, E and A with the G locked, as the first version of the page wrote them.

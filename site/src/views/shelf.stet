@@ -4,6 +4,7 @@ import ../commands
 import ../geometry/patterns { Pattern }
 import ../keeping
 import ../studio
+import ./gallery { EarlierWindows }
 
 pub view Shelf() {
   <section aria-label="Start from">
@@ -30,16 +31,4 @@ pub view Shelf() {
       <Icon name={icons.circle_question_mark}/>"Help"
     </button>
   </footer>
-}
-
-// Each opens as any link does, so going back to one sets the latest aside in its turn.
-view EarlierWindows() {
-  <section aria-label="Your earlier windows">
-    <header><h2>"Your earlier windows"</h2></header>
-    <div class="row">
-      for i, code in keeping.earlier_codes key i {
-        <a class="button small" href="#{code}">"Window {i + 1}"</a>
-      }
-    </div>
-  </section>
 }

@@ -1,0 +1,17 @@
+/* A long list scrolls, and part of the next row shows that there's more. */
+.gallery {
+  display: grid;
+  grid-template-columns: repeat(auto-fill, minmax(4.4rem, 1fr));
+  gap: 0.5rem;
+  max-height: 8rem;
+  margin: -4px;
+  padding: 4px;
+  overflow-y: auto;
+  scrollbar-width: thin;
+  list-style: none;
+}
+
+a { display: block; width: 4.4rem; height: 4.4rem; border-radius: 50%; background: #2f2936 }
+a:hover { filter: brightness(1.2) }
+svg { display: block; width: 100%; height: 100% }
+path { stroke: #15121a; stroke-width: 20; stroke-linejoin: round }

@@ -1,0 +1,57 @@
+import test_tabs { BrowserTab, css, open_tab, wait }
+import ../geometry/leadwork { Leadwork }
+import ../geometry/shapes { quarters }
+import ../gestures { is_inside, listed, listed_codes, open_with_earlier }
+import ../rules/notes { Scale }
+import ../rules/refit { glaze }
+import ../rules/windows { striped_code, web }
+
+with test_tabs
+
+const quarters_code = code.encode(glaze(quarters(), Scale.mist.palette(), 1))
+
+// The notes whose colors a picture has at this point.
+fn pictured_at(tab: BrowserTab, place: Int, x: Int) -> Text {
+  Note.all
+    .filter(note => {
+      paint = css(".gallery li:nth-child({place + 1}) path[fill='{note.color}']")
+      tab.count(paint) > 0 and is_inside(tab.attribute(paint, "d") else "", F64(x), 0.5)
+    })
+    .map(note => note.label)
+    .join("+")
+}
+
+test "each earlier window is pictured in its own colors, newest first, and named by its panes" {
+  bare = code.encode(glaze(Leadwork(), Scale.mist.palette(), 1))
+  tab = open_with_earlier([striped_code, quarters_code, bare])
+  expect [0, 1, 2].map(place => tab.name_of(listed(place)))
+    == ["Window 1, 1 pane", "Window 2, 4 panes", "Window 3, 5 panes"]
+  expect [-800, -400, 0, 400, 800].map(x => pictured_at(tab, 2, x)) == ["C", "G", "D", "E", "A"]
+}
+
+test "an earlier window that can't be read stays on the list, and spoils no other" {
+  tab = open_with_earlier([striped_code, "AQHo"])
+  expect tab.name_of(listed(0)) == "Window 1, damaged" and pictured_at(tab, 1, 0) == "D"
+}
+
+test "fifty of the largest windows are all pictured, and leave Help close by" {
+  set_time_limit(120s)
+  var glass = glaze(web(), Scale.mist.palette(), 1), codes = List<Text>()
+  for pane in 0..50 {
+    glass.set_lock(pane, true)
+    codes.push(code.encode(glass))
+  }
+
+  (width, height) = each((1280, 800), (360, 740))
+  empty = open_tab("/", browser: "another")
+  tab = open_with_earlier(codes)
+  for it in [empty, tab] { it.resize(width, height) }
+  expect tab.bounding_box("Help").y - empty.bounding_box("Help").y < 200.0
+  expect not tab.overflows_horizontally(css("html"))
+  expect not tab.overflows_horizontally(css(".gallery"))
+  wait(1s)
+  expect tab.count(css(".gallery a svg")) == 50
+    and tab.name_of(listed(49)) == "Window 50, 241 panes"
+  tab.click(listed(49))
+  expect tab.count(css(".padlock")) == 1 and listed_codes(tab) == codes.reversed()
+}
