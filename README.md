@@ -68,7 +68,7 @@ It's written in Stet, whose pages are experimental, and it has been tried only i
 
 ## Your earlier windows
 
-- **Start from** keeps the window that it replaces under **Your earlier windows**, where each opens as a link does. No window is listed twice, and Undo takes none off.
+- **Start from** keeps the window that it replaces under **Your earlier windows**, where each opens as a link does, and the page says that it's yours. No window is listed twice, and Undo takes none off.
 - Each is a small picture in its own colors, newest first. One that's kept a second time stays in its place. A long list scrolls, and nothing drops off it.
 - A pattern that you haven't changed isn't kept. After a reload, or in another tab, the page can't tell, and keeps it.
 - Looking at a link never replaces your saved window, and the link's window isn't kept. Changing it, or starting from a pattern, saves the new window and keeps yours.

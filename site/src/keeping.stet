@@ -105,11 +105,25 @@ fn follow_other_tab() {
 task open_link {
   restart on router.fragment()
 
-  if router.fragment().is_empty() { return }
-  if code.decode(router.fragment()) is some(glass) {
+  text = router.fragment()
+  if text.is_empty() { return }
+  is_earlier = @earlier_codes.has(text)
+  glass = code.decode(text) else return studio.tell(
+    report.refused(
+      if is_earlier {
+        "That earlier window is damaged, and can't be opened."
+      } else {
+        "That link is damaged or cut short, so this isn't its window."
+      }
+    )
+  )
+
+  if not is_earlier {
     studio.look_at(glass, "This window came from a link. Undo goes back to your own.")
+  } else if glass == studio.glass and studio.origin != :link {
+    studio.tell(Report { text: "This is one of your earlier windows, and it was showing already." })
   } else {
-    studio.tell(report.refused("That link is damaged or cut short, so this isn't its window."))
+    studio.look_at(glass, "This is one of your earlier windows. Undo goes back to your latest.")
   }
 }
 

@@ -4,7 +4,7 @@ import ./audio/listening { strength }
 import ./geometry/patterns { Pattern }
 import ./gestures {
   caption, click_at, drag, drawn_notes, five_notes, listed, listed_codes, note_at, open_bare,
-  open_five_stripes, pane_count,
+  open_five_stripes, open_with_earlier, pane_count,
 }
 import ./rules/windows { left_to_right, striped, striped_code }
 
@@ -207,6 +207,31 @@ test "a window that Start from replaces can be had back after a reload" {
   expect pane_count(tab) == 79 and listed_codes(tab) == [mine]
   tab.click(listed(0))
   expect notes.size == 4 and drawn_notes(tab) == notes and tab.count(css(".padlock")) == 1
+  expect shown_code(tab) == mine
+}
+
+test "an earlier window opens as a link does, but the page says whose it is" {
+  tab = open_with_earlier([own_code])
+  tab.click("Bare")
+  bare = saved_code(tab)
+  tab.click(listed(0))
+  said = "This is one of your earlier windows. Undo goes back to your latest."
+  expect five_notes(tab) == "D C D C D" and caption(tab) == said and saved_code(tab) == bare
+  tab.reload()
+  expect five_notes(tab) == "D C D C D" and caption(tab) == said
+  tab.click("Undo")
+  expect pane_count(tab) == 1
+  tab.visit("/#{striped_code}")
+  expect caption(tab).starts_with("This window came from a link.")
+}
+
+test "the page doesn't speak of a link for an earlier window that's showing already, or damaged" {
+  tab = open_with_earlier(["AQHo"])
+  lock_middle(tab)
+  for target in ["Bare", "Undo", listed(0)] { tab.click(target) }
+  expect caption(tab) == "This is one of your earlier windows, and it was showing already."
+  tab.click(listed(1))
+  expect caption(tab) == "That earlier window is damaged, and can't be opened."
 }
 
 // The middle pane is recolored to whichever of C and D it isn't.
