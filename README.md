@@ -81,7 +81,7 @@ It's written in Stet, whose pages are experimental, and it has been tried only i
 | geometry/ | Strokes, lead on an exact grid, the panes that it encloses, and the beam's sweep |
 | rules/ | Notes, chains, the colored window and its claims, the two searches for notes, the score, and the saved form |
 | audio/ | The synthesizer, as plain functions |
-| studio, hand, player, speaker, keeping, commands | The page's state |
+| studio, hand, player, speaker, keeping, earlier, commands | The page's state |
 | views/ | What it draws |
 
 It uses Stet's look, icons, dialog, tooltips, shortcuts and extra/undo. It leaves out toasts, because a message here explains marks on the window, and has to stay beside them for as long as they do.

@@ -124,12 +124,20 @@ pub fn listed_codes(tab: BrowserTab) -> List<Text> {
   })
 }
 
-// A first visit, but for these earlier windows. They're given oldest first.
+// A first visit, but for these earlier windows, oldest first, as the page used to store them.
 pub fn open_with_earlier(codes: List<Text>) -> BrowserTab {
   tab = open_blank_tab()
   tab.store(:local, "stained-glass-set-aside", "\{\"codes\":{json.encode(codes)}}")
   tab.visit("/")
   tab
+}
+
+pub fn lock_middle(tab: BrowserTab) {
+  for key in ["l", "enter"] { tab.press_in(css(surface), key) }
+}
+
+pub fn saved_code(tab: BrowserTab) -> Text {
+  (tab.stored(:local, "stained-glass-window") else "").replace("\"", "")
 }
 
 pub fn listed(place: Int) -> Text { css(".gallery li:nth-child({place + 1}) a") }

@@ -1,10 +1,11 @@
 // Keeps the window in the browser between visits, and shares it as a link or a recording.
 import browser
-import json { Json }
+import json
 import router
 import storage
 import worker
 import ./audio/recording { record }
+import ./earlier
 import ./player
 import ./report { Report }
 import ./rules/code
@@ -14,13 +15,6 @@ import ./studio
 const saved_key = "stained-glass-window"
 
 live saved = storage.slot(saved_key, "", on.outside_change: follow_other_tab())
-
-// The codes of the windows under "Your earlier windows", oldest first.
-data SetAside { codes: List<Text> = [] }
-SetAside is Json
-
-live earlier = storage.slot("stained-glass-set-aside", SetAside {})
-pub live earlier_codes = @earlier.value.codes
 
 // The saved window as this tab last saw it. The slot's own value may be one that it failed to save.
 var last_saved = stored_code()
@@ -54,15 +48,9 @@ pub fn prepare_to_save() -> Listing {
 
 fn list_displaced() -> Listing {
   had_any = not @displaced.is_empty()
-  while @displaced.first() is some(text) and add_to_list(copy text) { _ = @displaced.remove(0) }
+  while @displaced.first() is some(text) and earlier.add(text) { _ = @displaced.remove(0) }
   @has_no_room = not @displaced.is_empty()
   if @has_no_room { :no_room } else if had_any { :kept } else { :nothing_to_keep }
-}
-
-// Returns false if the browser wouldn't keep it.
-fn add_to_list(text: Str) -> Bool {
-  @earlier.change(it => if not it.codes.has(text) { it.codes.push(text) })
-  not @earlier.has_failed
 }
 
 task save_edits {
@@ -107,7 +95,7 @@ task open_link {
 
   text = router.fragment()
   if text.is_empty() { return }
-  is_earlier = @earlier_codes.has(text)
+  is_earlier = earlier.codes.has(text)
   glass = code.decode(text) else return studio.tell(
     report.refused(
       if is_earlier {

@@ -3,8 +3,8 @@ import test_tabs { BrowserTab, becomes_true, css, open_blank_tab, open_tab, role
 import ./audio/listening { strength }
 import ./geometry/patterns { Pattern }
 import ./gestures {
-  caption, click_at, drag, drawn_notes, five_notes, listed, listed_codes, note_at, open_bare,
-  open_five_stripes, open_with_earlier, pane_count,
+  caption, click_at, drag, drawn_notes, five_notes, listed, listed_codes, lock_middle, note_at,
+  open_bare, open_five_stripes, open_with_earlier, pane_count, saved_code,
 }
 import ./rules/windows { left_to_right, striped, striped_code }
 
@@ -103,10 +103,6 @@ fn open_own_window() -> BrowserTab {
   tab.store(:local, "stained-glass-window", "\"{own_code}\"")
   tab.visit("/")
   tab
-}
-
-fn saved_code(tab: BrowserTab) -> Text {
-  (tab.stored(:local, "stained-glass-window") else "").replace("\"", "")
 }
 
 test "however one looks at links, one's own window stays saved, and is where the page says" {
@@ -240,10 +236,6 @@ fn recolor_middle(tab: BrowserTab) {
   click_at(tab, 0, 0)
 }
 
-fn lock_middle(tab: BrowserTab) {
-  for key in ["l", "enter"] { tab.press_in(css(".surface"), key) }
-}
-
 test "browsing the patterns keeps none, and one that's been changed is kept once" {
   set_time_limit(120s)
   tab = open_tab("/")
@@ -302,6 +294,7 @@ test "when Start from can't keep a window, that stays saved and the page says so
   tab.set_storage_full(true)
   tab.click("Bare")
   expect caption(tab).contains("couldn't save") and tab.has_text(role(:alert), "couldn't save")
+  expect listed_codes(tab) == []
   lock_middle(tab)
   expect saved_code(tab) == own_code and tab.has_text(role(:alert), "couldn't save")
   tab.reload()

@@ -1,5 +1,5 @@
 // One's earlier windows, as small pictures.
-import ../keeping
+import ../earlier
 import ../rules/code { Parts, read_parts }
 import ../rules/notes { Note }
 import ./paths { path_along }
@@ -9,7 +9,7 @@ pub view EarlierWindows() {
   var pictures_due = 12
 
   task draw_the_rest {
-    run while @pictures_due <= keeping.earlier_codes.size
+    run while @pictures_due <= earlier.codes.size
 
     loop {
       _ = await Window.next_frame()
@@ -20,7 +20,7 @@ pub view EarlierWindows() {
   <section aria-label="Your earlier windows">
     <header><h2>"Your earlier windows"</h2></header>
     <ul class="gallery">
-      for i, text in keeping.earlier_codes.reversed() key text {
+      for i, text in earlier.codes key text {
         <EarlierWindow text={text} place={i + 1} has_picture={i < @pictures_due}/>
       }
     </ul>

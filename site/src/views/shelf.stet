@@ -1,6 +1,7 @@
 // Windows to start from, and ways to take this one away.
 import icons { Icon }
 import ../commands
+import ../earlier
 import ../geometry/patterns { Pattern }
 import ../keeping
 import ../studio
@@ -15,7 +16,7 @@ pub view Shelf() {
       }
     </div>
   </section>
-  if not keeping.earlier_codes.is_empty() { <EarlierWindows/> }
+  if not earlier.codes.is_empty() { <EarlierWindows/> }
   <footer class="choices">
     <button class="ghost small" on.click={keeping.copy_link()}>
       <Icon name={icons.link}/>"Copy link"

@@ -1,0 +1,38 @@
+// The list of one's earlier windows, as codes. Each is stored under a key of its own, because a
+// browser has no lock on its storage, and two tabs that rewrote one list could lose a window.
+import json { Json }
+import page
+import storage
+
+// A key goes on with the window's number, which sorts it, and an id that no other tab can pick.
+const prefix = "stained-glass-earlier/"
+
+// The page used to keep the whole list under one key. Those windows stay there, and none is added.
+data SetAside { codes: List<Text> = [] }
+SetAside is Json
+
+live old_list = storage.slot("stained-glass-set-aside", SetAside {})
+
+var stored = read_stored()
+live other_tabs = storage.watch(prefix, on.outside_change: @stored = read_stored())
+
+// Newest first. Two tabs may have stored the same window at once, and it's listed only once.
+pub live codes = Set.of(@old_list.value.codes + @stored).into_list().reversed()
+
+fn stored_keys() -> List<Text> { Storage.keys(:local).filter(key => key.starts_with(prefix)) }
+
+fn read_stored() -> List<Text> { stored_keys().filter_map(key => Storage.get(:local, key)) }
+
+fn number_in(key: Str) -> Int? { key.strip_prefix(prefix)?.cut(' ').0.to_int() }
+
+// Returns false if the browser wouldn't keep it.
+pub fn add(code: Str) -> Bool {
+  @old_list.read_again()
+  @stored = read_stored()
+  if @codes.has(code) { return true }
+
+  number = (stored_keys().filter_map(number_in).max() else 0) + 1
+  if not Storage.set(:local, "{prefix}{number.zero_pad(10)} {page.uuid()}", code) { return false }
+  @stored.push(code)
+  true
+}
