@@ -53,7 +53,7 @@ It's written in Stet, whose pages are experimental, and it has been tried only i
 - That the search doesn't give up, on generated windows and on the patterns with up to nine panes in ten locked. That with nothing locked there's always a coloring, and that a shuffle gives a new tune.
 - That the sound keeps time with the drawn beam, to a tenth of a second. site/src/speaker.tests plays the page's orders on a real synthesizer, through every control and kind of change.
 - The synthesizer's tuning and loudness, by measuring its samples. test/listen.mjs listens to the built page in Chromium, and times a pane's sound against its glow. Nobody has yet judged the sound by ear.
-- That looking at links saves nothing, and that a window which you've worked on stays saved or on the list, in random runs of **Start from**, links, earlier windows, Undo, Redo, changes and reloads in two tabs.
+- That looking at links saves nothing, and that a window which you've worked on stays saved or on the list, in random runs of **Start from**, links, opening and removing earlier windows, Undo, Redo, changes and reloads in two tabs.
 - The rest of saving and Undo, finding the pane under a click or a padlock, and all that the page draws and says, including a refused chain.
 
 `stet test --scripts` runs the tests.
@@ -70,6 +70,7 @@ It's written in Stet, whose pages are experimental, and it has been tried only i
 
 - **Start from** keeps the window that it replaces under **Your earlier windows**, where each opens as a link does, and the page says that it's yours. No window is listed twice, and Undo takes none off.
 - Each is a small picture in its own colors, newest first. One that's kept a second time stays in its place. A long list scrolls, and nothing drops off it.
+- The cross beside one removes it, after asking. That leaves the window that's showing, the saved one and the rest of the list as they were.
 - A pattern that you haven't changed isn't kept. After a reload, or in another tab, the page can't tell, and keeps it.
 - Looking at a link never replaces your saved window, and the link's window isn't kept. Changing it, or starting from a pattern, saves the new window and keeps yours.
 - If the browser has no room to keep your window, it stays the saved one, and the page says that it couldn't save the new one. It tries again at each change.

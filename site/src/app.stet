@@ -1,6 +1,8 @@
 import site
+import widgets/dialog
 import widgets/tooltips { Tooltips }
 import ./commands
+import ./earlier
 import ./hand
 import ./keeping
 import ./player
@@ -29,6 +31,10 @@ claim never uses player.let_go_of_beam except [roll.PianoRoll]
 claim never uses player.set_speed except [transport.Transport]
 claim never uses player.play_or_pause except [transport.Transport, commands.run]
 
+// The page takes a window off the list only after a yes, and nothing goes round that.
+claim before earlier.remove(_) { dialog.confirm returned true }
+claim never uses Storage.set except [earlier.add, earlier.remove, keeping.save_edits]
+
 view Page() {
   <main class="nave dark" on.keydown={commands.hear(event)}>
     <header>
@@ -48,6 +54,7 @@ view Page() {
       <Shelf/>
     </div>
     if commands.shows_help { <Help/> }
+    <dialog.ConfirmDialog/>
     <Tooltips delay={700ms}/>
   </main>
 }

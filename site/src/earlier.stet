@@ -36,3 +36,18 @@ pub fn add(code: Str) -> Bool {
   @stored.push(code)
   true
 }
+
+// Returns false if the browser wouldn't let go of it.
+pub fn remove(code: Str) -> Bool {
+  for key in stored_keys() {
+    if Storage.get(:local, key) == code { _ = Storage.set(:local, key, none) }
+  }
+
+  @stored = read_stored()
+  if @old_list.value.codes.has(code) {
+    @old_list.change(it => it.codes.retain(other => other != code))
+    if @old_list.has_failed { return false }
+  }
+
+  not @stored.has(code)
+}

@@ -1,5 +1,7 @@
-import test_tabs { BrowserTab, open_tab, wait }
-import ./gestures { listed_codes, open_with_earlier }
+import test_tabs { BrowserTab, css, open_blank_tab, open_tab, role, wait }
+import ./gestures {
+  caption, five_notes, listed, listed_codes, open_with_earlier, pane_count, saved_code,
+}
 import ./rules/code { encode }
 import ./rules/windows { striped, striped_code }
 
@@ -47,4 +49,92 @@ test "windows that two tabs stored at the same moment are all listed, and each o
   tab.store(:local, "{prefix}0000000001 y", first, is_heard: false)
   second = keep_window(tab, 1)
   expect listed_codes(tab) == [second, striped_code, first]
+}
+
+fn ask_to_remove(tab: BrowserTab, place: Int) { tab.click("Remove window {place}, 5 panes") }
+
+// A, B and C, of which the first `old_count` are on the old list.
+fn open_with_three(old_count: Int) -> BrowserTab {
+  tab = open_with_earlier(List.filled_by(old_count, number => numbered(number)))
+  for number in old_count..3 { _ = keep_window(tab, number) }
+  tab
+}
+
+test "a window is removed only after a yes, in every tab and for good, and nothing else changes" {
+  (a, b, c) = (numbered(0), numbered(1), numbered(2))
+  (tab, other) = (open_with_three(each(0..3)), open_tab("/"))
+  saved = saved_code(tab)
+  ask_to_remove(tab, 2)
+  expect tab.has_text(role(:dialog), "Remove window 2 (5 panes) from your earlier windows?")
+  expect tab.attribute(css(".in-question a"), "href")?.ends_with(b) == true
+  tab.click("Cancel")
+  expect listed_codes(tab) == [c, b, a] and tab.count(css(".in-question")) == 0
+  ask_to_remove(tab, 2)
+  tab.click("Remove")
+  wait(100ms)
+  expect listed_codes(tab) == [c, a] and listed_codes(other) == [c, a]
+  expect pane_count(tab) == 1 and saved_code(tab) == saved
+  tab.reload()
+  expect listed_codes(tab) == [c, a]
+}
+
+test "removing the window that's showing leaves it showing, and the last one takes the list away" {
+  tab = open_with_earlier([striped_code])
+  tab.click(listed(0))
+  ask_to_remove(tab, 1)
+  tab.click("Remove")
+  expect five_notes(tab) == "C G D E A" and saved_code(tab) == ""
+  expect caption(tab) == "Removed one of your earlier windows."
+  expect tab.count(css("[aria-label='Your earlier windows']")) == 0
+}
+
+test "two tabs that are both asking each remove the window that they asked about, and no other" {
+  (tab, other) = (open_with_three(each(0, 3)), open_tab("/"))
+  ask_to_remove(tab, 2)
+  added = keep_window(other, 3)
+  ask_to_remove(other, 2)
+  for it in [other, tab] { it.click("Remove") }
+  wait(100ms)
+  expect listed_codes(tab) == [added, numbered(0)] and listed_codes(other) == [added, numbered(0)]
+}
+
+test "a removal spares a window that this tab hasn't heard of, and takes every copy of its own" {
+  tab = open_with_three(each(0, 3))
+  ask_to_remove(tab, 2)
+  tab.store(:local, "{prefix}0000000004 x", striped_code, is_heard: false)
+  tab.store(:local, "{prefix}0000000004 y", numbered(1), is_heard: false)
+  tab.click("Remove")
+  tab.reload()
+  expect listed_codes(tab) == [striped_code, numbered(2), numbered(0)]
+}
+
+test "a window that was removed is kept again if Redo replaces it" {
+  tab = open_tab("/")
+  text = keep_window(tab, 0)
+  tab.click("Undo")
+  ask_to_remove(tab, 1)
+  for button in ["Remove", "Redo"] { tab.click(button) }
+  expect pane_count(tab) == 1 and listed_codes(tab) == [text]
+}
+
+test "the keyboard can remove a window, and stays in the list" {
+  tab = open_with_three(3)
+  tab.focus(listed(1))
+  for key in ["tab", "enter", "escape"] { tab.press(key) }
+  expect listed_codes(tab).size == 3 and tab.is_focused("Remove window 2, 5 panes")
+  tab.press("space")
+  tab.press_in("Remove", "enter")
+  expect listed_codes(tab) == [numbered(2), numbered(0)] and tab.is_focused(css(".gallery"))
+}
+
+test "a finger can remove a window" {
+  tab = open_blank_tab()
+  tab.add_touch_screen()
+  tab.resize(360, 740)
+  tab.visit("/")
+  for number in 0..2 { _ = keep_window(tab, number) }
+  cross = tab.bounding_box("Remove window 1, 5 panes")
+  expect cross.width >= 24.0 and cross.height >= 24.0
+  for target in ["Remove window 1, 5 panes", "Remove"] { tab.tap(target) }
+  expect listed_codes(tab) == [numbered(0)]
 }

@@ -4,6 +4,7 @@ import json
 import router
 import storage
 import worker
+import widgets/dialog
 import ./audio/recording { record }
 import ./earlier
 import ./player
@@ -112,6 +113,19 @@ task open_link {
     studio.tell(Report { text: "This is one of your earlier windows, and it was showing already." })
   } else {
     studio.look_at(glass, "This is one of your earlier windows. Undo goes back to your latest.")
+  }
+}
+
+pub action ask_to_remove(text: Text, name: Text) {
+  skip if running for text
+
+  question = "Remove {name} from your earlier windows?"
+  detail = "Undo won't put it back."
+  if not await dialog.confirm(question, detail, accept: "Remove", is_destructive: true) { return }
+  if earlier.remove(text) {
+    studio.tell(Report { text: "Removed one of your earlier windows." })
+  } else {
+    studio.tell(report.refused("This browser wouldn't remove that window."))
   }
 }
 

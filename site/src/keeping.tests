@@ -365,13 +365,16 @@ fn is_worked_on(text: Str) -> Bool {
   glass.size() > 1 or glass.locks[0]
 }
 
-type Move = look(Look) | start | open_earlier | lock | shuffle
+type Move = look(Look) | start | open_earlier | remove_earlier | lock | shuffle
 
 fn make_move(tab: BrowserTab, move: Move) {
   match move {
     :look(look) => take_a_look(tab, look)
     :start => tab.click("Bare")
     :open_earlier => if not listed_codes(tab).is_empty() { tab.click(listed(0)) }
+    :remove_earlier => if not listed_codes(tab).is_empty() {
+      for target in [css(".gallery li:first-child button"), "Remove"] { tab.click(target) }
+    }
     :lock => lock_middle(tab)
     :shuffle => tab.click("Shuffle")
   }
@@ -379,8 +382,8 @@ fn make_move(tab: BrowserTab, move: Move) {
 
 test "whatever is done in two tabs, a window that's had work stays saved or on the list" {
   set_time_limit(120s)
-  moves: List<Move> =
-    Look.all.map(it => Move.look(it)) + [:start, :start, :open_earlier, :lock, :lock, :shuffle]
+  moves: List<Move> = Look.all.map(it => Move.look(it))
+    + [:start, :start, :open_earlier, :remove_earlier, :lock, :lock, :shuffle]
   var rng = random.new(each(0..6)), ever_saved = Set.of([own_code])
   tabs = [open_own_window(), open_tab("/")]
   for _ in 0..24 {
@@ -397,9 +400,14 @@ test "whatever is done in two tabs, a window that's had work stays saved or on t
       expect now_saved == was_saved or now_listed.has(was_saved)
     }
 
-    // The list loses nothing, has nothing twice, and has no window that was only looked at.
-    expect was_listed.all(text => now_listed.has(text))
-      and Set.of(now_listed).size == now_listed.size
+    if move == :remove_earlier and not was_listed.is_empty() {
+      expect now_listed == was_listed[1..] and now_saved == was_saved
+    } else {
+      expect was_listed.all(text => now_listed.has(text))
+    }
+
+    // The list has nothing twice, and no window that was only looked at.
+    expect Set.of(now_listed).size == now_listed.size
     expect now_listed.all(text => ever_saved.has(text))
     expect listed_codes(tabs[0]) == listed_codes(tabs[1])
   }

@@ -1,7 +1,7 @@
 /* A long list scrolls, and part of the next row shows that there's more. */
 .gallery {
   display: grid;
-  grid-template-columns: repeat(auto-fill, minmax(4.4rem, 1fr));
+  grid-template-columns: repeat(auto-fill, minmax(5.1rem, 1fr));
   gap: 0.5rem;
   max-height: 8rem;
   margin: -4px;
@@ -11,7 +11,22 @@
   list-style: none;
 }
 
+li { position: relative }
+
+.remove {
+  position: absolute;
+  top: 0;
+  left: 3.7rem;
+  width: 1.5rem;
+  height: 1.5rem;
+  min-height: 0;
+  padding: 0;
+  border-radius: 50%;
+  color: var(--muted-foreground);
+}
+
 a { display: block; width: 4.4rem; height: 4.4rem; border-radius: 50%; background: #2f2936 }
+.in-question a { outline: 3px solid #fff }
 a:hover { filter: brightness(1.2) }
 svg { display: block; width: 100%; height: 100% }
 path { stroke: #15121a; stroke-width: 20; stroke-linejoin: round }

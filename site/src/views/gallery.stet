@@ -1,5 +1,7 @@
 // One's earlier windows, as small pictures.
+import icons { Icon }
 import ../earlier
+import ../keeping
 import ../rules/code { Parts, read_parts }
 import ../rules/notes { Note }
 import ./paths { path_along }
@@ -19,7 +21,7 @@ pub view EarlierWindows() {
 
   <section aria-label="Your earlier windows">
     <header><h2>"Your earlier windows"</h2></header>
-    <ul class="gallery">
+    <ul class="gallery" tabindex="-1">
       for i, text in earlier.codes key text {
         <EarlierWindow text={text} place={i + 1} has_picture={i < @pictures_due}/>
       }
@@ -32,10 +34,17 @@ view EarlierWindow(text: Str, place: Int, has_picture: Bool) {
   live parts = read_parts(text)
   live size = @parts?.notes.size.with_noun("pane", "panes") else "damaged"
 
-  <li>
+  <li class.in-question={keeping.ask_to_remove.running_for(text)}>
     <a href="#{text}" aria-label="Window {place}, {@size}">
       if has_picture and @parts is some(parts) { <Picture parts={parts}/> }
     </a>
+    <button
+      class="remove"
+      aria-label="Remove window {place}, {@size}"
+      on.click={keeping.ask_to_remove(text, "window {place} ({@size})")}
+    >
+      <Icon name={icons.x}/>
+    </button>
   </li>
 }
 
