@@ -9,16 +9,11 @@ It's written in Stet, whose pages are experimental, and it has been tried only i
 
 ## Using it
 
-- **Let the sun in** starts the beam. It sustains each pane that it touches, louder where more of it lies on the pane. The strip below the window is one turn unrolled, and dragging along that holds the beam.
+- **Let the sun in** starts the beam. It sustains each pane that it touches, louder where more of it lies on the pane. The strip below the window is one turn unrolled, and dragging along that holds the beam. So does holding Space while the strip has the focus, and the arrows move it.
 - **Recolor** gives a pane the chosen note, and swaps the two notes along its chain. Hover to see the chain first. **Lock** keeps a pane's note.
 - **Freehand**, **Straight** and **Ring** draw lead, and **Erase** takes it out. **Copies** and **Mirror** repeat either round the center.
 - **Palette** picks five or six of the twelve notes, from a keyboard or a ready-made scale.
 - The window is saved in the browser. **Copy link** shares it, and **Save sound** records one turn as a WAV file. **Help** lists the keys, including those for drawing without a mouse.
-
-## Questions for the owner
-
-- **Should an edge that's too short to see count as a point?** Today it's an edge, so its two panes never share a note, and a chain can cross it. The Sunflower has three such pairs. Treating it as a point would let like panes touch under the lead.
-- **Should the keyboard be able to hold the beam?** A mouse can hold it on the strip and hear one chord for as long as it likes. The arrows only move it.
 
 ## The rules that it keeps
 
@@ -62,7 +57,7 @@ It's written in Stet, whose pages are experimental, and it has been tried only i
 
 - A palette holds note names. A pane's octave comes from where it lies: low in the middle, and high at the rim.
 - Each end of a line runs on until it meets lead, and an end that just overshoots is trimmed.
-- Glass that's too thin to see is joined to a neighbor. Lines that miss a junction by a hair leave a very short edge, which counts as an edge.
+- Glass that's too thin to see is joined to a neighbor. Lines that miss a junction by a hair leave a very short edge, which counts as an edge even if it's too short to see.
 - A lock also holds through other changes. Erasing between two locked panes is refused, and so is taking a locked note out of the palette. Erasing between a locked pane and an unlocked one leaves the joined pane locked. When a locked pane is cut, the piece with the padlock keeps the lock and the note, and the cut is refused if that piece would be lost in a neighbor. Undo and **Start from** replace the whole window, locks and all.
 - A window has at most 250 panes, and 5,000 straight pieces of lead. A stroke that has over 5,000 pieces with its copies is refused before it's fitted.
 

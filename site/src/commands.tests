@@ -66,6 +66,7 @@ test "the help opens and closes" {
   tab = open_five_stripes()
   tab.click("Help")
   expect tab.has_text(role(:dialog), "Play or pause")
+    and tab.has_text(role(:dialog), "holding Space")
   tab.press("escape")
   expect tab.count(role(:dialog)) == 0
 }

@@ -10,11 +10,14 @@ pub var is_playing = false
 pub var turns_a_minute = 3
 pub var turns = 0.0
 
-// While someone drags the beam, it shines where they hold it.
-pub var is_held = false
+// While someone holds the beam, it stands still and shines. It's held until each grip has let go.
+pub type Grip = pointer | space_bar
+
+pub var grips = Set<Grip>()
 
 var has_speaker = false
 
+live is_held = not @grips.is_empty()
 pub live is_lit = @is_playing or @is_held
 pub live score = score_of(studio.glass)
 live step = step_at(@turns)
@@ -28,12 +31,12 @@ pub fn play_or_pause() {
 
 pub fn set_speed(turns_a_minute: Int) { @turns_a_minute = turns_a_minute }
 
-pub fn hold_beam() {
+pub fn hold_beam(grip: Grip) {
   Speaker.switch_on()
-  @is_held = true
+  @grips.add(grip)
 }
 
-pub fn let_go_of_beam() { @is_held = false }
+pub fn let_go_of_beam(grip: Grip) { @grips.swap_remove(grip) }
 
 pub fn place_beam(turns: F64) {
   @turns = turns.floor_mod(1.0)

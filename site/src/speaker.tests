@@ -174,3 +174,76 @@ test "a beam that's held sounds where it's held, and goes on from there" {
   listener.expect_in_step(tab, 18.0)
   expect drawn_degrees(tab) > 260
 }
+
+fn glowing(tab: BrowserTab) -> Text {
+  Note.all
+    .map(note => note.label)
+    .filter(note => tab.count(css(".lit[data-note='{note}']")) > 0)
+    .join(" ")
+}
+
+test "Space sounds a paused beam's chord for as long as it's held, and the arrows move it" {
+  var listener = Listener { time: Clock.now() }
+  tab = open_five_stripes()
+  tab.focus(css(".surface"))
+  tab.press("tab")
+  tab.key_down("space")
+  for _ in 0..3 {
+    wait(1s)
+    listener.expect_in_step(tab, 0.0)
+    expect drawn_degrees(tab) == 0 and glowing(tab) == "D" and listener.synth.chord.size == 1
+    tab.key_repeat("space")
+  }
+
+  for _ in 0..6 { tab.press("right") }
+  wait(100ms)
+  listener.expect_in_step(tab, 0.0)
+  expect glowing(tab) == "D E A" and listener.synth.chord.size == 3
+  held_at = drawn_degrees(tab)
+  tab.key_up("space")
+  wait(1s)
+  listener.expect_in_step(tab, 0.0)
+  expect drawn_degrees(tab) == held_at and glowing(tab) == "" and not listener.synth.beam.is_lit
+}
+
+type Release = key_up | key_up_with_shift | tab_key | hide
+
+test "Space holds a moving beam until it's let go or the focus leaves, and the music goes on" {
+  var listener = Listener { time: Clock.now() }
+  tab = open_five_stripes()
+  tab.set_frame_rate(50)
+  tab.click("Let the sun in")
+  wait(1s)
+  tab.focus(css(".roll"))
+  tab.key_down("space")
+  held_at = drawn_degrees(tab)
+  wait(2s)
+  listener.expect_in_step(tab, 0.0)
+  expect held_at > 15 and drawn_degrees(tab) == held_at and listener.synth.chord.size == 2
+  match Release.all[each(0..4)] {
+    :key_up => tab.key_up("space")
+    :key_up_with_shift => {
+      tab.key_down("shift")
+      tab.key_up("space")
+    }
+    :tab_key => {
+      tab.press("tab")
+      wait(20ms)
+      expect listener.has_moving_beam()
+      tab.key_up("space")
+    }
+    :hide => {
+      tab.hide()
+      tab.show()
+    }
+  }
+
+  wait(1s)
+  listener.expect_in_step(tab, 18.0)
+  expect 17 <= drawn_degrees(tab) - held_at <= 19
+}
+
+fn Listener.has_moving_beam(edit self) -> Bool {
+  @catch_up()
+  @synth.beam.speed > 0.0
+}

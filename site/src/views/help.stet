@@ -26,7 +26,8 @@ pub view Help() {
     <h3>"Keys"</h3>
     <p>
       "On the window, the arrows move a pointer, finely with Shift. "
-      "Enter clicks, or starts and ends a line."
+      "Enter clicks, or starts and ends a line. "
+      "On the strip, the arrows move the beam, and holding Space holds it on one chord."
     </p>
     <shortcuts.Sheet class="keys" commands={commands.all}/>
   </dialog.Dialog>

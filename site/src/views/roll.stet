@@ -18,29 +18,44 @@ live degrees = step_at(player.turns) * 360 / steps_per_turn
 fn height_of(pitch: Int) -> Int { height - margin - semitone * pitch }
 
 fn drag_beam(event: PointerEvent) {
-  if player.is_held {
+  if player.grips.has(:pointer) {
     player.place_beam((event.x / event.width).clamp(0.0, 0.9999))
   }
 }
 
 pub view PianoRoll() {
+  // A key that's let go in another tab or program is never reported.
+  task let_go_on_leaving {
+    run while player.grips.has(:space_bar)
+
+    await Window.wait_for(["blur", "visibilitychange"])
+    player.let_go_of_beam(:space_bar)
+  }
+
   <div
     class="roll"
     role="slider"
     tabindex="0"
     aria-label="The beam's place in the music"
-    data-tip="One turn, with high notes at the top. Drag to hold the beam."
+    data-tip="One turn, with high notes at the top. Drag, or hold Space, to hold the beam."
     aria-valuemin="0"
     aria-valuemax="359"
     aria-valuenow={@degrees}
     on.pointerdown={
       if event.button != 0 { return }
-      player.hold_beam()
+      player.hold_beam(:pointer)
       drag_beam(event)
     }
     on.pointermove={drag_beam(event)}
-    on.pointerup={player.let_go_of_beam()}
-    on.pointercancel={player.let_go_of_beam()}
+    on.pointerup={player.let_go_of_beam(:pointer)}
+    on.pointercancel={player.let_go_of_beam(:pointer)}
+    on.keydown={
+      if event.key != " " { return }
+      event.prevent_default()
+      player.hold_beam(:space_bar)
+    }
+    on.keyup={if event.key == " " { player.let_go_of_beam(:space_bar) }}
+    on.blur={player.let_go_of_beam(:space_bar)}
     on.keydown.left.prevent={player.place_beam(player.turns - 1.0 / 48.0)}
     on.keydown.right.prevent={player.place_beam(player.turns + 1.0 / 48.0)}
   >

@@ -1,5 +1,5 @@
-import test_tabs { BrowserTab, css }
-import ../gestures { click_at, corners_of, open_stripes, pane_drawn_at }
+import test_tabs { BrowserTab, css, wait }
+import ../gestures { click_at, corners_of, open_five_stripes, open_stripes, pane_drawn_at }
 
 with test_tabs
 
@@ -46,4 +46,41 @@ test "holding the roll shines the beam there, on panes of the right widths, unti
   expect tab.count(css(".lit")) == 0
   tab.press_in(roll, "left")
   expect tab.attribute(roll, "aria-valuenow") == "352"
+}
+
+test "a pointer that only passes over the roll leaves the beam where Space holds it" {
+  tab = open_five_stripes()
+  roll = css(".roll")
+  tab.focus(roll)
+  tab.key_down("space")
+  tab.point_at(roll, 200.0, 20.0)
+  expect tab.attribute(roll, "aria-valuenow") == "0" and tab.count(css(".lit")) == 1
+}
+
+test "a beam that both Space and the pointer hold stays held until both let go" {
+  tab = open_five_stripes()
+  tab.point_at(css(".roll"), 200.0, 20.0)
+  tab.pointer_down()
+  tab.key_down("space")
+  is_space_first = each(true, false)
+  for is_space in [is_space_first, not is_space_first] {
+    expect tab.count(css(".lit")) > 0
+    if is_space { tab.key_up("space") } else { tab.pointer_up() }
+  }
+
+  expect tab.count(css(".lit")) == 0
+}
+
+test "Space on the roll doesn't scroll the page, even as it repeats" {
+  tab = open_five_stripes()
+  tab.resize(360, 740)
+  tab.focus(css(".roll"))
+  top = tab.bounding_box(css(".roll")).y
+  tab.key_down("space")
+  for _ in 0..3 {
+    tab.key_repeat("space")
+    wait(300ms)
+  }
+
+  expect tab.bounding_box(css(".roll")).y == top
 }
