@@ -198,12 +198,11 @@ test "Space sounds a paused beam's chord for as long as it's held, and the arrow
   for _ in 0..6 { tab.press("right") }
   wait(100ms)
   listener.expect_in_step(tab, 0.0)
-  expect glowing(tab) == "D E A" and listener.synth.chord.size == 3
-  held_at = drawn_degrees(tab)
+  expect drawn_degrees(tab) == 45 and glowing(tab) == "D E A" and listener.synth.chord.size == 3
   tab.key_up("space")
   wait(1s)
   listener.expect_in_step(tab, 0.0)
-  expect drawn_degrees(tab) == held_at and glowing(tab) == "" and not listener.synth.beam.is_lit
+  expect drawn_degrees(tab) == 45 and glowing(tab) == "" and not listener.synth.beam.is_lit
 }
 
 type Release = key_up | key_up_with_shift | tab_key | hide
