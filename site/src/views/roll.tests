@@ -84,3 +84,16 @@ test "Space on the roll doesn't scroll the page, even as it repeats" {
 
   expect tab.bounding_box(css(".roll")).y == top
 }
+
+test "each arrow moves the beam by exactly a 48th of a turn, all the way round and back" {
+  tab = open_five_stripes()
+  tab.focus(css(".roll"))
+  var place = 0
+  for (key, step) in [("right", 1), ("left", -1)] {
+    for _ in 0..50 {
+      tab.press(key)
+      place = (place + step).floor_mod(48)
+      expect tab.attribute(css(".roll"), "aria-valuenow") == "{place * 360 / 48}"
+    }
+  }
+}
