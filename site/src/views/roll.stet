@@ -7,6 +7,7 @@ import ../rules/score { pitch_count, pitch_of }
 import ../studio
 import ./ribbons { ribbon_paths }
 
+const nudges_per_turn = 48.0
 const semitone = 3
 const margin = 10
 const height = 2 * margin + semitone * (pitch_count - 1)
@@ -21,6 +22,12 @@ fn drag_beam(event: PointerEvent) {
   if player.grips.has(:pointer) {
     player.place_beam((event.x / event.width).clamp(0.0, 0.9999))
   }
+}
+
+// Adding up fractions of a turn would leave the beam a hair short, and so on the chord before.
+fn nudge_beam(nudges: F64) {
+  place = (player.turns * nudges_per_turn).round_to(6) + nudges
+  player.place_beam(place.floor_mod(nudges_per_turn) / nudges_per_turn)
 }
 
 pub view PianoRoll() {
@@ -56,8 +63,8 @@ pub view PianoRoll() {
     }
     on.keyup={if event.key == " " { player.let_go_of_beam(:space_bar) }}
     on.blur={player.let_go_of_beam(:space_bar)}
-    on.keydown.left.prevent={player.place_beam(player.turns - 1.0 / 48.0)}
-    on.keydown.right.prevent={player.place_beam(player.turns + 1.0 / 48.0)}
+    on.keydown.left.prevent={nudge_beam(-1.0)}
+    on.keydown.right.prevent={nudge_beam(1.0)}
   >
     <Ribbons/>
     <div class="playhead" style.translate="{(100.0 * player.turns).round_to(2)}% 0"></div>
