@@ -32,6 +32,7 @@ It's written in Stet, whose pages are experimental, and it has been tried only i
 - A locked pane keeps its note and its lock through a shuffle and a new palette. After a cut or an erasure, the pane under its padlock has them. None of those locks any other pane.
 - After a cut, each locked pane is mostly glass that was locked before. That's checked on every cut, and the measuring is only tested.
 - A shuffle is never refused, and nor is a palette that has all the notes in use. A cut or a palette is refused as impossible only if no window could keep the locked notes. New lead that has been fitted is refused as too intricate exactly when it's over the limits below, and no link or save gets past them.
+- Only the action that asks first calls the function that removes an earlier window. That it heeds the answer is only tested.
 
 **Where the proofs stop.**
 
@@ -49,6 +50,8 @@ It's written in Stet, whose pages are experimental, and it has been tried only i
 - That the sound keeps time with the drawn beam, to a tenth of a second. site/src/speaker.tests plays the page's orders on a real synthesizer, through every control and kind of change.
 - The synthesizer's tuning and loudness, by measuring its samples. test/listen.mjs listens to the built page in Chromium, and times a pane's sound against its glow. Nobody has yet judged the sound by ear.
 - That looking at links saves nothing, and that a window which you've worked on stays saved or on the list, in random runs of **Start from**, links, opening and removing earlier windows, Undo, Redo, changes and reloads in two tabs.
+- That removing an earlier window loses no other, with two tabs asking at once, and that fifty of the largest windows are all pictured and leave **Help** close by.
+- Holding the beam, by the pointer or Space.
 - The rest of saving and Undo, finding the pane under a click or a padlock, and all that the page draws and says, including a refused chain.
 
 `stet test --scripts` runs the tests.
@@ -68,7 +71,7 @@ It's written in Stet, whose pages are experimental, and it has been tried only i
 - The cross beside one removes it, after asking. That leaves the window that's showing, the saved one and the rest of the list as they were.
 - A pattern that you haven't changed isn't kept. After a reload, or in another tab, the page can't tell, and keeps it.
 - Looking at a link never replaces your saved window, and the link's window isn't kept. Changing it, or starting from a pattern, saves the new window and keeps yours.
-- If the browser has no room to keep your window, it stays the saved one, and the page says that it couldn't save the new one. It tries again at each change.
+- If the browser has no room to keep your window, it stays the saved one, and the page says that it couldn't save the new one. It tries again at each change, so removing an earlier window can make room. Until then, the new one lasts only as long as the page is open.
 
 ## The code
 
@@ -80,4 +83,4 @@ It's written in Stet, whose pages are experimental, and it has been tried only i
 | studio, hand, player, speaker, keeping, earlier, commands | The page's state |
 | views/ | What it draws |
 
-It uses Stet's look, icons, dialog, tooltips, shortcuts and extra/undo. It leaves out toasts, because a message here explains marks on the window, and has to stay beside them for as long as they do.
+It uses Stet's look, icons, dialog, tooltips, shortcuts and extra/undo. It leaves out toasts, because a message here explains marks on the window, and has to stay beside them for as long as they do. It leaves out list_keys, because the earlier windows are ordinary links and buttons, which Tab reaches.

@@ -31,8 +31,8 @@ claim never uses player.let_go_of_beam except [roll.PianoRoll]
 claim never uses player.set_speed except [transport.Transport]
 claim never uses player.play_or_pause except [transport.Transport, commands.run]
 
-// The page takes a window off the list only after a yes, and nothing goes round that.
-claim before earlier.remove(_) { dialog.confirm returned true }
+// Only these write to storage, and only the action that asks first takes a window off the list.
+claim never uses earlier.remove except [keeping.ask_to_remove]
 claim never uses Storage.set except [earlier.add, earlier.remove, keeping.save_edits]
 
 view Page() {

@@ -97,15 +97,15 @@ task open_link {
   text = router.fragment()
   if text.is_empty() { return }
   is_earlier = earlier.codes.has(text)
-  glass = code.decode(text) else return studio.tell(
-    report.refused(
-      if is_earlier {
-        "That earlier window is damaged, and can't be opened."
-      } else {
-        "That link is damaged or cut short, so this isn't its window."
-      }
-    )
-  )
+  glass = code.decode(text) else {
+    why = if is_earlier {
+      "That earlier window is damaged, and can't be opened."
+    } else {
+      "That link is damaged or cut short, so this isn't its window."
+    }
+
+    return studio.tell(report.refused(why))
+  }
 
   if not is_earlier {
     studio.look_at(glass, "This window came from a link. Undo goes back to your own.")
