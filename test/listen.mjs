@@ -144,6 +144,10 @@ async function playAndListen(send) {
   await hears("E")
   await mouse("mouseReleased", ".roll", 0.1)
   await hears("")
+  await send("Input.dispatchKeyEvent", { type: "keyDown", key: " ", code: "Space" })
+  await hears("E")
+  await send("Input.dispatchKeyEvent", { type: "keyUp", key: " ", code: "Space" })
+  await hears("")
   await click("button.primary")
   await hears("E G")
 

@@ -301,6 +301,19 @@ test "when Start from can't keep a window, that stays saved and the page says so
   expect five_notes(tab) == "D C D C D" and tab.count(role(:alert)) == 0
 }
 
+// set_storage_full refuses every write, so only a real quota can refuse the list and allow a save.
+test "a pattern that's small enough to save doesn't replace a window that the list has no room for" {
+  tab = open_tab("/")
+  recolor_middle(tab)
+  mine = saved_code(tab)
+  chromium_quota = 5 * 1024 * 1024
+  tab.store(:local, "filler", "x".repeat(chromium_quota - mine.size - mine.size / 2))
+  tab.click("Bare")
+  expect caption(tab).contains("couldn't save") and pane_count(tab) == 1
+  tab.reload()
+  expect shown_code(tab) == mine and listed_codes(tab) == []
+}
+
 test "windows that there was no room for are kept once there is, even if they were never saved" {
   tab = open_own_window()
   tab.set_storage_full(true)
