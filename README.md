@@ -61,13 +61,27 @@ It's written in Stet, whose pages are experimental, and it has been tried only i
 - A palette holds note names. A pane's octave comes from where it lies: low in the middle, and high at the rim.
 - Each end of a line runs on until it meets lead, and an end that just overshoots is trimmed.
 - Glass that's too thin to see is joined to a neighbor. Lines that miss a junction by a hair leave a very short edge, which counts as an edge even if it's too short to see.
-- A lock also holds through other changes. Erasing between two locked panes is refused, and so is taking a locked note out of the palette. Erasing between a locked pane and an unlocked one leaves the joined pane locked. When a locked pane is cut, the piece with the padlock keeps the lock and the note, and the cut is refused if that piece would be lost in a neighbor. Undo and **Start from** replace the whole window, locks and all.
+- A lock also holds through other changes. Erasing between two locked panes is refused, and so is taking a locked note out of the palette. Erasing between a locked pane and an unlocked one leaves the joined pane locked. When a locked pane is cut, the piece with the padlock keeps the lock and the note, and the cut is refused if that piece would be lost in a neighbor. A lock keeps a note's name and not its octave, so a cut or an erasure can change a locked pane's octave. Undo and **Start from** replace the whole window, locks and all.
 - A window has at most 250 panes, and 5,000 straight pieces of lead. A stroke that has over 5,000 pieces with its copies is refused before it's fitted.
+
+## Verses
+
+- A window has one to eight verses. Each has its own notes and palette, and they share the lead and the padlocks. A locked pane keeps, in each verse, the note that it has there.
+- **Add verse** puts a copy after the showing verse, and shows it. **Earlier** and **Later** move the showing verse. **Remove** takes it out if there's another, and then the next shows, or else the one before.
+- **Recolor**, **Shuffle** and **Palette** change only the showing verse. A cut or an erasure changes every verse. If one refuses it, none changes, and the page names that verse.
+- Each change is one Undo step. Undo and Redo show the verse where it was made, and don't move the beam.
+- Each verse lasts one turn, and the first follows the last. The sound changes verse at twelve o'clock, even if the page is busy or hidden, and a pane that lies across twelve o'clock changes note without chiming. A chain's marks go when the verse changes.
+- Choosing a verse shows and plays it at once, without moving the beam. Neither that nor playing into one is a change, so it makes no Undo step, and doesn't make a pattern's or a link's window yours.
+- **Repeat this verse** stays on the showing verse, and isn't saved. Holding, dragging or nudging the beam never changes the verse.
+- **Save sound** records every verse once, from the first, with one echo at the end.
+- The verses and the speed belong to the window: in the save, links, other tabs and earlier windows. Setting the speed is a change, with one Undo step for a drag.
+- A window opens at its first verse. Old saves, links and earlier windows open as one verse, at 3 turns a minute. A link with any bad verse is damaged.
+- **Start from** makes one verse, with the showing palette and speed.
 
 ## Your earlier windows
 
 - **Start from** keeps the window that it replaces under **Your earlier windows**, where each opens as a link does, and the page says that it's yours. No window is listed twice, and Undo takes none off.
-- Each is a small picture in its own colors, newest first. One that's kept a second time stays in its place. A long list scrolls, and nothing drops off it.
+- Each is a small picture of its first verse, with the number of verses if it has several. The newest is first. One that's kept a second time stays in its place. A long list scrolls, and nothing drops off it.
 - The cross beside one removes it, after asking. That leaves the window that's showing, the saved one and the rest of the list as they were.
 - A pattern that you haven't changed isn't kept. After a reload, or in another tab, the page can't tell, and keeps it.
 - Looking at a link never replaces your saved window, and the link's window isn't kept. Changing it, or starting from a pattern, saves the new window and keeps yours.
