@@ -55,3 +55,15 @@ test "fifty of the largest windows are all pictured, and leave Help close by" {
   tab.click(listed(49))
   expect tab.count(css(".padlock")) == 1 and listed_codes(tab) == codes.reversed()
 }
+
+test "Copy link, Save sound and Help come before the earlier windows, on the page and for Tab" {
+  tab = open_with_earlier([striped_code])
+  tab.focus("Bare")
+  for button in ["Copy link", "Save sound", "Help"] {
+    tab.press("tab")
+    expect tab.is_focused(button) and tab.bounding_box(button).y < tab.bounding_box(listed(0)).y
+  }
+
+  tab.press("tab")
+  expect tab.is_focused(listed(0))
+}

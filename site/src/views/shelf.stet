@@ -16,7 +16,6 @@ pub view Shelf() {
       }
     </div>
   </section>
-  if not earlier.codes.is_empty() { <EarlierWindows/> }
   <footer class="choices">
     <button class="ghost small" on.click={keeping.copy_link()}>
       <Icon name={icons.link}/>"Copy link"
@@ -32,4 +31,5 @@ pub view Shelf() {
       <Icon name={icons.circle_question_mark}/>"Help"
     </button>
   </footer>
+  if not earlier.codes.is_empty() { <EarlierWindows/> }
 }
