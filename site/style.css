@@ -63,7 +63,12 @@ h1 span { display: block; font-size: 0.7em; font-style: italic; color: var(--mut
 /* On a phone the controls are below the window, so the caption follows the page down to them. */
 @media (max-width: 56rem) {
   .nave { display: flex; flex-direction: column; gap: 0.7rem; padding: 0.9rem }
-  .stage { display: contents }
+  .stage, .bench { display: contents }
+  .bench > :not(.swatches) { margin-bottom: 0.4rem }
+
+  /* The swatches come up to the window, so that recoloring takes no scrolling. */
+  .nave > header, .window, .caption, .stage > .alert, .swatches { order: -1 }
+
   h1 { font-size: 1.5rem }
   h1 span { display: inline; font-size: 0.8em }
 

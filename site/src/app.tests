@@ -1,4 +1,4 @@
-import test_tabs { css, open_tab }
+import test_tabs { css, open_blank_tab, open_tab }
 import ./gestures { expect_no_unisons, open_five_stripes }
 
 with test_tabs
@@ -18,6 +18,18 @@ test "the page fits a phone, and the window is round and whole" {
   expect not tab.overflows_horizontally(css(".choices > button"))
   window = tab.bounding_box(css(".window"))
   expect window.width.is_near(window.height, 0.5) and window.width > 320.0
+}
+
+test "on a phone, the whole window and the swatches are in sight together" {
+  tab = open_blank_tab()
+  tab.add_touch_screen()
+  tab.resize(390, 664)
+  tab.visit("/")
+  (window, swatches) = (tab.bounding_box(css(".window")), tab.bounding_boxes(css(".swatch")))
+  expect window.y >= 0.0 and window.width > 350.0 and swatches.size == 5
+  for swatch in swatches {
+    expect window.y + window.height < swatch.y and swatch.y + swatch.height <= 664.0
+  }
 }
 
 test "no run of clicks and keys breaks the page, or leaves a unison on it" {

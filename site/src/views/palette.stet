@@ -7,7 +7,7 @@ import ../rules/notes { Note, Scale }
 import ../studio
 
 pub view Swatches() {
-  <section aria-label="Recolor with">
+  <section class="swatches" aria-label="Recolor with">
     <header>
       <h2>"Recolor with"</h2>
       <button
