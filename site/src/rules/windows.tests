@@ -6,6 +6,7 @@ import ../geometry/shapes { at, through }
 import ../geometry/vector { polar }
 import ./glass { Glass }
 import ./notes { Note, Scale }
+import ./piece { Piece }
 
 // Upright stripes, 400 wide and centered on -800, -400, 0, 400 and 800.
 pub fn stripes() -> Leadwork {
@@ -30,6 +31,22 @@ pub fn striped(notes: [Note; 5], locked: [Int] = []) -> Glass {
 
 pub fn left_to_right(glass: Glass) -> List<Note> {
   List.filled_by(5, number => glass.notes[stripe(glass, number)])
+}
+
+// The stripes, with a verse for each row of notes.
+pub fn piece_of(rows: [[Note; 5]], locked: [Int] = []) -> Piece {
+  var piece = Piece(striped(rows[0], locked))
+  for at in 1..rows.size {
+    piece.copy_verse(at - 1)
+    piece.set_verse(at, striped(rows[at], locked))
+  }
+
+  piece
+}
+
+// Each verse's stripes from left to right, as in "CDCDC EGEGE".
+pub fn tunes(piece: Piece) -> Text {
+  piece.verses.map(verse => left_to_right(verse).map(note => note.label).join("")).join(" ")
 }
 
 // Ten wavy rings and 24 spokes, which is nearly as much lead and as many panes as a window holds.
