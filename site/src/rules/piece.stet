@@ -1,6 +1,9 @@
 // A whole piece: several colorings of one window, which are played in order. Only this file can
 // make or change one, so its claims hold for every piece that the page shows, plays or saves.
+import ../geometry/layout { Layout }
+import ../geometry/leadwork { Leadwork }
 import ./glass { Glass }
+import ./refit { Refusal, adds_no_locks, cannot_refit, inherits_locks, locks_only_locked_glass }
 
 pub const most_verses = 8
 
@@ -93,4 +96,81 @@ pub fn Piece.swap_verses(edit self, a: Int, b: Int) {
   }
 
   @verses.swap(a, b)
+}
+
+// The first verse that refuses new lead, and why.
+pub data Veto { verse: Int, refusal: Refusal }
+
+// Every verse keeps its palette, and its own note under each padlock.
+pub spec fn keeps_locks_through_cut(before: Piece, after: Piece) -> Bool {
+  after.speed == before.speed
+    and after.verses.size == before.verses.size
+    and every at, was in before.verses { keeps_locks(was, after.verses[at]) }
+}
+
+spec fn keeps_locks(before: Glass, after: Glass) -> Bool {
+  after.palette == before.palette and inherits_locks(before, after) and adds_no_locks(before, after)
+}
+
+pub spec fn locks_no_new_glass(before: Piece, after: Piece) -> Bool {
+  after.verses.size == before.verses.size
+    and every at, was in before.verses { locks_only_locked_glass(was, after.verses[at]) }
+}
+
+// The verse that's named is one that can't keep its locked notes.
+spec fn is_just(veto: Veto, piece: Piece, layout: Layout) -> Bool {
+  0 <= veto.verse < piece.verses.size
+    and (if veto.refusal is :locked(_) { cannot_refit(piece.verses[veto.verse], layout) })
+}
+
+// Fits every verse to new lead, as `refit.recut` fits one.
+pub fn Piece.recut(self, take leadwork: Leadwork, seed: Int) -> Piece {
+  spec lead = old leadwork
+  claim if succeeds {
+    result.verses[0].layout.leadwork == lead and keeps_locks_through_cut(self, result)
+  }
+
+  claim if fails Veto(veto) { is_just(veto, self, Layout(lead)) }
+
+  first = refit.recut(@verses[0], leadwork, seed) catch refusal { fail Veto { verse: 0, refusal } }
+  @refit_after(first, seed)
+}
+
+// Fits every verse to lead that has had lines added, as `refit.cut` fits one.
+pub fn Piece.cut(self, take leadwork: Leadwork, seed: Int) -> Piece {
+  spec lead = old leadwork
+  claim if succeeds {
+    result.verses[0].layout.leadwork == lead
+      and keeps_locks_through_cut(self, result)
+      and locks_no_new_glass(self, result)
+  }
+
+  claim if fails Veto(veto) { is_just(veto, self, Layout(lead)) }
+
+  first = refit.cut(@verses[0], leadwork, seed) catch refusal { fail Veto { verse: 0, refusal } }
+  @refit_after(first, seed)
+}
+
+// Gives the later verses the first one's new panes. They share its seed, so that verses which were
+// alike stay alike.
+fn Piece.refit_after(self, first: Glass, seed: Int) -> Piece {
+  proved require keeps_locks(@verses[0], first)
+  claim if succeeds {
+    identical(result.verses[0], first) and keeps_locks_through_cut(self, result)
+  }
+
+  claim if fails Veto(veto) { is_just(veto, self, first.layout.value) }
+
+  var verses: List<Glass> = [first]
+  if @verses.size == 1 { return Piece { verses, speed: @speed } }
+  heirs = refit.heirs_in(first.layout.value, @verses[0].layout.value)
+  for verse in 1..@verses.size {
+    fitted = refit.refit_to(@verses[verse], first.layout, heirs, seed) catch refusal {
+      fail Veto { verse, refusal }
+    }
+
+    verses.push(fitted)
+  }
+
+  Piece { verses, speed: @speed }
 }

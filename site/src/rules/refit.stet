@@ -191,7 +191,12 @@ pub fn recut(glass: Glass, take leadwork: Leadwork, seed: Int) -> Glass {
   if leadwork.rim.size + leadwork.leads.size > most_edges { fail Refusal.too_intricate }
   layout = Frozen.of(Layout(leadwork))
   if layout.panes.size > most_panes { fail Refusal.too_intricate }
-  refit_to(glass, layout, glass.layout.hearts.map(heart => layout.value.pane_at(heart)), seed)
+  refit_to(glass, layout, heirs_in(layout.value, glass.layout.value), seed)
+}
+
+// The new pane, if any, to which each old one leaves its note.
+pub fn heirs_in(after: Layout, before: Layout) -> List<Int?> {
+  before.hearts.map(heart => after.pane_at(heart))
 }
 
 // Fits the glass to lead that has had lines added. Unlike an erasure, that isn't meant to join a
@@ -258,7 +263,7 @@ pub spec fn adds_no_locks(before: Glass, after: Glass) -> Bool {
 }
 
 // No window has the new lead and the old palette, and keeps the locked notes.
-spec fn cannot_refit(glass: Glass, layout: Layout) -> Bool {
+pub spec fn cannot_refit(glass: Glass, layout: Layout) -> Bool {
   every other: Glass {
     if identical(other.layout.value, layout) and other.palette == glass.palette {
       not inherits_locks(glass, other)
@@ -266,8 +271,8 @@ spec fn cannot_refit(glass: Glass, layout: Layout) -> Bool {
   }
 }
 
-// `heirs` has the new pane, if any, to which each old one leaves its note.
-fn refit_to(glass: Glass, layout: Frozen<Layout>, heirs: [Int?], seed: Int) -> Glass {
+// Colors panes that have been traced already, so that several verses can share that work.
+pub fn refit_to(glass: Glass, layout: Frozen<Layout>, heirs: [Int?], seed: Int) -> Glass {
   proved require heirs.size == glass.size()
     and every pane, heir in heirs { heir == layout.value.pane_at(glass.layout.hearts[pane]) }
   claim if succeeds {

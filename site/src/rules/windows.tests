@@ -7,6 +7,7 @@ import ../geometry/vector { polar }
 import ./glass { Glass }
 import ./notes { Note, Scale }
 import ./piece { Piece }
+import ./refit
 
 // Upright stripes, 400 wide and centered on -800, -400, 0, 400 and 800.
 pub fn stripes() -> Leadwork {
@@ -39,6 +40,18 @@ pub fn piece_of(rows: [[Note; 5]], locked: [Int] = []) -> Piece {
   for at in 1..rows.size {
     piece.copy_verse(at - 1)
     piece.set_verse(at, striped(rows[at], locked))
+  }
+
+  piece
+}
+
+// That many verses, each with a scale and a tune of its own.
+pub fn varied(leadwork: Leadwork, count: Int, seed: Int) -> Piece {
+  var piece = Piece(refit.glaze(leadwork, Scale.morning.palette(), seed))
+  for at in 1..count {
+    piece.copy_verse(at - 1)
+    retuned = refit.retune(piece.verses[at], Scale.all[(seed + at) % 6].palette(), seed)
+    piece.set_verse(at, refit.shuffle(retuned, seed + at))
   }
 
   piece
