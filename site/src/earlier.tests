@@ -3,14 +3,14 @@ import ./gestures {
   caption, five_notes, listed, listed_codes, open_with_earlier, pane_count, saved_code,
 }
 import ./rules/code { encode }
-import ./rules/windows { striped, striped_code }
+import ./rules/windows { piece_of, striped_code }
 
 with test_tabs
 
 // A different window for each number up to 31.
 fn numbered(number: Int) -> Text {
   locked = [0, 1, 2, 3, 4].filter(stripe => (number >> stripe) % 2 == 1)
-  encode(striped([:d, :c, :d, :c, :d], locked))
+  encode(piece_of([[:d, :c, :d, :c, :d]], locked))
 }
 
 // Has Start from put that window on the list, and gives its code.

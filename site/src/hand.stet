@@ -6,7 +6,6 @@ import ./geometry/stroke { Guides, Shape, Symmetry, leads_near, lines_from }
 import ./geometry/vector { Vector }
 import ./report { Report }
 import ./rules/notes { Note }
-import ./rules/refit { keeps_lead_and_locks }
 import ./studio
 
 pub table Tool | label: Str | shape: Shape? | hint: Str {
@@ -94,7 +93,9 @@ pub fn move_to(pointer_id: Int, spot: Vector) {
 }
 
 pub fn release(pointer_id: Int, spot: Vector) {
-  claim if old @tool == :recolor { keeps_lead_and_locks(old studio.glass, studio.glass) }
+  claim if old @tool == :recolor {
+    studio.only_recolors(old studio.piece, studio.piece, old studio.showing)
+  }
 
   if is_other(pointer_id) { return }
   @pointer = spot

@@ -10,7 +10,7 @@ import ./earlier
 import ./player
 import ./report { Report }
 import ./rules/code
-import ./rules/glass { Glass }
+import ./rules/piece { Piece }
 import ./studio
 
 const saved_key = "stained-glass-window"
@@ -30,12 +30,12 @@ fn stored_code() -> Text {
   json.try_decode<Text>(Storage.get(:local, saved_key) else "") else ""
 }
 
-pub fn saved_glass() -> Glass? { code.decode(@saved.value) }
+pub fn saved_piece() -> Piece? { code.decode(@saved.value) }
 
-pub fn is_saved(glass: Glass) -> Bool { code.encode(glass) == @last_saved }
+pub fn is_saved(piece: Piece) -> Bool { code.encode(piece) == @last_saved }
 
 // The window will be put on the list before another is saved.
-pub fn set_aside(glass: Glass) { @displaced.push(code.encode(glass)) }
+pub fn set_aside(piece: Piece) { @displaced.push(code.encode(piece)) }
 
 pub type Listing = nothing_to_keep | kept | no_room
 
@@ -58,7 +58,7 @@ task save_edits {
   restart on studio.edit_count
 
   if studio.edit_count == 0 { return }
-  text = code.encode(studio.glass)
+  text = code.encode(studio.piece)
 
   // A reload opens the link in the address if there is one, and otherwise the saved window.
   if studio.origin == :link { return put_in_address("#{text}") }
@@ -80,11 +80,11 @@ fn put_in_address(ending: Str) {
 }
 
 fn follow_other_tab() {
-  glass = saved_glass() else return
+  piece = saved_piece() else return
 
   // The other tab has either changed the window that was saved, or put it on the list.
   @displaced.retain(text => text != @last_saved)
-  studio.follow(glass)
+  studio.follow(piece)
   @last_saved = @saved.value
   _ = list_displaced()
   take_link_from_address()
@@ -97,7 +97,7 @@ task open_link {
   text = router.fragment()
   if text.is_empty() { return }
   is_earlier = earlier.codes.has(text)
-  glass = code.decode(text) else {
+  piece = code.decode(text) else {
     why = if is_earlier {
       "That earlier window is damaged, and can't be opened."
     } else {
@@ -108,11 +108,11 @@ task open_link {
   }
 
   if not is_earlier {
-    studio.look_at(glass, "This window came from a link. Undo goes back to your own.")
-  } else if glass == studio.glass and studio.origin != :link {
+    studio.look_at(piece, "This window came from a link. Undo goes back to your own.")
+  } else if piece == studio.piece and studio.origin != :link {
     studio.tell(Report { text: "This is one of your earlier windows, and it was showing already." })
   } else {
-    studio.look_at(glass, "This is one of your earlier windows. Undo goes back to your latest.")
+    studio.look_at(piece, "This is one of your earlier windows. Undo goes back to your latest.")
   }
 }
 
@@ -132,7 +132,7 @@ pub action ask_to_remove(text: Text, name: Text) {
 pub action copy_link() {
   skip if running
 
-  link = "{window.location.origin}{window.location.pathname}#{code.encode(studio.glass)}"
+  link = "{window.location.origin}{window.location.pathname}#{code.encode(studio.piece)}"
   if await Clipboard.write(link) {
     studio.tell(Report { text: "Copied a link to this window." })
   } else {

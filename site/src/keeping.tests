@@ -6,7 +6,7 @@ import ./gestures {
   caption, click_at, drag, drawn_notes, five_notes, listed, listed_codes, lock_middle, note_at,
   open_bare, open_five_stripes, open_with_earlier, pane_count, saved_code,
 }
-import ./rules/windows { left_to_right, striped, striped_code }
+import ./rules/windows { left_to_right, piece_of, striped_code }
 
 with test_tabs
 
@@ -49,7 +49,7 @@ test "only looking at a link leaves one's own window saved, and Undo goes back t
   expect pane_count(tab) == 1 and tab.address() == "/"
 }
 
-const other_code = code.encode(striped([:a, :e, :a, :e, :a]))
+const other_code = code.encode(piece_of([[:a, :e, :a, :e, :a]]))
 
 test "looking at a link again, by Undo and Redo, leaves one's own window saved" {
   tab = open_tab("/")
@@ -96,7 +96,7 @@ fn take_a_look(tab: BrowserTab, look: Look) {
   }
 }
 
-const own_code = code.encode(striped([:d, :c, :d, :c, :d]))
+const own_code = code.encode(piece_of([[:d, :c, :d, :c, :d]]))
 
 fn open_own_window() -> BrowserTab {
   tab = open_blank_tab()
@@ -166,8 +166,8 @@ test "a window that there's no room to set aside stays saved" {
 }
 
 fn notes_in(text: Str) -> Text {
-  glass = code.decode(text) else panic("the saved window can't be read")
-  left_to_right(glass).map(note => note.label).join(" ")
+  piece = code.decode(text) else panic("the saved window can't be read")
+  left_to_right(piece.verses[0]).map(note => note.label).join(" ")
 }
 
 test "in any run of links and changes in two tabs, no saved window is lost unseen" {
@@ -282,7 +282,7 @@ test "Start from keeps one's own window behind a link, and not the link's" {
   tab.click("Nautilus")
   expect caption(tab).ends_with("under Your earlier windows.")
   tab.reload()
-  expect code.decode(saved_code(tab))?.layout.leadwork == Pattern.nautilus.leadwork()
+  expect code.decode(saved_code(tab))?.verses[0].layout.leadwork == Pattern.nautilus.leadwork()
   expect shown_code(tab) == saved_code(tab) and listed_codes(tab) == [mine]
   tab.click(listed(0))
   expect pane_count(tab) == 79 and tab.count(css(".padlock")) == 1
@@ -374,8 +374,8 @@ fn shown_code(tab: BrowserTab) -> Text {
 
 // The only pattern in these runs is Bare, so a saved window with a lead or a lock has had work.
 fn is_worked_on(text: Str) -> Bool {
-  glass = code.decode(text) else panic("the saved window can't be read")
-  glass.size() > 1 or glass.locks[0]
+  piece = code.decode(text) else panic("the saved window can't be read")
+  piece.verses[0].size() > 1 or piece.verses[0].locks[0]
 }
 
 type Move = look(Look) | start | open_earlier | remove_earlier | lock | shuffle

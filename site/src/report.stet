@@ -1,5 +1,6 @@
 // What the page says and shows about the last thing that was tried.
 import ./rules/glass { Swap }
+import ./rules/piece { Veto }
 import ./rules/refit { Refusal, most_panes }
 
 // `swap` is a chain to draw, and `blockers` are the locked panes that were in the way.
@@ -34,12 +35,17 @@ pub fn of_swap(swap: Swap) -> Report {
   Report { text, is_refusal: swap.is_refused(), swap, blockers: swap.blockers }
 }
 
-pub fn of_refusal(refusal: Refusal) -> Report {
+// Lead that's too intricate or too thin is no one verse's fault.
+pub fn of_veto(veto: Veto, verse_count: Int) -> Report {
+  of_refusal(veto.refusal, place: if verse_count > 1 { " in verse {veto.verse + 1}" } else { "" })
+}
+
+pub fn of_refusal(refusal: Refusal, place: Str = "") -> Report {
   match refusal {
     :too_intricate =>
       refused("That's more lead than the window can hold, or over {most_panes} panes.")
     :locked(blockers) => Report {
-      ..refused("Refused: there's no way to do that and keep the locked panes' notes."),
+      ..refused("Refused: there's no way to do that and keep the locked panes' notes{place}."),
       blockers,
     }
     :too_thin(blockers) => Report {
@@ -47,7 +53,7 @@ pub fn of_refusal(refusal: Refusal) -> Report {
       blockers,
     }
     :undecided(blockers) => Report {
-      ..refused("Refused: found no way to do that and keep the locked panes' notes."),
+      ..refused("Refused: found no way to do that and keep the locked panes' notes{place}."),
       blockers,
     }
   }

@@ -7,17 +7,24 @@ import ./keeping
 import ./report { Report }
 import ./rules/glass { Glass }
 import ./rules/notes { Note, Palette, Scale, palette_of }
-import ./rules/refit {
-  adds_no_locks, inherits_locks, keeps_lead_and_locks, locks_only_locked_glass,
+import ./rules/piece {
+  Piece, differs_only_in, has_lock_set, keeps_locks_through_cut, locks_no_new_glass,
+  shares_lead_and_locks,
 }
+import ./rules/refit { keeps_lead_and_locks }
 
 // A pattern's window or a link's is only being looked at. Changing it makes it one's own.
 pub type Origin = pattern | link | own
 
-var found_saved = keeping.saved_glass()
-pub var glass = @found_saved else first_window()
+var found_saved = keeping.saved_piece()
+pub var piece = @found_saved else Piece(first_window())
 pub var origin: Origin = if @found_saved is none { :pattern } else { :own }
 pub var last_report = Report {}
+
+// The verse that's showing, counted from 0.
+pub var showing = 0
+pub live glass = @piece.verses[@showing]
+pub live verse_count = @piece.verses.size
 
 // This counts reports, so that the same one given twice is animated twice.
 pub var report_number = 0
@@ -26,7 +33,7 @@ pub var report_number = 0
 // call to the browser's storage leaves alone.
 pub var edit_count = 0
 
-data Version { glass: Glass, origin: Origin }
+data Version { piece: Piece, origin: Origin }
 
 var history = undo.History<Version>.new(max_steps: 200)
 
@@ -34,7 +41,7 @@ pub live can_undo = @history.can_undo()
 pub live can_redo = @history.can_redo()
 
 pub fn tell(take news: Report) {
-  claim identical(@last_report, old news) and identical(@glass, old @glass)
+  claim identical(@last_report, old news) and identical(@piece, old @piece)
 
   @last_report = news
   @report_number += 1
@@ -47,15 +54,15 @@ fn first_window() -> Glass {
 
 fn fresh_seed() -> Int { Random.below(1_000_000) }
 
-fn version() -> Version { Version { glass: @glass, origin: @origin } }
+fn version() -> Version { Version { piece: @piece, origin: @origin } }
 
 // Makes a change as one step that can be undone, and has it saved.
-fn keep(take changed: Glass, take news: Report, origin: Origin = :own) {
-  claim identical(@glass, old changed) and identical(@last_report, old news)
+fn keep(take changed: Piece, take news: Report, origin: Origin = :own) {
+  claim identical(@piece, old changed) and identical(@last_report, old news)
 
-  if changed != @glass {
+  if changed != @piece {
     @history.record(version())
-    @glass = changed
+    @piece = changed
     @origin = origin
     @edit_count += 1
   }
@@ -63,28 +70,38 @@ fn keep(take changed: Glass, take news: Report, origin: Origin = :own) {
   tell(news)
 }
 
+fn keep_verse(verse: Glass, take news: Report) {
+  proved require shares_lead_and_locks(@glass, verse)
+  claim identical(@glass, verse) and identical(@last_report, old news)
+  claim @showing == old @showing and differs_only_in(old @piece, @piece, @showing)
+
+  var changed = copy @piece
+  changed.set_verse(@showing, verse)
+  keep(changed, news)
+}
+
 // One's own window is set aside whenever it makes way for one that wasn't made from it.
 fn make_way() {
-  if @origin == :own { keeping.set_aside(@glass) }
+  if @origin == :own { keeping.set_aside(@piece) }
 }
 
 // Shows a link's window, without saving it. One link takes the place of another, so that Undo goes
 // straight back to one's own window.
-pub fn look_at(take linked: Glass, text: Str) {
-  if linked == @glass { return }
+pub fn look_at(take linked: Piece, text: Str) {
+  if linked == @piece { return }
   make_way()
   if @origin != :link { @history.record(version()) }
-  @glass = linked
+  @piece = linked
   @origin = :link
   tell(Report { text })
 }
 
 // Shows the window that another tab has saved. This tab can't tell whether it has had any work.
-pub fn follow(take saved: Glass) {
-  if saved != @glass {
-    if not keeping.is_saved(@glass) { make_way() }
+pub fn follow(take saved: Piece) {
+  if saved != @piece {
+    if not keeping.is_saved(@piece) { make_way() }
     @history.record(version())
-    @glass = saved
+    @piece = saved
     tell(Report { text: "This window was changed in another tab." })
   }
 
@@ -96,7 +113,7 @@ pub fn step_back() {
   if not @history.undo(edit shown) { return }
 
   // A link's window isn't saved, so the change that's being undone stays saved behind it.
-  if shown.origin == :link and keeping.is_saved(@glass) { make_way() }
+  if shown.origin == :link and keeping.is_saved(@piece) { make_way() }
   return_to(shown, "Undone.")
 }
 
@@ -109,13 +126,13 @@ pub fn step_forward() {
 
 fn return_to(take shown: Version, text: Str) {
   @origin = shown.origin
-  @glass = shown.glass
+  @piece = shown.piece
   @edit_count += 1
   tell(Report { text })
 }
 
 pub fn start_from(pattern: Pattern) {
-  started = refit.glaze(pattern.leadwork(), @glass.palette, fresh_seed())
+  started = Piece(refit.glaze(pattern.leadwork(), @glass.palette, fresh_seed()), @piece.speed)
   make_way()
   news = match keeping.prepare_to_save() {
     :nothing_to_keep => Report { text: "This is a new window. Undo brings back the last one." }
@@ -127,9 +144,15 @@ pub fn start_from(pattern: Pattern) {
   keep(started, news, origin: :pattern)
 }
 
+// No other verse differs, and nor does this one's lead, its locks or a locked note.
+pub spec fn only_recolors(before: Piece, after: Piece, verse: Int) -> Bool {
+  differs_only_in(before, after, verse)
+    and every at, was in before.verses { keeps_lead_and_locks(was, after.verses[at]) }
+}
+
 pub fn recolor(pane: Int, note: Note) {
   spec swap_due = (old @glass).plan_swap(pane, note)
-  claim keeps_lead_and_locks(old @glass, @glass) and @glass.palette == old @glass.palette
+  claim only_recolors(old @piece, @piece, old @showing) and @glass.palette == old @glass.palette
 
   // The swap is made on all of its chain or refused, and either way the chain is reported.
   claim every other, was in old @glass.notes {
@@ -145,37 +168,33 @@ pub fn recolor(pane: Int, note: Note) {
 
   var changed = copy @glass
   swap = changed.recolor(pane, note)
-  keep(changed, report.of_swap(swap))
+  keep_verse(changed, report.of_swap(swap))
 }
 
 pub fn toggle_lock(pane: Int) {
-  claim identical(@glass.layout, old @glass.layout)
-    and @glass.notes == old @glass.notes
-    and @glass.palette == old @glass.palette
-  claim every other, was in old @glass.locks { @glass.locks[other] == (was != (other == pane)) }
+  claim @verse_count == old @verse_count
+  claim every at, was in old @piece.verses {
+    has_lock_set(was, @piece.verses[at], pane, not was.locks[pane])
+  }
 
-  var changed = copy @glass
-  changed.set_lock(pane, not @glass.locks[pane])
-  text = if changed.locks[pane] {
-    "Locked. That pane will stay {changed.notes[pane].label}."
-  } else {
+  was_locked = @glass.locks[pane]
+  var changed = copy @piece
+  changed.set_lock(pane, not was_locked)
+  text = if was_locked {
     "Unlocked."
+  } else if @verse_count > 1 {
+    "Locked. That pane will keep the note that it has in each verse."
+  } else {
+    "Locked. That pane will stay {@glass.notes[pane].label}."
   }
 
   keep(changed, Report { text })
 }
 
-// A refused cut leaves the window as it was.
-pub spec fn keeps_locks_through_cut(before: Glass, after: Glass) -> Bool {
-  identical(after, before)
-    or (after.palette == before.palette
-      and inherits_locks(before, after)
-      and adds_no_locks(before, after))
-}
-
 pub fn add_lead(lines: [Line]) {
-  claim keeps_locks_through_cut(old @glass, @glass)
-  claim identical(@glass, old @glass) or locks_only_locked_glass(old @glass, @glass)
+  // A refused cut leaves every verse as it was.
+  claim identical(@piece, old @piece) or keeps_locks_through_cut(old @piece, @piece)
+  claim identical(@piece, old @piece) or locks_no_new_glass(old @piece, @piece)
 
   if lines.sum(line => line.size) > refit.most_edges {
     return tell(report.of_refusal(:too_intricate))
@@ -186,39 +205,41 @@ pub fn add_lead(lines: [Line]) {
     return tell(Report { text: "That line cut no glass that's wide enough to keep." })
   }
 
-  changed = refit.cut(@glass, leadwork, fresh_seed()) catch refusal {
-    return tell(report.of_refusal(refusal))
+  changed = @piece.cut(leadwork, fresh_seed()) catch veto {
+    return tell(report.of_veto(veto, @verse_count))
   }
 
-  keep(changed, report.of_pane_count(changed.size()))
+  keep(changed, report.of_pane_count(changed.verses[0].size()))
 }
 
 pub fn remove_lead(leads: [Edge]) {
-  claim keeps_locks_through_cut(old @glass, @glass)
+  claim identical(@piece, old @piece) or keeps_locks_through_cut(old @piece, @piece)
 
   leadwork = @glass.layout.leadwork.without(leads)
   if leadwork == @glass.layout.leadwork {
     return tell(Report { text: "There's no lead there to take out." })
   }
 
-  changed = refit.recut(@glass, leadwork, fresh_seed()) catch refusal {
-    return tell(report.of_refusal(refusal))
+  changed = @piece.recut(leadwork, fresh_seed()) catch veto {
+    return tell(report.of_veto(veto, @verse_count))
   }
 
-  keep(changed, report.of_pane_count(changed.size()))
+  keep(changed, report.of_pane_count(changed.verses[0].size()))
 }
 
 pub fn shuffle() {
-  claim keeps_lead_and_locks(old @glass, @glass) and @glass.palette == old @glass.palette
+  claim only_recolors(old @piece, @piece, old @showing) and @glass.palette == old @glass.palette
 
   changed = refit.shuffle(@glass, fresh_seed())
-  keep(changed, Report { text: "The unlocked panes are colored afresh, over the same rhythm." })
+  keep_verse(changed, Report {
+    text: "The unlocked panes are colored afresh, over the same rhythm.",
+  })
 }
 
 pub fn retune(palette: Palette) {
-  claim keeps_lead_and_locks(old @glass, @glass)
+  claim only_recolors(old @piece, @piece, old @showing)
   claim if @last_report.is_refusal {
-    identical(@glass, old @glass)
+    identical(@piece, old @piece)
   } else {
     @glass.palette == palette
   }
@@ -229,12 +250,14 @@ pub fn retune(palette: Palette) {
     return tell(report.of_refusal(refusal))
   }
 
-  keep(changed, Report { text: "The palette is {palette.map(note => note.label).join(" ")}." })
+  keep_verse(changed, Report {
+    text: "The palette is {palette.map(note => note.label).join(" ")}.",
+  })
 }
 
 // Puts a note in the palette, or takes it out.
 pub fn toggle_note(note: Note) {
-  claim keeps_lead_and_locks(old @glass, @glass)
+  claim only_recolors(old @piece, @piece, old @showing)
 
   is_in = @glass.palette.has(note)
   wanted = if is_in {

@@ -12,6 +12,7 @@ import ../geometry/vector { Vector, polar, vector_to }
 import ./code
 import ./glass { Glass }
 import ./notes { Scale }
+import ./piece { Piece }
 import ./refit { Refusal, cut, glaze, recut }
 
 fn any_symmetry(edit rng: random.Rng) -> Symmetry {
@@ -47,7 +48,7 @@ fn work_on(edit glass: Glass, edit rng: random.Rng) {
 
 fn expect_sound_window(glass: Glass) {
   layout = glass.layout.value
-  expect code.decode(code.encode(glass)) == glass
+  expect code.decode(code.encode(Piece(glass))) == Piece(glass)
   expect longest_false_edge(layout) < 80.0
   expect Set.of(layout.sweep.flat_map(touches => touches.map(it => it.pane))).size == glass.size()
   for pane, heart in layout.hearts { expect layout.pane_at(heart) == pane }

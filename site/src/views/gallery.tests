@@ -3,12 +3,13 @@ import ../geometry/leadwork { Leadwork }
 import ../geometry/shapes { quarters }
 import ../gestures { is_inside, listed, listed_codes, open_with_earlier }
 import ../rules/notes { Scale }
+import ../rules/piece { Piece }
 import ../rules/refit { glaze }
 import ../rules/windows { striped_code, web }
 
 with test_tabs
 
-const quarters_code = code.encode(glaze(quarters(), Scale.mist.palette(), 1))
+const quarters_code = code.encode(Piece(glaze(quarters(), Scale.mist.palette(), 1)))
 
 // The notes whose colors a picture has at this point.
 fn pictured_at(tab: BrowserTab, place: Int, x: Int) -> Text {
@@ -22,7 +23,7 @@ fn pictured_at(tab: BrowserTab, place: Int, x: Int) -> Text {
 }
 
 test "each earlier window is pictured in its own colors, newest first, and named by its panes" {
-  bare = code.encode(glaze(Leadwork(), Scale.mist.palette(), 1))
+  bare = code.encode(Piece(glaze(Leadwork(), Scale.mist.palette(), 1)))
   tab = open_with_earlier([striped_code, quarters_code, bare])
   expect [0, 1, 2].map(place => tab.name_of(listed(place)))
     == ["Window 1, 1 pane", "Window 2, 4 panes", "Window 3, 5 panes"]
@@ -36,10 +37,10 @@ test "an earlier window that can't be read stays on the list, and spoils no othe
 
 test "fifty of the largest windows are all pictured, and leave Help close by" {
   set_time_limit(120s)
-  var glass = glaze(web(), Scale.mist.palette(), 1), codes = List<Text>()
+  var piece = Piece(glaze(web(), Scale.mist.palette(), 1)), codes = List<Text>()
   for pane in 0..50 {
-    glass.set_lock(pane, true)
-    codes.push(code.encode(glass))
+    piece.set_lock(pane, true)
+    codes.push(code.encode(piece))
   }
 
   (width, height) = each((1280, 800), (360, 740))
