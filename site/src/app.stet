@@ -28,8 +28,12 @@ claim never uses Speaker.send except [player.aim, player.send_score, player.try_
 claim never uses player.place_beam except [roll.PianoRoll]
 claim never uses player.hold_beam except [roll.PianoRoll]
 claim never uses player.let_go_of_beam except [roll.PianoRoll]
-claim never uses player.set_speed except [transport.Transport]
+claim never uses player.try_speed except [transport.Transport]
+claim never uses studio.set_speed except [transport.Transport]
 claim never uses player.play_or_pause except [transport.Transport, commands.run]
+
+// The beam is brought up to the clock at each frame, and before another tab's window is shown.
+claim never uses player.catch_up except [player.move_beam, keeping.follow_other_tab]
 
 // Only these write to storage, and only the action that asks first takes a window off the list.
 claim never uses earlier.remove except [keeping.ask_to_remove]

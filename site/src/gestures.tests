@@ -141,3 +141,14 @@ pub fn saved_code(tab: BrowserTab) -> Text {
 }
 
 pub fn listed(place: Int) -> Text { css(".gallery li:nth-child({place + 1}) a") }
+
+pub fn shown_code(tab: BrowserTab) -> Text {
+  tab.click("Copy link")
+  (tab.copied()?.cut('#').1 else panic("no link was copied")).text()
+}
+
+pub fn set_speed(tab: BrowserTab, speed: Int) { tab.type("Turns a minute", "{speed}") }
+
+pub fn shown_speed(tab: BrowserTab) -> Int {
+  tab.value("Turns a minute").to_int() else panic("the slider has no speed")
+}

@@ -84,6 +84,9 @@ fn follow_other_tab() {
 
   // The other tab has either changed the window that was saved, or put it on the list.
   @displaced.retain(text => text != @last_saved)
+
+  // This tab may be hidden, and what it has played so far was the old window.
+  player.catch_up()
   studio.follow(piece)
   @last_saved = @saved.value
   _ = list_displaced()

@@ -4,7 +4,7 @@ import ./audio/listening { strength }
 import ./geometry/patterns { Pattern }
 import ./gestures {
   caption, click_at, drag, drawn_notes, five_notes, listed, listed_codes, lock_middle, note_at,
-  open_bare, open_five_stripes, open_with_earlier, pane_count, saved_code,
+  open_bare, open_five_stripes, open_with_earlier, pane_count, saved_code, shown_code,
 }
 import ./rules/windows { left_to_right, piece_of, striped_code }
 
@@ -365,11 +365,6 @@ test "a link's window that another tab has saved is one's own, and is kept" {
   wait(100ms)
   tab.click("Bare")
   expect listed_codes(tab) == [striped_code]
-}
-
-fn shown_code(tab: BrowserTab) -> Text {
-  tab.click("Copy link")
-  (tab.copied()?.cut('#').1 else panic("no link was copied")).text()
 }
 
 // The only pattern in these runs is Bare, so a saved window with a lead or a lock has had work.

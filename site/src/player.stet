@@ -2,13 +2,18 @@
 import ./audio/synth { Beam }
 import ./geometry/sweep { step_at }
 import ./rules/notes { Note }
+import ./rules/piece { Speed }
 import ./rules/score { Tone, score_of }
 import ./speaker { Speaker }
 import ./studio
 
 pub var is_playing = false
-pub var turns_a_minute = 3
 pub var turns = 0.0
+var last_moved = Clock.monotonic()
+
+// The slider's speed is heard while it's dragged, and becomes the window's when it's let go.
+var tried_speed: Speed? = none
+pub live turns_a_minute: Speed = @tried_speed else studio.piece.speed
 
 // While someone holds the beam, it stands still and shines. It's held until each grip has let go.
 pub type Grip = pointer | space_bar
@@ -29,7 +34,11 @@ pub fn play_or_pause() {
   @is_playing = not @is_playing
 }
 
-pub fn set_speed(turns_a_minute: Int) { @turns_a_minute = turns_a_minute }
+pub fn try_speed(turns_a_minute: Speed) { @tried_speed = turns_a_minute }
+
+pub fn keep_speed() {
+  if @tried_speed.take() is some(tried) { studio.set_speed(tried) }
+}
 
 pub fn hold_beam(grip: Grip) {
   Speaker.switch_on()
@@ -43,16 +52,21 @@ pub fn place_beam(turns: F64) {
   if @has_speaker { aim() }
 }
 
-// A hidden tab gets no frames while the music goes on, so a long gap counts in full.
 task move_beam {
   run while @speed > 0.0
 
-  var last_frame = await Window.next_frame()
+  @last_moved = Clock.monotonic()
   loop {
-    now = await Window.next_frame()
-    @turns = (@turns + @speed * (now - last_frame) / 1000.0).floor_mod(1.0)
-    last_frame = now
+    _ = await Window.next_frame()
+    catch_up()
   }
+}
+
+// A hidden tab gets no frames while the music goes on, so a long gap counts in full.
+pub fn catch_up() {
+  now = Clock.monotonic()
+  @turns = (@turns + @speed * (now - @last_moved).float_seconds()).floor_mod(1.0)
+  @last_moved = now
 }
 
 // An order that waited for the sound to start would be out of date by then.

@@ -2,7 +2,7 @@
 import random
 import test_tabs { BrowserTab, css, wait }
 import ./audio/synth { Beam }
-import ./gestures { five_notes, open_five_stripes }
+import ./gestures { five_notes, open_five_stripes, shown_speed }
 import ./rules/notes { Note }
 
 with test_tabs, Speaker = FakeSpeaker {}
@@ -109,8 +109,14 @@ fn expect_in_step_through(steps: [Step]) {
         (place, sent) = (drawn_degrees(tab), Speaker.orders.size)
         make(tab, change)
         expect drawn_degrees(tab) == place
+
+        // Undo may take back a speed, and then the synthesizer has to be told.
+        is_new_speed = change == :undo and shown_speed(tab) != turns_a_minute
+        if is_new_speed { turns_a_minute = shown_speed(tab) }
         expect Speaker.orders[sent..].all(((_, order)) => {
-          order is :play(_) or (order is :ring(_) and not is_playing)
+          order is :play(_)
+            or (order is :ring(_) and not is_playing)
+            or (order is :aim(_) and is_new_speed)
         })
       }
     }

@@ -8,7 +8,7 @@ import ./report { Report }
 import ./rules/glass { Glass }
 import ./rules/notes { Note, Palette, Scale, palette_of }
 import ./rules/piece {
-  Piece, differs_only_in, has_lock_set, keeps_locks_through_cut, locks_no_new_glass,
+  Piece, Speed, differs_only_in, has_lock_set, keeps_locks_through_cut, locks_no_new_glass,
   shares_lead_and_locks,
 }
 import ./rules/refit { keeps_lead_and_locks }
@@ -142,6 +142,14 @@ pub fn start_from(pattern: Pattern) {
   }
 
   keep(started, news, origin: :pattern)
+}
+
+pub fn set_speed(speed: Speed) {
+  claim @piece.speed == speed and identical(@piece.verses, old @piece.verses)
+
+  var changed = copy @piece
+  changed.set_speed(speed)
+  keep(changed, Report { text: "The beam makes {speed.with_noun("turn", "turns")} a minute." })
 }
 
 // No other verse differs, and nor does this one's lead, its locks or a locked note.

@@ -12,13 +12,17 @@ pub view Transport() {
       </button>
       <label>
         <span>"{player.turns_a_minute.with_noun("turn", "turns")} a minute"</span>
+        // A drag that ends where it began sends no change event.
         <input
           type="range"
           aria-label="Turns a minute"
           min="1"
           max="12"
           value={player.turns_a_minute}
-          on.input={player.set_speed(value)}
+          on.input={player.try_speed(value)}
+          on.change={player.keep_speed()}
+          on.pointerup={player.keep_speed()}
+          on.pointercancel={player.keep_speed()}
         />
       </label>
     </div>
