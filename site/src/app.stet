@@ -14,6 +14,7 @@ import ./views/roll { PianoRoll }
 import ./views/shelf { Shelf }
 import ./views/tools { Tools }
 import ./views/transport { Transport }
+import ./views/verses { Verses }
 import ./views/window { RoundWindow }
 
 // The built page works in any folder of a site.
@@ -48,7 +49,7 @@ view Page() {
     <div class="stage">
       <RoundWindow/>
       <Caption/>
-      <PianoRoll/>
+      <Verses><PianoRoll/></Verses>
     </div>
     <div class="bench">
       <Transport/>

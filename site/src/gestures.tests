@@ -1,6 +1,7 @@
 // Steps and questions that the page tests share. Places are in the window's own units.
 import json
-import test_tabs { BrowserTab, css, open_blank_tab, open_tab }
+import test_tabs { BrowserTab, css, open_blank_tab, open_tab, role }
+import ./rules/notes { Note }
 import ./rules/windows { striped_code }
 
 const surface = ".surface"
@@ -116,6 +117,21 @@ pub fn five_notes(tab: BrowserTab) -> Text {
   [-800, -400, 0, 400, 800].map(x => note_at(tab, x, 0)).join(" ")
 }
 
+// The notes whose colors the five stripes have, in the small picture that's inside this element.
+pub fn pictured_stripes(tab: BrowserTab, selector: Str) -> Text {
+  [-800, -400, 0, 400, 800].map(x => pictured_at(tab, selector, x)).join(" ")
+}
+
+fn pictured_at(tab: BrowserTab, selector: Str, x: Int) -> Text {
+  Note.all
+    .filter(note => {
+      paint = css("{selector} path[fill='{note.color}']")
+      tab.count(paint) > 0 and is_inside(tab.attribute(paint, "d") else "", F64(x), 0.5)
+    })
+    .map(note => note.label)
+    .join("+")
+}
+
 // The codes of the windows under "Your earlier windows", in the order that they're shown.
 pub fn listed_codes(tab: BrowserTab) -> List<Text> {
   List.filled_by(tab.count(css("a")), i => {
@@ -152,3 +168,66 @@ pub fn set_speed(tab: BrowserTab, speed: Int) { tab.type("Turns a minute", "{spe
 pub fn shown_speed(tab: BrowserTab) -> Int {
   tab.value("Turns a minute").to_int() else panic("the slider has no speed")
 }
+
+// These are clockwise from twelve o'clock.
+const quarter_spots = [(500, -500), (500, 500), (-500, 500), (-500, -500)]
+
+// Uses a tool or a swatch on a quarter, counted from 1.
+pub fn use_on_quarter(tab: BrowserTab, button: Str, quarter: Int) {
+  tab.click(button)
+  click_at(tab, quarter_spots[quarter - 1].0, quarter_spots[quarter - 1].1)
+}
+
+pub fn quarter_notes(tab: BrowserTab) -> Text {
+  quarter_spots.map(((x, y)) => note_at(tab, x, y)).join(" ")
+}
+
+// A chain can undo an earlier quarter's note, so this may take more than one round.
+pub fn color_quarters(tab: BrowserTab, notes: Str) {
+  for _ in 0..4 {
+    for i, note in notes.words().list() { use_on_quarter(tab, "Recolor with {note}", i + 1) }
+    if quarter_notes(tab) == notes { return }
+    tab.click("Shuffle")
+  }
+
+  panic("the quarters are {quarter_notes(tab)}")
+}
+
+pub fn open_quarters(notes: Str) -> BrowserTab {
+  tab = open_bare()
+  drag(tab, [(-500, 0), (500, 0)])
+  drag(tab, [(0, -500), (0, 500)])
+  color_quarters(tab, notes)
+  tab
+}
+
+// The quarters in C D E G and then D C E G, with the second verse showing.
+pub fn open_two_verses() -> BrowserTab {
+  tab = open_quarters("C D E G")
+  tab.click("Add verse")
+  use_on_quarter(tab, "Recolor with D", 1)
+  tab
+}
+
+pub fn verse_count(tab: BrowserTab) -> Int { tab.count(role(:tab)) }
+
+// The number on the picture that's marked.
+pub fn marked_verse(tab: BrowserTab) -> Int {
+  tab.texts(css("[role=tab][aria-selected=true] .number")).join(" ").to_int()
+    else panic("there isn't one marked verse")
+}
+
+// Chooses each verse in turn, and then the one that was showing.
+pub fn every_verse(tab: BrowserTab, look: fn() -> Text) -> List<Text> {
+  marked = marked_verse(tab)
+  var seen = List<Text>()
+  for number in 1..=verse_count(tab) {
+    tab.click("Verse {number}")
+    seen.push(look())
+  }
+
+  tab.click("Verse {marked}")
+  seen
+}
+
+pub fn quarter_tunes(tab: BrowserTab) -> List<Text> { every_verse(tab, () => quarter_notes(tab)) }

@@ -9,7 +9,7 @@ import ./rules/glass { Glass }
 import ./rules/notes { Note, Palette, Scale, palette_of }
 import ./rules/piece {
   Piece, Speed, differs_only_in, has_lock_set, keeps_locks_through_cut, locks_no_new_glass,
-  shares_lead_and_locks,
+  most_verses, shares_lead_and_locks,
 }
 import ./rules/refit { keeps_lead_and_locks }
 
@@ -26,6 +26,8 @@ pub var showing = 0
 pub live glass = @piece.verses[@showing]
 pub live verse_count = @piece.verses.size
 
+tested claim 0 <= @showing < @verse_count
+
 // This counts reports, so that the same one given twice is animated twice.
 pub var report_number = 0
 
@@ -33,9 +35,13 @@ pub var report_number = 0
 // call to the browser's storage leaves alone.
 pub var edit_count = 0
 
-data Version { piece: Piece, origin: Origin }
+// Redo shows a version at the verse that it was `made_in`, and Undo at the one that it was
+// `left_in` by the next change.
+data Version { piece: Piece, origin: Origin, made_in: Int, left_in: Int }
 
 var history = undo.History<Version>.new(max_steps: 200)
+var made_in = 0
+var left_in = 0
 
 pub live can_undo = @history.can_undo()
 pub live can_redo = @history.can_redo()
@@ -54,15 +60,21 @@ fn first_window() -> Glass {
 
 fn fresh_seed() -> Int { Random.below(1_000_000) }
 
-fn version() -> Version { Version { piece: @piece, origin: @origin } }
+fn version() -> Version {
+  Version { piece: @piece, origin: @origin, made_in: @made_in, left_in: @left_in }
+}
 
-// Makes a change as one step that can be undone, and has it saved.
-fn keep(take changed: Piece, take news: Report, origin: Origin = :own) {
-  claim identical(@piece, old changed) and identical(@last_report, old news)
+fn record_step(left_in: Int) { @history.record(Version { ..version(), left_in }) }
 
-  if changed != @piece {
-    @history.record(version())
+// Makes a change as one step that can be undone, shows that verse of it, and has it saved.
+fn keep(take changed: Piece, verse: Int, take news: Report, origin: Origin = :own) {
+  claim identical(@piece, old changed) and @showing == verse and identical(@last_report, old news)
+
+  // Moving a verse past one just like it is a step too.
+  if changed != @piece or verse != @showing {
+    record_step(@showing)
     @piece = changed
+    (@showing, @made_in) = (verse, verse)
     @origin = origin
     @edit_count += 1
   }
@@ -77,7 +89,7 @@ fn keep_verse(verse: Glass, take news: Report) {
 
   var changed = copy @piece
   changed.set_verse(@showing, verse)
-  keep(changed, news)
+  keep(changed, @showing, news)
 }
 
 // One's own window is set aside whenever it makes way for one that wasn't made from it.
@@ -90,8 +102,9 @@ fn make_way() {
 pub fn look_at(take linked: Piece, text: Str) {
   if linked == @piece { return }
   make_way()
-  if @origin != :link { @history.record(version()) }
+  if @origin != :link { record_step(@showing) }
   @piece = linked
+  (@showing, @made_in) = (0, 0)
   @origin = :link
   tell(Report { text })
 }
@@ -100,8 +113,14 @@ pub fn look_at(take linked: Piece, text: Str) {
 pub fn follow(take saved: Piece) {
   if saved != @piece {
     if not keeping.is_saved(@piece) { make_way() }
-    @history.record(version())
+
+    // Nor can it tell where the change was made, so that's taken to be the first verse that
+    // differs.
+    last = saved.verses.size - 1
+    changed_in = @piece.first_difference(saved) else @showing
+    record_step(min(changed_in, @verse_count - 1))
     @piece = saved
+    (@showing, @made_in) = (min(@showing, last), min(changed_in, last))
     tell(Report { text: "This window was changed in another tab." })
   }
 
@@ -114,17 +133,18 @@ pub fn step_back() {
 
   // A link's window isn't saved, so the change that's being undone stays saved behind it.
   if shown.origin == :link and keeping.is_saved(@piece) { make_way() }
-  return_to(shown, "Undone.")
+  return_to(shown, shown.left_in, "Undone.")
 }
 
 pub fn step_forward() {
   var shown = version()
   if not @history.redo(edit shown) { return }
   if shown.origin != :own { make_way() }
-  return_to(shown, "Redone.")
+  return_to(shown, shown.made_in, "Redone.")
 }
 
-fn return_to(take shown: Version, text: Str) {
+fn return_to(shown: Version, verse: Int, text: Str) {
+  (@showing, @made_in, @left_in) = (verse, shown.made_in, shown.left_in)
   @origin = shown.origin
   @piece = shown.piece
   @edit_count += 1
@@ -141,7 +161,53 @@ pub fn start_from(pattern: Pattern) {
       report.refused("The page couldn't save this new window. Undo brings back the last one.")
   }
 
-  keep(started, news, origin: :pattern)
+  keep(started, 0, news, origin: :pattern)
+}
+
+// This isn't a change, so it makes no step, and the window stays whose it was.
+pub fn show_verse(verse: Int) {
+  claim @showing == verse and identical(@piece, old @piece) and identical(@history, old @history)
+  claim @origin == old @origin and @edit_count == old @edit_count
+  claim if verse != old @showing { @last_report.swap is none }
+
+  if verse == @showing { return }
+  @showing = verse
+  if @last_report.swap is not none { @last_report = Report {} }
+}
+
+pub fn add_verse() {
+  if @verse_count == most_verses {
+    return tell(report.refused("A window holds at most {most_verses} verses."))
+  }
+
+  var changed = copy @piece
+  changed.copy_verse(@showing)
+  keep(changed, @showing + 1, Report {
+    text: "Added verse {@showing + 2}, as a copy of verse {@showing + 1}.",
+  })
+}
+
+pub fn move_verse(to: Int) {
+  if not (0 <= to < @verse_count) {
+    return tell(
+      report.refused("This verse is already the {if to < 0 { "first" } else { "last" }}.")
+    )
+  }
+
+  var changed = copy @piece
+  changed.swap_verses(@showing, to)
+  keep(changed, to, Report { text: "Verse {@showing + 1} is now verse {to + 1}." })
+}
+
+pub fn remove_verse() {
+  if @verse_count == 1 {
+    return tell(report.refused("A window needs at least one verse."))
+  }
+
+  var changed = copy @piece
+  changed.remove_verse(@showing)
+  next = min(@showing, changed.verses.size - 1)
+  keep(changed, next, Report { text: "Removed verse {@showing + 1}. Undo brings it back." })
 }
 
 pub fn set_speed(speed: Speed) {
@@ -149,7 +215,9 @@ pub fn set_speed(speed: Speed) {
 
   var changed = copy @piece
   changed.set_speed(speed)
-  keep(changed, Report { text: "The beam makes {speed.with_noun("turn", "turns")} a minute." })
+  keep(changed, @showing, Report {
+    text: "The beam makes {speed.with_noun("turn", "turns")} a minute.",
+  })
 }
 
 // No other verse differs, and nor does this one's lead, its locks or a locked note.
@@ -196,7 +264,7 @@ pub fn toggle_lock(pane: Int) {
     "Locked. That pane will stay {@glass.notes[pane].label}."
   }
 
-  keep(changed, Report { text })
+  keep(changed, @showing, Report { text })
 }
 
 pub fn add_lead(lines: [Line]) {
@@ -217,7 +285,7 @@ pub fn add_lead(lines: [Line]) {
     return tell(report.of_veto(veto, @verse_count))
   }
 
-  keep(changed, report.of_pane_count(changed.verses[0].size()))
+  keep(changed, @showing, report.of_pane_count(changed.verses[0].size()))
 }
 
 pub fn remove_lead(leads: [Edge]) {
@@ -232,7 +300,7 @@ pub fn remove_lead(leads: [Edge]) {
     return tell(report.of_veto(veto, @verse_count))
   }
 
-  keep(changed, report.of_pane_count(changed.verses[0].size()))
+  keep(changed, @showing, report.of_pane_count(changed.verses[0].size()))
 }
 
 pub fn shuffle() {
@@ -258,9 +326,9 @@ pub fn retune(palette: Palette) {
     return tell(report.of_refusal(refusal))
   }
 
-  keep_verse(changed, Report {
-    text: "The palette is {palette.map(note => note.label).join(" ")}.",
-  })
+  whose = if @verse_count > 1 { "Verse {@showing + 1}'s" } else { "The" }
+  labels = palette.map(note => note.label).join(" ")
+  keep_verse(changed, Report { text: "{whose} palette is {labels}." })
 }
 
 // Puts a note in the palette, or takes it out.

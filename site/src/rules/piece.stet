@@ -26,6 +26,15 @@ pub fn Piece.new(verse: Glass, speed: Speed = usual_speed) -> Piece {
   Piece { verses: [verse], speed }
 }
 
+// The first verse that differs, or that only one of the pieces has.
+pub fn Piece.first_difference(self, other: Piece) -> Int? {
+  for at in 0..most_verses {
+    if @verses.get(at) != other.verses.get(at) { return at }
+  }
+
+  none
+}
+
 pub fn Piece.set_speed(edit self, speed: Speed) {
   claim identical(self, Piece { ..old self, speed })
 

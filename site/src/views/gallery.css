@@ -28,5 +28,3 @@ li { position: relative }
 a { display: block; width: 4.4rem; height: 4.4rem; border-radius: 50%; background: #2f2936 }
 .in-question a { outline: 3px solid #fff }
 a:hover { filter: brightness(1.2) }
-svg { display: block; width: 100%; height: 100% }
-path { stroke: #15121a; stroke-width: 20; stroke-linejoin: round }

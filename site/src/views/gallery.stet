@@ -3,8 +3,8 @@ import icons { Icon }
 import ../earlier
 import ../keeping
 import ../rules/code { Parts, read_parts }
-import ../rules/notes { Note }
 import ./paths { path_along }
+import ./picture { Picture }
 
 pub view EarlierWindows() {
   // The pictures that are out of sight are drawn one to a frame, so that the page opens promptly.
@@ -36,7 +36,7 @@ view EarlierWindow(text: Str, place: Int, has_picture: Bool) {
 
   <li class.in-question={keeping.ask_to_remove.running_for(text)}>
     <a href="#{text}" aria-label="Window {place}, {@size}">
-      if has_picture and @parts is some(parts) { <Picture parts={parts}/> }
+      if has_picture and @parts is some(parts) { <FirstVerse parts={parts}/> }
     </a>
     <button
       class="remove"
@@ -48,21 +48,6 @@ view EarlierWindow(text: Str, place: Int, has_picture: Bool) {
   </li>
 }
 
-view Picture(parts: Parts) {
-  <svg viewBox="-1030 -1030 2060 2060" aria-hidden="true">
-    for note, outline in outlines_by_note(parts) key note.name {
-      <path d={outline} fill={note.color}/>
-    }
-  </svg>
-}
-
-fn outlines_by_note(parts: Parts) -> Map<Note, Text> {
-  var outlines = Map<Note, Text>()
-  for i, pane in parts.panes() {
-    if parts.notes.get(i) is some(note) {
-      outlines.get_or_insert(note, "").add(path_along(pane.edges))
-    }
-  }
-
-  outlines
+view FirstVerse(parts: Parts) {
+  <Picture outlines={parts.panes().map(pane => path_along(pane.edges))} notes={parts.notes}/>
 }

@@ -1,7 +1,7 @@
 import test_tabs { BrowserTab, css, open_tab, wait }
 import ../geometry/leadwork { Leadwork }
 import ../geometry/shapes { quarters }
-import ../gestures { is_inside, listed, listed_codes, open_with_earlier }
+import ../gestures { listed, listed_codes, open_with_earlier, pictured_stripes }
 import ../rules/notes { Scale }
 import ../rules/piece { Piece }
 import ../rules/refit { glaze }
@@ -11,15 +11,8 @@ with test_tabs
 
 const quarters_code = code.encode(Piece(glaze(quarters(), Scale.mist.palette(), 1)))
 
-// The notes whose colors a picture has at this point.
-fn pictured_at(tab: BrowserTab, place: Int, x: Int) -> Text {
-  Note.all
-    .filter(note => {
-      paint = css(".gallery li:nth-child({place + 1}) path[fill='{note.color}']")
-      tab.count(paint) > 0 and is_inside(tab.attribute(paint, "d") else "", F64(x), 0.5)
-    })
-    .map(note => note.label)
-    .join("+")
+fn pictured(tab: BrowserTab, place: Int) -> Text {
+  pictured_stripes(tab, ".gallery li:nth-child({place + 1})")
 }
 
 test "each earlier window is pictured in its own colors, newest first, and named by its panes" {
@@ -27,12 +20,12 @@ test "each earlier window is pictured in its own colors, newest first, and named
   tab = open_with_earlier([striped_code, quarters_code, bare])
   expect [0, 1, 2].map(place => tab.name_of(listed(place)))
     == ["Window 1, 1 pane", "Window 2, 4 panes", "Window 3, 5 panes"]
-  expect [-800, -400, 0, 400, 800].map(x => pictured_at(tab, 2, x)) == ["C", "G", "D", "E", "A"]
+  expect pictured(tab, 2) == "C G D E A"
 }
 
 test "an earlier window that can't be read stays on the list, and spoils no other" {
   tab = open_with_earlier([striped_code, "AQHo"])
-  expect tab.name_of(listed(0)) == "Window 1, damaged" and pictured_at(tab, 1, 0) == "D"
+  expect tab.name_of(listed(0)) == "Window 1, damaged" and pictured(tab, 1) == "C G D E A"
 }
 
 test "fifty of the largest windows are all pictured, and leave Help close by" {

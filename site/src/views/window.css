@@ -1,6 +1,6 @@
 .window {
   position: relative;
-  width: min(100%, max(22rem, 100dvh - 14rem));
+  width: min(100%, max(22rem, 100dvh - 17.6rem));
   margin: 0 auto;
   aspect-ratio: 1;
   border-radius: 50%;
