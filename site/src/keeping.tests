@@ -4,7 +4,8 @@ import ./audio/listening { strength }
 import ./geometry/patterns { Pattern }
 import ./gestures {
   caption, click_at, drag, drawn_notes, five_notes, listed, listed_codes, lock_middle, note_at,
-  open_bare, open_five_stripes, open_with_earlier, pane_count, saved_code, shown_code,
+  open_bare, open_five_stripes, open_two_verses, open_with_earlier, pane_count, saved_code,
+  set_speed, shown_code,
 }
 import ./rules/windows { left_to_right, piece_of, striped_code }
 
@@ -465,4 +466,21 @@ test "the saved sound is one turn of the window that's on the page" {
   expect heard(file, 1.2, e) > 0.05 and heard(file, 1.2, g) < 0.005
   expect heard(file, 3.7, g) > 0.05 and heard(file, 3.7, e) < 0.005
   expect heard(file, 1.2, d) > 0.05 and heard(file, 3.7, d) > 0.05
+}
+
+test "the saved sound is every verse once, from the first, and then one echo" {
+  set_time_limit(120s)
+  tab = open_two_verses()
+  set_speed(tab, 6)
+  tab.click("Save sound")
+  expect becomes_true(10s, () => tab.downloads().size == 1) and caption(tab) == "Recorded 2 verses."
+  file = tab.downloads()[0].body
+  expect file.size == 44 + 22 * 44_100 * 4 and file.le32(40) == u32(file.size - 44)
+  (c, d, e, g) = (261.63, 293.66, 329.63, 392.0)
+  for i, due in [c, d, e, g, d, c, e, g] {
+    expect heard(file, 2.5 * F64(i), due) > 0.05
+    expect [c, d, e, g].filter(note => heard(file, 2.5 * F64(i) + 2.25, note) > 0.005) == [due]
+  }
+
+  expect heard(file, 20.0, g) > 0.005 and heard(file, 20.0, c) < 0.001
 }

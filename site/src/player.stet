@@ -24,9 +24,9 @@ var has_speaker = false
 
 live is_held = not @grips.is_empty()
 pub live is_lit = @is_playing or @is_held
-pub live score = score_of(studio.glass)
+pub live score = score_of(studio.piece)
 live step = step_at(@turns)
-pub live chord: List<Tone> = if @is_lit { @score[@step] } else { [] }
+pub live chord: List<Tone> = if @is_lit { @score.chord_at(studio.showing, @step) } else { [] }
 live speed = if @is_playing and not @is_held { F64(@turns_a_minute) / 60.0 } else { 0.0 }
 
 pub fn play_or_pause() {
@@ -76,7 +76,7 @@ task send_score {
   run while @has_speaker
   restart on @score
 
-  claim before Speaker.send(order) { order == :play(score_of(studio.glass)) }
+  claim before Speaker.send(order) { order == :play(score_of(studio.piece)) }
 
   Speaker.send(:play(@score))
 }

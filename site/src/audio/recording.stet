@@ -1,4 +1,4 @@
-// One turn of the beam as a WAV file, played by the same synthesizer as the page's own sound.
+// Every verse once as a WAV file, played by the same synthesizer as the page's own sound.
 import ../rules/score { Score }
 import ./synth { Beam, Synth }
 
@@ -10,7 +10,7 @@ const bytes_per_frame = 4
 const seconds_of_echo = 2
 
 pub fn record(score: Score, turns_a_minute: Int) -> List<u8> {
-  blocks = 60 * rate / (turns_a_minute * frames_per_block)
+  blocks = score.tunes.size * 60 * rate / (turns_a_minute * frames_per_block)
   echo_blocks = seconds_of_echo * rate / frames_per_block
   var file = header((blocks + echo_blocks) * frames_per_block * bytes_per_frame)
   var synth = Synth(F64(rate))

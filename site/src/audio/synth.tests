@@ -1,5 +1,7 @@
 import ../geometry/patterns { Pattern }
+import ../geometry/sweep { Touch }
 import ../rules/notes { Note, Scale }
+import ../rules/piece { Piece }
 import ../rules/refit
 import ./listening { strength }
 
@@ -23,17 +25,8 @@ fn listen(edit synth: Synth, seconds: F64) -> List<F64> {
 // An A for the first half of the turn, and an E for the second.
 fn playing(width: Int, speed: F64) -> Synth {
   var synth = Synth(rate)
-  score = List.filled_by(720, step => {
-    [
-      if step < 360 {
-        Tone { pane: 0, width, pitch: a4 }
-      } else {
-        Tone { pane: 1, width, pitch: e5 }
-      },
-    ].list()
-  })
-
-  synth.obey(:play(score))
+  rhythm = List.filled_by(720, step => [Touch { pane: step / 360, width }].list())
+  synth.obey(:play(Score { rhythm, tunes: [[a4, e5]] }))
   synth.obey(:aim(Beam { speed, is_lit: true }))
   synth
 }
@@ -63,8 +56,8 @@ test "a pane four times as wide is twice as strong" {
 // The strengths of A and E, once a chord of these widths and pitches has settled.
 fn settled(tones: [(Int, Int)]) -> (F64, F64) {
   var synth = Synth(rate)
-  chord = List.filled_by(tones.size, i => Tone { pane: i, width: tones[i].0, pitch: tones[i].1 })
-  synth.obey(:play([chord]))
+  chord = List.filled_by(tones.size, i => Touch { pane: i, width: tones[i].0 })
+  synth.obey(:play(Score { rhythm: [chord], tunes: [tones.map(tone => tone.1)] }))
   synth.obey(:aim(Beam { is_lit: true }))
   heard = after(edit synth, 4.0)
   (strength(heard, rate, 440.0), strength(heard, rate, 659.26))
@@ -87,11 +80,7 @@ test "being sent the same score again changes not one sample" {
 test "a pane that's recolored under the beam glides to its note, and the next pane comes on time" {
   var synth = playing(1000, 1.0 / 8.0)
   _ = listen(edit synth, 2.0)
-  recolored = synth.score.map(chord => {
-    chord.map(tone => if tone.pane == 0 { Tone { ..tone, pitch: c4 } } else { tone })
-  })
-
-  synth.obey(:play(recolored))
+  synth.obey(:play(Score { ..synth.score, tunes: [[c4, e5]] }))
   gliding = listen(edit synth, 0.2)
   held = after(edit synth, 1.78)
   expect strength(held, rate, 261.63) > 0.2 and strength(held, rate, 659.26) < 0.001
@@ -151,7 +140,7 @@ test "the beam jumps to catch up with the page, but not for a little drift acros
 test "a real window is loud enough to hear, and seldom needs limiting" {
   var synth = Synth(rate)
   synth.obey(
-    :play(score.score_of(refit.glaze(Pattern.rose.leadwork(), Scale.morning.palette(), 1)))
+    :play(score.score_of(Piece(refit.glaze(Pattern.rose.leadwork(), Scale.morning.palette(), 1))))
   )
   synth.obey(:aim(Beam { speed: 1.0 / 6.0, is_lit: true }))
   heard = listen(edit synth, 6.0).map(sum => sum / 2.0)
@@ -163,10 +152,79 @@ test "a real window is loud enough to hear, and seldom needs limiting" {
 test "every pitch is about as strong as the others" {
   strengths = List.filled_by(pitch_count, pitch => {
     var synth = Synth(rate)
-    synth.obey(:play([[Tone { pane: 0, width: 500, pitch }]]))
+    synth.obey(:play(Score { rhythm: [[Touch { pane: 0, width: 500 }]], tunes: [[pitch]] }))
     synth.obey(:aim(Beam { is_lit: true }))
     strength(after(edit synth, 2.0), rate, voice.frequency_of(pitch))
   })
 
   expect (strengths.max() else 0.0) < 1.5 * (strengths.min() else 0.0)
+}
+
+// One pane that goes all the way round, and is A, E and C in its three verses.
+fn in_three_verses(beam: Beam) -> Synth {
+  var synth = Synth(rate)
+  rhythm = List.filled(720, [Touch { pane: 0, width: 1000 }].list())
+  synth.obey(:play(Score { rhythm, tunes: [[a4], [e5], [c4]] }))
+  synth.obey(:aim(Beam { ..beam, speed: 0.0 }))
+  synth.obey(:aim(beam))
+  synth
+}
+
+test "with no word from the page, each verse lasts a turn, unless it's to be repeated" {
+  repeats_verse = each(false, true)
+  var synth = in_three_verses(Beam { speed: 1.0, is_lit: true, verse: 1, repeats_verse })
+  _ = listen(edit synth, 0.5)
+  for pitch in [e5, c4, a4, e5] {
+    expect synth.chord[0].pitch == if repeats_verse { e5 } else { pitch }
+    _ = listen(edit synth, 1.0)
+  }
+}
+
+test "a pane across twelve o'clock takes its next note there, with no gap and no chime" {
+  var synth = in_three_verses(Beam { speed: 0.25, is_lit: true })
+  before = after(edit synth, 3.98)
+  expect strength(before, rate, 440.0) > 0.2 and strength(before, rate, 659.26) < 0.001
+  changing = listen(edit synth, 0.2)
+  expect strength(changing, rate, 659.26) > 0.1 and strength(changing, rate, 4.0 * 659.26) < 0.001
+  expect changing.chunks(128).all(block => block.any(sample => sample.abs() > 0.15))
+}
+
+test "a page that's just the other side of twelve o'clock doesn't change the verse early or back" {
+  for verse in 0..3 {
+    before = Beam { turns: 0.999, speed: 0.1, verse }
+    past = Beam { turns: 0.001, speed: 0.1, verse: (verse + 1) % 3 }
+    for (own, pages) in [(before, past), (past, before)] {
+      var synth = in_three_verses(own)
+      for order in [Order.aim(pages), Order.take_verse(pages)] {
+        synth.obey(order)
+        expect synth.beam == own
+      }
+    }
+  }
+}
+
+test "a beam that's nudged over twelve o'clock stays in its verse, however near it lands" {
+  (from, to) = each((0.999, 0.001), (0.001, 0.999))
+  var synth = in_three_verses(Beam { turns: from, speed: 0.1, verse: 1 })
+  synth.obey(:aim(Beam { turns: to, speed: 0.1, verse: 1 }))
+  expect synth.beam.verse == 1 and synth.beam.turns == to
+}
+
+test "a verse that a busy page has chosen is taken up where the beam has got to" {
+  var synth = in_three_verses(Beam { turns: 0.1, speed: 0.1 })
+  synth.obey(:take_verse(Beam { turns: 0.02, speed: 0.1, verse: 2 }))
+  expect synth.beam.verse == 2 and synth.beam.turns == 0.1
+
+  // This one was chosen before twelve o'clock, so its turn is over.
+  synth.obey(:take_verse(Beam { turns: 0.95, speed: 0.1, verse: 0 }))
+  expect synth.beam.verse == 1 and synth.beam.turns == 0.1
+}
+
+test "a new verse can be chosen before its score has come" {
+  var synth = in_three_verses(Beam { is_lit: true })
+  synth.obey(:take_verse(Beam { verse: 3 }))
+  _ = listen(edit synth, 0.01)
+  synth.obey(:play(Score { ..synth.score, tunes: [[a4], [c4], [c4], [e5]] }))
+  _ = listen(edit synth, 0.01)
+  expect synth.chord[0].pitch == e5
 }

@@ -1,15 +1,24 @@
 // The music that a window makes. Its lead decides when each pane sounds, how loudly and in which
 // octave. Its colors decide only the notes.
-import ../geometry/sweep { steps_per_turn }
+import ../geometry/sweep { Touch, steps_per_turn }
 import ./glass { Glass }
+import ./piece { Piece }
 
 // Pitches count semitones from the C below middle C, for three octaves.
 pub const pitch_count = 36
 
 pub data Tone { pane: Int, width: Int, pitch: Int }
 
-// The chord at each step of the beam.
-pub type Score = List<List<Tone>>
+// `rhythm` has the panes that sound at each step of the beam, in any verse. `tunes` has each
+// verse's pitch for each pane.
+pub data Score { rhythm: List<List<Touch>> = [], tunes: List<List<Int>> = [[]] }
+  where tunes.size > 0
+
+// The first verse follows the last.
+pub fn Score.chord_at(self, verse: Int, step: Int) -> List<Tone> {
+  tune = @tunes[verse.floor_mod(@tunes.size)]
+  @rhythm[step].map(touch => Tone { pane: touch.pane, width: touch.width, pitch: tune[touch.pane] })
+}
 
 // The middle of the window is low, and its edge is high.
 fn octave_at(distance: Int) -> Int {
@@ -24,34 +33,36 @@ pub fn pitch_of(glass: Glass, pane: Int) -> Int {
   12 * octave_at(glass.layout.distances[pane]) + Int(glass.notes[pane])
 }
 
-// Every pane that the beam touches sounds its own note, and no other pane sounds.
-pub fn chord_at(glass: Glass, step: Int) -> List<Tone> {
-  require 0 <= step < steps_per_turn
-  spec touches = glass.layout.sweep[step]
-  claim result.size == touches.size
-  claim every i, tone in result {
-    tone.pane == touches[i].pane and tone.width == touches[i].width
+pub fn score_of(piece: Piece) -> Score {
+  claim result.rhythm.size == steps_per_turn and result.tunes.size == piece.verses.size
+  claim every verse, glass in piece.verses {
+    every step in 0..steps_per_turn { is_chord_of(result.chord_at(verse, step), glass, step) }
   }
 
-  claim every tone in result { tone.pitch % 12 == Int(glass.notes[tone.pane]) }
-
-  glass.layout.sweep[step].map(touch => {
-    Tone { pane: touch.pane, width: touch.width, pitch: pitch_of(glass, touch.pane) }
-  })
+  Score {
+    rhythm: piece.verses[0].layout.sweep,
+    tunes: piece.verses.map(glass => List.filled_by(glass.size(), pane => pitch_of(glass, pane))),
+  }
 }
 
-pub fn score_of(glass: Glass) -> Score {
-  claim result.size == steps_per_turn
-    and every step, chord in result { chord == chord_at(glass, step) }
-
-  List.filled_by(steps_per_turn, step => chord_at(glass, step))
+// Every pane that the beam touches sounds its own note, and no other pane sounds.
+spec fn is_chord_of(chord: [Tone], glass: Glass, step: Int) -> Bool {
+  touches = glass.layout.sweep[step]
+  chord.size == touches.size and every i, tone in chord {
+    tone.pane == touches[i].pane
+      and tone.width == touches[i].width
+      and tone.pitch % 12 == Int(glass.notes[tone.pane])
+      and tone.pitch / 12 == octave_at(glass.layout.distances[tone.pane])
+  }
 }
 
-// Windows with the same lead have the same panes sounding at each step, each as widely and in the
-// same octave. A recoloring, a shuffle and a new palette all claim to leave the lead as it was.
-pub proof fn same_lead_same_rhythm(before: Glass, after: Glass, step: Int) {
-  require identical(before.layout, after.layout) and 0 <= step < steps_per_turn
-  claim has_same_rhythm(chord_at(before, step), chord_at(after, step))
+// Any two verses of one piece, or of pieces with the same lead, have the same panes sounding at
+// each step, each as widely and in the same octave. A recoloring, a shuffle and a new palette all
+// claim to leave the lead as it was.
+pub proof fn same_lead_same_rhythm(before: Piece, after: Piece, a: Int, b: Int, step: Int) {
+  require identical(before.verses[0].layout, after.verses[0].layout) and 0 <= step < steps_per_turn
+  require 0 <= a < before.verses.size and 0 <= b < after.verses.size
+  claim has_same_rhythm(score_of(before).chord_at(a, step), score_of(after).chord_at(b, step))
 }
 
 spec fn has_same_rhythm(a: [Tone], b: [Tone]) -> Bool {

@@ -7,7 +7,7 @@ import ./notes { Note, Scale }
 import ./windows { stripe, striped }
 
 fn pitches_and_widths(glass: Glass, turns: F64) -> List<(Int, Int)> {
-  score_of(glass)[step_at(turns)].map(tone => (tone.pitch, tone.width)).sorted()
+  score_of(Piece(glass)).chord_at(0, step_at(turns)).map(tone => (tone.pitch, tone.width)).sorted()
 }
 
 test "the beam sounds each pane that it crosses, and each ring is an octave further up" {
