@@ -56,7 +56,11 @@ h1 span { display: block; font-size: 0.7em; font-style: italic; color: var(--mut
 .choices { display: flex; gap: 0.35rem }
 .choices > * { flex: 1; min-width: 0; padding-inline: 0.3rem }
 
-.choices > [aria-pressed=true] { background: #4a3a22; color: var(--sunlight); box-shadow: inset 0 0 0 1px var(--primary) }
+.choices > [aria-pressed=true], .verses [aria-pressed=true] {
+  background: #4a3a22;
+  color: var(--sunlight);
+  box-shadow: inset 0 0 0 1px var(--primary);
+}
 
 .bench > footer { padding-top: 0.5rem; border-top: 1px solid #2a2432 }
 

@@ -23,7 +23,7 @@ const config = site.Config { base: "./" }
 with Speaker = BrowserSpeaker {}
 
 // Only these give the synthesizer orders, and each claims what it sends.
-claim never uses Speaker.send except [player.aim, player.send_score, player.try_note]
+claim never uses Speaker.send except [player.aim, player.send_score, player.send_verse, player.try_note]
 
 // Only the beam's own controls move, start or stop it, so no change to the window does.
 claim never uses player.place_beam except [roll.PianoRoll]
@@ -35,6 +35,9 @@ claim never uses player.play_or_pause except [transport.Transport, commands.run]
 
 // The beam is brought up to the clock at each frame, and before another tab's window is shown.
 claim never uses player.catch_up except [player.move_beam, keeping.follow_other_tab]
+
+// So holding, dragging or nudging the beam never changes the verse.
+claim never uses studio.show_verse except [verses.Verses, player.catch_up]
 
 // Only these write to storage, and only the action that asks first takes a window off the list.
 claim never uses earlier.remove except [keeping.ask_to_remove]

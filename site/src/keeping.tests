@@ -472,6 +472,7 @@ test "the saved sound is every verse once, from the first, and then one echo" {
   set_time_limit(120s)
   tab = open_two_verses()
   set_speed(tab, 6)
+  tab.click(each("Verse 1", "Repeat this verse"))
   tab.click("Save sound")
   expect becomes_true(10s, () => tab.downloads().size == 1) and caption(tab) == "Recorded 2 verses."
   file = tab.downloads()[0].body

@@ -8,6 +8,7 @@ import ./speaker { Speaker }
 import ./studio
 
 pub var is_playing = false
+pub var repeats_verse = false
 pub var turns = 0.0
 var last_moved = Clock.monotonic()
 
@@ -29,10 +30,20 @@ live step = step_at(@turns)
 pub live chord: List<Tone> = if @is_lit { @score.chord_at(studio.showing, @step) } else { [] }
 live speed = if @is_playing and not @is_held { F64(@turns_a_minute) / 60.0 } else { 0.0 }
 
+live beam = Beam {
+  turns: @turns,
+  speed: @speed,
+  is_lit: @is_lit,
+  verse: studio.showing,
+  repeats_verse: @repeats_verse,
+}
+
 pub fn play_or_pause() {
   Speaker.switch_on()
   @is_playing = not @is_playing
 }
+
+pub fn toggle_repeat() { @repeats_verse = not @repeats_verse }
 
 pub fn try_speed(turns_a_minute: Speed) { @tried_speed = turns_a_minute }
 
@@ -65,7 +76,9 @@ task move_beam {
 // A hidden tab gets no frames while the music goes on, so a long gap counts in full.
 pub fn catch_up() {
   now = Clock.monotonic()
-  @turns = (@turns + @speed * (now - @last_moved).float_seconds()).floor_mod(1.0)
+  reached = @turns + @speed * (now - @last_moved).float_seconds()
+  studio.show_verse(@beam.verse_after(reached.floor().to_int_clamped(), studio.verse_count))
+  @turns = reached.floor_mod(1.0)
   @last_moved = now
 }
 
@@ -79,6 +92,21 @@ task send_score {
   claim before Speaker.send(order) { order == :play(score_of(studio.piece)) }
 
   Speaker.send(:play(@score))
+}
+
+// The synthesizer goes on to the next verse by itself, so this matters only when one is chosen.
+task send_verse {
+  run while @has_speaker
+  restart on studio.showing, studio.verse_count, @repeats_verse
+
+  claim before Speaker.send(order) {
+    order is :take_verse(sent)
+      and identical(sent.turns, @turns)
+      and sent.verse == studio.showing
+      and sent.repeats_verse == @repeats_verse
+  }
+
+  Speaker.send(:take_verse(@beam))
 }
 
 // The synthesizer keeps time by another clock, so it's reminded now and then of where the beam is.
@@ -96,7 +124,7 @@ task send_beam {
 }
 
 fn aim() {
-  // The synthesizer is told the drawn beam's place, speed and light.
+  // The synthesizer is told the drawn beam's place, speed, light and verse.
   claim before Speaker.send(order) {
     order is :aim(beam)
       and identical(beam.turns, @turns)
@@ -105,11 +133,13 @@ fn aim() {
         if @is_playing and not @is_held { F64(@turns_a_minute) / 60.0 } else { 0.0 },
       )
       and beam.is_lit == (@is_playing or @is_held)
+      and beam.verse == studio.showing
+      and beam.repeats_verse == @repeats_verse
   }
 
   claim Speaker.send called
 
-  Speaker.send(:aim(Beam { turns: @turns, speed: @speed, is_lit: @is_lit }))
+  Speaker.send(:aim(@beam))
 }
 
 // Lets someone hear a note that they've picked, in the middle octave.

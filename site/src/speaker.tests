@@ -1,9 +1,14 @@
 // Plays the page's orders on a real synthesizer, and compares what that holds with what's drawn.
 import random
-import test_tabs { BrowserTab, css, wait }
+import test_tabs { BrowserTab, css, open_tab, wait }
 import ./audio/synth { Beam }
-import ./gestures { five_notes, open_five_stripes, shown_speed }
+import ./gestures {
+  five_notes, marked_verse, open_five_stripes, open_two_verses, quarter_notes, set_speed,
+  shown_speed, use_on_quarter, verse_count,
+}
+import ./rules/code
 import ./rules/notes { Note }
+import ./rules/windows { quarters_in_two_verses }
 
 with test_tabs, Speaker = FakeSpeaker {}
 
@@ -22,12 +27,21 @@ FakeSpeaker is Speaker {
 // Only the timing matters here, so a block is one frame, and lasts five milliseconds.
 const rate = 200.0
 
-type Listener { synth: Synth = Synth(rate), time: Moment, obeyed: Int = 0 }
+// `heard` has each chord's notes, and when it began.
+type Listener {
+  synth: Synth = Synth(rate),
+  time: Moment,
+  obeyed: Int = 0,
+  heard: List<(Moment, Text)> = [],
+  told: Int = 0,
+}
 
 fn Listener.play_until(edit self, end: Moment) {
   var block = [F32(0.0); 2]
   while @time + 5ms <= end {
     @synth.fill(edit block)
+    chord = @synth.chord.map(tone => Note.all[tone.pitch % 12].label).join("+")
+    if chord != (@heard.last()?.1 else "") { @heard.push((@time, chord)) }
     @time += 5ms
   }
 }
@@ -46,12 +60,16 @@ fn drawn_degrees(tab: BrowserTab) -> Int {
   tab.attribute(css(".roll"), "aria-valuenow")?.to_int() else panic("the roll has no place")
 }
 
-fn degrees_apart(a: F64, b: F64) -> F64 { ((a - b + 180.0).floor_mod(360.0) - 180.0).abs() }
+fn degrees_apart(a: F64, b: F64, verses: Int = 1) -> F64 {
+  half = 180.0 * F64(verses)
+  ((a - b + half).floor_mod(2.0 * half) - half).abs()
+}
 
 // Whether the synthesizer would sound just the panes that glow, if its beam were at this step.
 fn sounds_as_drawn(tab: BrowserTab, take synth: Synth, step: Int) -> Bool {
   var probe = synth, block = [F32(0.0); 2]
-  probe.obey(:aim(Beam { turns: (F64(step) + 0.5) / 720.0, is_lit: probe.beam.is_lit }))
+  verse = marked_verse(tab) - 1
+  probe.obey(:aim(Beam { ..probe.beam, turns: (F64(step) + 0.5) / 720.0, speed: 0.0, verse }))
   probe.fill(edit block)
   tab.count(css(".lit")) == probe.chord.size and probe.chord.all(tone => {
     note = Note.all[tone.pitch % 12].label
@@ -59,15 +77,18 @@ fn sounds_as_drawn(tab: BrowserTab, take synth: Synth, step: Int) -> Bool {
   })
 }
 
-// The two beams are within a tenth of a second, and a degree for the roll's rounding.
+// The two beams are within a tenth of a second in the whole piece, and a degree for the roll's
+// rounding.
 fn Listener.expect_in_step(edit self, tab: BrowserTab, degrees_a_second: F64) {
   @catch_up()
   drawn = drawn_degrees(tab)
-  expect degrees_apart(360.0 * @synth.beam.turns, F64(drawn)) <= 1.0 + 0.1 * degrees_a_second
+  heard = 360.0 * (F64(@synth.beam.verse) + @synth.beam.turns)
+  seen = F64(360 * (marked_verse(tab) - 1) + drawn)
+  expect degrees_apart(heard, seen, verses: verse_count(tab)) <= 1.0 + 0.1 * degrees_a_second
   expect sounds_as_drawn(tab, @synth, 2 * drawn) or sounds_as_drawn(tab, @synth, 2 * drawn + 1)
 }
 
-type Change = recolor(Int) | lock | shuffle | retune | cut | undo
+type Change = recolor(Int) | lock | shuffle | retune | cut | undo | press(button: Text)
 type Step = play_or_pause | set_speed(Int) | skip_ahead | hide_for_a_while | change(Change)
 
 fn make(tab: BrowserTab, change: Change) {
@@ -78,6 +99,7 @@ fn make(tab: BrowserTab, change: Change) {
     :undo => "ctrl+z"
     :shuffle => return tab.click("Shuffle")
     :retune => return tab.click("Blues")
+    :press(button) => return tab.press_in(button, "enter")
   }
 
   for key in keys.words() { tab.press_in(css(".surface"), key) }
@@ -114,7 +136,7 @@ fn expect_in_step_through(steps: [Step]) {
         is_new_speed = change == :undo and shown_speed(tab) != turns_a_minute
         if is_new_speed { turns_a_minute = shown_speed(tab) }
         expect Speaker.orders[sent..].all(((_, order)) => {
-          order is :play(_)
+          order is :play(_) | :take_verse(_)
             or (order is :ring(_) and not is_playing)
             or (order is :aim(_) and is_new_speed)
         })
@@ -150,6 +172,22 @@ test "the sound keeps time with the drawn beam through every control and change,
   seed = each(0..4)
   var rng = random.new(seed)
   if seed > 0 { rng.shuffle(edit steps) }
+  expect_in_step_through(steps)
+}
+
+test "the sound stays in the showing verse however the verses are chosen and arranged" {
+  set_time_limit(120s)
+  buttons = [
+    "Add verse", "Shuffle", "Add verse", "Vespers", "Move verse earlier", "Verse 1",
+    "Move verse later", "Repeat this verse", "Remove verse",
+  ]
+  once = buttons.map(button => Step.change(:press(button)))
+    + [:change(:undo), :change(:cut), :skip_ahead, :hide_for_a_while]
+  var steps = once + once + [:play_or_pause, :play_or_pause]
+  seed = each(0..4)
+  var rng = random.new(seed)
+  if seed > 0 { rng.shuffle(edit steps) }
+  steps.insert(0, :set_speed(11))
   expect_in_step_through(steps)
 }
 
@@ -251,4 +289,109 @@ test "Space holds a moving beam until it's let go or the focus leaves, and the m
 fn Listener.has_moving_beam(edit self) -> Bool {
   @catch_up()
   @synth.beam.speed > 0.0
+}
+
+// The chords since this was last asked, without the silences.
+fn Listener.take_tune(edit self) -> Text {
+  @catch_up()
+  tune = @heard[@told..].map(((_, chord)) => chord).filter(chord => not chord.is_empty()).join(" ")
+  @told = @heard.size
+  tune
+}
+
+test "the verses follow each other on time, even while the tab is hidden" {
+  set_time_limit(120s)
+  var listener = Listener { time: Clock.now() }
+  tab = open_tab("/#{code.encode(quarters_in_two_verses())}")
+
+  // The fake's clock can be a frame behind the page's, so the frames have to be short.
+  tab.set_frame_rate(200)
+  set_speed(tab, 6)
+  for button in ["Verse 1", "Let the sun in"] { tab.click(button) }
+  (start, hides) = (Clock.now(), each(false, true))
+  wait(5s)
+  if hides { tab.hide() }
+  wait(9s)
+  if hides { tab.show() }
+  wait(200ms)
+  expect marked_verse(tab) == 2 and quarter_notes(tab) == "D C E G" and glowing(tab) == "C"
+  expect 144 <= drawn_degrees(tab) <= 152
+  wait(25s)
+  expect listener.take_tune() == "C D E G D C E G C D E G D C E G"
+  for i, (time, _) in listener.heard { expect (time - start - 2500ms * i).abs() <= 10ms }
+}
+
+test "nudging and Repeat this verse stay in a verse, and playing on from it is no Undo step" {
+  set_time_limit(120s)
+  var listener = Listener { time: Clock.now() }
+  tab = open_two_verses()
+  tab.set_frame_rate(10)
+  tab.focus(css(".roll"))
+  tab.key_down("space")
+  for key in ["left", "right"] {
+    tab.press(key)
+    wait(200ms)
+    expect marked_verse(tab) == 2
+  }
+
+  tab.key_up("space")
+  wait(200ms)
+  expect listener.take_tune() == "G D"
+  for button in ["Repeat this verse", "Let the sun in"] { tab.click(button) }
+  wait(27s)
+  tab.click("Repeat this verse")
+  wait(12s)
+  expect listener.take_tune() == "D C E G D C E G" and marked_verse(tab) == 2
+  wait(7s)
+  expect listener.take_tune() == "C D" and marked_verse(tab) == 1
+  place = drawn_degrees(tab)
+  tab.click("Undo")
+  expect marked_verse(tab) == 2 and quarter_notes(tab) == "C D E G" and drawn_degrees(tab) == place
+}
+
+test "dragging the beam off either end of the strip stays in the verse" {
+  tab = open_five_stripes()
+  for button in ["Add verse", "Add verse", "Verse 2", "Let the sun in"] { tab.click(button) }
+  tab.point_at(css(".roll"), 200.0, 20.0)
+  tab.pointer_down()
+  for x in [tab.bounding_box(css(".roll")).width + 20.0, -20.0] {
+    tab.point_at(css(".roll"), x, 20.0)
+    wait(500ms)
+    expect marked_verse(tab) == 2
+  }
+}
+
+test "playing into a verse brings its palette and its strip, and drops a chain but not the focus" {
+  tab = open_two_verses()
+  tab.set_frame_rate(10)
+  set_speed(tab, 12)
+  for button in ["Vespers", "Verse 1", "Let the sun in"] { tab.click(button) }
+  use_on_quarter(tab, "Lock", 2)
+  use_on_quarter(tab, "Recolor with D", 1)
+  tab.focus("Recolor with D")
+  wait(4500ms)
+  expect tab.count(css(".refused .member")) == 2 and tab.count(css(".blocker")) == 1
+  wait(1s)
+  expect tab.count(css(".refused, .blocker")) == 0 and tab.is_focused("Recolor with E♭")
+  expect tab.texts(css(".swatch")).join(" ") == "C E♭ F G B♭"
+  expect tab.count(css(".ribbon[fill='{Note.f.color}']")) == 1
+}
+
+test "a hidden tab plays on in its verse when another tab changes the verses and the speed" {
+  var listener = Listener { time: Clock.now() }
+  tab = open_two_verses()
+  tab.set_frame_rate(50)
+  for button in ["Add verse", "Vespers"] { tab.click(button) }
+  set_speed(tab, 12)
+  theirs = tab.stored(:local, "stained-glass-window")
+  for button in ["Undo", "Undo", "Undo", "Verse 1", "Let the sun in"] { tab.click(button) }
+  tab.hide()
+  wait(27s)
+  tab.store(:local, "stained-glass-window", theirs)
+  wait(6s)
+  expect listener.take_tune() == "C D E G D C E G E♭ C F"
+  tab.show()
+  wait(100ms)
+  listener.expect_in_step(tab, 72.0)
+  expect listener.take_tune() == "" and marked_verse(tab) == 3
 }

@@ -2,8 +2,8 @@
 import ../geometry/curves { repeated, spoke }
 import ../geometry/layout { Layout }
 import ../geometry/leadwork { Leadwork }
-import ../geometry/shapes { at, through }
-import ../geometry/vector { polar }
+import ../geometry/shapes { at, quarters, through }
+import ../geometry/vector { polar, vector_to }
 import ./glass { Glass }
 import ./notes { Note, Scale }
 import ./piece { Piece }
@@ -60,6 +60,20 @@ pub fn varied(leadwork: Leadwork, count: Int, seed: Int) -> Piece {
 // Each verse's stripes from left to right, as in "CDCDC EGEGE".
 pub fn tunes(piece: Piece) -> Text {
   piece.verses.map(verse => left_to_right(verse).map(note => note.label).join("")).join(" ")
+}
+
+// The quarters in C D E G and then D C E G, clockwise from twelve o'clock.
+pub fn quarters_in_two_verses() -> Piece {
+  var piece = Piece(quartered([:c, :d, :e, :g]))
+  piece.copy_verse(0)
+  piece.set_verse(1, quartered([:d, :c, :e, :g]))
+  piece
+}
+
+fn quartered(notes: [Note; 4]) -> Glass {
+  layout = Frozen.of(Layout(quarters()))
+  placed = layout.hearts.map(heart => notes[(4.0 * vector_to(heart).turns()).to_int_clamped(0, 3)])
+  Glass.of(layout, Scale.morning.palette(), placed, [false; 4]) else panic("those notes break a rule")
 }
 
 // Ten wavy rings and 24 spokes, which is nearly as much lead and as many panes as a window holds.

@@ -27,7 +27,8 @@ pub view Swatches() {
       </button>
     </header>
     <div class="choices">
-      for note in studio.glass.palette key note.name {
+      // A swatch keeps the focus when the next verse brings another palette.
+      for place, note in studio.glass.palette key place {
         <button
           class="swatch"
           aria-label="Recolor with {note.label}"

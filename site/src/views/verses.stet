@@ -1,6 +1,7 @@
 // The verses as small numbered pictures, and the buttons that arrange them.
 import icons { Icon }
 import widgets/tabs
+import ../player
 import ../rules/piece { most_verses }
 import ../studio
 import ./frame
@@ -66,6 +67,9 @@ view Buttons() {
       on.click={studio.remove_verse()}
     >
       <Icon name={icons.trash_2}/>"Remove"
+    </button>
+    <button class="ghost" aria-pressed={player.repeats_verse} on.click={player.toggle_repeat()}>
+      <Icon name={icons.repeat_1}/>"Repeat this verse"
     </button>
   </div>
 }
