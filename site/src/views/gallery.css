@@ -28,3 +28,15 @@ li { position: relative }
 a { display: block; width: 4.4rem; height: 4.4rem; border-radius: 50%; background: #2f2936 }
 .in-question a { outline: 3px solid #fff }
 a:hover { filter: brightness(1.2) }
+
+.count {
+  position: absolute;
+  bottom: 0;
+  left: 0.3rem;
+  width: 3.8rem;
+  border-radius: 1rem;
+  background: #15121a;
+  color: #fff;
+  font-size: 0.75rem;
+  text-align: center;
+}

@@ -32,11 +32,14 @@ pub view EarlierWindows() {
 // Each opens as any link does, so going back to one sets the latest aside in its turn.
 view EarlierWindow(text: Str, place: Int, has_picture: Bool) {
   live parts = read_parts(text)
-  live size = @parts?.notes.size.with_noun("pane", "panes") else "damaged"
+  live panes = @parts?.notes.size.with_noun("pane", "panes") else "damaged"
+  live verses = 1 + (@parts?.later_verses.size else 0)
+  live size = if @verses > 1 { "{@panes}, {@verses} verses" } else { @panes }
 
   <li class.in-question={keeping.ask_to_remove.running_for(text)}>
     <a href="#{text}" aria-label="Window {place}, {@size}">
       if has_picture and @parts is some(parts) { <FirstVerse parts={parts}/> }
+      if @verses > 1 { <span class="count">"{@verses} verses"</span> }
     </a>
     <button
       class="remove"

@@ -5,7 +5,7 @@ import ../gestures { listed, listed_codes, open_with_earlier, pictured_stripes }
 import ../rules/notes { Scale }
 import ../rules/piece { Piece }
 import ../rules/refit { glaze }
-import ../rules/windows { striped_code, web }
+import ../rules/windows { piece_of, striped_code, web }
 
 with test_tabs
 
@@ -21,6 +21,13 @@ test "each earlier window is pictured in its own colors, newest first, and named
   expect [0, 1, 2].map(place => tab.name_of(listed(place)))
     == ["Window 1, 1 pane", "Window 2, 4 panes", "Window 3, 5 panes"]
   expect pictured(tab, 2) == "C G D E A"
+}
+
+test "an earlier window's picture is of its first verse, and says how many if it has several" {
+  three = piece_of([[:d, :c, :d, :c, :d], [:e, :g, :e, :g, :e], [:a, :c, :a, :c, :a]])
+  tab = open_with_earlier([striped_code, code.encode(three)])
+  expect pictured(tab, 0) == "D C D C D" and tab.texts(css(".gallery .count")) == ["3 verses"]
+  expect tab.name_of(listed(0)) == "Window 1, 5 panes, 3 verses"
 }
 
 test "an earlier window that can't be read stays on the list, and spoils no other" {
