@@ -3,9 +3,9 @@ import test_tabs { BrowserTab, becomes_true, css, open_blank_tab, open_tab, role
 import ./audio/listening { strength }
 import ./geometry/patterns { Pattern }
 import ./gestures {
-  caption, click_at, drag, drawn_notes, five_notes, listed, listed_codes, lock_middle, note_at,
-  open_bare, open_five_stripes, open_two_verses, open_with_earlier, pane_count, saved_code,
-  set_speed, shown_code,
+  caption, click_at, drag, drawn_notes, five_notes, listed, listed_codes, lock_middle, marked_verse,
+  note_at, open_bare, open_five_stripes, open_two_verses, open_with_earlier, pane_count,
+  quarter_tunes, saved_code, set_speed, shown_code, shown_speed, verse_count,
 }
 import ./rules/windows { left_to_right, piece_of, striped_code }
 
@@ -50,7 +50,7 @@ test "only looking at a link leaves one's own window saved, and Undo goes back t
   expect pane_count(tab) == 1 and tab.address() == "/"
 }
 
-const other_code = code.encode(piece_of([[:a, :e, :a, :e, :a]]))
+const other_code = code.encode(piece_of([[:a, :e, :a, :e, :a], [:g, :e, :g, :e, :g]]))
 
 test "looking at a link again, by Undo and Redo, leaves one's own window saved" {
   tab = open_tab("/")
@@ -368,13 +368,14 @@ test "a link's window that another tab has saved is one's own, and is kept" {
   expect listed_codes(tab) == [striped_code]
 }
 
-// The only pattern in these runs is Bare, so a saved window with a lead or a lock has had work.
+// The only pattern in these runs is Bare, so a saved window with a lead, a lock or a second verse
+// has had work.
 fn is_worked_on(text: Str) -> Bool {
   piece = code.decode(text) else panic("the saved window can't be read")
-  piece.verses[0].size() > 1 or piece.verses[0].locks[0]
+  piece.verses[0].size() > 1 or piece.verses[0].locks[0] or piece.verses.size > 1
 }
 
-type Move = look(Look) | start | open_earlier | remove_earlier | lock | shuffle
+type Move = look(Look) | start | open_earlier | remove_earlier | lock | shuffle | add_verse
 
 fn make_move(tab: BrowserTab, move: Move) {
   match move {
@@ -386,13 +387,14 @@ fn make_move(tab: BrowserTab, move: Move) {
     }
     :lock => lock_middle(tab)
     :shuffle => tab.click("Shuffle")
+    :add_verse => tab.press_in("Add verse", "enter")
   }
 }
 
 test "whatever is done in two tabs, a window that's had work stays saved or on the list" {
   set_time_limit(120s)
   moves: List<Move> = Look.all.map(it => Move.look(it))
-    + [:start, :start, :open_earlier, :remove_earlier, :lock, :lock, :shuffle]
+    + [:start, :start, :open_earlier, :remove_earlier, :lock, :lock, :shuffle, :add_verse]
   var rng = random.new(each(0..6)), ever_saved = Set.of([own_code])
   tabs = [open_own_window(), open_tab("/")]
   for _ in 0..24 {
@@ -400,7 +402,8 @@ test "whatever is done in two tabs, a window that's had work stays saved or on t
     (was_saved, was_listed) = (saved_code(tab), listed_codes(tab))
 
     // A change to the saved window itself, or an Undo or a Redo of one, is meant to take its place.
-    is_revised = move is :lock | :shuffle | :look(:undo | :redo) and shown_code(tab) == was_saved
+    is_revised =
+      move is :lock | :shuffle | :add_verse | :look(:undo | :redo) and shown_code(tab) == was_saved
     make_move(tab, move)
     wait(100ms)
     (now_saved, now_listed) = (saved_code(tab), listed_codes(tab))
@@ -440,6 +443,60 @@ test "two tabs follow each other's changes, and either can undo them" {
   first.click("Undo")
   wait(100ms)
   expect five_notes(first) == "C G D E C" and five_notes(second) == "C G D E C"
+}
+
+test "a link has the verses and the speed, and playing or choosing them isn't a change" {
+  tab = open_two_verses()
+  set_speed(tab, 6)
+  friend = open_tab("/", browser: "friend")
+  lock_middle(friend)
+  theirs = saved_code(friend)
+  friend.visit("/#{shown_code(tab)}")
+  friend.set_frame_rate(4)
+  expect marked_verse(friend) == 1 and shown_speed(friend) == 6
+  expect quarter_tunes(friend) == ["C D E G", "D C E G"]
+  friend.click("Let the sun in")
+  wait(11s)
+  expect marked_verse(friend) == 2
+  friend.click("Verse 1")
+  expect saved_code(friend) == theirs and listed_codes(friend) == []
+
+  friend.click("Verse 2")
+  friend.visit("/#{striped_code}")
+  expect five_notes(friend) == "C G D E A" and friend.count(css(".padlock")) == 1
+  expect verse_count(friend) == 1 and shown_speed(friend) == 3
+}
+
+test "Start from makes one verse in the showing palette, and the window that it keeps has all" {
+  tab = open_two_verses()
+  for button in ["Vespers", "Bare"] { tab.click(button) }
+  expect verse_count(tab) == 1 and tab.texts(css(".scale[aria-pressed=true]")) == ["Vespers"]
+  for target in ["Add verse", listed(0)] { tab.click(target) }
+  expect marked_verse(tab) == 1 and quarter_tunes(tab) == ["C D E G", "E♭ C F G"]
+}
+
+test "Repeat this verse isn't a change, and isn't saved" {
+  tab = open_own_window()
+  tab.click("Repeat this verse")
+  expect tab.attribute("Repeat this verse", "aria-pressed") == "true" and tab.is_disabled("Undo")
+  tab.click("Add verse")
+  tab.reload()
+  expect tab.attribute("Repeat this verse", "aria-pressed") == "false"
+}
+
+test "two tabs share the verses, and each stays in its own while there is one" {
+  (tab, other) = (open_own_window(), open_tab("/"))
+  for button in ["Add verse", "Add verse", "Verse 2", "Vespers"] { tab.click(button) }
+  wait(100ms)
+  expect verse_count(other) == 3 and marked_verse(other) == 1 and five_notes(other) == "D C D C D"
+  other.click("Undo")
+  wait(100ms)
+  expect marked_verse(other) == 2 and five_notes(tab) == "D C D C D"
+  for button in ["Redo", "Verse 3"] { other.click(button) }
+  wait(100ms)
+  for button in ["Verse 3", "Remove verse"] { tab.click(button) }
+  wait(100ms)
+  expect marked_verse(other) == 2 and five_notes(other) == "E♭ C E♭ C E♭"
 }
 
 // How strong a frequency is in the left channel, for a quarter of a second from this time.
