@@ -67,6 +67,7 @@ test "the help opens and closes" {
   tab.click("Help")
   expect tab.has_text(role(:dialog), "Play or pause")
     and tab.has_text(role(:dialog), "holding Space")
+    and tab.has_text(role(:dialog), "Repeat this verse")
   tab.press("escape")
   expect tab.count(role(:dialog)) == 0
 }

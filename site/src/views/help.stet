@@ -23,11 +23,20 @@ pub view Help() {
       <strong>"A lock keeps a note. "</strong>
       "A swap that would alter a locked pane is refused, and you're shown its chain."
     </p>
+    <p>
+      <strong>"Verses make a piece. "</strong>
+      "A window has up to eight, which play in order for one turn each. "
+      "Choose a picture below the strip to see and hear that verse. Add verse copies it, "
+      "Earlier and Later move it, and Remove takes it out. "
+      "Recolor, Shuffle and Palette change only that verse, but the lead and the padlocks are shared. "
+      "Repeat this verse stays on it while you work, and Save sound records every verse once."
+    </p>
     <h3>"Keys"</h3>
     <p>
       "On the window, the arrows move a pointer, finely with Shift. "
       "Enter clicks, or starts and ends a line. "
-      "On the strip, the arrows move the beam, and holding Space holds it on one chord."
+      "On the strip, the arrows move the beam, and holding Space holds it on one chord. "
+      "On the verses' pictures, the arrows choose a verse."
     </p>
     <shortcuts.Sheet class="keys" commands={commands.all}/>
   </dialog.Dialog>
