@@ -41,6 +41,13 @@ function installEar() {
       }
     }, 10)
   }
+
+  // Keeps the page busy until a note is heard, and gives the milliseconds that took.
+  window.spinUntilHeard = frequency => {
+    const start = performance.now()
+    while (decibelsAt(frequency) < -40 && performance.now() - start < 8000);
+    return performance.now() - start
+  }
 }
 
 function serveSite() {
@@ -89,6 +96,17 @@ async function until(what, isTrue) {
   }
 
   throw new Error(`never happened: ${what}`)
+}
+
+// A busy machine can delay any one try, but a fault would delay them all.
+async function expectOnTime(what, notes, lagWith) {
+  const lags = []
+  for (const note of notes) {
+    lags.push(Math.round(await lagWith(note)))
+    if (Math.abs(lags.at(-1)) < 400) return console.log(`ok: heard ${lags.at(-1)} ms after ${what}`)
+  }
+
+  throw new Error(`the sound is out of step with ${what}, by ${lags.join(", ")} ms`)
 }
 
 async function playAndListen(send) {
@@ -165,14 +183,26 @@ async function playAndListen(send) {
     return evaluate("lag")
   }
 
-  // A busy machine can delay any one try, but those faults would delay them all.
-  const lags = []
-  for (const note of ["A", "D", "C"]) {
-    lags.push(Math.round(await lagAfterRecoloring(note)))
-    if (Math.abs(lags.at(-1)) < 400) return console.log(`ok: heard ${lags.at(-1)} ms after the glow`)
+  await expectOnTime("the glow", ["A", "D", "C"], lagAfterRecoloring)
+
+  // The beam starts a second short of twelve o'clock, and the page does nothing more until it hears
+  // the second verse. Then it has to catch up, and not pull the sound back.
+  async function lagWhileBusy(note) {
+    await click("button.primary")
+    await recolor(0.5, note)
+    await click("[role=tab]:first-child")
+    await recolor(0.5, "E")
+    await click(".roll", 0.95)
+    await hears("")
+    await click("button.primary")
+    const lag = await evaluate(`spinUntilHeard(${hertz[note]})`) - 1000
+    await until("the second verse glows", () => evaluate(`!!document.querySelector(".lit[data-note='${note}']")`))
+    await hears(note)
+    return lag
   }
 
-  throw new Error(`the sound is out of step with the beam, by ${lags.join(", ")} ms`)
+  await click(".verses .buttons button:first-child")
+  await expectOnTime("twelve o'clock", ["A", "D", "C"], lagWhileBusy)
 }
 
 if (spawnSync(CHROME_PATH, ["--version"]).error) {
