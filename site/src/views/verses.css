@@ -4,7 +4,8 @@
 /* There's always room for eight, so that adding one doesn't move the buttons. */
 .pictures {
   display: grid;
-  flex: 0 1 26rem;
+  flex: 1 1 17rem;
+  max-width: 26rem;
   grid-template-columns: repeat(8, minmax(0, 1fr));
   gap: 0.15rem;
   overflow: visible;
