@@ -23,7 +23,12 @@ const config = site.Config { base: "./" }
 with Speaker = BrowserSpeaker {}
 
 // Only these give the synthesizer orders, and each claims what it sends.
-claim never uses Speaker.send except [player.aim, player.send_score, player.send_verse, player.try_note]
+claim never uses Speaker.send except [
+  player.aim,
+  player.send_score,
+  player.send_verse,
+  player.try_note,
+]
 
 // Only the beam's own controls move, start or stop it, so no change to the window does.
 claim never uses player.place_beam except [roll.PianoRoll]

@@ -93,9 +93,7 @@ pub fn move_to(pointer_id: Int, spot: Vector) {
 }
 
 pub fn release(pointer_id: Int, spot: Vector) {
-  claim if old @tool == :recolor {
-    studio.only_recolors(old studio.piece, studio.piece, old studio.showing)
-  }
+  claim if old @tool == :recolor { studio.only_recolors(old studio.opened, studio.opened) }
 
   if is_other(pointer_id) { return }
   @pointer = spot

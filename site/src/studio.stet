@@ -16,17 +16,20 @@ import ./rules/refit { keeps_lead_and_locks }
 // A pattern's window or a link's is only being looked at. Changing it makes it one's own.
 pub type Origin = pattern | link | own
 
-var found_saved = keeping.saved_piece()
-pub var piece = @found_saved else Piece(first_window())
-pub var origin: Origin = if @found_saved is none { :pattern } else { :own }
-pub var last_report = Report {}
+// A piece, and the verse of it that's showing, counted from 0.
+pub data Opened { piece: Piece, verse: Int } where 0 <= verse < piece.verses.size
 
-// The verse that's showing, counted from 0.
-pub var showing = 0
-pub live glass = @piece.verses[@showing]
+fn Opened.glass(self) -> read Glass { @piece.verses[@verse] }
+
+var found_saved = keeping.saved_piece()
+pub var opened = Opened { piece: @found_saved else Piece(first_window()), verse: 0 }
+pub live piece = @opened.piece
+pub live showing = @opened.verse
+pub live glass = @opened.glass()
 pub live verse_count = @piece.verses.size
 
-tested claim 0 <= @showing < @verse_count
+pub var origin: Origin = if @found_saved is none { :pattern } else { :own }
+pub var last_report = Report {}
 
 // This counts reports, so that the same one given twice is animated twice.
 pub var report_number = 0
@@ -47,7 +50,7 @@ pub live can_undo = @history.can_undo()
 pub live can_redo = @history.can_redo()
 
 pub fn tell(take news: Report) {
-  claim identical(@last_report, old news) and identical(@piece, old @piece)
+  claim identical(@last_report, old news) and identical(@opened, old @opened)
 
   @last_report = news
   @report_number += 1
@@ -68,13 +71,15 @@ fn record_step(left_in: Int) { @history.record(Version { ..version(), left_in })
 
 // Makes a change as one step that can be undone, shows that verse of it, and has it saved.
 fn keep(take changed: Piece, verse: Int, take news: Report, origin: Origin = :own) {
-  claim identical(@piece, old changed) and @showing == verse and identical(@last_report, old news)
+  claim identical(@opened.piece, old changed)
+    and @opened.verse == verse
+    and identical(@last_report, old news)
 
   // Moving a verse past one just like it is a step too.
   if changed != @piece or verse != @showing {
     record_step(@showing)
-    @piece = changed
-    (@showing, @made_in) = (verse, verse)
+    @opened = Opened { piece: changed, verse }
+    @made_in = verse
     @origin = origin
     @edit_count += 1
   }
@@ -83,9 +88,10 @@ fn keep(take changed: Piece, verse: Int, take news: Report, origin: Origin = :ow
 }
 
 fn keep_verse(verse: Glass, take news: Report) {
-  proved require shares_lead_and_locks(@glass, verse)
-  claim identical(@glass, verse) and identical(@last_report, old news)
-  claim @showing == old @showing and differs_only_in(old @piece, @piece, @showing)
+  proved require shares_lead_and_locks(@opened.glass(), verse)
+  claim identical(@opened.glass(), verse) and identical(@last_report, old news)
+  claim @opened.verse == old @opened.verse
+    and differs_only_in(old @opened.piece, @opened.piece, @opened.verse)
 
   var changed = copy @piece
   changed.set_verse(@showing, verse)
@@ -103,8 +109,8 @@ pub fn look_at(take linked: Piece, text: Str) {
   if linked == @piece { return }
   make_way()
   if @origin != :link { record_step(@showing) }
-  @piece = linked
-  (@showing, @made_in) = (0, 0)
+  @opened = Opened { piece: linked, verse: 0 }
+  @made_in = 0
   @origin = :link
   tell(Report { text })
 }
@@ -119,8 +125,8 @@ pub fn follow(take saved: Piece) {
     last = saved.verses.size - 1
     changed_in = @piece.first_difference(saved) else @showing
     record_step(min(changed_in, @verse_count - 1))
-    @piece = saved
-    (@showing, @made_in) = (min(@showing, last), min(changed_in, last))
+    @opened = Opened { piece: saved, verse: min(@showing, last) }
+    @made_in = min(changed_in, last)
     tell(Report { text: "This window was changed in another tab." })
   }
 
@@ -144,9 +150,9 @@ pub fn step_forward() {
 }
 
 fn return_to(shown: Version, verse: Int, text: Str) {
-  (@showing, @made_in, @left_in) = (verse, shown.made_in, shown.left_in)
   @origin = shown.origin
-  @piece = shown.piece
+  @opened = Opened { piece: shown.piece, verse }
+  (@made_in, @left_in) = (shown.made_in, shown.left_in)
   @edit_count += 1
   tell(Report { text })
 }
@@ -166,12 +172,14 @@ pub fn start_from(pattern: Pattern) {
 
 // This isn't a change, so it makes no step, and the window stays whose it was.
 pub fn show_verse(verse: Int) {
-  claim @showing == verse and identical(@piece, old @piece) and identical(@history, old @history)
+  claim @opened.verse == verse
+    and identical(@opened.piece, old @opened.piece)
+    and identical(@history, old @history)
   claim @origin == old @origin and @edit_count == old @edit_count
-  claim if verse != old @showing { @last_report.swap is none }
+  claim if verse != old @opened.verse { @last_report.swap is none }
 
   if verse == @showing { return }
-  @showing = verse
+  @opened.verse = verse
   if @last_report.swap is not none { @last_report = Report {} }
 }
 
@@ -211,7 +219,7 @@ pub fn remove_verse() {
 }
 
 pub fn set_speed(speed: Speed) {
-  claim @piece.speed == speed and identical(@piece.verses, old @piece.verses)
+  claim @opened.piece.speed == speed and identical(@opened.piece.verses, old @opened.piece.verses)
 
   var changed = copy @piece
   changed.set_speed(speed)
@@ -220,20 +228,22 @@ pub fn set_speed(speed: Speed) {
   })
 }
 
-// No other verse differs, and nor does this one's lead, its locks or a locked note.
-pub spec fn only_recolors(before: Piece, after: Piece, verse: Int) -> Bool {
-  differs_only_in(before, after, verse)
-    and every at, was in before.verses { keeps_lead_and_locks(was, after.verses[at]) }
+// Only the showing verse differs, and not in its lead, its locks or a locked note.
+pub spec fn only_recolors(before: Opened, after: Opened) -> Bool {
+  after.verse == before.verse
+    and differs_only_in(before.piece, after.piece, before.verse)
+    and keeps_lead_and_locks(before.glass(), after.glass())
 }
 
 pub fn recolor(pane: Int, note: Note) {
-  spec swap_due = (old @glass).plan_swap(pane, note)
-  claim only_recolors(old @piece, @piece, old @showing) and @glass.palette == old @glass.palette
+  spec swap_due = (old @opened).glass().plan_swap(pane, note)
+  claim only_recolors(old @opened, @opened)
+    and @opened.glass().palette == (old @opened).glass().palette
 
   // The swap is made on all of its chain or refused, and either way the chain is reported.
-  claim every other, was in old @glass.notes {
+  claim every other, was in (old @opened).glass().notes {
     is_swapped = not swap_due.is_refused() and swap_due.chain.panes.has(other)
-    @glass.notes[other]
+    @opened.glass().notes[other]
       == if not is_swapped { was } else if was == note { swap_due.from } else { note }
   }
 
@@ -248,9 +258,9 @@ pub fn recolor(pane: Int, note: Note) {
 }
 
 pub fn toggle_lock(pane: Int) {
-  claim @verse_count == old @verse_count
-  claim every at, was in old @piece.verses {
-    has_lock_set(was, @piece.verses[at], pane, not was.locks[pane])
+  claim @opened.piece.verses.size == old @opened.piece.verses.size
+  claim every at, was in old @opened.piece.verses {
+    has_lock_set(was, @opened.piece.verses[at], pane, not was.locks[pane])
   }
 
   was_locked = @glass.locks[pane]
@@ -269,8 +279,10 @@ pub fn toggle_lock(pane: Int) {
 
 pub fn add_lead(lines: [Line]) {
   // A refused cut leaves every verse as it was.
-  claim identical(@piece, old @piece) or keeps_locks_through_cut(old @piece, @piece)
-  claim identical(@piece, old @piece) or locks_no_new_glass(old @piece, @piece)
+  claim identical(@opened.piece, old @opened.piece)
+    or keeps_locks_through_cut(old @opened.piece, @opened.piece)
+  claim identical(@opened.piece, old @opened.piece)
+    or locks_no_new_glass(old @opened.piece, @opened.piece)
 
   if lines.sum(line => line.size) > refit.most_edges {
     return tell(report.of_refusal(:too_intricate))
@@ -289,7 +301,8 @@ pub fn add_lead(lines: [Line]) {
 }
 
 pub fn remove_lead(leads: [Edge]) {
-  claim identical(@piece, old @piece) or keeps_locks_through_cut(old @piece, @piece)
+  claim identical(@opened.piece, old @opened.piece)
+    or keeps_locks_through_cut(old @opened.piece, @opened.piece)
 
   leadwork = @glass.layout.leadwork.without(leads)
   if leadwork == @glass.layout.leadwork {
@@ -304,7 +317,8 @@ pub fn remove_lead(leads: [Edge]) {
 }
 
 pub fn shuffle() {
-  claim only_recolors(old @piece, @piece, old @showing) and @glass.palette == old @glass.palette
+  claim only_recolors(old @opened, @opened)
+    and @opened.glass().palette == (old @opened).glass().palette
 
   changed = refit.shuffle(@glass, fresh_seed())
   keep_verse(changed, Report {
@@ -313,14 +327,16 @@ pub fn shuffle() {
 }
 
 pub fn retune(palette: Palette) {
-  claim only_recolors(old @piece, @piece, old @showing)
+  claim only_recolors(old @opened, @opened)
   claim if @last_report.is_refusal {
-    identical(@piece, old @piece)
+    identical(@opened.piece, old @opened.piece)
   } else {
-    @glass.palette == palette
+    @opened.glass().palette == palette
   }
 
-  claim if (old @glass).notes.all(note => palette.has(note)) { @glass.palette == palette }
+  claim if (old @opened).glass().notes.all(note => palette.has(note)) {
+    @opened.glass().palette == palette
+  }
 
   changed = refit.retune(@glass, palette, fresh_seed()) catch refusal {
     return tell(report.of_refusal(refusal))
@@ -333,7 +349,7 @@ pub fn retune(palette: Palette) {
 
 // Puts a note in the palette, or takes it out.
 pub fn toggle_note(note: Note) {
-  claim only_recolors(old @piece, @piece, old @showing)
+  claim only_recolors(old @opened, @opened)
 
   is_in = @glass.palette.has(note)
   wanted = if is_in {

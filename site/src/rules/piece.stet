@@ -132,6 +132,10 @@ spec fn is_just(veto: Veto, piece: Piece, layout: Layout) -> Bool {
     and (if veto.refusal is :locked(_) { cannot_refit(piece.verses[veto.verse], layout) })
 }
 
+spec fn is_over_limits(lead: Leadwork) -> Bool {
+  lead.rim.size + lead.leads.size > 5000 or Layout(lead).size() > 250
+}
+
 // Fits every verse to new lead, as `refit.recut` fits one.
 pub fn Piece.recut(self, take leadwork: Leadwork, seed: Int) -> Piece {
   spec lead = old leadwork
@@ -140,6 +144,7 @@ pub fn Piece.recut(self, take leadwork: Leadwork, seed: Int) -> Piece {
   }
 
   claim if fails Veto(veto) { is_just(veto, self, Layout(lead)) }
+  claim (fails Veto { refusal: :too_intricate, .. }) == is_over_limits(lead)
 
   first = refit.recut(@verses[0], leadwork, seed) catch refusal { fail Veto { verse: 0, refusal } }
   @refit_after(first, seed)
@@ -155,6 +160,7 @@ pub fn Piece.cut(self, take leadwork: Leadwork, seed: Int) -> Piece {
   }
 
   claim if fails Veto(veto) { is_just(veto, self, Layout(lead)) }
+  claim (fails Veto { refusal: :too_intricate, .. }) == is_over_limits(lead)
 
   first = refit.cut(@verses[0], leadwork, seed) catch refusal { fail Veto { verse: 0, refusal } }
   @refit_after(first, seed)

@@ -209,6 +209,7 @@ pub fn cut(glass: Glass, take leadwork: Leadwork, seed: Int) -> Glass {
       and inherits_locks(glass, result)
       and adds_no_locks(glass, result)
       and locks_only_locked_glass(glass, result)
+      and locks_outlast(glass, result.layout.value)
   }
 
   claim (fails Refusal.too_intricate)
@@ -219,6 +220,9 @@ pub fn cut(glass: Glass, take leadwork: Leadwork, seed: Int) -> Glass {
   lost = glass.locked_panes()
     .filter(pane => not outlasts(glass.layout.value, pane, changed.layout.value))
   if not lost.is_empty() { fail Refusal.too_thin(lost) }
+
+  // So each new locked pane is a piece of an old one.
+  prove locks_outlast(glass, changed.layout.value)
   changed
 }
 
@@ -226,6 +230,12 @@ pub fn cut(glass: Glass, take leadwork: Leadwork, seed: Int) -> Glass {
 fn outlasts(before: Layout, pane: Int, after: Layout) -> Bool {
   after.pane_at(before.hearts[pane]) is some(heir)
     and after.panes[heir].lies_mostly_in(before.panes[pane])
+}
+
+pub spec fn locks_outlast(glass: Glass, after: Layout) -> Bool {
+  every pane, is_locked in glass.locks {
+    if is_locked { outlasts(glass.layout.value, pane, after) }
+  }
 }
 
 // Each pane that's locked now is mostly glass that was locked before, in the same note.

@@ -12,10 +12,22 @@ pub data Tone { pane: Int, width: Int, pitch: Int }
 // `rhythm` has the panes that sound at each step of the beam, in any verse. `tunes` has each
 // verse's pitch for each pane.
 pub data Score { rhythm: List<List<Touch>> = [], tunes: List<List<Int>> = [[]] }
-  where tunes.size > 0
+  where tunes.size > 0 and every tune in tunes {
+    every touches in rhythm { touches.all(touch => 0 <= touch.pane < tune.size) }
+  }
 
-// The first verse follows the last.
+// Every pane that the beam touches sounds its own note, and no other pane sounds. The synthesizer
+// may be in a verse that has just been removed, and then the first follows the last.
 pub fn Score.chord_at(self, verse: Int, step: Int) -> List<Tone> {
+  require 0 <= step < @rhythm.size
+  claim never panics
+  claim result.size == @rhythm[step].size
+  claim every i, tone in result {
+    tone.pane == @rhythm[step][i].pane
+      and tone.width == @rhythm[step][i].width
+      and (if 0 <= verse < @tunes.size { tone.pitch == @tunes[verse][tone.pane] })
+  }
+
   tune = @tunes[verse.floor_mod(@tunes.size)]
   @rhythm[step].map(touch => Tone { pane: touch.pane, width: touch.width, pitch: tune[touch.pane] })
 }
@@ -36,7 +48,7 @@ pub fn pitch_of(glass: Glass, pane: Int) -> Int {
 pub fn score_of(piece: Piece) -> Score {
   claim result.rhythm.size == steps_per_turn and result.tunes.size == piece.verses.size
   claim every verse, glass in piece.verses {
-    every step in 0..steps_per_turn { is_chord_of(result.chord_at(verse, step), glass, step) }
+    result.rhythm == glass.layout.sweep and is_tune_of(result.tunes[verse], glass)
   }
 
   Score {
@@ -45,14 +57,9 @@ pub fn score_of(piece: Piece) -> Score {
   }
 }
 
-// Every pane that the beam touches sounds its own note, and no other pane sounds.
-spec fn is_chord_of(chord: [Tone], glass: Glass, step: Int) -> Bool {
-  touches = glass.layout.sweep[step]
-  chord.size == touches.size and every i, tone in chord {
-    tone.pane == touches[i].pane
-      and tone.width == touches[i].width
-      and tone.pitch % 12 == Int(glass.notes[tone.pane])
-      and tone.pitch / 12 == octave_at(glass.layout.distances[tone.pane])
+spec fn is_tune_of(tune: [Int], glass: Glass) -> Bool {
+  tune.size == glass.size() and every pane, pitch in tune {
+    pitch % 12 == Int(glass.notes[pane]) and pitch / 12 == octave_at(glass.layout.distances[pane])
   }
 }
 

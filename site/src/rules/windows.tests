@@ -73,7 +73,8 @@ pub fn quarters_in_two_verses() -> Piece {
 fn quartered(notes: [Note; 4]) -> Glass {
   layout = Frozen.of(Layout(quarters()))
   placed = layout.hearts.map(heart => notes[(4.0 * vector_to(heart).turns()).to_int_clamped(0, 3)])
-  Glass.of(layout, Scale.morning.palette(), placed, [false; 4]) else panic("those notes break a rule")
+  Glass.of(layout, Scale.morning.palette(), placed, [false; 4])
+    else panic("those notes break a rule")
 }
 
 // Ten wavy rings and 24 spokes, which is nearly as much lead and as many panes as a window holds.
