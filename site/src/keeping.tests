@@ -467,6 +467,15 @@ test "a link has the verses and the speed, and playing or choosing them isn't a 
   expect verse_count(friend) == 1 and shown_speed(friend) == 3
 }
 
+test "Undo can go back to a link that has fewer verses than the one that it replaced" {
+  tab = open_tab("/#{other_code}")
+  for button in ["Verse 2", "Vespers", "Undo"] { tab.click(button) }
+  expect marked_verse(tab) == 2
+  tab.visit("/#{striped_code}")
+  for button in ["Redo", "Undo"] { tab.click(button) }
+  expect verse_count(tab) == 1 and five_notes(tab) == "C G D E A"
+}
+
 test "Start from makes one verse in the showing palette, and the window that it keeps has all" {
   tab = open_two_verses()
   for button in ["Vespers", "Bare"] { tab.click(button) }

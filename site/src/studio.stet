@@ -110,7 +110,7 @@ pub fn look_at(take linked: Piece, text: Str) {
   make_way()
   if @origin != :link { record_step(@showing) }
   @opened = Opened { piece: linked, verse: 0 }
-  @made_in = 0
+  (@made_in, @left_in) = (0, 0)
   @origin = :link
   tell(Report { text })
 }
