@@ -13,25 +13,30 @@ It's written in Stet, whose pages are experimental, and it has been tried only i
 - **Recolor** gives a pane the chosen note, and swaps the two notes along its chain. Hover to see the chain first. **Lock** keeps a pane's note.
 - **Freehand**, **Straight** and **Ring** draw lead, and **Erase** takes it out. **Copies** and **Mirror** repeat either round the center.
 - **Palette** picks five or six of the twelve notes, from a keyboard or a ready-made scale.
-- The window is saved in the browser. **Copy link** shares it, and **Save sound** records one turn as a WAV file. **Help** lists the keys, including those for drawing without a mouse.
+- **Add verse** gives the window another coloring, and the verses play in order. Their pictures are below the strip.
+- The window is saved in the browser. **Copy link** shares it, and **Save sound** records its verses as a WAV file. **Help** lists the keys, including those for drawing without a mouse.
 
 ## The rules that it keeps
 
 **Proved,** by `stet prove`:
 
-- Panes whose outlines share an edge never have the same note, and every note is in a palette of five or six. That holds for any window, however it was made or loaded.
+- Panes whose outlines share an edge never have the same note, and every note is in a palette of five or six. That holds in every verse of any window, however it was made or loaded.
+- A window has one to eight verses, all with the same lead and padlocks, and so with the same rhythm.
+- Recoloring, shuffling or changing the palette of one verse never alters another. Locking a pane alters no verse's notes, and setting the speed alters no verse.
+- Showing another verse changes neither the window, its Undo steps nor whose it is.
 - Panes whose outlines meet only at a point aren't neighbors, so they may have the same note. What looks like a point may be a very short edge.
 - Recoloring swaps two notes on all the panes that are connected to the chosen one through those notes, and on no others.
 - A swap is refused exactly when it would alter a locked pane. The window is then unchanged, and the page's report names the chain and its locked panes.
 - Recoloring never changes when a pane sounds, how wide it is then, or its octave. Nor does a shuffle or a new palette. That's proved link by link:
   - The page's handlers for those three leave the lead and the locks alone, and none calls the functions that move, start or stop the beam.
   - The same lead gives a score with the same rhythm. Each step has just the panes that were measured to have a width there, each with its own width and note.
-  - The synthesizer is only sent the score of the window that's shown, and the place and speed of the beam that's drawn.
-  - A new score moves neither the synthesizer's beam nor a voice. That beam goes by its speed alone, and a voice chimes when the beam reaches a pane, never when a pane changes note.
+  - The synthesizer is only sent the score of the window that's shown, and the place, speed and verse of the beam that's drawn.
+  - Neither a new score nor a chosen verse moves the synthesizer's beam or a voice. That beam goes by its speed alone, and a voice chimes when the beam reaches a pane, never when a pane changes note.
+- Left to itself, the synthesizer goes on to the next verse when its beam passes twelve o'clock and at no other time, and from the last to the first. With **Repeat this verse** it stays.
 - Each pitch is held at a level that's set by all of its panes under the beam, with their widths added together.
-- A locked pane keeps its note and its lock through a shuffle and a new palette. After a cut or an erasure, the pane under its padlock has them. None of those locks any other pane.
+- In every verse, a locked pane keeps its note and its lock through a shuffle and a new palette. After a cut or an erasure, the pane under its padlock has them. None of those locks any other pane.
 - After a cut, each locked pane is mostly glass that was locked before. That's checked on every cut, and the measuring is only tested.
-- A shuffle is never refused, and nor is a palette that has all the notes in use. A cut or a palette is refused as impossible only if no window could keep the locked notes. New lead that has been fitted is refused as too intricate exactly when it's over the limits below, and no link or save gets past them.
+- A shuffle is never refused, and nor is a palette that has all the notes in use. A cut or a palette is refused as impossible only if no coloring could keep the locked notes of the verse that refuses it. New lead that has been fitted is refused as too intricate exactly when it's over the limits below, and no link or save gets past them.
 - Only the action that asks first calls the function that removes an earlier window. That it heeds the answer is only tested.
 
 **Where the proofs stop.**
@@ -47,11 +52,13 @@ It's written in Stet, whose pages are experimental, and it has been tried only i
 
 - Turning strokes into outlines, and measuring the beam on them. Generated scribbles and sessions of drawing and erasing check that the panes fill the window, that each is heard, and that panes which look as if they share an edge are neighbors. A slow model checks each pane's width at every step.
 - That the search doesn't give up, on generated windows and on the patterns with up to nine panes in ten locked. That with nothing locked there's always a coloring, and that a shuffle gives a new tune.
-- That the sound keeps time with the drawn beam, to a tenth of a second. site/src/speaker.tests plays the page's orders on a real synthesizer, through every control and kind of change.
-- The synthesizer's tuning and loudness, by measuring its samples. test/listen.mjs listens to the built page in Chromium, and times a pane's sound against its glow. Nobody has yet judged the sound by ear.
+- That the sound keeps time with the drawn beam, to a tenth of a second, and is in the verse that's showing. site/src/speaker.tests plays the page's orders on a real synthesizer, through every control and kind of change.
+- The synthesizer's tuning and loudness, by measuring its samples. test/listen.mjs listens to the built page in Chromium, times a pane's sound against its glow, and times the next verse while the page is kept busy. Nobody has yet judged the sound by ear.
 - That looking at links saves nothing, and that a window which you've worked on stays saved or on the list, in random runs of **Start from**, links, opening and removing earlier windows, Undo, Redo, changes and reloads in two tabs.
 - That removing an earlier window loses no other, with two tabs asking at once, and that fifty of the largest windows are all pictured and leave **Help** close by.
-- Holding the beam, by the pointer or Space.
+- Holding the beam, by the pointer or Space, and that this stays in the verse.
+- Adding, moving and removing verses, which verse then shows, and which one a refusal names.
+- That saves and links read back with their verses and speed, that old ones still open, and what **Save sound** records.
 - The rest of saving and Undo, finding the pane under a click or a padlock, and all that the page draws and says, including a refused chain.
 
 `stet test --scripts` runs the tests.
@@ -78,6 +85,13 @@ It's written in Stet, whose pages are experimental, and it has been tried only i
 - A window opens at its first verse. Old saves, links and earlier windows open as one verse, at 3 turns a minute. A link with any bad verse is damaged.
 - **Start from** makes one verse, with the showing palette and speed.
 
+What the ticket for verses left open:
+
+- If several verses refuse a cut or an erasure, the first is named. Lead that's too intricate, or that cuts a locked pane too thin, is no one verse's fault, so none is named. Verses that were alike are still alike after a cut.
+- Moving a verse past one just like it is an Undo step. A drag of the speed that ends where it began isn't, and each press of an arrow on that slider is.
+- A tab that follows another's change stays at its own verse number, or else goes to the last. Undo there shows the first verse that the change altered.
+- The chain under a resting pointer is what a click would swap, so it's drawn afresh for each verse.
+
 ## Your earlier windows
 
 - **Start from** keeps the window that it replaces under **Your earlier windows**, where each opens as a link does, and the page says that it's yours. No window is listed twice, and Undo takes none off.
@@ -92,9 +106,9 @@ It's written in Stet, whose pages are experimental, and it has been tried only i
 | In site/src | What it has |
 |-|-|
 | geometry/ | Strokes, lead on an exact grid, the panes that it encloses, and the beam's sweep |
-| rules/ | Notes, chains, the colored window and its claims, the two searches for notes, the score, and the saved form |
+| rules/ | Notes, chains, the colored window and its claims, the two searches for notes, the piece and its verses, the score, and the saved form |
 | audio/ | The synthesizer, as plain functions |
 | studio, hand, player, speaker, keeping, earlier, commands | The page's state |
 | views/ | What it draws |
 
-It uses Stet's look, icons, dialog, tooltips, shortcuts and extra/undo. It leaves out toasts, because a message here explains marks on the window, and has to stay beside them for as long as they do. It leaves out list_keys, because the earlier windows are ordinary links and buttons, which Tab reaches.
+It uses Stet's look, icons, dialog, tabs, tooltips, shortcuts and extra/undo. It leaves out toasts, because a message here explains marks on the window, and has to stay beside them for as long as they do. It leaves out list_keys, because the earlier windows are ordinary links and buttons, which Tab reaches. It leaves out extra/sortable, because the verses' pictures are tabs, where a tap or an arrow chooses one, and only the showing verse is moved.
