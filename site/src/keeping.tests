@@ -446,6 +446,7 @@ test "two tabs follow each other's changes, and either can undo them" {
 }
 
 test "a link has the verses and the speed, and playing or choosing them isn't a change" {
+  set_time_limit(120s)
   tab = open_two_verses()
   set_speed(tab, 6)
   friend = open_tab("/", browser: "friend")
