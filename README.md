@@ -11,7 +11,8 @@ It's written in Stet, whose pages are experimental, and it has been tried only i
 
 - **Let the sun in** starts the beam. It sustains each pane that it touches, louder where more of it lies on the pane. The strip below the window is one turn unrolled, and dragging along that holds the beam. So does holding Space while the strip has the focus, and the arrows move it.
 - **Recolor** gives a pane the chosen note, and swaps the two notes along its chain. Hover to see the chain first. **Lock** keeps a pane's note.
-- **Freehand**, **Straight** and **Ring** draw lead, and **Erase** takes it out. **Copies** and **Mirror** repeat either round the center.
+- **Freehand**, **Straight** and **Ring** draw lead, and **Erase** takes it out.
+- **Copies** and **Mirror** repeat a line, an erasure or a recoloring round the center.
 - **Palette** picks five or six of the twelve notes, from a keyboard or a ready-made scale.
 - **Add verse** gives the window another coloring, and the verses play in order. Their pictures are below the strip.
 - The window is saved in the browser. **Copy link** shares it, and **Save sound** records its verses as a WAV file. **Help** lists the keys, including those for drawing without a mouse.
@@ -70,6 +71,22 @@ It's written in Stet, whose pages are experimental, and it has been tried only i
 - Glass that's too thin to see is joined to a neighbor. Lines that miss a junction by a hair leave a very short edge, which counts as an edge even if it's too short to see.
 - A lock also holds through other changes. Erasing between two locked panes is refused, and so is taking a locked note out of the palette. Erasing between a locked pane and an unlocked one leaves the joined pane locked. When a locked pane is cut, the piece with the padlock keeps the lock and the note, and the cut is refused if that piece would be lost in a neighbor. A lock keeps a note's name and not its octave, so a cut or an erasure can change a locked pane's octave. Undo and **Start from** replace the whole window, locks and all.
 - A window has at most 250 panes, and 5,000 straight pieces of lead. A stroke that has over 5,000 pieces with its copies is refused before it's fitted.
+
+## Recoloring with copies
+
+- **Recolor** has its own **Copies** and **Mirror**, which start at 1 and off, and aren't saved. The buttons show and set them while it's in hand. Drawing and erasing share another setting, and **Lock** takes one pane.
+- A click picks the pane under the pointer, and the pane under each copy of that spot. A pane that's picked twice counts once, and with one pane picked it's an ordinary recoloring.
+- Each picked pane that lacks the note swaps along its chain: the clicked pane first, then its copies clockwise, then the mirror image and its copies clockwise.
+- It's one change to the showing verse, with one Undo step. It leaves the note on every picked pane, or else it's refused, changes nothing, and shows why. If they all have the note already, the page says so, and there's no step.
+- Hovering shows all the chains. Afterwards they're marked, and the page says how many panes changed.
+
+What the ticket for this left open:
+
+- Each pane has one turn, and its chain is found in the window as the earlier swaps left it. If a picked pane lacks the note after the last turn, the click is refused, and no other order is tried.
+- A refusal gives the first of these that applies. If a swap would alter a locked pane, it shows just the chains that would, with their padlocks. If picked panes share an edge, it shows those panes. Otherwise it shows the picked panes that would lose the note, and the chains through them.
+- A pane that one chain swaps and another swaps back is marked, but isn't counted as changed.
+- A spot that's exactly on lead picks the pane to its right or below it, and so does each copy. A click on the stone picks nothing.
+- While **Lock** is in hand, the buttons are dimmed, and show and set the setting for drawing.
 
 ## Verses
 
