@@ -77,6 +77,23 @@ fn quartered(notes: [Note; 4]) -> Glass {
     else panic("those notes break a rule")
 }
 
+// Eight wedges with these notes, clockwise from twelve o'clock. They're numbered from 1.
+pub fn eighths(notes: [Note; 8], locked: [Int] = []) -> Glass {
+  layout = Frozen.of(Layout(Leadwork().with_lines(repeated([spoke(0.0, 1050.0, 0.0)], 8))))
+  numbers = layout.hearts.map(heart => 1 + (8.0 * vector_to(heart).turns()).to_int_clamped(0, 7))
+  Glass.of(
+    layout,
+    Scale.morning.palette(),
+    numbers.map(n => notes[n - 1]),
+    numbers.map(n => locked.has(n)),
+  ) else panic("those notes break a rule")
+}
+
+pub fn eighth(glass: Glass, number: Int) -> Int {
+  glass.layout.pane_at(polar(600.0, (F64(number) - 0.5) / 8.0).nearest_point())
+    else panic("there is no such eighth")
+}
+
 // Ten wavy rings and 24 spokes, which is nearly as much lead and as many panes as a window holds.
 pub fn web() -> Leadwork {
   rings = List.filled_by(10, ring => List.filled_by(409, i => {
