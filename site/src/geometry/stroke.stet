@@ -2,6 +2,7 @@
 // with each end carried on to the next lead.
 import ./curves { Line, circle, mirrored, repeated }
 import ./grid { Edge, edges_along }
+import ./layout { Layout }
 import ./leadwork { Leadwork, radius }
 import ./vector { Vector, vector_to }
 
@@ -121,4 +122,18 @@ pub fn leads_near(leadwork: Leadwork, spot: Vector, symmetry: Symmetry) -> List<
 fn lead_near(leadwork: Leadwork, spot: Vector) -> Edge? {
   nearest = try leadwork.leads.min_by(lead => spot.distance_to(lead))
   if spot.distance_to(nearest) < overshoot { nearest } else { none }
+}
+
+// The panes under the spot and its copies clockwise, and then under its mirror image and that one's
+// copies. Each is listed once.
+pub fn panes_under(layout: Layout, spot: Vector, symmetry: Symmetry) -> List<Int> {
+  if layout.pane_at(spot.nearest_point()) is none { return [] }
+  var panes = List<Int>()
+  for side in Symmetry { ..symmetry, copies: 1 }.images([spot]) {
+    for image in repeated([side], symmetry.copies) {
+      panes.push_unique(layout.pane_at(image[0].nearest_point()) else continue)
+    }
+  }
+
+  panes
 }
