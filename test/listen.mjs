@@ -151,8 +151,8 @@ async function playAndListen(send) {
   await hears("")
 
   // An island on the right is heard only when the beam is held at three o'clock, or comes round.
-  await click("[aria-label='1 copy']")
   await click(".tool:nth-child(5)")
+  await click("[aria-label='1 copy']")
   await mouse("mousePressed", ".surface", 0.77)
   await mouse("mouseReleased", ".surface", 0.9)
   await recolor(0.77, "G")

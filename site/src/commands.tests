@@ -9,7 +9,7 @@ fn press_all(tab: BrowserTab, keys: Str) {
 
 test "the keyboard alone can recolor, lock, draw and undo" {
   tab = open_five_stripes()
-  tab.press_in("1 copy", "enter")
+  for button in ["Straight", "1 copy"] { tab.press_in(button, "enter") }
   tab.focus(css(".surface"))
   press_all(tab, "right right right right right 2 enter")
   expect five_notes(tab) == "C G E D A"
@@ -48,7 +48,7 @@ test "a line that the keyboard began doesn't outlast the window's focus" {
 
 test "the mouse takes over from a line that the keyboard began" {
   tab = open_five_stripes()
-  tab.click("1 copy")
+  for button in ["Straight", "1 copy"] { tab.click(button) }
   tab.focus(css(".surface"))
   press_all(tab, "s enter right right")
   drag(tab, [(-100, 500), (500, 500)])

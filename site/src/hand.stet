@@ -2,7 +2,7 @@
 import ./geometry/curves { Line }
 import ./geometry/grid { Edge }
 import ./geometry/leadwork { radius }
-import ./geometry/stroke { Guides, Shape, Symmetry, leads_near, lines_from }
+import ./geometry/stroke { Guides, Shape, Symmetry, leads_near, lines_from, panes_under }
 import ./geometry/vector { Vector }
 import ./report { Report }
 import ./rules/notes { Note }
@@ -24,7 +24,8 @@ const click_slack = 70.0
 data Gesture { pointer_id: Int, trail: List<Vector> }
 
 pub var tool = Tool.recolor
-pub var symmetry = Symmetry { copies: 6 }
+var lead_symmetry = Symmetry { copies: 6 }
+var recolor_symmetry = Symmetry {}
 pub var pointer: Vector? = none
 var gesture: Gesture? = none
 var chosen_note = Note.c
@@ -36,7 +37,16 @@ pub live brush = if studio.glass.palette.has(@chosen_note) {
   studio.glass.palette[0]
 }
 
+pub live symmetry = if @tool == :recolor { @recolor_symmetry } else { @lead_symmetry }
+
 pub live hovered_pane = pane_under(@pointer)
+
+// The panes that a click would recolor.
+pub live picked_panes: List<Int> = if @tool == :recolor and @pointer is some(spot) {
+  panes_under(studio.glass.layout.value, spot, @symmetry)
+} else {
+  []
+}
 
 live lead = studio.glass.layout.leadwork
 live guides = Guides(@lead)
@@ -69,7 +79,9 @@ pub fn choose_note(note: Note) {
   pick_up(:recolor)
 }
 
-pub fn set_symmetry(symmetry: Symmetry) { @symmetry = symmetry }
+pub fn set_symmetry(symmetry: Symmetry) {
+  if @tool == :recolor { @recolor_symmetry = symmetry } else { @lead_symmetry = symmetry }
+}
 
 // A second finger is ignored until the first one lifts.
 fn is_other(pointer_id: Int) -> Bool {
@@ -111,7 +123,7 @@ fn draw(lines: [Line]) {
 
 fn click() {
   match (@tool, @hovered_pane) {
-    (:recolor, some(pane)) => studio.recolor(pane, @brush)
+    (:recolor, some(_)) => studio.recolor(@picked_panes, @brush)
     (:lock, some(pane)) => studio.toggle_lock(pane)
     (:erase, _) => studio.remove_lead(@doomed_leads)
     else => studio.tell(Report {})

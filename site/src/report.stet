@@ -1,15 +1,20 @@
 // What the page says and shows about the last thing that was tried.
-import ./rules/glass { Swap }
+import ./rules/glass { Glass, Swap }
 import ./rules/piece { Veto }
+import ./rules/recoloring { Recoloring }
 import ./rules/refit { Refusal, most_panes }
 
-// `swap` is a chain to draw, and `blockers` are the locked panes that were in the way.
+// `swaps` are chains to draw, `blockers` are the locked panes that were in the way, and `clashes`
+// are picked panes that another one keeps from having the note.
 pub data Report {
   text: Text = "",
   is_refusal: Bool = false,
-  swap: Swap? = none,
+  swaps: List<Swap> = [],
   blockers: List<Int> = [],
+  clashes: List<Int> = [],
 }
+
+pub fn Report.marks_recoloring(self) -> Bool { not @swaps.is_empty() or not @clashes.is_empty() }
 
 pub fn refused(text: Str) -> Report { Report { text, is_refusal: true } }
 
@@ -17,12 +22,58 @@ pub fn of_pane_count(count: Int) -> Report {
   Report { text: "The window has {count.with_noun("pane", "panes")}." }
 }
 
-pub fn of_swap(swap: Swap) -> Report {
-  (from, to, length) = (swap.from.label, swap.to.label, swap.chain.panes.size)
-  if swap.from == swap.to {
-    return Report { text: "That pane is already {to}. Pick another note to change it." }
+pub fn of_recoloring(recoloring: Recoloring, before: Glass, after: Glass) -> Report {
+  Recoloring { picked, note, swaps, .. } = recoloring
+  if swaps.is_empty() {
+    text = if picked.size == 1 {
+      "That pane is already {note.label}. Pick another note to change it."
+    } else {
+      "The {picked.size} picked panes are already {note.label}. Pick another note to change them."
+    }
+
+    return Report { text }
   }
 
+  if picked.size == 1 { return of_swap(swaps[0]) }
+  if recoloring.is_refused() { return of_refused(recoloring, before) }
+
+  // One chain may swap back what another has swapped.
+  var count = 0
+  for pane, was in before.notes {
+    if after.notes[pane] != was { count += 1 }
+  }
+
+  changed = count.with_noun("pane", "panes")
+  Report { text: "{changed} changed, and the {picked.size} picked panes are {note.label}.", swaps }
+}
+
+fn of_refused(recoloring: Recoloring, glass: Glass) -> Report {
+  Recoloring { picked, note, swaps, missed } = recoloring
+  blocked = swaps.filter(swap => swap.is_refused())
+  if not blocked.is_empty() {
+    blockers = Set.of(blocked.flat_map(swap => swap.blockers)).into_list()
+    locked = blockers.size.with_noun("locked pane", "locked panes")
+    text = "Refused: giving {note.label} to the {picked.size} picked panes would alter {locked}."
+    return Report { ..refused(text), swaps: blocked, blockers }
+  }
+
+  touching = picked.filter(pane => picked.any(other => glass.layout.graph.touches(pane, other)))
+  if not touching.is_empty() {
+    text = "Refused: picked panes that share an edge can't both be {note.label}."
+    return Report { ..refused(text), clashes: touching }
+  }
+
+  Report {
+    ..refused(
+      "Refused: the chain that gives {note.label} to one picked pane takes it from another."
+    ),
+    swaps: swaps.filter(swap => missed.any(pane => swap.chain.panes.has(pane))),
+    clashes: missed,
+  }
+}
+
+fn of_swap(swap: Swap) -> Report {
+  (from, to, length) = (swap.from.label, swap.to.label, swap.chain.panes.size)
   locked = swap.blockers.size.with_noun("locked pane", "locked panes")
   text = match (swap.is_refused(), length) {
     (true, 1) => "Refused: that pane is locked."
@@ -32,7 +83,7 @@ pub fn of_swap(swap: Swap) -> Report {
     (false, _) => "{from} and {to} changed places along a chain of {length} panes."
   }
 
-  Report { text, is_refusal: swap.is_refused(), swap, blockers: swap.blockers }
+  Report { text, is_refusal: swap.is_refused(), swaps: [swap], blockers: swap.blockers }
 }
 
 // Lead that's too intricate or too thin is no one verse's fault.

@@ -11,6 +11,7 @@ import ./rules/piece {
   Piece, Speed, differs_only_in, has_lock_set, keeps_locks_through_cut, locks_no_new_glass,
   most_verses, shares_lead_and_locks,
 }
+import ./rules/recoloring { recolor_all }
 import ./rules/refit { keeps_lead_and_locks }
 
 // A pattern's window or a link's is only being looked at. Changing it makes it one's own.
@@ -176,11 +177,11 @@ pub fn show_verse(verse: Int) {
     and identical(@opened.piece, old @opened.piece)
     and identical(@history, old @history)
   claim @origin == old @origin and @edit_count == old @edit_count
-  claim if verse != old @opened.verse { @last_report.swap is none }
+  claim if verse != old @opened.verse { not @last_report.marks_recoloring() }
 
   if verse == @showing { return }
   @opened.verse = verse
-  if @last_report.swap is not none { @last_report = Report {} }
+  if @last_report.marks_recoloring() { @last_report = Report {} }
 }
 
 pub fn add_verse() {
@@ -235,26 +236,33 @@ pub spec fn only_recolors(before: Opened, after: Opened) -> Bool {
     and keeps_lead_and_locks(before.glass(), after.glass())
 }
 
-pub fn recolor(pane: Int, note: Note) {
-  spec swap_due = (old @opened).glass().plan_swap(pane, note)
+pub fn recolor(picked: [Int], note: Note) {
   claim only_recolors(old @opened, @opened)
     and @opened.glass().palette == (old @opened).glass().palette
-
-  // The swap is made on all of its chain or refused, and either way the chain is reported.
-  claim every other, was in (old @opened).glass().notes {
-    is_swapped = not swap_due.is_refused() and swap_due.chain.panes.has(other)
-    @opened.glass().notes[other]
-      == if not is_swapped { was } else if was == note { swap_due.from } else { note }
+  claim if @last_report.is_refusal {
+    identical(@opened.piece, old @opened.piece)
+  } else {
+    every pane in picked { @opened.glass().notes[pane] == note }
   }
 
-  claim @last_report.is_refusal == swap_due.is_refused()
-  claim if note != swap_due.from {
-    @last_report.swap == swap_due and @last_report.blockers == swap_due.blockers
+  claim if picked.size == 1 {
+    swaps_once((old @opened).glass(), @opened.glass(), @last_report, picked[0], note)
   }
 
   var changed = copy @glass
-  swap = changed.recolor(pane, note)
-  keep_verse(changed, report.of_swap(swap))
+  recoloring = recolor_all(edit changed, picked, note)
+  keep_verse(changed, report.of_recoloring(recoloring, @glass, changed))
+}
+
+// The swap is made on all of its chain or refused, and either way the chain is reported.
+spec fn swaps_once(before: Glass, after: Glass, news: Report, pane: Int, note: Note) -> Bool {
+  due = before.plan_swap(pane, note)
+  news.is_refusal == due.is_refused()
+    and (if note != due.from { news.swaps == [due] and news.blockers == due.blockers })
+    and every other, was in before.notes {
+      is_swapped = not due.is_refused() and due.chain.panes.has(other)
+      after.notes[other] == if not is_swapped { was } else if was == note { due.from } else { note }
+    }
 }
 
 pub fn toggle_lock(pane: Int) {

@@ -79,7 +79,7 @@ test "an erasure that one verse refuses changes none, and the page names that ve
   tab.click("Add verse")
   color_quarters(tab, "C D G E")
   for quarter in [1, 3] { use_on_quarter(tab, "Lock", quarter) }
-  for button in ["Verse 1", "4 copies", "Erase"] { tab.click(button) }
+  for button in ["Verse 1", "Erase", "4 copies"] { tab.click(button) }
   click_at(tab, 0, -500)
   expect caption(tab)
     == "Refused: there's no way to do that and keep the locked panes' notes in verse 2."

@@ -32,7 +32,8 @@ path { fill: none; stroke-linecap: round; stroke-linejoin: round }
 .padlock path { stroke: var(--sunlight); stroke-width: 6 }
 .padlock rect { fill: var(--sunlight) }
 .padlock.blocker { scale: 1.5; animation: rattle 0.12s 4 }
-.padlock.blocker circle { fill: #d40f32; stroke: #fff; stroke-width: 6 }
+.padlock.blocker circle, .clash circle { fill: #d40f32; stroke: #fff; stroke-width: 6 }
+.clash path { stroke: #fff; stroke-width: 9 }
 
 @keyframes fade { from { opacity: 1 } }
 @keyframes rattle { 25% { rotate: 14deg } 75% { rotate: -14deg } }

@@ -20,11 +20,14 @@ pub view Marks() {
     <path class="hovered" d={frame.outlines.get(pane)}/>
   }
   if @preview is some(swap) {
-    <g class="preview" class.blocked={swap.is_refused()}><ChainMarks swap={swap}/></g>
+    <g class="preview" class.blocked={swap.is_refused()}><ChainMarks swaps={[swap]}/></g>
   }
-  if studio.last_report.swap is some(swap) {
-    <g key={studio.report_number} class={if swap.is_refused() { "refused" } else { "swapped" }}>
-      <ChainMarks swap={swap}/>
+
+  news = studio.last_report
+
+  if news.marks_recoloring() {
+    <g key={studio.report_number} class={if news.is_refusal { "refused" } else { "swapped" }}>
+      <ChainMarks swaps={news.swaps} clashes={news.clashes}/>
     </g>
   }
   if commands.shows_names { <Names/> }
@@ -42,21 +45,34 @@ view Sketch() {
   if not hand.doomed_leads.is_empty() { <path class="doomed" d={path_along(hand.doomed_leads)}/> }
 }
 
-// The veil is the whole window with the chain's panes cut out of it.
-view ChainMarks(swap: Swap) {
-  live members = swap.chain.panes.filter_map(pane => frame.outlines.get(pane)).join("")
+// The veil is the whole window with the marked panes cut out of it. Chains may overlap, and a pane
+// that was cut out twice would be veiled again.
+view ChainMarks(swaps: [Swap], clashes: [Int] = []) {
+  live panes = Set.of(swaps.flat_map(swap => swap.chain.panes) + clashes).into_list()
+  live members = @panes.filter_map(pane => frame.outlines.get(pane)).join("")
 
   <path class="veil" d="{frame.rim_path}{@members}"/>
-  for pane in swap.chain.panes {
+  for pane in @panes {
     <path class="member" data-pane={pane} d={frame.outlines.get(pane)}/>
   }
+  for pane in clashes { <Cross pane={pane}/> }
 }
 
-// A locked pane's name goes below its padlock.
+view Cross(pane: Int) {
+  heart = studio.glass.layout.hearts.get(pane) else return
+
+  <g class="clash" data-pane={pane} transform="translate({heart.x} {heart.y})">
+    <circle r="38"/>
+    <path d="M-15 -15L15 15M15 -15L-15 15"/>
+  </g>
+}
+
+// A pane's name goes below its padlock or its cross.
 view Names() {
   for pane, note in studio.glass.notes key pane {
     heart = studio.glass.layout.hearts.get(pane) else continue
-    <text class="name" x={heart.x} y={heart.y + (if studio.glass.locks[pane] { 66 } else { 0 })}>
+    has_badge = studio.glass.locks[pane] or studio.last_report.clashes.has(pane)
+    <text class="name" x={heart.x} y={heart.y + (if has_badge { 66 } else { 0 })}>
       {note.label}
     </text>
   }

@@ -31,14 +31,17 @@ pub view Tools() {
 
 view SymmetryChoice() {
   live symmetry = hand.symmetry
+  live is_recoloring = hand.tool == :recolor
 
   <div
     class="choices symmetry"
-    class.idle={hand.tool is :recolor | :lock}
+    class.idle={hand.tool == :lock}
     role="group"
-    aria-label="Copies of each lead line"
+    aria-label="Copies of each {if @is_recoloring { "recoloring" } else { "lead line" }}"
   >
-    <span data-tip="Repeats what you draw or erase round the center">"Copies"</span>
+    <span data-tip="Repeats what you {if @is_recoloring { "recolor" } else { "draw or erase" }} round the center">
+      "Copies"
+    </span>
     for copies in [1, 2, 3, 4, 6, 8] {
       <button
         class="small"

@@ -1,7 +1,7 @@
 // The round window. It's a stack of pictures, so that what moves doesn't repaint what stands still.
 import ../geometry/vector { Vector }
 import ../hand
-import ../rules/chain { Chain }
+import ../rules/glass { Swap }
 import ../studio
 import ./frame { reach, view_box }
 import ./light { Glow, Sunbeam }
@@ -61,13 +61,15 @@ fn spot_of(event: PointerEvent) -> Vector {
   Vector { x: event.x, y: event.y } * (2.0 * reach / event.width) - reach
 }
 
-// How far along the last chain each of its panes was, so that a swap can be seen to travel.
-live ripple = distances_along(studio.last_report.swap?.chain)
+// How far along the last chains each of their panes was, so that a swap can be seen to travel.
+live ripple = distances_along(studio.last_report.swaps)
 
-fn distances_along(swapped: Chain?) -> Map<Int, Int> {
-  chain = swapped else return Map()
+fn distances_along(swaps: [Swap]) -> Map<Int, Int> {
   var distances = Map<Int, Int>()
-  for i, distance in chain.distances() { distances[chain.panes[i]] = distance }
+  for Swap { chain, .. } in swaps {
+    for i, distance in chain.distances() { distances[chain.panes[i]] = distance }
+  }
+
   distances
 }
 

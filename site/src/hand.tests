@@ -1,0 +1,175 @@
+// Recoloring with Copies and Mirror. Recoloring one pane is in recoloring.tests.
+import test_tabs { BrowserTab, css, open_tab }
+import ./geometry/vector { polar }
+import ./gestures {
+  caption, click_at, drag, every_verse, note_at, open_bare, pane_count, pane_drawn_at,
+}
+
+with test_tabs
+
+const plain = "C D E G C D E G"
+
+// The eighths are numbered from 1, clockwise from twelve o'clock.
+fn middle_of(number: Int) -> (Int, Int) {
+  middle = polar(600.0, (F64(number) - 0.5) / 8.0).nearest_point()
+  (middle.x, middle.y)
+}
+
+fn press_all(tab: BrowserTab, buttons: [Str]) {
+  for button in buttons { tab.click(button) }
+}
+
+fn use_on(tab: BrowserTab, buttons: [Str], number: Int) {
+  press_all(tab, buttons)
+  click_at(tab, middle_of(number).0, middle_of(number).1)
+}
+
+fn notes(tab: BrowserTab) -> Text {
+  List.filled_by(8, i => note_at(tab, middle_of(i + 1).0, middle_of(i + 1).1)).join(" ")
+}
+
+// The eighths that have this mark, each as often as it has it.
+fn marked(tab: BrowserTab, selector: Str) -> Text {
+  List
+    .filled_by(8, i => {
+      pane = pane_drawn_at(tab, middle_of(i + 1).0, middle_of(i + 1).1)
+      "{i + 1}".repeat(tab.count(css("{selector}[data-pane='{pane}']")))
+    })
+    .join("")
+}
+
+fn setting(tab: BrowserTab) -> Text { tab.texts(css(".symmetry [aria-pressed=true]")).join(" ") }
+
+// The window is drawn and colored by hand, and then reloaded so that there's nothing to undo.
+fn open_eighths(wanted: Str = plain) -> BrowserTab {
+  tab = open_bare()
+  tab.click("8 copies")
+  drag(tab, [(0, 0), (0, -1000)])
+  expect pane_count(tab) == 8
+  for _ in 0..4 {
+    for i, note in wanted.words().list() { use_on(tab, ["Recolor with {note}"], i + 1) }
+    if notes(tab) == wanted { break }
+    tab.click("Shuffle")
+  }
+
+  tab.reload()
+  expect notes(tab) == wanted and tab.is_disabled("Undo")
+  tab
+}
+
+fn expect_one_step_from_plain(tab: BrowserTab) {
+  tab.click("Undo")
+  expect notes(tab) == plain and tab.is_disabled("Undo")
+}
+
+test "Recolor has its own Copies and Mirror" {
+  tab = open_tab("/")
+  expect setting(tab) == "1"
+  tab.click("Straight")
+  expect setting(tab) == "6"
+  press_all(tab, ["Recolor", "2 copies", "Mirror"])
+  for tool in ["Straight", "Erase", "Lock"] {
+    tab.click(tool)
+    expect setting(tab) == "6"
+  }
+
+  press_all(tab, ["3 copies", "Recolor with D"])
+  expect setting(tab) == "2 Mirror" and tab.is_disabled("Undo")
+  tab.click("Ring")
+  expect setting(tab) == "3"
+}
+
+test "one copy is an ordinary recoloring" {
+  tab = open_eighths()
+  use_on(tab, ["Recolor with D"], 1)
+  expect notes(tab) == "D C E G C D E G"
+  expect caption(tab) == "C and D changed places along a chain of 2 panes."
+}
+
+test "two copies swap two chains, in one step" {
+  tab = open_eighths()
+  use_on(tab, ["2 copies", "Recolor with D"], 1)
+  expect notes(tab) == "D C E G D C E G" and marked(tab, ".swapped .member") == "1256"
+  expect caption(tab) == "4 panes changed, and the 2 picked panes are D."
+  expect_one_step_from_plain(tab)
+}
+
+test "Mirror picks the pane across from the clicked one" {
+  tab = open_eighths()
+  use_on(tab, ["Mirror", "Recolor with G"], 2)
+  expect notes(tab) == "C G E G C D G E" and marked(tab, ".swapped .member") == "278"
+}
+
+test "the clicked pane may have the note already, and if they all do there's no step" {
+  tab = open_eighths()
+  use_on(tab, ["4 copies", "Recolor with E"], 3)
+  expect notes(tab) == "E D E G E D E G"
+  expect caption(tab) == "2 panes changed, and the 4 picked panes are E."
+  use_on(tab, [], 3)
+  expect notes(tab) == "E D E G E D E G" and marked(tab, ".member") == ""
+  expect caption(tab) == "The 4 picked panes are already E. Pick another note to change them."
+  expect_one_step_from_plain(tab)
+}
+
+test "Lock takes one pane, and a padlock on a copy's chain refuses the whole click" {
+  tab = open_eighths()
+  use_on(tab, ["2 copies", "Lock"], 6)
+  expect marked(tab, ".padlock") == "6"
+  use_on(tab, ["Recolor with D"], 1)
+  expect caption(tab) == "Refused: giving D to the 2 picked panes would alter 1 locked pane."
+  expect marked(tab, ".refused .member") == "56" and marked(tab, ".blocker") == "6"
+  expect notes(tab) == plain
+  use_on(tab, ["Recolor with A"], 1)
+  expect notes(tab) == "A D E G A D E G"
+}
+
+test "only the showing verse changes, and the setting isn't saved" {
+  tab = open_eighths()
+  use_on(tab, ["Add verse", "4 copies", "Recolor with A"], 1)
+  expect every_verse(tab, () => notes(tab)) == [plain, "A D A G A D A G"]
+  tab.reload()
+  expect every_verse(tab, () => notes(tab)) == [plain, "A D A G A D A G"] and setting(tab) == "1"
+}
+
+test "copies that all fall on one pane pick it once" {
+  tab = open_bare()
+  tab.click("Ring")
+  drag(tab, [(0, 0), (400, 0)])
+  for (x, note) in [(100, "C"), (700, "D")] {
+    tab.click("Recolor with {note}")
+    click_at(tab, x, 50)
+  }
+
+  expect note_at(tab, 0, 0) == "C" and note_at(tab, 700, 0) == "D"
+  press_all(tab, ["8 copies", "Mirror"])
+  click_at(tab, 100, 50)
+  expect note_at(tab, 0, 0) == "D" and note_at(tab, 700, 0) == "C"
+  expect caption(tab) == "C and D changed places along a chain of 2 panes."
+}
+
+test "picked panes that share an edge are refused and crossed, until another verse shows" {
+  tab = open_eighths()
+  use_on(tab, ["Add verse", "Mirror", "Recolor with A"], 1)
+  expect caption(tab) == "Refused: picked panes that share an edge can't both be A."
+  expect marked(tab, ".refused .member") == "18" and marked(tab, ".clash") == "18"
+  expect notes(tab) == plain
+  tab.click("Verse 1")
+  expect marked(tab, ".member") == "" and marked(tab, ".clash") == ""
+  expect_one_step_from_plain(tab)
+}
+
+test "a chain that takes the note from another picked pane is refused and shown" {
+  tab = open_eighths("E C D C D G E G")
+  use_on(tab, ["3 copies", "Recolor with D"], 2)
+  expect caption(tab) == "Refused: the chain that gives D to one picked pane takes it from another."
+  expect marked(tab, ".refused .member") == "2345" and marked(tab, ".clash") == "2"
+  expect notes(tab) == "E C D C D G E G" and tab.is_disabled("Undo")
+}
+
+test "every chain that's blocked is shown, and each padlock is counted once" {
+  tab = open_eighths("C D C G E D E G")
+  for number in [2, 6] { use_on(tab, ["Lock"], number) }
+  use_on(tab, ["Recolor with D", "4 copies"], 1)
+  expect caption(tab) == "Refused: giving D to the 4 picked panes would alter 2 locked panes."
+  expect marked(tab, ".refused .member") == "123567" and marked(tab, ".blocker") == "26"
+}
