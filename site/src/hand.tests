@@ -2,7 +2,7 @@
 import test_tabs { BrowserTab, css, open_tab }
 import ./geometry/vector { polar }
 import ./gestures {
-  caption, click_at, drag, every_verse, note_at, open_bare, pane_count, pane_drawn_at,
+  caption, click_at, drag, every_verse, note_at, open_bare, pane_count, pane_drawn_at, point,
 }
 
 with test_tabs
@@ -23,6 +23,8 @@ fn use_on(tab: BrowserTab, buttons: [Str], number: Int) {
   press_all(tab, buttons)
   click_at(tab, middle_of(number).0, middle_of(number).1)
 }
+
+fn hover_on(tab: BrowserTab, number: Int) { point(tab, middle_of(number).0, middle_of(number).1) }
 
 fn notes(tab: BrowserTab) -> Text {
   List.filled_by(8, i => note_at(tab, middle_of(i + 1).0, middle_of(i + 1).1)).join(" ")
@@ -86,9 +88,14 @@ test "one copy is an ordinary recoloring" {
   expect caption(tab) == "C and D changed places along a chain of 2 panes."
 }
 
-test "two copies swap two chains, in one step" {
+test "two copies swap the two chains that hovering showed, in one step" {
   tab = open_eighths()
-  use_on(tab, ["2 copies", "Recolor with D"], 1)
+  press_all(tab, ["2 copies", "Recolor with D"])
+  hover_on(tab, 1)
+  expect marked(tab, ".preview:not(.blocked) .member") == "1256" and notes(tab) == plain
+  expect marked(tab, ".surface .hovered") == "15"
+  use_on(tab, [], 1)
+  expect tab.count(css(".preview")) == 0
   expect notes(tab) == "D C E G D C E G" and marked(tab, ".swapped .member") == "1256"
   expect caption(tab) == "4 panes changed, and the 2 picked panes are D."
   expect_one_step_from_plain(tab)
@@ -114,8 +121,11 @@ test "the clicked pane may have the note already, and if they all do there's no 
 test "Lock takes one pane, and a padlock on a copy's chain refuses the whole click" {
   tab = open_eighths()
   use_on(tab, ["2 copies", "Lock"], 6)
-  expect marked(tab, ".padlock") == "6"
-  use_on(tab, ["Recolor with D"], 1)
+  expect marked(tab, ".padlock") == "6" and marked(tab, ".surface .hovered") == "6"
+  tab.click("Recolor with D")
+  hover_on(tab, 1)
+  expect marked(tab, ".preview.blocked .member") == "1256"
+  use_on(tab, [], 1)
   expect caption(tab) == "Refused: giving D to the 2 picked panes would alter 1 locked pane."
   expect marked(tab, ".refused .member") == "56" and marked(tab, ".blocker") == "6"
   expect notes(tab) == plain
@@ -152,6 +162,7 @@ test "picked panes that share an edge are refused and crossed, until another ver
   use_on(tab, ["Add verse", "Mirror", "Recolor with A"], 1)
   expect caption(tab) == "Refused: picked panes that share an edge can't both be A."
   expect marked(tab, ".refused .member") == "18" and marked(tab, ".clash") == "18"
+  expect marked(tab, ".preview.blocked .member") == "18"
   expect notes(tab) == plain
   tab.click("Verse 1")
   expect marked(tab, ".member") == "" and marked(tab, ".clash") == ""

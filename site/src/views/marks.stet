@@ -2,27 +2,31 @@
 import ../commands
 import ../hand
 import ../rules/glass { Swap }
+import ../rules/recoloring { Recoloring, recolor_all }
 import ../studio
 import ./frame
 import ./paths { path_along, path_through }
 
-// The swap that a click would make.
-live preview = preview_at(hand.hovered_pane)
+// The swaps that a click would make, which are tried on a copy.
+live preview = preview_of(hand.picked_panes)
 
-fn preview_at(hovered: Int?) -> Swap? {
-  pane = try hovered
-  if hand.tool != :recolor or studio.glass.notes[pane] == hand.brush { return none }
-  studio.glass.plan_swap(pane, hand.brush)
+fn preview_of(picked: [Int]) -> Recoloring {
+  var trial = copy studio.glass
+  recolor_all(edit trial, picked, hand.brush)
 }
 
 pub view Marks() {
-  if hand.hovered_pane is some(pane) and hand.tool is :recolor | :lock {
-    <path class="hovered" d={frame.outlines.get(pane)}/>
+  if hand.hovered_pane is some(pane) and hand.tool == :lock {
+    <path class="hovered" data-pane={pane} d={frame.outlines.get(pane)}/>
   }
-  if @preview is some(swap) {
-    <g class="preview" class.blocked={swap.is_refused()}><ChainMarks swaps={[swap]}/></g>
+  for pane in hand.picked_panes {
+    <path class="hovered" data-pane={pane} d={frame.outlines.get(pane)}/>
   }
-
+  if not @preview.swaps.is_empty() {
+    <g class="preview" class.blocked={@preview.is_refused()}>
+      <ChainMarks swaps={@preview.swaps}/>
+    </g>
+  }
   news = studio.last_report
 
   if news.marks_recoloring() {
