@@ -1,9 +1,13 @@
 // Recoloring with Copies and Mirror. Recoloring one pane is in recoloring.tests.
-import test_tabs { BrowserTab, css, open_tab }
+import test_tabs { BrowserTab, css, open_blank_tab, open_tab, role }
 import ./geometry/vector { polar }
 import ./gestures {
   caption, click_at, drag, every_verse, note_at, open_bare, pane_count, pane_drawn_at, point,
 }
+import ./rules/code
+import ./rules/notes { Note }
+import ./rules/piece { Piece }
+import ./rules/windows { eighths }
 
 with test_tabs
 
@@ -42,20 +46,15 @@ fn marked(tab: BrowserTab, selector: Str) -> Text {
 
 fn setting(tab: BrowserTab) -> Text { tab.texts(css(".symmetry [aria-pressed=true]")).join(" ") }
 
-// The window is drawn and colored by hand, and then reloaded so that there's nothing to undo.
-fn open_eighths(wanted: Str = plain) -> BrowserTab {
-  tab = open_bare()
-  tab.click("8 copies")
-  drag(tab, [(0, 0), (0, -1000)])
-  expect pane_count(tab) == 8
-  for _ in 0..4 {
-    for i, note in wanted.words().list() { use_on(tab, ["Recolor with {note}"], i + 1) }
-    if notes(tab) == wanted { break }
-    tab.click("Shuffle")
-  }
-
-  tab.reload()
-  expect notes(tab) == wanted and tab.is_disabled("Undo")
+// They're the saved window, so there's nothing to undo.
+fn open_eighths(
+  colors: [Note; 8] = [:c, :d, :e, :g, :c, :d, :e, :g],
+  has_touch: Bool = false,
+) -> BrowserTab {
+  tab = open_blank_tab()
+  if has_touch { tab.add_touch_screen() }
+  tab.store(:local, "stained-glass-window", "\"{code.encode(Piece(eighths(colors)))}\"")
+  tab.visit("/")
   tab
 }
 
@@ -81,8 +80,17 @@ test "Recolor has its own Copies and Mirror" {
   expect setting(tab) == "3"
 }
 
-test "one copy is an ordinary recoloring" {
-  tab = open_eighths()
+test "one copy is an ordinary recoloring, on the eighths as they're made by hand" {
+  set_time_limit(120s)
+  tab = open_bare()
+  tab.click("8 copies")
+  drag(tab, [(0, 0), (0, -1000)])
+  expect pane_count(tab) == 8
+  for _ in 0..2 {
+    for i, note in plain.words().list() { use_on(tab, ["Recolor with {note}"], i + 1) }
+  }
+
+  expect notes(tab) == plain
   use_on(tab, ["Recolor with D"], 1)
   expect notes(tab) == "D C E G C D E G"
   expect caption(tab) == "C and D changed places along a chain of 2 panes."
@@ -170,7 +178,7 @@ test "picked panes that share an edge are refused and crossed, until another ver
 }
 
 test "a chain that takes the note from another picked pane is refused and shown" {
-  tab = open_eighths("E C D C D G E G")
+  tab = open_eighths([:e, :c, :d, :c, :d, :g, :e, :g])
   use_on(tab, ["3 copies", "Recolor with D"], 2)
   expect caption(tab) == "Refused: the chain that gives D to one picked pane takes it from another."
   expect marked(tab, ".refused .member") == "2345" and marked(tab, ".clash") == "2"
@@ -178,9 +186,36 @@ test "a chain that takes the note from another picked pane is refused and shown"
 }
 
 test "every chain that's blocked is shown, and each padlock is counted once" {
-  tab = open_eighths("C D C G E D E G")
+  tab = open_eighths([:c, :d, :c, :g, :e, :d, :e, :g])
   for number in [2, 6] { use_on(tab, ["Lock"], number) }
   use_on(tab, ["Recolor with D", "4 copies"], 1)
   expect caption(tab) == "Refused: giving D to the 4 picked panes would alter 2 locked panes."
   expect marked(tab, ".refused .member") == "123567" and marked(tab, ".blocker") == "26"
+}
+
+test "a finger sees the chains while it's down, and the marks stay when it lifts" {
+  tab = open_eighths(has_touch: true)
+  for button in ["2 copies", "Recolor with D"] { tab.tap(button) }
+  tab.finger_down(css(".surface"), 200.0, -500.0)
+  expect marked(tab, ".preview .member") == "1256"
+  tab.finger_up()
+  expect notes(tab) == "D C E G D C E G" and marked(tab, ".swapped .member") == "1256"
+}
+
+test "the keyboard alone can repeat a recoloring" {
+  tab = open_eighths()
+  tab.press_in("Mirror", "space")
+  tab.focus(css(".surface"))
+  for key in ["4", "right", "right", "up"] { tab.press(key) }
+  expect marked(tab, ".preview .member") == "278"
+  tab.press("enter")
+  expect notes(tab) == "C G E G C D G E"
+  tab.press("ctrl+z")
+  expect notes(tab) == plain
+}
+
+test "Help explains it" {
+  tab = open_eighths()
+  tab.click("Help")
+  expect tab.has_text(role(:dialog), "Recolor has its own Copies and Mirror")
 }

@@ -24,6 +24,14 @@ pub view Help() {
       "A swap that would alter a locked pane is refused, and you're shown its chain."
     </p>
     <p>
+      <strong>"Copies repeat a recoloring. "</strong>
+      "Recolor has its own Copies and Mirror, apart from those for drawing and erasing. "
+      "A click picks the pane under the pointer and under each copy of that spot, "
+      "and gives them all the note in one step. Hover to see their chains first. "
+      "If a padlock is in the way, or one picked pane would take the note from another, "
+      "nothing changes, and you're shown why."
+    </p>
+    <p>
       <strong>"Verses make a piece. "</strong>
       "A window has up to eight, which play in order for one turn each. "
       "Choose a picture below the strip to see and hear that verse. Add verse copies it, "
