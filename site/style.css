@@ -70,8 +70,9 @@ h1 span { display: block; font-size: 0.7em; font-style: italic; color: var(--mut
   .stage, .bench { display: contents }
   .bench > :not(.swatches) { margin-bottom: 0.4rem }
 
-  /* The swatches come up to the window, so that recoloring takes no scrolling. */
-  .nave > header, .window, .caption, .stage > .alert, .swatches { order: -1 }
+  /* The swatches and Let the sun in come up to the window, so that neither takes any scrolling. */
+  .nave > header, .window, .caption, .stage > .alert, .swatches { order: -2 }
+  .playback { order: -1 }
 
   h1 { font-size: 1.5rem }
   h1 span { display: inline; font-size: 0.8em }
@@ -85,4 +86,9 @@ h1 span { display: block; font-size: 0.7em; font-style: italic; color: var(--mut
     min-height: 3.4em;
     background: #0e0b13;
   }
+}
+
+/* On a short phone, the sentence under the title makes way for them. */
+@media (max-width: 56rem) and (max-height: 46rem) {
+  .nave > header p { display: none }
 }

@@ -20,7 +20,7 @@ test "the page fits a phone, and the window is round and whole" {
   expect window.width.is_near(window.height, 0.5) and window.width > 320.0
 }
 
-test "on a phone, the whole window and the swatches are in sight together" {
+test "on a phone, the whole window, the swatches and Let the sun in are in sight together" {
   tab = open_blank_tab()
   tab.add_touch_screen()
   tab.resize(390, 664)
@@ -30,6 +30,15 @@ test "on a phone, the whole window and the swatches are in sight together" {
   for swatch in swatches {
     expect window.y + window.height < swatch.y and swatch.y + swatch.height <= 664.0
   }
+
+  sun = tab.bounding_box("Let the sun in")
+  expect swatches[0].y + swatches[0].height < sun.y and sun.y + sun.height <= 664.0
+  expect not tab.is_visible(css(".nave > header p"))
+
+  // A taller phone has room for the sentence under the title too.
+  tab.resize(390, 740)
+  lower = tab.bounding_box("Let the sun in")
+  expect tab.is_visible(css(".nave > header p")) and lower.y + lower.height <= 740.0
 }
 
 test "no run of clicks and keys breaks the page, or leaves a unison on it" {

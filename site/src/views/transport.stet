@@ -4,7 +4,7 @@ import ../player
 import ../speaker
 
 pub view Transport() {
-  <section aria-label="Sunbeam">
+  <section class="playback" aria-label="Sunbeam">
     <div class="transport">
       <button class="primary" on.click={player.play_or_pause()}>
         <Icon name={if player.is_playing { icons.pause } else { icons.play }}/>
