@@ -11,7 +11,7 @@ import ./rules/piece {
   Piece, Speed, differs_only_in, has_lock_set, keeps_locks_through_cut, locks_no_new_glass,
   most_verses, shares_lead_and_locks,
 }
-import ./rules/recoloring { recolor_all }
+import ./rules/recoloring { due_after, is_outcome_of, recolor_all }
 import ./rules/refit { keeps_lead_and_locks }
 
 // A pattern's window or a link's is only being looked at. Changing it makes it one's own.
@@ -245,24 +245,27 @@ pub fn recolor(picked: [Int], note: Note) {
     every pane in picked { @opened.glass().notes[pane] == note }
   }
 
-  claim if picked.size == 1 {
-    swaps_once((old @opened).glass(), @opened.glass(), @last_report, picked[0], note)
+  claim identical(
+    due_after((old @opened).glass(), picked, note),
+    if @last_report.is_refusal { none } else { some(@opened.glass()) },
+  )
+
+  claim if picked.all(pane => (old @opened).glass().notes[pane] == note) {
+    not @last_report.is_refusal and identical(@opened.glass(), (old @opened).glass())
+  }
+
+  // One pane's swap is made on all of its chain or refused, and either way the chain is reported.
+  claim if picked.size == 1 and (old @opened).glass().notes[picked[0]] != note {
+    due = (old @opened).glass().plan_swap(picked[0], note)
+    is_outcome_of(due, (old @opened).glass(), @opened.glass())
+      and @last_report.is_refusal == due.is_refused()
+      and @last_report.swaps == [due]
+      and @last_report.blockers == due.blockers
   }
 
   var changed = copy @glass
   recoloring = recolor_all(edit changed, picked, note)
   keep_verse(changed, report.of_recoloring(recoloring, @glass, changed))
-}
-
-// The swap is made on all of its chain or refused, and either way the chain is reported.
-spec fn swaps_once(before: Glass, after: Glass, news: Report, pane: Int, note: Note) -> Bool {
-  due = before.plan_swap(pane, note)
-  news.is_refusal == due.is_refused()
-    and (if note != due.from { news.swaps == [due] and news.blockers == due.blockers })
-    and every other, was in before.notes {
-      is_swapped = not due.is_refused() and due.chain.panes.has(other)
-      after.notes[other] == if not is_swapped { was } else if was == note { due.from } else { note }
-    }
 }
 
 pub fn toggle_lock(pane: Int) {

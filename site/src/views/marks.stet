@@ -27,6 +27,7 @@ pub view Marks() {
       <ChainMarks swaps={@preview.swaps}/>
     </g>
   }
+
   news = studio.last_report
 
   if news.marks_recoloring() {
