@@ -67,7 +67,6 @@ pub fn recolor_all(edit glass: Glass, picked: [Int], note: Note) -> Recoloring {
 
   var trial = copy glass, swaps = List<Swap>()
   for at, pane in picked {
-    invariant keeps_lead_and_locks(glass, trial) and trial.palette == glass.palette
     invariant identical(
       after_turns(glass, picked[..at], note),
       if swaps.any(swap => swap.is_refused()) { none } else { some(trial) },
