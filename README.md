@@ -15,6 +15,7 @@ It's written in Stet, whose pages are experimental, and it has been tried only i
 - **Copies** and **Mirror** repeat a line, an erasure or a recoloring round the center.
 - **Palette** picks five or six of the twelve notes, from a keyboard or a ready-made scale.
 - **Add verse** gives the window another coloring, and the verses play in order. Their pictures are below the strip.
+- On a phone, the swatches and **Let the sun in** come straight after the window. On a short one, the sentence under the title makes way for them.
 - The window is saved in the browser. **Copy link** shares it, and **Save sound** records its verses as a WAV file. **Help** lists the keys, including those for drawing without a mouse.
 
 ## The rules that it keeps
@@ -26,8 +27,9 @@ It's written in Stet, whose pages are experimental, and it has been tried only i
 - Recoloring, shuffling or changing the palette of one verse never alters another. Locking a pane alters no verse's notes, and setting the speed alters no verse.
 - Showing another verse changes neither the window, its Undo steps nor whose it is.
 - Panes whose outlines meet only at a point aren't neighbors, so they may have the same note. What looks like a point may be a very short edge.
-- Recoloring swaps two notes on all the panes that are connected to the chosen one through those notes, and on no others.
-- A swap is refused exactly when it would alter a locked pane. The window is then unchanged, and the page's report names the chain and its locked panes.
+- A swap exchanges two notes on all the panes that are connected to the chosen one through those notes, and on no others.
+- A swap is refused exactly when it would alter a locked pane. The window is then unchanged, and with one pane picked, the page's report names the chain and its locked panes.
+- A recoloring that's carried out leaves the chosen note on every picked pane, and one that's refused changes nothing. It's the picked panes' swaps, one after another, and it's refused exactly when one of them is, or a picked pane would end up without the note. That last rule is checked on every click. Which panes a click picks, and in what order, is only tested.
 - Recoloring never changes when a pane sounds, how wide it is then, or its octave. Nor does a shuffle or a new palette. That's proved link by link:
   - The page's handlers for those three leave the lead and the locks alone, and none calls the functions that move, start or stop the beam.
   - The same lead gives a score with the same rhythm. Each step has just the panes that were measured to have a width there, each with its own width and note.
@@ -57,6 +59,7 @@ It's written in Stet, whose pages are experimental, and it has been tried only i
 - The synthesizer's tuning and loudness, by measuring its samples. test/listen.mjs listens to the built page in Chromium, times a pane's sound against its glow, and times the next verse while the page is kept busy. Nobody has yet judged the sound by ear.
 - That looking at links saves nothing, and that a window which you've worked on stays saved or on the list, in random runs of **Start from**, links, opening and removing earlier windows, Undo, Redo, changes and reloads in two tabs.
 - That removing an earlier window loses no other, with two tabs asking at once, and that fifty of the largest windows are all pictured and leave **Help** close by.
+- That a repeated recoloring is one Undo step, that hovering shows its chains, its count of changed panes, and the reason and the marks for its refusal. A slow model checks its notes too.
 - Holding the beam, by the pointer or Space, and that this stays in the verse.
 - Adding, moving and removing verses, which verse then shows, and which one a refusal names.
 - That saves and links read back with their verses and speed, that old ones still open, and what **Save sound** records.
@@ -83,7 +86,8 @@ It's written in Stet, whose pages are experimental, and it has been tried only i
 What the ticket for this left open:
 
 - Each pane has one turn, and its chain is found in the window as the earlier swaps left it. If a picked pane lacks the note after the last turn, the click is refused, and no other order is tried.
-- A refusal gives the first of these that applies. If a swap would alter a locked pane, it shows just the chains that would, with their padlocks. If picked panes share an edge, it shows those panes. Otherwise it shows the picked panes that would lose the note, and the chains through them.
+- So picked panes that share an edge, such as the rose's six inner petals with 6 copies, are always refused.
+- A refusal gives the first of these that applies. If a swap would alter a locked pane, it shows just the chains that would, with their padlocks. If picked panes share an edge, it puts a cross on each. Otherwise it puts one on each picked pane that would lose the note, and shows the chains through them.
 - A pane that one chain swaps and another swaps back is marked, but isn't counted as changed.
 - A spot that's exactly on lead picks the pane to its right or below it, and so does each copy. A click on the stone picks nothing.
 - While **Lock** is in hand, the buttons are dimmed, and show and set the setting for drawing.
@@ -123,7 +127,7 @@ What the ticket for verses left open:
 | In site/src | What it has |
 |-|-|
 | geometry/ | Strokes, lead on an exact grid, the panes that it encloses, and the beam's sweep |
-| rules/ | Notes, chains, the colored window and its claims, the two searches for notes, the piece and its verses, the score, and the saved form |
+| rules/ | Notes, chains, the colored window and its claims, recoloring several panes, the two searches for notes, the piece and its verses, the score, and the saved form |
 | audio/ | The synthesizer, as plain functions |
 | studio, hand, player, speaker, keeping, earlier, commands | The page's state |
 | views/ | What it draws |
