@@ -22,34 +22,52 @@ It's written in Stet, whose pages are experimental, and it has been tried only i
 
 **Proved,** by `stet prove`:
 
-- Panes whose outlines share an edge never have the same note, and every note is in a palette of five or six. That holds in every verse of any window, however it was made or loaded.
+*Panes and verses*
+
+- Panes that share an edge never have the same note, and every note is in a palette of five or six. That holds in every verse of any window, however it was made or loaded.
+- Panes that meet only at a point may have the same note. What looks like a point may be a short edge.
 - A window has one to eight verses, all with the same lead and padlocks, and so with the same rhythm.
-- Recoloring, shuffling or changing the palette of one verse never alters another. Locking a pane alters no verse's notes, and setting the speed alters no verse.
-- Showing another verse changes neither the window, its Undo steps nor whose it is.
-- Panes whose outlines meet only at a point aren't neighbors, so they may have the same note. What looks like a point may be a very short edge.
-- A swap exchanges two notes on all the panes that are connected to the chosen one through those notes, and on no others.
-- A swap is refused exactly when it would alter a locked pane. The window is then unchanged, and with one pane picked, the page's report names the chain and its locked panes.
-- A recoloring that's carried out leaves the chosen note on every picked pane, and one that's refused changes nothing. It's the picked panes' swaps, one after another, and it's refused exactly when one of them is, or a picked pane would end up without the note. That last rule is checked on every click. Which panes a click picks, and in what order, is only tested.
-- Recoloring never changes when a pane sounds, how wide it is then, or its octave. Nor does a shuffle or a new palette. That's proved link by link:
-  - The page's handlers for those three leave the lead and the locks alone, and none calls the functions that move, start or stop the beam.
-  - The same lead gives a score with the same rhythm. Each step has just the panes that were measured to have a width there, each with its own width and note.
-  - The synthesizer is only sent the score of the window that's shown, and the place, speed and verse of the beam that's drawn.
-  - Neither a new score nor a chosen verse moves the synthesizer's beam or a voice. That beam goes by its speed alone, and a voice chimes when the beam reaches a pane, never when a pane changes note.
-- Left to itself, the synthesizer goes on to the next verse when its beam passes twelve o'clock and at no other time, and from the last to the first. With **Repeat this verse** it stays.
-- Each pitch is held at a level that's set by all of its panes under the beam, with their widths added together.
-- In every verse, a locked pane keeps its note and its lock through a shuffle and a new palette. After a cut or an erasure, the pane under its padlock has them. None of those locks any other pane.
-- After a cut, each locked pane is mostly glass that was locked before. That's checked on every cut, and the measuring is only tested.
-- A shuffle is never refused, and nor is a palette that has all the notes in use. A cut or a palette is refused as impossible only if no coloring could keep the locked notes of the verse that refuses it. New lead that has been fitted is refused as too intricate exactly when it's over the limits below, and no link or save gets past them.
-- Only the action that asks first calls the function that removes an earlier window. That it heeds the answer is only tested.
+- Recoloring, shuffling or changing the palette of one verse never alters another. Locking a pane or setting the speed alters no verse's notes.
+- Showing another verse doesn't change the window or its Undo steps, or make a link's window yours.
+
+*Recoloring*
+
+- A swap exchanges two notes on all the panes that are connected to the chosen one through those notes, and on no others. It's refused exactly when it would alter a locked pane.
+- A recoloring makes the picked panes' swaps, one after another. It's refused exactly when one of them is, or when a picked pane would end up without the note, which is checked on every click.
+- A recoloring that's carried out leaves the note on every picked pane. One that's refused leaves the window as it was.
+- With one pane picked, a refusal reports the chain and its locked panes. That they're then drawn is only tested.
+- Recoloring never changes when a pane sounds, how wide it is then, or its octave. Nor does a shuffle or a new palette. That's proved in four parts:
+  - None of the three changes the lead or the speed, or moves, starts or stops the beam.
+  - The same lead always gives the same rhythm: a pane sounds wherever the beam is measured to lie on it.
+  - The synthesizer is given only this window's music, the page's own beam, and a sample of a note that you pick.
+  - New notes or another verse don't move the synthesizer's beam. A pane chimes when the beam reaches it, and never because its note has changed.
+
+*Sound*
+
+- Left to itself, the sound goes on to the next verse at twelve o'clock and at no other time, and from the last verse to the first. With **Repeat this verse** it stays.
+- Each pitch's loudness comes from the total width of its panes under the beam.
+
+*Locks and refusals*
+
+- In every verse, a locked pane keeps its note and its lock through a shuffle and a new palette. After a cut or an erasure, the pane under its padlock has them, though perhaps in another octave. No other pane becomes locked.
+- After a cut, each locked pane is mostly glass that was locked before, which is checked on every cut. An erasure may join any amount of glass to a locked pane.
+- A shuffle is never refused, and nor is a palette that has all the notes in use.
+- The search says that there's no way to keep a verse's locked notes only if there's none.
+- No cut, erasure, link or save gives a window over 250 panes or 5,000 pieces of lead. Once a stroke has been trimmed and joined to the lead, it's refused as too much only if the window would be over those limits.
+
+*Earlier windows*
+
+- The code that removes an earlier window is called from just one place. That it asks first, and heeds the answer, is only tested.
 
 **Where the proofs stop.**
 
+- The proofs begin once a click or a stroke has been understood, and end before anything is drawn. That a click recolors at all, with the swatch's note, and which panes it picks in what order, is only tested. So is all measuring of glass.
+- The proofs about a cut, an erasure and a shuffle say what each leaves alone. That the page makes them at all, and that a cut keeps the unlocked panes' notes where it can, is only tested. So is that the page takes a palette which drops a note in use.
 - The search for notes may give up, after 2,000 dead ends. A cut, an erasure or a palette is then refused with "found no way", and a shuffle leaves the notes as they are. Nothing proves that this is rare.
 - The quick search that's tried first isn't proved. Its answer is checked on every call, and a proved search takes over if it has none.
-- The claims say what the synthesizer is sent, and not that it's sent in time or reaches the audio thread. They end at the levels that the voices glide toward.
-- The claims about a cut, an erasure and a shuffle say what each leaves alone. That the page makes them at all, and that a cut keeps the unlocked panes' notes where it can, is only tested.
-- A handler's claims cover that handler. One that's added later can't make a unison, but could change the lead or a lock, as Undo and **Start from** do.
-- The claims about handlers assume Stet's model of a page, which is experimental. No claim covers a call that panics.
+- The proofs about sound say what the synthesizer is sent, and how loud it aims to make each pitch. They don't say that it's sent in time, or what comes out of the speakers.
+- Each control is proved separately. One that's added later can't make a unison, but could change the lead or a lock, as Undo and **Start from** do.
+- The proofs about controls assume Stet's model of a page, which is experimental. No proof covers code that stops with an error.
 
 **Only tested:**
 
