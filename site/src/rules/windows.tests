@@ -1,9 +1,9 @@
 // Small windows for other tests to use.
-import ../geometry/curves { repeated, spoke }
+import ../geometry/curves { circle, repeated, spoke }
 import ../geometry/layout { Layout }
 import ../geometry/leadwork { Leadwork }
 import ../geometry/shapes { at, quarters, through }
-import ../geometry/vector { polar, vector_to }
+import ../geometry/vector { Vector, polar, vector_to }
 import ./glass { Glass }
 import ./notes { Note, Scale }
 import ./piece { Piece }
@@ -92,6 +92,31 @@ pub fn eighths(notes: [Note; 8], locked: [Int] = []) -> Glass {
 pub fn eighth(glass: Glass, number: Int) -> Int {
   glass.layout.pane_at(polar(600.0, (F64(number) - 0.5) / 8.0).nearest_point())
     else panic("there is no such eighth")
+}
+
+// Six outer panes round a middle that's halved, with G on the right and C on the left. There's a
+// verse for each row of outer notes, which go clockwise from twelve o'clock.
+pub fn wheels(rows: [[Note; 6]]) -> Piece {
+  hub = [through([(0, -1100), (0, 1100)]), circle(Vector {}, 300.0)].list()
+  layout = Frozen.of(Layout(Leadwork().with_lines(hub + repeated([spoke(290.0, 1100.0, 0.0)], 6))))
+  verses = rows.map(outer => {
+    notes = layout.hearts.map(heart => {
+      spot = vector_to(heart)
+      if spot.length() > 300.0 { return outer[(6.0 * spot.turns()).to_int_clamped(0, 5)] }
+      if heart.x > 0 { Note.g } else { Note.c }
+    })
+
+    Glass.of(layout, Scale.morning.palette(), notes, [false; 8])
+      else panic("those notes break a rule")
+  })
+
+  var piece = Piece(verses[0])
+  for at in 1..rows.size {
+    piece.copy_verse(at - 1)
+    piece.set_verse(at, verses[at])
+  }
+
+  piece
 }
 
 // Ten wavy rings and 24 spokes, which is nearly as much lead and as many panes as a window holds.
