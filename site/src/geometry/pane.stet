@@ -59,6 +59,22 @@ pub fn Pane.lies_mostly_in(self, other: Pane) -> Bool {
   2.0 * inside > whole
 }
 
+// New lead bends the old by less than this, where they're rounded to the grid.
+const largest_bend = 2.0
+
+// Whether this pane's outline runs only where the other's does. A lead that has this pane on both
+// sides, such as one from an island to the rim, is no part of its outline.
+pub fn Pane.keeps_to_outline_of(self, other: Pane) -> Bool {
+  if self == other { return true }
+  (own, others) = (Set.of(@edges), Set.of(other.edges))
+  @edges.filter(edge => not others.has(edge) and not own.has(edge.reversed())).all(edge => {
+    (from, to) = (vector_to(edge.from), vector_to(edge.to))
+    [from, (from + to) / 2.0, to].all(spot => {
+      other.edges.any(near => spot.distance_to(near) < largest_bend)
+    })
+  })
+}
+
 // The left and right ends of each stretch of glass along a row.
 fn Pane.stretches_at(self, y: F64) -> List<(F64, F64)> {
   crossings = @edges.filter_map(edge => Vector { y }.reach(Vector { x: 1.0 }, edge)).sorted()
