@@ -2,6 +2,7 @@
 // Each keeps the locked panes' notes, or else is refused.
 import ../geometry/layout { Layout }
 import ../geometry/leadwork { Leadwork }
+import ../geometry/lineage { Lineage }
 import ./backtrack { is_solution, search }
 import ./coloring { Wish, find_coloring }
 import ./glass { Glass }
@@ -281,6 +282,23 @@ pub spec fn cannot_refit(glass: Glass, layout: Layout) -> Bool {
   }
 }
 
+// Each pane that's neither divided nor joined to other glass has the note that it had.
+pub spec fn keeps_untouched(before: Glass, after: Glass) -> Bool {
+  every heir, source in Lineage(before.layout.value, after.layout.value).untouched {
+    if source is some(pane) { after.notes[heir] == before.notes[pane] }
+  }
+}
+
+// An untouched pane has another note only if no window with this lead and palette keeps the locks
+// and every such pane's note.
+pub spec fn changes_none_needlessly(before: Glass, after: Glass) -> Bool {
+  keeps_untouched(before, after) or every other: Glass {
+    if identical(other.layout, after.layout) and other.palette == before.palette {
+      not (inherits_locks(before, other) and keeps_untouched(before, other))
+    }
+  }
+}
+
 // Colors panes that have been traced already, so that several verses can share that work.
 pub fn refit_to(glass: Glass, layout: Frozen<Layout>, heirs: [Int?], seed: Int) -> Glass {
   proved require heirs.size == glass.size()
@@ -292,6 +310,7 @@ pub fn refit_to(glass: Glass, layout: Frozen<Layout>, heirs: [Int?], seed: Int) 
       and adds_no_locks(glass, result)
   }
 
+  claim if succeeds and search never failed { changes_none_needlessly(glass, result) }
   claim if fails Refusal.locked(_) { cannot_refit(glass, layout.value) }
   claim never fails Refusal.too_intricate
 

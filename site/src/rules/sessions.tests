@@ -3,15 +3,18 @@
 import random
 import ../geometry/grid { Point }
 import ../geometry/layout { Layout }
+import ../geometry/leadwork { Leadwork }
+import ../geometry/lineage { Lineage }
 import ../geometry/pane { Pane }
 import ../geometry/patterns { Pattern }
 import ../geometry/slivers { longest_false_edge }
 import ../geometry/stroke { Guides, Shape, Symmetry, leads_near, lines_from }
 import ../geometry/sweep { expect_true_widths }
 import ../geometry/vector { Vector, polar, vector_to }
+import ./backtrack { search }
 import ./code
 import ./glass { Glass }
-import ./notes { Scale }
+import ./notes { Note, Scale }
 import ./piece { Piece }
 import ./refit { Refusal, cut, glaze, recut }
 
@@ -29,16 +32,19 @@ fn any_trail(edit rng: random.Rng) -> List<Vector> {
   trail
 }
 
-fn work_on(edit glass: Glass, edit rng: random.Rng) {
-  (lead, symmetry) = (copy glass.layout.leadwork, any_symmetry(edit rng))
-  changed = if rng.below(3) == 0 and rng.choice(lead.leads) is some(aimed) {
+fn any_cut_or_erasure(lead: Leadwork, edit rng: random.Rng) -> Leadwork {
+  symmetry = any_symmetry(edit rng)
+  if rng.below(3) == 0 and rng.choice(lead.leads) is some(aimed) {
     lead.without(lead.stretches_through(leads_near(lead, vector_to(aimed.from), symmetry)))
   } else {
     lead.with_lines(
       lines_from(any_trail(edit rng), Shape.all[rng.below(3)], symmetry, Guides(lead))
     )
   }
+}
 
+fn work_on(edit glass: Glass, edit rng: random.Rng) {
+  changed = any_cut_or_erasure(glass.layout.leadwork, edit rng)
   if rng.below(2) == 0 { glass.set_lock(rng.below(glass.size()), true) }
   glass = recut(glass, changed, rng.below(1000)) catch refusal {
     expect refusal is :too_intricate or (refusal is :locked(blockers) and blockers.size >= 2)
@@ -71,6 +77,70 @@ test "a window that's been worked on can be saved, seen and heard as it is" (see
 }
 
 test "the session that once hid a thin tip between two panes" { run_session(3296) }
+
+// Whether the window could be colored with these notes on these panes, and its locked notes kept.
+fn can_hold(glass: Glass, held: [Note?]) -> Bool {
+  choices = List.filled_by(glass.size(), pane => {
+    glass.palette.filter(note => {
+      note == (held[pane] else note) and (not glass.locks[pane] or note == glass.notes[pane])
+    })
+  })
+
+  search(glass.layout.graph, choices, patience: 1_000_000) is not none
+}
+
+// Returns whether the untouched panes kept their notes.
+fn expect_no_needless_change(before: Glass, after: Glass) -> Bool {
+  lineage = Lineage(before.layout.value, after.layout.value)
+  var held = lineage.untouched.map(source => source.map(pane => before.notes[pane]))
+  is_kept = every pane, note in after.notes { note == (held[pane] else note) }
+  expect is_kept == can_hold(after, held)
+  if not is_kept { return false }
+
+  // No other note that's lost could have gone on a piece of its pane, beside those that were kept.
+  pieces = List.filled_by(before.size(), pane => {
+    List
+      .filled_by(after.size(), piece => Int(piece))
+      .filter(piece => lineage.heirs[pane] == piece or lineage.sources[piece] == pane)
+  })
+
+  for pane, note in before.notes {
+    for piece in pieces[pane].filter(it => after.notes[it] == note) { held[piece] = note }
+  }
+
+  for pane, note in before.notes {
+    if pieces[pane].any(piece => held[piece] == note) { continue }
+    for piece in pieces[pane].filter(it => held[it] is none) {
+      var trial = copy held
+      trial[piece] = note
+      expect not can_hold(after, trial)
+    }
+  }
+
+  true
+}
+
+test "a cut or an erasure changes no note that it could have kept" {
+  set_time_limit(120s)
+  leadwork = Pattern.all[each(0..3)].leadwork()
+  var rng = random.new(1), kept = 0, forced = 0
+  for seed in 0..40 {
+    var glass = glaze(leadwork, Scale.morning.palette(), seed)
+    for _ in 0..2 {
+      if seed % 2 == 0 { glass.set_lock(rng.below(glass.size()), true) }
+      changed = any_cut_or_erasure(glass.layout.leadwork, edit rng)
+      after = recut(glass, changed, seed) catch refusal {
+        expect refusal is :too_intricate | :locked(_)
+        continue
+      }
+
+      if expect_no_needless_change(glass, after) { kept += 1 } else { forced += 1 }
+      glass = after
+    }
+  }
+
+  expect kept > 40 and forced > 0
+}
 
 // The share of a pane's glass that's inside another outline, by counting points one at a time.
 fn share_inside(pane: Pane, other: Pane) -> F64 {
