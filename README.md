@@ -55,6 +55,10 @@ It's written in Stet, whose pages are experimental, and it has been tried only i
 - The search says that there's no way to keep a verse's locked notes only if there's none.
 - No cut, erasure, link or save gives a window over 250 panes or 5,000 pieces of lead. Once a stroke has been trimmed and joined to the lead, it's refused as too much only if the window would be over those limits.
 
+*Notes through a cut or an erasure*
+
+- In every verse, each untouched pane keeps its note if any coloring keeps them all and the locks, unless a search for notes gives up.
+
 *Earlier windows*
 
 - The code that removes an earlier window is called from just one place. That it asks first, and heeds the answer, is only tested.
@@ -62,8 +66,8 @@ It's written in Stet, whose pages are experimental, and it has been tried only i
 **Where the proofs stop.**
 
 - The proofs begin once a click or a stroke has been understood, and end before anything is drawn. That a click recolors at all, with the swatch's note, and which panes it picks in what order, is only tested. So is all measuring of glass.
-- The proofs about a cut, an erasure and a shuffle say what each leaves alone. That the page makes them at all, and that a cut keeps the unlocked panes' notes where it can, is only tested. So is that the page takes a palette which drops a note in use.
-- The search for notes may give up, after 2,000 dead ends. A cut, an erasure or a palette is then refused with "found no way", and a shuffle leaves the notes as they are. Nothing proves that this is rare.
+- The proofs about a cut, an erasure and a shuffle say what each leaves alone. That the page makes them at all, and that divided and joined panes keep an old note where they can, is only tested. So is that the page takes a palette which drops a note in use.
+- The search for notes may give up, after 2,000 dead ends. If it was trying to keep the untouched panes' notes, the cut or the erasure goes ahead. If it was trying to keep just the locked ones, a cut, an erasure or a palette is refused with "found no way", and a shuffle leaves the notes as they are. Nothing proves that this is rare.
 - The quick search that's tried first isn't proved. Its answer is checked on every call, and a proved search takes over if it has none.
 - The proofs about sound say what the synthesizer is sent, and how loud it aims to make each pitch. They don't say that it's sent in time, or what comes out of the speakers.
 - Each control is proved separately. One that's added later can't make a unison, but could change the lead or a lock, as Undo and **Start from** do.
@@ -72,6 +76,7 @@ It's written in Stet, whose pages are experimental, and it has been tried only i
 **Only tested:**
 
 - Turning strokes into outlines, and measuring the beam on them. Generated scribbles and sessions of drawing and erasing check that the panes fill the window, that each is heard, and that panes which look as if they share an edge are neighbors. A slow model checks each pane's width at every step.
+- That the panes which count as untouched are those with the same glass, by counting points, and that random cuts and erasures on the patterns lose no note that they could have kept.
 - That the search doesn't give up, on generated windows and on the patterns with up to nine panes in ten locked. That with nothing locked there's always a coloring, and that a shuffle gives a new tune.
 - That the sound keeps time with the drawn beam, to a tenth of a second, and is in the verse that's showing. site/src/speaker.tests plays the page's orders on a real synthesizer, through every control and kind of change.
 - The synthesizer's tuning and loudness, by measuring its samples. test/listen.mjs listens to the built page in Chromium, times a pane's sound against its glow, and times the next verse while the page is kept busy. Nobody has yet judged the sound by ear.
@@ -92,6 +97,16 @@ It's written in Stet, whose pages are experimental, and it has been tried only i
 - Glass that's too thin to see is joined to a neighbor. Lines that miss a junction by a hair leave a very short edge, which counts as an edge even if it's too short to see.
 - A lock also holds through other changes. Erasing between two locked panes is refused, and so is taking a locked note out of the palette. Erasing between a locked pane and an unlocked one leaves the joined pane locked. When a locked pane is cut, the piece with the padlock keeps the lock and the note, and the cut is refused if that piece would be lost in a neighbor. A lock keeps a note's name and not its octave, so a cut or an erasure can change a locked pane's octave. Undo and **Start from** replace the whole window, locks and all.
 - A window has at most 250 panes, and 5,000 straight pieces of lead. A stroke that has over 5,000 pieces with its copies is refused before it's fitted.
+
+## Notes through a cut or an erasure
+
+- A pane is untouched if it's neither divided nor joined to other glass. In each verse, if any coloring keeps the locks and every untouched pane's note, the page uses one. After that, divided and joined panes keep an old note where they can.
+- If there's no such coloring, or the search for one gives up after 2,000 dead ends, the change goes ahead. It keeps the locks, and treats every other note as a preference.
+
+What the ticket for this left open:
+
+- A pane that loses a sliver to a neighbor is touched, and so is that neighbor. A pane whose outline is only bent by rounding, by under a thousandth of the window's width, isn't. Nor is one that a line crosses without dividing it, as from an island to the rim.
+- A divided pane keeps its note in one piece: the one where its name was drawn, or else the largest that can have it. A joined pane takes the note of its largest part that fits. Where two can't both keep a note, a pane that only lost or gained a sliver comes first, and then the larger.
 
 ## Recoloring with copies
 

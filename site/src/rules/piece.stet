@@ -2,8 +2,13 @@
 // make or change one, so its claims hold for every piece that the page shows, plays or saves.
 import ../geometry/layout { Layout }
 import ../geometry/leadwork { Leadwork }
+import ../geometry/lineage { Lineage }
+import ./backtrack { search }
 import ./glass { Glass }
-import ./refit { Refusal, adds_no_locks, cannot_refit, inherits_locks, locks_only_locked_glass }
+import ./refit {
+  Refusal, adds_no_locks, cannot_refit, changes_none_needlessly, inherits_locks,
+  locks_only_locked_glass,
+}
 
 pub const most_verses = 8
 
@@ -126,6 +131,11 @@ pub spec fn locks_no_new_glass(before: Piece, after: Piece) -> Bool {
     and every at, was in before.verses { locks_only_locked_glass(was, after.verses[at]) }
 }
 
+pub spec fn spares_every_verse(before: Piece, after: Piece) -> Bool {
+  after.verses.size == before.verses.size
+    and every at, was in before.verses { changes_none_needlessly(was, after.verses[at]) }
+}
+
 // The verse that's named is one that can't keep its locked notes.
 spec fn is_just(veto: Veto, piece: Piece, layout: Layout) -> Bool {
   0 <= veto.verse < piece.verses.size
@@ -143,6 +153,7 @@ pub fn Piece.recut(self, take leadwork: Leadwork, seed: Int) -> Piece {
     result.verses[0].layout.leadwork == lead and keeps_locks_through_cut(self, result)
   }
 
+  claim if succeeds and search never failed { spares_every_verse(self, result) }
   claim if fails Veto(veto) { is_just(veto, self, Layout(lead)) }
   claim (fails Veto { refusal: :too_intricate, .. }) == is_over_limits(lead)
 
@@ -159,6 +170,7 @@ pub fn Piece.cut(self, take leadwork: Leadwork, seed: Int) -> Piece {
       and locks_no_new_glass(self, result)
   }
 
+  claim if succeeds and search never failed { spares_every_verse(self, result) }
   claim if fails Veto(veto) { is_just(veto, self, Layout(lead)) }
   claim (fails Veto { refusal: :too_intricate, .. }) == is_over_limits(lead)
 
@@ -174,13 +186,21 @@ fn Piece.refit_after(self, first: Glass, seed: Int) -> Piece {
     identical(result.verses[0], first) and keeps_locks_through_cut(self, result)
   }
 
+  claim if succeeds and search never failed and changes_none_needlessly(@verses[0], first) {
+    spares_every_verse(self, result)
+  }
+
   claim if fails Veto(veto) { is_just(veto, self, first.layout.value) }
 
   var verses: List<Glass> = [first]
   if @verses.size == 1 { return Piece { verses, speed: @speed } }
-  heirs = refit.heirs_in(first.layout.value, @verses[0].layout.value)
+  lineage = Lineage(@verses[0].layout.value, first.layout.value)
   for verse in 1..@verses.size {
-    fitted = refit.refit_to(@verses[verse], first.layout, heirs, seed) catch refusal {
+    invariant if search never failed {
+      every at in 1..verse { changes_none_needlessly(@verses[at], verses[at]) }
+    }
+
+    fitted = refit.refit_to(@verses[verse], first.layout, lineage, seed) catch refusal {
       fail Veto { verse, refusal }
     }
 

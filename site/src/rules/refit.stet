@@ -2,7 +2,7 @@
 // Each keeps the locked panes' notes, or else is refused.
 import ../geometry/layout { Layout }
 import ../geometry/leadwork { Leadwork }
-import ../geometry/lineage { Lineage }
+import ../geometry/lineage { Lineage, Remnant, is_lineage, is_untouched }
 import ./backtrack { is_solution, search }
 import ./coloring { Wish, find_coloring }
 import ./glass { Glass }
@@ -174,8 +174,9 @@ fn scattered_panes(glass: Glass) -> List<Int> {
   picked
 }
 
-// Fits the glass to new lead. Each old pane leaves its note and its lock to whichever new pane has
-// its heart, which is where its padlock is drawn.
+// Fits the glass to new lead. Each old pane leaves its lock to whichever new pane has its heart,
+// which is where its padlock is drawn. Locked notes are kept first, then those of untouched panes,
+// and then those of panes that are divided or joined.
 pub fn recut(glass: Glass, take leadwork: Leadwork, seed: Int) -> Glass {
   spec lead = old leadwork
   claim if succeeds {
@@ -185,6 +186,7 @@ pub fn recut(glass: Glass, take leadwork: Leadwork, seed: Int) -> Glass {
       and adds_no_locks(glass, result)
   }
 
+  claim if succeeds and search never failed { changes_none_needlessly(glass, result) }
   claim (fails Refusal.too_intricate)
     == (lead.rim.size + lead.leads.size > 5000 or Layout(lead).size() > 250)
   claim if fails Refusal.locked(_) { cannot_refit(glass, Layout(lead)) }
@@ -192,12 +194,7 @@ pub fn recut(glass: Glass, take leadwork: Leadwork, seed: Int) -> Glass {
   if leadwork.rim.size + leadwork.leads.size > most_edges { fail Refusal.too_intricate }
   layout = Frozen.of(Layout(leadwork))
   if layout.panes.size > most_panes { fail Refusal.too_intricate }
-  refit_to(glass, layout, heirs_in(layout.value, glass.layout.value), seed)
-}
-
-// The new pane, if any, to which each old one leaves its note.
-pub fn heirs_in(after: Layout, before: Layout) -> List<Int?> {
-  before.hearts.map(heart => after.pane_at(heart))
+  refit_to(glass, layout, Lineage(glass.layout.value, layout.value), seed)
 }
 
 // Fits the glass to lead that has had lines added. Unlike an erasure, that isn't meant to join a
@@ -213,6 +210,7 @@ pub fn cut(glass: Glass, take leadwork: Leadwork, seed: Int) -> Glass {
       and locks_outlast(glass, result.layout.value)
   }
 
+  claim if succeeds and search never failed { changes_none_needlessly(glass, result) }
   claim (fails Refusal.too_intricate)
     == (lead.rim.size + lead.leads.size > 5000 or Layout(lead).size() > 250)
   claim if fails Refusal.locked(_) { cannot_refit(glass, Layout(lead)) }
@@ -284,8 +282,10 @@ pub spec fn cannot_refit(glass: Glass, layout: Layout) -> Bool {
 
 // Each pane that's neither divided nor joined to other glass has the note that it had.
 pub spec fn keeps_untouched(before: Glass, after: Glass) -> Bool {
-  every heir, source in Lineage(before.layout.value, after.layout.value).untouched {
-    if source is some(pane) { after.notes[heir] == before.notes[pane] }
+  every heir, note in after.notes {
+    every pane, was in before.notes {
+      if is_untouched(before.layout.value, pane, after.layout.value, heir) { note == was }
+    }
   }
 }
 
@@ -300,9 +300,8 @@ pub spec fn changes_none_needlessly(before: Glass, after: Glass) -> Bool {
 }
 
 // Colors panes that have been traced already, so that several verses can share that work.
-pub fn refit_to(glass: Glass, layout: Frozen<Layout>, heirs: [Int?], seed: Int) -> Glass {
-  proved require heirs.size == glass.size()
-    and every pane, heir in heirs { heir == layout.value.pane_at(glass.layout.hearts[pane]) }
+pub fn refit_to(glass: Glass, layout: Frozen<Layout>, lineage: Lineage, seed: Int) -> Glass {
+  proved require is_lineage(lineage, glass.layout.value, layout.value)
   claim if succeeds {
     identical(result.layout, layout)
       and result.palette == glass.palette
@@ -314,6 +313,28 @@ pub fn refit_to(glass: Glass, layout: Frozen<Layout>, heirs: [Int?], seed: Int) 
   claim if fails Refusal.locked(_) { cannot_refit(glass, layout.value) }
   claim never fails Refusal.too_intricate
 
+  wishes = inherited_wishes(glass, layout, lineage.heirs)
+  spared = spare_untouched(glass, layout, lineage, wishes, seed) catch _ { none }
+  if spared is some(fitted) { return fitted }
+
+  // No way was found to keep every untouched pane's note, so those are only preferences.
+  granted = grant(layout, glass.palette, wishes, seed) catch _ {
+    fail Refusal.undecided(glass.locked_panes())
+  }
+
+  granted else fail Refusal.locked(glass.locked_panes())
+}
+
+// What each new pane asks for. It fails if two padlocks with different notes are on one pane.
+fn inherited_wishes(glass: Glass, layout: Frozen<Layout>, heirs: [Int?]) -> List<Wish> {
+  proved require heirs.size == glass.size()
+    and every pane, heir in heirs { heir == layout.value.pane_at(glass.layout.hearts[pane]) }
+  claim if succeeds {
+    result.size == layout.size() and fixes_just_locks(glass, heirs, result)
+  }
+
+  claim if fails Refusal(refusal) { refusal is :locked(_) and cannot_refit(glass, layout.value) }
+
   wishes = List.filled_by(layout.panes.size, heir => inheritance(glass, heirs, heir))
   for pane, note in glass.notes {
     if not glass.locks[pane] { continue }
@@ -323,11 +344,88 @@ pub fn refit_to(glass: Glass, layout: Frozen<Layout>, heirs: [Int?], seed: Int) 
     }
   }
 
-  granted = grant(layout, glass.palette, wishes, seed) catch _ {
-    fail Refusal.undecided(glass.locked_panes())
+  wishes
+}
+
+spec fn fixes_just_locks(glass: Glass, heirs: [Int?], wishes: [Wish]) -> Bool {
+  (every pane, note in glass.notes {
+    if glass.locks[pane] { heirs[pane] is some(heir) and wishes[heir] == :fixed(note) }
+  })
+    and every heir, wish in wishes {
+      if wish is :fixed(note) {
+        any pane, it in heirs {
+          it == heir and glass.locks[pane] and glass.notes[pane] == note
+        }
+      }
+    }
+}
+
+// Grants the wishes and keeps every untouched pane's note too, or gives none if nothing can.
+fn spare_untouched(
+  glass: Glass,
+  layout: Frozen<Layout>,
+  lineage: Lineage,
+  wishes: [Wish],
+  seed: Int,
+) -> Glass? {
+  proved require is_lineage(lineage, glass.layout.value, layout.value)
+    and wishes.size == layout.size()
+    and fixes_just_locks(glass, lineage.heirs, wishes)
+  claim if succeeds and result is some(after) {
+    grants(after, layout, glass.palette, wishes)
+      and keeps_untouched(glass, after)
+      and every pane, wish in wishes { after.locks[pane] == (wish is :fixed(_)) }
   }
 
-  granted else fail Refusal.locked(glass.locked_panes())
+  claim if succeeds and result is none {
+    every other: Glass {
+      not (grants(other, layout, glass.palette, wishes) and keeps_untouched(glass, other))
+    }
+  }
+
+  claim if fails { search failed _ }
+
+  strict = List.filled_by(wishes.size, heir => {
+    if lineage.untouched[heir] is some(pane) { Wish.fixed(glass.notes[pane]) } else { wishes[heir] }
+  })
+
+  draft = try grant(layout, glass.palette, strict, seed)
+  remnants = lineage.remnants(glass.layout.value, layout.value)
+  notes = hand_down(glass.notes, remnants, draft, seed).notes
+  Glass.of(layout, glass.palette, notes, wishes.map(wish => wish is :fixed(_)))
+}
+
+// Gives each old pane's note to the first of its remnants that can have it. In `draft` and in the
+// result, a lock only means that the pane's note is settled.
+fn hand_down(old_notes: [Note], remnants: [Remnant], take draft: Glass, seed: Int) -> Glass {
+  claim result.palette == (old draft).palette and keeps_settled(old draft, result)
+
+  var glass = draft, handed_down = Set<Int>()
+  for Remnant { pane, piece } in remnants {
+    if handed_down.has(pane) { continue }
+    note = old_notes[pane]
+    if glass.notes[piece] != note {
+      if glass.locks[piece] { continue }
+      wishes = List.filled_by(glass.size(), other => {
+        wanted = if other == piece { note } else { glass.notes[other] }
+        if other == piece or glass.locks[other] { Wish.fixed(wanted) } else { Wish.prefers(wanted) }
+      })
+
+      granted = grant(glass.layout, glass.palette, wishes, seed) catch _ { return glass }
+      glass = granted else continue
+    }
+
+    glass.set_lock(piece, true)
+    handed_down.add(pane)
+  }
+
+  glass
+}
+
+spec fn keeps_settled(before: Glass, after: Glass) -> Bool {
+  identical(after.layout, before.layout) and every pane, note in before.notes {
+    if before.locks[pane] { after.locks[pane] and after.notes[pane] == note }
+  }
 }
 
 // When several panes become one, a locked one decides its note, or else the largest.

@@ -157,3 +157,8 @@ test "a scale that has the locked notes, and is no smaller, keeps the tune's sha
   )
   expect retune(glass, Scale.vespers.palette(), seed).notes == expected
 }
+
+test "a joined pane takes the smaller one's note, if an untouched neighbor has the larger one's" {
+  erased = recut(striped([:a, :g, :c, :e, :c]), stripes_without(200), each(0..5))
+  expect left_to_right(erased) == [:a, :g, :e, :e, :c]
+}

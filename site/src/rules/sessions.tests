@@ -124,7 +124,7 @@ test "a cut or an erasure changes no note that it could have kept" {
   set_time_limit(120s)
   leadwork = Pattern.all[each(0..3)].leadwork()
   var rng = random.new(1), kept = 0, forced = 0
-  for seed in 0..40 {
+  for seed in 0..100 {
     var glass = glaze(leadwork, Scale.morning.palette(), seed)
     for _ in 0..2 {
       if seed % 2 == 0 { glass.set_lock(rng.below(glass.size()), true) }
@@ -139,7 +139,7 @@ test "a cut or an erasure changes no note that it could have kept" {
     }
   }
 
-  expect kept > 40 and forced > 0
+  expect kept > 100 and forced > 0
 }
 
 // The share of a pane's glass that's inside another outline, by counting points one at a time.
