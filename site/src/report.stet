@@ -1,22 +1,40 @@
 // What the page says and shows about the last thing that was tried.
+import ./geometry/lineage { is_untouched }
 import ./rules/glass { Glass, Swap }
-import ./rules/piece { Veto }
+import ./rules/piece { Piece, Veto }
 import ./rules/recoloring { Recoloring }
 import ./rules/refit { Refusal, most_panes }
 
 // `swaps` are chains to draw, `blockers` are the locked panes that were in the way, and `clashes`
-// are picked panes that another one keeps from having the note.
+// are picked panes that another one keeps from having the note. For each verse, `altered` has the
+// panes whose notes a cut or an erasure changed without touching them.
 pub data Report {
   text: Text = "",
   is_refusal: Bool = false,
   swaps: List<Swap> = [],
   blockers: List<Int> = [],
   clashes: List<Int> = [],
+  altered: List<List<Int>> = [],
 }
 
 pub fn Report.marks_recoloring(self) -> Bool { not @swaps.is_empty() or not @clashes.is_empty() }
 
 pub fn refused(text: Str) -> Report { Report { text, is_refusal: true } }
+
+// In every verse, the report lists the untouched panes that have another note, and no others.
+pub spec fn owns_up(news: Report, before: Piece, after: Piece) -> Bool {
+  news.altered.size == after.verses.size and every verse, panes in news.altered {
+    lists_altered(panes, before.verses[verse], after.verses[verse])
+  }
+}
+
+spec fn lists_altered(panes: [Int], before: Glass, after: Glass) -> Bool {
+  every heir: Int {
+    panes.has(heir) == any pane, was in before.notes {
+      is_untouched(before.layout.value, pane, after.layout.value, heir) and after.notes[heir] != was
+    }
+  }
+}
 
 pub fn of_pane_count(count: Int) -> Report {
   Report { text: "The window has {count.with_noun("pane", "panes")}." }

@@ -4,7 +4,7 @@ import ./geometry/curves { Line }
 import ./geometry/grid { Edge }
 import ./geometry/patterns { Pattern }
 import ./keeping
-import ./report { Report }
+import ./report { Report, owns_up }
 import ./rules/glass { Glass }
 import ./rules/notes { Note, Palette, Scale, palette_of }
 import ./rules/piece {
@@ -294,6 +294,8 @@ pub fn add_lead(lines: [Line]) {
     or keeps_locks_through_cut(old @opened.piece, @opened.piece)
   claim identical(@opened.piece, old @opened.piece)
     or locks_no_new_glass(old @opened.piece, @opened.piece)
+  claim identical(@opened.piece, old @opened.piece)
+    or owns_up(@last_report, old @opened.piece, @opened.piece)
 
   if lines.sum(line => line.size) > refit.most_edges {
     return tell(report.of_refusal(:too_intricate))
@@ -314,6 +316,8 @@ pub fn add_lead(lines: [Line]) {
 pub fn remove_lead(leads: [Edge]) {
   claim identical(@opened.piece, old @opened.piece)
     or keeps_locks_through_cut(old @opened.piece, @opened.piece)
+  claim identical(@opened.piece, old @opened.piece)
+    or owns_up(@last_report, old @opened.piece, @opened.piece)
 
   leadwork = @glass.layout.leadwork.without(leads)
   if leadwork == @glass.layout.leadwork {
