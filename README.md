@@ -58,6 +58,7 @@ It's written in Stet, whose pages are experimental, and it has been tried only i
 *Notes through a cut or an erasure*
 
 - In every verse, each untouched pane keeps its note if any coloring keeps them all and the locks, unless a search for notes gives up.
+- The page's report of the change lists exactly the untouched panes whose notes changed, in every verse. That they're then marked, counted and put in words is only tested.
 
 *Earlier windows*
 
@@ -102,11 +103,13 @@ It's written in Stet, whose pages are experimental, and it has been tried only i
 
 - A pane is untouched if it's neither divided nor joined to other glass. In each verse, if any coloring keeps the locks and every untouched pane's note, the page uses one. After that, divided and joined panes keep an old note where they can.
 - If there's no such coloring, or the search for one gives up after 2,000 dead ends, the change goes ahead. It keeps the locks, and treats every other note as a preference.
+- The page then marks the untouched panes that changed in the showing verse, says how many there are, and names any other verse where some changed.
 
 What the ticket for this left open:
 
 - A pane that loses a sliver to a neighbor is touched, and so is that neighbor. A pane whose outline is only bent by rounding, by under a thousandth of the window's width, isn't. Nor is one that a line crosses without dividing it, as from an island to the rim.
 - A divided pane keeps its note in one piece: the one where its name was drawn, or else the largest that can have it. A joined pane takes the note of its largest part that fits. Where two can't both keep a note, a pane that only lost or gained a sliver comes first, and then the larger.
+- The marks stay until the next message, another tool or Escape. When another verse is chosen or played, the message stays, and that verse's changed panes are marked.
 
 ## Recoloring with copies
 

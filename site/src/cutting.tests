@@ -1,5 +1,5 @@
 // What a cut or an erasure does to the notes of the panes that it doesn't touch.
-import test_tabs { BrowserTab, css, open_tab }
+import test_tabs { BrowserTab, css, open_tab, wait }
 import ./geometry/vector { polar }
 import ./gestures {
   caption, click_at, corners_of, note_at, pane_attribute, pane_count, pane_drawn_at,
@@ -148,4 +148,43 @@ test "when a note is free for the joined pane, nothing else changes" {
   join_halves(tab)
   expect note_at(tab, 0, 0) == "A" and count_marked_changes(tab, roomy) == 0
   expect caption(tab) == "The window has 7 panes."
+}
+
+test "the page counts the showing verse's changes and names the others', and each has its marks" {
+  verses = [crowded, roomy, [:a, :c, :d, :g, :e, :d], crowded]
+  tab = open_wheels(verses)
+  showing = each(1, 2, 3)
+  tab.click("Verse {showing}")
+  join_halves(tab)
+  count = count_marked_changes(tab, verses[showing - 1])
+  marked = if count == 1 {
+    "1 untouched pane changed note in verse {showing}, and is marked."
+  } else {
+    "{count} untouched panes changed note in verse {showing}, and are marked."
+  }
+
+  said = "The window has 7 panes. " + match showing {
+    1 => "{marked} Some changed in verses 3 and 4 too."
+    2 => "No untouched pane changed note in verse 2, but some did in verses 1, 3 and 4."
+    else => "{marked} Some changed in verses 1 and 4 too."
+  }
+
+  for verse, notes in verses {
+    tab.click("Verse {verse + 1}")
+    expect caption(tab) == said and (count_marked_changes(tab, notes) == 0) == (notes == roomy)
+  }
+
+  tab.press("escape")
+  expect tab.count(css(".member")) == 0
+}
+
+test "a change in one other verse is told, and the beam's going on to it doesn't hide that" {
+  tab = open_wheels([roomy, crowded])
+  tab.set_frame_rate(4)
+  join_halves(tab)
+  tab.click("Let the sun in")
+  wait(21s)
+  expect caption(tab)
+    .ends_with("No untouched pane changed note in verse 1, but some did in verse 2.")
+  expect count_marked_changes(tab, crowded) > 0
 }

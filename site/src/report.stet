@@ -1,5 +1,5 @@
 // What the page says and shows about the last thing that was tried.
-import ./geometry/lineage { is_untouched }
+import ./geometry/lineage { Lineage, is_lineage, is_untouched }
 import ./rules/glass { Glass, Swap }
 import ./rules/piece { Piece, Veto }
 import ./rules/recoloring { Recoloring }
@@ -36,8 +36,54 @@ spec fn lists_altered(panes: [Int], before: Glass, after: Glass) -> Bool {
   }
 }
 
-pub fn of_pane_count(count: Int) -> Report {
-  Report { text: "The window has {count.with_noun("pane", "panes")}." }
+pub fn of_new_lead(before: Piece, after: Piece, showing: Int) -> Report {
+  require before.verses.size == after.verses.size
+  claim owns_up(result, before, after)
+
+  lineage = Lineage(before.verses[0].layout.value, after.verses[0].layout.value)
+  altered = List.filled_by(after.verses.size, verse => {
+    altered_panes(lineage, before.verses[verse], after.verses[verse])
+  })
+
+  size = "The window has {after.verses[0].size().with_noun("pane", "panes")}."
+  text = if tally(altered, showing) is some(changes) { "{size} {changes}" } else { size }
+  Report { text, altered }
+}
+
+fn altered_panes(lineage: Lineage, before: Glass, after: Glass) -> List<Int> {
+  proved require is_lineage(lineage, before.layout.value, after.layout.value)
+  claim lists_altered(result, before, after)
+
+  List.filled_by(after.size(), heir => Int(heir)).filter(heir => {
+    lineage.untouched[heir] is some(pane) and after.notes[heir] != before.notes[pane]
+  })
+}
+
+// Counts the showing verse's altered panes, and names the other verses that have any. It names the
+// showing verse too, since another may be showing by the time that it's read.
+fn tally(altered: [List<Int>], showing: Int) -> Text? {
+  claim (result is none) == altered.all(panes => panes.is_empty())
+
+  count = altered[showing].size
+  others = List
+    .filled_by(altered.size, verse => Int(verse))
+    .filter(verse => verse != showing and not altered[verse].is_empty())
+  here = if altered.size > 1 { " in verse {showing + 1}" } else { "" }
+  marked = "{count.with_noun("untouched pane", "untouched panes")} changed note{here}, "
+    + "and {if count == 1 { "is" } else { "are" }} marked."
+  match (count > 0, not others.is_empty()) {
+    (false, false) => none
+    (true, false) => marked
+    (true, true) => "{marked} Some changed in {verses_named(others)} too."
+    (false, true) => "No untouched pane changed note{here}, but some did in {verses_named(others)}."
+  }
+}
+
+fn verses_named(verses: [Int]) -> Text {
+  numbers = verses.map(verse => "{verse + 1}")
+  last = numbers.size - 1
+  if last == 0 { return "verse {numbers[0]}" }
+  "verses {numbers[..last].join(", ")} and {numbers[last]}"
 }
 
 pub fn of_recoloring(recoloring: Recoloring, before: Glass, after: Glass) -> Report {

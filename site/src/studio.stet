@@ -310,7 +310,7 @@ pub fn add_lead(lines: [Line]) {
     return tell(report.of_veto(veto, @verse_count))
   }
 
-  keep(changed, @showing, report.of_pane_count(changed.verses[0].size()))
+  keep(changed, @showing, report.of_new_lead(@piece, changed, @showing))
 }
 
 pub fn remove_lead(leads: [Edge]) {
@@ -328,7 +328,7 @@ pub fn remove_lead(leads: [Edge]) {
     return tell(report.of_veto(veto, @verse_count))
   }
 
-  keep(changed, @showing, report.of_pane_count(changed.verses[0].size()))
+  keep(changed, @showing, report.of_new_lead(@piece, changed, @showing))
 }
 
 pub fn shuffle() {

@@ -9,7 +9,7 @@ path { fill: none; stroke-linecap: round; stroke-linejoin: round }
 .preview.blocked .member { stroke-dasharray: 1 18; stroke-width: 9 }
 
 .swapped { opacity: 0; animation: fade 1.8s ease-in }
-.swapped .veil { fill: rgb(11 6 24 / 0.4) }
+.swapped .veil, .altered .veil { fill: rgb(11 6 24 / 0.4) }
 .refused .veil { fill: rgb(11 6 24 / 0.7) }
 
 .sketch-shadow { stroke: #15121a; stroke-width: 18 }

@@ -35,6 +35,9 @@ pub view Marks() {
       <ChainMarks swaps={news.swaps} clashes={news.clashes}/>
     </g>
   }
+  if news.altered.get(studio.showing) is some(panes) and not panes.is_empty() {
+    <g class="altered"><Spotlight panes={panes}/></g>
+  }
   if commands.shows_names { <Names/> }
   for pane in studio.glass.locked_panes() { <Padlock pane={pane}/> }
   <Sketch/>
@@ -50,17 +53,22 @@ view Sketch() {
   if not hand.doomed_leads.is_empty() { <path class="doomed" d={path_along(hand.doomed_leads)}/> }
 }
 
-// The veil is the whole window with the marked panes cut out of it. Chains may overlap, and a pane
-// that was cut out twice would be veiled again.
+// Chains may overlap, and a pane that was cut out of the veil twice would be veiled again.
 view ChainMarks(swaps: [Swap], clashes: [Int] = []) {
   live panes = Set.of(swaps.flat_map(swap => swap.chain.panes) + clashes).into_list()
-  live members = @panes.filter_map(pane => frame.outlines.get(pane)).join("")
+
+  <Spotlight panes={@panes}/>
+  for pane in clashes { <Cross pane={pane}/> }
+}
+
+// The veil is the whole window with the marked panes cut out of it.
+view Spotlight(panes: [Int]) {
+  live members = panes.filter_map(pane => frame.outlines.get(pane)).join("")
 
   <path class="veil" d="{frame.rim_path}{@members}"/>
-  for pane in @panes {
+  for pane in panes {
     <path class="member" data-pane={pane} d={frame.outlines.get(pane)}/>
   }
-  for pane in clashes { <Cross pane={pane}/> }
 }
 
 view Cross(pane: Int) {
