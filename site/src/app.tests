@@ -1,5 +1,5 @@
-import test_tabs { css, open_blank_tab, open_tab }
-import ./gestures { expect_no_unisons, open_five_stripes }
+import test_tabs { BrowserTab, css, open_blank_tab, open_tab, wait }
+import ./gestures { caption, expect_no_unisons, open_five_stripes }
 
 with test_tabs
 
@@ -20,11 +20,16 @@ test "the page fits a phone, and the window is round and whole" {
   expect window.width.is_near(window.height, 0.5) and window.width > 320.0
 }
 
-test "on a phone, the whole window, the swatches and Let the sun in are in sight together" {
+fn open_on_phone() -> BrowserTab {
   tab = open_blank_tab()
   tab.add_touch_screen()
   tab.resize(390, 664)
   tab.visit("/")
+  tab
+}
+
+test "on a phone, the whole window, the swatches and Let the sun in are in sight together" {
+  tab = open_on_phone()
   (window, swatches) = (tab.bounding_box(css(".window")), tab.bounding_boxes(css(".swatch")))
   expect window.y >= 0.0 and window.width > 350.0 and swatches.size == 5
   for swatch in swatches {
@@ -39,6 +44,36 @@ test "on a phone, the whole window, the swatches and Let the sun in are in sight
   tab.resize(390, 740)
   lower = tab.bounding_box("Let the sun in")
   expect tab.is_visible(css(".nave > header p")) and lower.y + lower.height <= 740.0
+}
+
+test "after playing on a phone, the page and Help fit, and a refusal at the foot is in sight" {
+  tab = open_on_phone()
+  tab.set_frame_rate(4)
+  tab.tap("Let the sun in")
+  wait(2.5s)
+  tab.tap("Pause")
+  expect not tab.overflows_horizontally(css("html"))
+  tab.scroll_by(css(".transport"), 0.0, 5000.0)
+  tab.tap(css(".key", text: "C"))
+  said = tab.bounding_box(css(".caption"))
+  expect caption(tab).starts_with("A palette needs five notes") and said.y.is_near(0.0, 0.5)
+  expect tab.bounding_box(css(".window")).y < -400.0
+  tab.tap("Help")
+  help = tab.bounding_box(css(".help"))
+  expect help.x >= 0.0 and help.x + help.width <= 390.0
+}
+
+test "a small phone, a tablet and a narrow window never scroll sideways through a whole turn" {
+  (width, height) = each((320, 568), (768, 1024), (800, 900))
+  tab = open_five_stripes()
+  tab.resize(width, height)
+  tab.set_frame_rate(4)
+  expect not tab.overflows_horizontally(css("html"))
+  tab.click("Let the sun in")
+  for _ in 0..16 {
+    wait(1250ms)
+    expect not tab.overflows_horizontally(css("html"))
+  }
 }
 
 test "no run of clicks and keys breaks the page, or leaves a unison on it" {
