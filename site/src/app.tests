@@ -1,5 +1,7 @@
+import random
 import test_tabs { BrowserTab, css, open_blank_tab, open_tab, wait }
-import ./gestures { caption, expect_no_unisons, open_five_stripes }
+import ./gestures { caption, expect_no_unisons, listed, open_five_stripes, open_with_earlier }
+import ./rules/windows { striped_code }
 
 with test_tabs
 
@@ -73,6 +75,37 @@ test "a small phone, a tablet and a narrow window never scroll sideways through 
   for _ in 0..16 {
     wait(1250ms)
     expect not tab.overflows_horizontally(css("html"))
+  }
+}
+
+// The layout changes between 896 and 897.
+const widths = [320, 340, 360, 390, 480, 600, 768, 896, 897, 1024, 1280, 1920]
+
+test "from 320 wide up, the fullest page and Help fit, wherever the beam is" {
+  set_time_limit(120s)
+  tab = open_with_earlier([striped_code, "AQHo"])
+  tab.click(listed(1))
+  tab.click("Mist")
+  for _ in 0..7 { tab.click("Add verse") }
+  tab.set_storage_full(true)
+  tab.click("Shuffle")
+  var rng = random.new(1)
+  for width in widths {
+    tab.resize(width, 500 + rng.below(1000))
+    tab.focus(css(".roll"))
+    tab.key_down("space")
+    for _ in 0..4 {
+      for _ in 0..1 + rng.below(6) { tab.press("right") }
+      expect not tab.overflows_horizontally(css("html"))
+    }
+
+    tab.key_up("space")
+    expect not tab.overflows_horizontally(css("section, .verses, .choices, .choices > *"))
+    tab.click("Help")
+    help = tab.bounding_box(css(".help"))
+    expect help.x >= 0.0 and help.x + help.width <= F64(width)
+    expect not tab.overflows_horizontally(css(".help"))
+    tab.click("Close")
   }
 }
 
