@@ -15,7 +15,7 @@ It's written in Stet, whose pages are experimental, and it has been tried only i
 - **Copies** and **Mirror** repeat a line, an erasure or a recoloring round the center.
 - **Palette** picks five or six of the twelve notes, from a keyboard or a ready-made scale.
 - **Add verse** gives the window another coloring, and the verses play in order. Their pictures are below the strip.
-- On a phone, the swatches and **Let the sun in** come straight after the window. On a short one, the sentence under the title makes way for them.
+- On a phone, the swatches and **Let the sun in** come straight after the window. On a short one, the sentence under the title makes way for them. From 320 pixels wide up, the page and **Help** fit the screen's width, wherever the beam is.
 - The window is saved in the browser. **Copy link** shares it, and **Save sound** records its verses as a WAV file. **Help** lists the keys, including those for drawing without a mouse.
 
 ## The rules that it keeps
@@ -84,6 +84,7 @@ It's written in Stet, whose pages are experimental, and it has been tried only i
 - That looking at links saves nothing, and that a window which you've worked on stays saved or on the list, in random runs of **Start from**, links, opening and removing earlier windows, Undo, Redo, changes and reloads in two tabs.
 - That removing an earlier window loses no other, with two tabs asking at once, and that fifty of the largest windows are all pictured and leave **Help** close by.
 - That a repeated recoloring is one Undo step, that hovering shows its chains, its count of changed panes, and the reason and the marks for its refusal. A slow model checks its notes too.
+- That the page and **Help** fit screens from 320 to 1,920 wide, and that playing doesn't widen the page.
 - Holding the beam, by the pointer or Space, and that this stays in the verse.
 - Adding, moving and removing verses, which verse then shows, and which one a refusal names.
 - That saves and links read back with their verses and speed, that old ones still open, and what **Save sound** records.

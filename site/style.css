@@ -40,7 +40,7 @@ h1 span { display: block; font-size: 0.7em; font-style: italic; color: var(--mut
 .caption.refusal { color: #ff9aa6; font-weight: 600 }
 
 .bench { grid-area: bench; display: grid; align-content: start; gap: 1.1rem }
-.bench section { display: grid; gap: 0.5rem }
+.bench section { display: grid; grid-template-columns: minmax(0, 1fr); gap: 0.5rem }
 
 .bench section > header { display: flex; align-items: center; gap: 0.2rem; min-height: 1.5rem }
 
@@ -86,6 +86,13 @@ h1 span { display: block; font-size: 0.7em; font-style: italic; color: var(--mut
     min-height: 3.4em;
     background: #0e0b13;
   }
+}
+
+/* On a narrow phone, the rows of buttons need all the width that there is. */
+@media (max-width: 24rem) {
+  .nave { padding-inline: 0.5rem }
+  .choices { gap: 0.2rem }
+  .choices > * { padding-inline: 0 }
 }
 
 /* On a short phone, the sentence under the title makes way for them. */

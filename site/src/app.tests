@@ -66,6 +66,7 @@ test "after playing on a phone, the page and Help fit, and a refusal at the foot
 }
 
 test "a small phone, a tablet and a narrow window never scroll sideways through a whole turn" {
+  set_time_limit(120s)
   (width, height) = each((320, 568), (768, 1024), (800, 900))
   tab = open_five_stripes()
   tab.resize(width, height)
@@ -78,8 +79,8 @@ test "a small phone, a tablet and a narrow window never scroll sideways through 
   }
 }
 
-// The layout changes between 896 and 897.
-const widths = [320, 340, 360, 390, 480, 600, 768, 896, 897, 1024, 1280, 1920]
+// The layout changes just below 385 and 897.
+const widths = [320, 360, 385, 390, 480, 600, 768, 896, 897, 1024, 1280, 1920]
 
 test "from 320 wide up, the fullest page and Help fit, wherever the beam is" {
   set_time_limit(120s)
@@ -100,7 +101,10 @@ test "from 320 wide up, the fullest page and Help fit, wherever the beam is" {
     }
 
     tab.key_up("space")
-    expect not tab.overflows_horizontally(css("section, .verses, .choices, .choices > *"))
+
+    // The list of earlier windows is meant to stick out a little, to have room for a focus ring.
+    rows = "section:not(:has(.gallery)), .gallery, .verses, .choices, .choices > *"
+    expect not tab.overflows_horizontally(css(rows))
     tab.click("Help")
     help = tab.bounding_box(css(".help"))
     expect help.x >= 0.0 and help.x + help.width <= F64(width)

@@ -5,3 +5,7 @@
 .symmetry.idle { opacity: 0.7 }
 .symmetry span { flex: 1.7; padding: 0; color: var(--muted-foreground) }
 .symmetry .mirror { flex: 1.8 }
+
+@media (max-width: 24rem) {
+  .tool { font-size: 0.66rem }
+}

@@ -43,5 +43,9 @@
 
 .pictures :global([aria-selected=true]) .number { background: var(--sunlight); color: #15121a }
 
-.buttons { display: flex; flex: 1 1 auto; max-width: 24rem; margin-left: auto }
+.buttons { display: flex; flex: 1 1 auto; flex-wrap: wrap; max-width: 24rem; margin-left: auto }
 .buttons button { flex: 1 1 auto; flex-direction: column; gap: 0.15rem; height: 3rem; padding: 0 0.4rem; font-size: 0.74rem }
+
+@media (max-width: 24rem) {
+  .buttons button { padding: 0 }
+}

@@ -5,6 +5,8 @@
   aspect-ratio: 1;
   border-radius: 50%;
   isolation: isolate;
+  /* The beam is a square that turns, and its corners mustn't widen the page. */
+  contain: layout;
   user-select: none;
   -webkit-tap-highlight-color: transparent;
   box-shadow: 0 0 120px 10px rgb(255 170 90 / 0.12), 0 10px 40px #000;
