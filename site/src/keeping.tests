@@ -222,6 +222,43 @@ test "an earlier window opens as a link does, but the page says whose it is" {
   expect caption(tab).starts_with("This window came from a link.")
 }
 
+test "Back leaves an earlier window for one's own, and Forward returns to it" {
+  set_time_limit(120s)
+  tab = open_tab("/")
+  tab.click("Shuffle")
+  rose = saved_code(tab)
+  for button in ["Nautilus", "Shuffle"] { tab.click(button) }
+  nautilus = saved_code(tab)
+  tab.click(listed(0))
+  for step, due in [nautilus, rose, nautilus, nautilus] {
+    match step {
+      0 | 2 => tab.back()
+      1 => tab.forward()
+      else => tab.reload()
+    }
+
+    expect shown_code(tab) == due and listed_codes(tab) == [rose] and saved_code(tab) == nautilus
+  }
+}
+
+test "Back from a friend's link shows one's own window, even if there was no room to save it" {
+  tab = open_own_window()
+  tab.set_storage_full(true)
+  tab.click("Bare")
+  lock_middle(tab)
+  unsaved = shown_code(tab)
+  tab.visit("/#{striped_code}")
+  tab.set_storage_full(false)
+  for due in [unsaved, striped_code, unsaved] {
+    if due == unsaved { tab.back() } else { tab.forward() }
+    expect shown_code(tab) == due and saved_code(tab) == own_code and listed_codes(tab) == []
+  }
+
+  expect caption(tab) == "This is your own window again."
+  tab.click("Add verse")
+  expect saved_code(tab) == shown_code(tab) and listed_codes(tab) == [own_code]
+}
+
 test "the page doesn't speak of a link for an earlier window that's showing already, or damaged" {
   tab = open_with_earlier(["AQHo"])
   lock_middle(tab)
