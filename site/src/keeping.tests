@@ -462,6 +462,49 @@ test "whatever is done in two tabs, a window that's had work stays saved or on t
   }
 }
 
+type Trip = move(Move) | back | forward | fill_storage(Bool)
+
+fn all_stored(tab: BrowserTab) -> List<Text?> {
+  tab.stored_keys(:local).map(key => tab.stored(:local, key))
+}
+
+test "the window that shows is the address's or one's own, and Back and Forward store nothing" {
+  set_time_limit(120s)
+  looks: List<Look> = [:first_link, :second_link, :undo, :undo, :redo, :reload]
+  trips: List<Trip> = looks.map(it => Trip.move(:look(it)))
+    + [Move.start, :open_earlier, :lock].map(it => Trip.move(it))
+    + [:back, :back, :back, :forward, :forward, :fill_storage(true), :fill_storage(false)]
+
+  // `own` is the last window that showed without a link, and `place` is in the browser's history.
+  var rng = random.new(each(0..8)), own: Text = own_code, place = 0, last_place = 0
+  tab = open_own_window()
+  for _ in 0..40 {
+    (trip, address, stored) = (trips[rng.below(trips.size)], tab.address(), all_stored(tab))
+    match trip {
+      :move(move) => make_move(tab, move)
+      :back if place > 0 => tab.back()
+      :forward if place < last_place => tab.forward()
+      :fill_storage(is_full) => tab.set_storage_full(is_full)
+      else => continue
+    }
+
+    (shown, link) = (shown_code(tab), tab.address().cut('#').1?.text())
+    match trip {
+      :back | :forward => {
+        place += if trip == :back { -1 } else { 1 }
+        expect shown == (link else own) and all_stored(tab) == stored
+      }
+      :move(:open_earlier | :look(:first_link | :second_link)) if tab.address() != address => {
+        (place, last_place) = (place + 1, place + 1)
+      }
+      :move(:look(:reload)) => own = saved_code(tab)
+      else => {}
+    }
+
+    if link is none { own = shown } else { expect link == shown }
+  }
+}
+
 test "a damaged link or save gives a window all the same" {
   tab = open_blank_tab()
   tab.store(:local, "stained-glass-window", `"AQHo"`)
