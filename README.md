@@ -82,6 +82,7 @@ It's written in Stet, whose pages are experimental, and it has been tried only i
 - That the sound keeps time with the drawn beam, to a tenth of a second, and is in the verse that's showing. site/src/speaker.tests plays the page's orders on a real synthesizer, through every control and kind of change.
 - The synthesizer's tuning and loudness, by measuring its samples. test/listen.mjs listens to the built page in Chromium, times a pane's sound against its glow, and times the next verse while the page is kept busy. Nobody has yet judged the sound by ear.
 - That looking at links saves nothing, and that a window which you've worked on stays saved or on the list, in random runs of **Start from**, links, opening and removing earlier windows, Undo, Redo, changes and reloads in two tabs.
+- That Back and Forward show the window that the address stands for and store nothing, in random runs with storage full at times.
 - That removing an earlier window loses no other, with two tabs asking at once, and that fifty of the largest windows are all pictured and leave **Help** close by.
 - That a repeated recoloring is one Undo step, that hovering shows its chains, its count of changed panes, and the reason and the marks for its refusal. A slow model checks its notes too.
 - That the page and **Help** fit screens from 320 to 1,920 wide, and that playing doesn't widen the page.
@@ -157,6 +158,7 @@ What the ticket for verses left open:
 - The cross beside one removes it, after asking. That leaves the window that's showing, the saved one and the rest of the list as they were.
 - A pattern that you haven't changed isn't kept. After a reload, or in another tab, the page can't tell, and keeps it.
 - Looking at a link never replaces your saved window, and the link's window isn't kept. Changing it, or starting from a pattern, saves the new window and keeps yours.
+- The browser's Back to the address with no link shows your own window again, and Forward shows the link's. Neither saves a window or loses one, even one that there was no room to save. Your own is the one that showed last without a link, and Back returns to it as Undo or Redo would.
 - If the browser has no room to keep your window, it stays the saved one, and the page says that it couldn't save the new one. It tries again at each change, so removing an earlier window can make room. Until then, the new one lasts only as long as the page is open.
 
 ## The code

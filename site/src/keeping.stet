@@ -63,12 +63,15 @@ task save_edits {
   // A reload opens the link in the address if there is one, and otherwise the saved window.
   if studio.origin == :link { return put_in_address("#{text}") }
   take_link_from_address()
-
-  // Undo or Redo may have brought back a window that had made way.
-  if studio.origin == :own { @displaced.retain(other => other != text) }
+  take_back(text)
   if prepare_to_save() == :no_room { return }
   @saved.set(text)
   if not @saved.has_failed { @last_saved = text }
+}
+
+// Undo, Redo or Back may have brought back a window that had made way, and that needn't be listed.
+fn take_back(text: Str) {
+  if studio.origin == :own { @displaced.retain(other => other != text) }
 }
 
 fn take_link_from_address() {
@@ -98,7 +101,7 @@ task open_link {
   restart on router.fragment()
 
   text = router.fragment()
-  if text.is_empty() { return }
+  if text.is_empty() { return close_link() }
   is_earlier = earlier.codes.has(text)
   piece = code.decode(text) else {
     why = if is_earlier {
@@ -117,6 +120,13 @@ task open_link {
   } else {
     studio.look_at(piece, "This is one of your earlier windows. Undo goes back to your latest.")
   }
+}
+
+// The browser's Back or Forward has come to an address with no link.
+fn close_link() {
+  if studio.origin != :link { return }
+  studio.leave_link()
+  take_back(code.encode(studio.piece))
 }
 
 pub action ask_to_remove(text: Text, name: Text) {

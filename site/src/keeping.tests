@@ -251,10 +251,10 @@ test "Back from a friend's link shows one's own window, even if there was no roo
   tab.set_storage_full(false)
   for due in [unsaved, striped_code, unsaved] {
     if due == unsaved { tab.back() } else { tab.forward() }
+    expect (caption(tab) == "This is your own window again.") == (due == unsaved)
     expect shown_code(tab) == due and saved_code(tab) == own_code and listed_codes(tab) == []
   }
 
-  expect caption(tab) == "This is your own window again."
   tab.click("Add verse")
   expect saved_code(tab) == shown_code(tab) and listed_codes(tab) == [own_code]
 }

@@ -47,6 +47,10 @@ var history = undo.History<Version>.new(max_steps: 200)
 var made_in = 0
 var left_in = 0
 
+// While a link's window shows, one's own is a step away: the next if Undo came to the link, and
+// otherwise the one before.
+var came_by_undo = false
+
 pub live can_undo = @history.can_undo()
 pub live can_redo = @history.can_redo()
 
@@ -109,11 +113,26 @@ fn make_way() {
 pub fn look_at(take linked: Piece, text: Str) {
   if linked == @piece { return }
   make_way()
-  if @origin != :link { record_step(@showing) }
+  if @origin != :link {
+    record_step(@showing)
+    @came_by_undo = false
+  }
+
   @opened = Opened { piece: linked, verse: 0 }
   (@made_in, @left_in) = (0, 0)
   @origin = :link
   tell(Report { text })
+}
+
+// Goes back to the window that a link's took the place of, without saving it.
+pub fn leave_link() {
+  claim @edit_count == old @edit_count
+
+  var shown = version()
+  has_moved = if @came_by_undo { @history.redo(edit shown) } else { @history.undo(edit shown) }
+  if not has_moved { panic("a link's window is next to one's own") }
+  verse = if @came_by_undo { shown.made_in } else { shown.left_in }
+  return_to(shown, verse, "This is your own window again.")
 }
 
 // Shows the window that another tab has saved. This tab can't tell whether it has had any work.
@@ -141,6 +160,8 @@ pub fn step_back() {
   // A link's window isn't saved, so the change that's being undone stays saved behind it.
   if shown.origin == :link and keeping.is_saved(@piece) { make_way() }
   return_to(shown, shown.left_in, "Undone.")
+  @came_by_undo = true
+  @edit_count += 1
 }
 
 pub fn step_forward() {
@@ -148,13 +169,14 @@ pub fn step_forward() {
   if not @history.redo(edit shown) { return }
   if shown.origin != :own { make_way() }
   return_to(shown, shown.made_in, "Redone.")
+  @came_by_undo = false
+  @edit_count += 1
 }
 
 fn return_to(shown: Version, verse: Int, text: Str) {
   @origin = shown.origin
   @opened = Opened { piece: shown.piece, verse }
   (@made_in, @left_in) = (shown.made_in, shown.left_in)
-  @edit_count += 1
   tell(Report { text })
 }
 
