@@ -1,6 +1,8 @@
 // A saved window that can't be read.
-import test_tabs { BrowserTab, css, open_tab, role }
-import ./gestures { listed, listed_codes, saved_code, shown_code }
+import test_tabs { BrowserTab, css, open_blank_tab, open_tab, role, wait }
+import ./gestures { caption, listed, listed_codes, saved_code, shown_code }
+import ./rules/code
+import ./rules/windows { piece_of, striped_code }
 
 with test_tabs
 
@@ -39,4 +41,92 @@ test "a first visit has no warning and no earlier window" {
 
   tab.click("Shuffle")
   expect tab.count(role(:alert)) == 0 and listed_codes(tab) == []
+}
+
+const cut_code = striped_code.first_bytes(striped_code.size - 3)
+
+// Some of these aren't JSON, some are no code, and some are a code for too few panes.
+const unreadable: List<Text> = [
+  "",
+  `""`,
+  "null",
+  `{"window": 3}`,
+  "\"100% é#?\"",
+  "\"{cut_code}",
+  "\"{cut_code}\"",
+  cut_code,
+  "\"{striped_code.first_bytes(striped_code.size - 7)}\"",
+]
+
+type Occasion = before_opening | heard | unheard
+
+fn open_with(text: Str, occasion: Occasion = :before_opening) -> BrowserTab {
+  tab = open_blank_tab()
+  tab.store(:local, key, if occasion == :before_opening { text } else { "\"{striped_code}\"" })
+  tab.visit("/")
+  if occasion != :before_opening { tab.store(:local, key, text, is_heard: occasion == :heard) }
+  wait(100ms)
+  tab
+}
+
+// What's stored, apart from the saved window.
+fn kept_texts(tab: BrowserTab) -> List<Text> {
+  tab.stored_keys(:local).filter(it => it != key).filter_map(it => tab.stored(:local, it))
+}
+
+test "whatever can't be read is announced, and kept before anything replaces it" {
+  set_time_limit(120s)
+  (kind, occasion) = (each(0..unreadable.size), Occasion.all[each(0..3)])
+  text = unreadable[kind]
+  tab = open_with(text, occasion)
+  expect warnings(tab) == if occasion == :unheard { 0 } else { 1 }
+  expect tab.stored(:local, key) == text
+  way = (kind + Int(occasion)) % 4
+  if way >= 2 {
+    tab.visit("/#{code.encode(piece_of([[:d, :c, :d, :c, :d]]))}")
+  }
+
+  tab.click(["Shuffle", "Bare", "Add verse", "Undo"][way])
+  expect warnings(tab) == 1 and saved_code(tab) == shown_code(tab)
+  expect tab.count(css(".gallery li", text: "Damaged")) == 1
+  expect kept_texts(tab).filter(it => it != striped_code).map(it => it.contains(text)) == [true]
+  tab.click("Add verse")
+  expect warnings(tab) == 0
+}
+
+test "a damaged entry doesn't open, and removing it leaves nothing of it" {
+  tab = open_with(unreadable[each(4, 5, 6)])
+  for target in ["Bare", listed(0)] { tab.click(target) }
+  expect caption(tab) == "That earlier window is damaged, and can't be opened."
+  for target in ["Remove window 1, damaged", "Remove", "Shuffle"] { tab.click(target) }
+  tab.reload()
+  expect kept_texts(tab) == [] and tab.count(role(:alert)) == 0
+}
+
+test "with no room to keep it, what can't be read stays the saved one until there is" {
+  text = "\"{"A".repeat(2000)}"
+  tab = open_with(text)
+
+  // That leaves room for a bare window in its place, but not for a copy of it.
+  tab.store(:local, "filler", "x".repeat(5 * 1024 * 1024 - 3000))
+  for _ in 0..2 {
+    tab.reload()
+    for button in ["Bare", "Shuffle"] { tab.click(button) }
+    expect tab.stored(:local, key) == text and listed_codes(tab) == []
+    expect warnings(tab) == 1 and tab.has_text(role(:alert), "couldn't save")
+  }
+
+  tab.store(:local, "filler", none)
+  tab.click("Add verse")
+  expect saved_code(tab) == shown_code(tab) and kept_texts(tab) == [text]
+}
+
+test "two tabs keep it once, and the window that one of them still shows is kept too" {
+  tab = open_with(unreadable[6], :heard)
+  other = open_tab("/")
+  other.click("Bare")
+  wait(100ms)
+  expect warnings(tab) == 0 and shown_code(tab) == shown_code(other)
+  tab.click("Add verse")
+  expect kept_texts(tab) == [unreadable[6], striped_code]
 }
