@@ -83,6 +83,7 @@ It's written in Stet, whose pages are experimental, and it has been tried only i
 - The synthesizer's tuning and loudness, by measuring its samples. test/listen.mjs listens to the built page in Chromium, times a pane's sound against its glow, and times the next verse while the page is kept busy. Nobody has yet judged the sound by ear.
 - That looking at links saves nothing, and that a window which you've worked on stays saved or on the list, in random runs of **Start from**, links, opening and removing earlier windows, Undo, Redo, changes and reloads in two tabs.
 - That Back and Forward show the window that the address stands for and store nothing, in random runs with storage full at times.
+- That a saved window which can't be read is announced, and kept before anything replaces it, for nine kinds of bad text.
 - That removing an earlier window loses no other, with two tabs asking at once, and that fifty of the largest windows are all pictured and leave **Help** close by.
 - That a repeated recoloring is one Undo step, that hovering shows its chains, its count of changed panes, and the reason and the marks for its refusal. A slow model checks its notes too.
 - That the page and **Help** fit screens from 320 to 1,920 wide, and that playing doesn't widen the page.
@@ -159,7 +160,8 @@ What the ticket for verses left open:
 - A pattern that you haven't changed isn't kept. After a reload, or in another tab, the page can't tell, and keeps it.
 - Looking at a link never replaces your saved window, and the link's window isn't kept. Changing it, or starting from a pattern, saves the new window and keeps yours.
 - The browser's Back to the address with no link shows your own window again, and Forward shows the link's. Neither saves a window or loses one, even one that there was no room to save. Your own is the one that showed last without a link, and Back returns to it as Undo or Redo would.
-- If the browser has no room to keep your window, it stays the saved one, and the page says that it couldn't save the new one. It tries again at each change, so removing an earlier window can make room. Until then, the new one lasts only as long as the page is open.
+- If the saved window can't be read, the page opens on the rose and says so. Before anything replaces that text, it goes on the list as it is, marked **Damaged**, and can be removed as usual. The warning lasts until a reload or the second change. Text that goes bad while the page is open is announced and kept in the same way.
+- If the browser has no room to keep your window, readable or not, it stays the saved one, and the page says that it couldn't save the new one. It tries again at each change, so removing an earlier window can make room. Until then, the new one lasts only as long as the page is open.
 
 ## The code
 

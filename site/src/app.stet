@@ -79,6 +79,15 @@ view Caption() {
   <p class="caption" class.refusal={studio.last_report.is_refusal} role="status">
     if @text.is_empty() { {hand.tool.hint} } else { {@text} }
   </p>
+  if keeping.unreadable is some(place) {
+    <p class="alert warning" role="alert">
+      "Your saved window couldn't be read. "
+      match place {
+        :still_saved => "It will be kept under Your earlier windows before anything replaces it."
+        :listed => "It was put under Your earlier windows."
+      }
+    </p>
+  }
   if keeping.is_unable_to_save {
     <p class="alert warning" role="alert">
       "The browser has no room to keep your last window, so the page couldn't save this one over it."

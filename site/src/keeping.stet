@@ -15,10 +15,33 @@ import ./studio
 
 const saved_key = "stained-glass-window"
 
-live saved = storage.slot(saved_key, "", on.outside_change: follow_other_tab())
+// The text is a code in JSON. The slot takes it as it is, or it would keep its own copy of one that
+// can't be read, which nobody could see or remove.
+live saved = storage.slot(
+  saved_key,
+  "",
+  from_text: any_text,
+  to_text: same_text,
+  on.outside_change: follow_other_tab(),
+)
+
+fn any_text(text: Str) -> Text? { text }
+fn same_text(text: Text) -> Text { text }
+
+pub var found_saved = saved_piece()
 
 // The saved window as this tab last saw it. The slot's own value may be one that it failed to save.
-var last_saved = stored_code()
+// One that can't be read counts as unseen, so that it's put on the list before the next save.
+var last_saved: Text = if @found_saved is none { "" } else { code_in(@saved.value) }
+
+// Where a saved window that couldn't be read is now, for as long as the page speaks of it.
+pub type Unreadable = still_saved | listed
+
+pub var unreadable: Unreadable? = if @found_saved is none and @saved.found is not none {
+  :still_saved
+} else {
+  none
+}
 
 // One's own windows that have made way for another, and have yet to go on the list.
 var displaced: List<Text> = []
@@ -26,11 +49,22 @@ var displaced: List<Text> = []
 var has_no_room = false
 pub live is_unable_to_save = @has_no_room and studio.origin != :link
 
-fn stored_code() -> Text {
-  json.try_decode<Text>(Storage.get(:local, saved_key) else "") else ""
+fn code_in(text: Str) -> Text { json.try_decode<Text>(text) else "" }
+
+fn saved_piece() -> Piece? { code.decode(code_in(@saved.value)) }
+
+// What stands for the stored text on the list. One that can't be read goes there whole, and with
+// quotation marks, which no code has, so that it can't pass for a window.
+fn entry_for(text: Str) -> Text {
+  inner = code_in(text)
+  if not inner.is_empty() and (inner == @last_saved or code.decode(inner) is not none) {
+    return inner
+  }
+
+  if is_unreadable(text) { text } else { json.encode(text.text()) }
 }
 
-pub fn saved_piece() -> Piece? { code.decode(@saved.value) }
+fn is_unreadable(entry: Str) -> Bool { entry.has('"') }
 
 pub fn is_saved(piece: Piece) -> Bool { code.encode(piece) == @last_saved }
 
@@ -41,7 +75,8 @@ pub type Listing = nothing_to_keep | kept | no_room
 
 // Lists all that a save would lose, which includes a window that another tab has saved unheard.
 pub fn prepare_to_save() -> Listing {
-  stored = stored_code()
+  stored = Storage.get(:local, saved_key).map(text => entry_for(text)) else ""
+  if is_unreadable(stored) { @unreadable = :still_saved }
   if stored != @last_saved and not stored.is_empty() { @displaced.push(stored) }
   @last_saved = stored
   list_displaced()
@@ -65,8 +100,10 @@ task save_edits {
   take_link_from_address()
   take_back(text)
   if prepare_to_save() == :no_room { return }
-  @saved.set(text)
-  if not @saved.has_failed { @last_saved = text }
+  @saved.set(json.encode(text))
+  if @saved.has_failed { return }
+  @last_saved = text
+  @unreadable = if @unreadable == :still_saved { :listed } else { none }
 }
 
 // Undo, Redo or Back may have brought back a window that had made way, and that needn't be listed.
@@ -83,7 +120,12 @@ fn put_in_address(ending: Str) {
 }
 
 fn follow_other_tab() {
-  piece = saved_piece() else return
+  @unreadable = none
+  piece = saved_piece() else {
+    if @saved.found is not none { @unreadable = :still_saved }
+    @last_saved = ""
+    return
+  }
 
   // The other tab has either changed the window that was saved, or put it on the list.
   @displaced.retain(text => text != @last_saved)
@@ -91,7 +133,7 @@ fn follow_other_tab() {
   // This tab may be hidden, and what it has played so far was the old window.
   player.catch_up()
   studio.follow(piece)
-  @last_saved = @saved.value
+  @last_saved = code_in(@saved.value)
   _ = list_displaced()
   take_link_from_address()
 }

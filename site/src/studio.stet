@@ -22,14 +22,13 @@ pub data Opened { piece: Piece, verse: Int } where 0 <= verse < piece.verses.siz
 
 fn Opened.glass(self) -> read Glass { @piece.verses[@verse] }
 
-var found_saved = keeping.saved_piece()
-pub var opened = Opened { piece: @found_saved else Piece(first_window()), verse: 0 }
+pub var opened = Opened { piece: keeping.found_saved else Piece(first_window()), verse: 0 }
 pub live piece = @opened.piece
 pub live showing = @opened.verse
 pub live glass = @opened.glass()
 pub live verse_count = @piece.verses.size
 
-pub var origin: Origin = if @found_saved is none { :pattern } else { :own }
+pub var origin: Origin = if keeping.found_saved is none { :pattern } else { :own }
 pub var last_report = Report {}
 
 // This counts reports, so that the same one given twice is animated twice.

@@ -25,7 +25,7 @@ li { position: relative }
   color: var(--muted-foreground);
 }
 
-a { display: block; width: 4.4rem; height: 4.4rem; border-radius: 50%; background: #2f2936 }
+a { display: block; width: 4.4rem; height: 4.4rem; border-radius: 50%; background: #2f2936; text-decoration: none }
 .in-question a { outline: 3px solid #fff }
 a:hover { filter: brightness(1.2) }
 
@@ -39,4 +39,15 @@ a:hover { filter: brightness(1.2) }
   color: #fff;
   font-size: 0.75rem;
   text-align: center;
+}
+
+.damaged {
+  display: grid;
+  place-content: center;
+  justify-items: center;
+  height: 100%;
+  border: 2px dashed;
+  border-radius: 50%;
+  color: #ff9aa6;
+  font-size: 0.75rem;
 }

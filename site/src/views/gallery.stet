@@ -39,6 +39,9 @@ view EarlierWindow(text: Str, place: Int, has_picture: Bool) {
   <li class.in-question={keeping.ask_to_remove.running_for(text)}>
     <a href="#{text}" aria-label="Window {place}, {@size}">
       if has_picture and @parts is some(parts) { <FirstVerse parts={parts}/> }
+      if @parts is none {
+        <span class="damaged"><Icon name={icons.triangle_alert}/>"Damaged"</span>
+      }
       if @verses > 1 { <span class="count">"{@verses} verses"</span> }
     </a>
     <button
