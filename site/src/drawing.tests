@@ -101,3 +101,17 @@ test "an interrupted touch draws nothing, and a second finger doesn't disturb th
   tab.finger_up()
   expect pane_count(tab) == 2 and pane_drawn_at(tab, 600, 150) == pane_drawn_at(tab, -300, -800)
 }
+
+test "Mirror doesn't cancel a line from the center along its axis" {
+  (copies, end) = each(("1 copy", -1000), ("1 copy", 1000), ("3 copies", -1000))
+  tab = open_bare()
+  for button in [copies, "Mirror"] { tab.click(button) }
+  drag(tab, [(0, 0), (0, end)])
+  if copies == "3 copies" {
+    expect caption(tab) == "The window has 3 panes."
+  } else {
+    expect caption(tab) == "The window has 2 panes."
+    expect pane_drawn_at(tab, -20, -900) == pane_drawn_at(tab, -20, 900)
+    expect pane_drawn_at(tab, 20, -900) == pane_drawn_at(tab, 20, 900)
+  }
+}
