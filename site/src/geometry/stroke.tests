@@ -1,4 +1,6 @@
+import random
 import ./curves { spoke }
+import ./patterns { Pattern }
 import ./shapes { line, quarters, through }
 import ./vector { polar }
 
@@ -12,6 +14,8 @@ fn drawn(
 }
 
 fn size(work: Leadwork) -> Int { Layout(work).size() }
+
+const mirror = Symmetry { is_mirrored: true }
 
 test "a short line is carried on at both ends, as far as the next lead" {
   work = drawn(quarters(), [(300, 300), (300, 400)], :straight)
@@ -46,6 +50,48 @@ test "a mirror doubles a line" {
   })
 
   expect work.leads.map(lead => lead.from.x) == [-300, 300]
+}
+
+// A stroke that's its own mirror image: along the axis, straight across it, a V or a ring.
+fn symmetrical_stroke(edit rng: random.Rng) -> (List<Vector>, Shape) {
+  (x, y) = (40.0 + 600.0 * rng.float(), 1400.0 * rng.float() - 700.0)
+  on_axis = Vector { y: if rng.below(2) == 0 { 0.0 } else { 1400.0 * rng.float() - 700.0 } }
+  match rng.below(5) {
+    0 | 1 => ([on_axis, Vector { y }], :straight)
+    2 => ([Vector { x: -x, y }, Vector { x, y }], :straight)
+    3 => ([Vector { x: -x, y }, on_axis, Vector { x, y }], :freehand)
+    else => ([on_axis, Vector { x, y }], :ring)
+  }
+}
+
+test "a line that's its own mirror image, or a copy's, cuts just as it does with Mirror off" {
+  set_time_limit(120s)
+  work = Pattern.all[each(0..4)].leadwork()
+  var rng = random.new(1)
+  for _ in 0..60 {
+    copies = [1, 1, 2, 3, 4, 6, 8][rng.below(7)]
+    (upright, shape) = symmetrical_stroke(edit rng)
+
+    // With copies, the mirror has that many axes.
+    turns = F64(rng.below(copies)) / F64(2 * copies)
+    trail = upright.map(spot => spot.turned(turns))
+    cuts = [false, true].map(is_mirrored => {
+      work.with_lines(lines_from(trail, shape, Symmetry { copies, is_mirrored }, Guides(work)))
+    })
+
+    expect cuts[0] == cuts[1]
+  }
+}
+
+test "however near to the axis a hand's line from the center is, Mirror leaves two panes" {
+  (x, y) = (each(0..40), each(-60, -400, -1000, -1100, 700))
+  expect size(drawn(Leadwork(), [(0, 0), (x, y)], :straight, symmetry: mirror)) == 2
+}
+
+test "a line near the axis is still mirrored if that leaves glass wide enough to keep" {
+  expect size(drawn(Leadwork(), [(10, 300), (10, 600)], :straight, symmetry: mirror)) == 3
+  wedge = drawn(Leadwork(), [(0, 0), (5, -100)], :straight, symmetry: mirror)
+  expect wedge.leads.size == 2 and wedge.leads.all(lead => lead.from.y <= 0 and lead.to.y <= 0)
 }
 
 test "a ring that starts near the center is centered" {
