@@ -77,6 +77,7 @@ It's written in Stet, whose pages are experimental, and it has been tried only i
 **Only tested:**
 
 - Turning strokes into outlines, and measuring the beam on them. Generated scribbles and sessions of drawing and erasing check that the panes fill the window, that each is heard, and that panes which look as if they share an edge are neighbors. A slow model checks each pane's width at every step.
+- That **Mirror** changes nothing for a line on its axis, on generated lines and rings.
 - That the panes which count as untouched are those with the same glass, by counting points, and that random cuts and erasures on the patterns lose no note that they could have kept.
 - That the search doesn't give up, on generated windows and on the patterns with up to nine panes in ten locked. That with nothing locked there's always a coloring, and that a shuffle gives a new tune.
 - That the sound keeps time with the drawn beam, to a tenth of a second, and is in the verse that's showing. site/src/speaker.tests plays the page's orders on a real synthesizer, through every control and kind of change.
@@ -98,6 +99,7 @@ It's written in Stet, whose pages are experimental, and it has been tried only i
 
 - A palette holds note names. A pane's octave comes from where it lies: low in the middle, and high at the rim.
 - Each end of a line runs on until it meets lead, and an end that just overshoots is trimmed.
+- A line that's its own mirror image, or one of its copies', cuts just as it does with **Mirror** off. So does one that's so near to its image that no glass would be seen between them.
 - Glass that's too thin to see is joined to a neighbor. Lines that miss a junction by a hair leave a very short edge, which counts as an edge even if it's too short to see.
 - A lock also holds through other changes. Erasing between two locked panes is refused, and so is taking a locked note out of the palette. Erasing between a locked pane and an unlocked one leaves the joined pane locked. When a locked pane is cut, the piece with the padlock keeps the lock and the note, and the cut is refused if that piece would be lost in a neighbor. A lock keeps a note's name and not its octave, so a cut or an erasure can change a locked pane's octave. Undo and **Start from** replace the whole window, locks and all.
 - A window has at most 250 panes, and 5,000 straight pieces of lead. A stroke that has over 5,000 pieces with its copies is refused before it's fitted.

@@ -12,6 +12,9 @@ const snap_distance = 36.0
 // An end that's no further than this past a lead was meant to stop there.
 const overshoot = 60.0
 
+// Lines that are this close have no glass between them that's wide enough to see.
+const twin_gap = 16.0
+
 // A click, or a slip of the hand, draws nothing.
 const shortest_stroke = 50.0
 
@@ -42,12 +45,48 @@ pub fn Guides.new(leadwork: Leadwork) -> Guides {
 pub fn lines_from(trail: [Vector], shape: Shape, symmetry: Symmetry, guides: Guides) -> List<Line> {
   line = shaped(trail, shape) else return []
   images = symmetry.images(line)
-  if line.first() == line.last() { return images }
+  lines = guides.fitted(images)
+
+  // A line and its twin would stop each other's ends, and leave nothing between them.
+  if symmetry.is_mirrored and has_twin(images, lines) {
+    return guides.fitted(repeated([line], symmetry.copies))
+  }
+
+  lines
+}
+
+// Whether the mirror image lies on the line or on one of its copies. One that's a hair away counts
+// too, unless their ends run apart. Each list has a copy, its mirror image, the next copy and so
+// on.
+fn has_twin(drawn: [Line], fitted: [Line]) -> Bool {
+  for at in 0..drawn.size by 2 {
+    is_near = coincide(drawn[1], drawn[at], twin_gap) and coincide(fitted[1], fitted[at], twin_gap)
+    if is_near or coincide(drawn[1], drawn[at], 1.0) { return true }
+  }
+
+  false
+}
+
+fn coincide(a: Line, b: Line, gap: F64) -> Bool { runs_along(a, b, gap) and runs_along(b, a, gap) }
+
+// A wedge is twice as wide at its end as in its middle, so a corner may be twice as far away.
+fn runs_along(line: Line, other: Line, gap: F64) -> Bool {
+  line.all(corner => passes_within(other, corner, 2.0 * gap))
+    and every i in 1..line.size { passes_within(other, (line[i - 1] + line[i]) / 2.0, gap) }
+}
+
+fn passes_within(line: Line, spot: Vector, gap: F64) -> Bool {
+  any i in 1..line.size { spot.distance_to_segment(line[i - 1], line[i]) < gap }
+}
+
+// Carries on both ends of each image of a line, unless it's a loop.
+fn Guides.fitted(self, images: [Line]) -> List<Line> {
+  if images[0].first() == images[0].last() { return images }
 
   cuts = images.map(image => edges_along(image.map(spot => spot.nearest_point())))
   List.filled_by(images.size, i => {
     others = cuts[..i].flat_map(it => it) + cuts[i + 1..].flat_map(it => it)
-    guides.carried_on(guides.carried_on(images[i], others).reversed(), others)
+    @carried_on(@carried_on(images[i], others).reversed(), others)
   })
 }
 
