@@ -57,7 +57,7 @@ It's written in Stet, whose pages are experimental, and it has been tried only i
 
 *Notes through a cut or an erasure*
 
-- In every verse, each untouched pane keeps its note if any coloring keeps them all and the locks, unless a search for notes gives up.
+- When the verses are fitted to new lead, each untouched pane keeps its note if any coloring of its verse keeps them all and the locks, unless a search for notes gives up. That the page shows that result, and the measuring of which panes are untouched, are only tested.
 - The page's report of the change lists exactly the untouched panes whose notes changed, in every verse. That they're then marked, counted and put in words is only tested.
 
 *Earlier windows*
@@ -169,7 +169,7 @@ What the ticket for verses left open:
 
 | In site/src | What it has |
 |-|-|
-| geometry/ | Strokes, lead on an exact grid, the panes that it encloses, and the beam's sweep |
+| geometry/ | Strokes, lead on an exact grid, the panes that it encloses, what becomes of them in a cut, and the beam's sweep |
 | rules/ | Notes, chains, the colored window and its claims, recoloring several panes, the two searches for notes, the piece and its verses, the score, and the saved form |
 | audio/ | The synthesizer, as plain functions |
 | studio, hand, player, speaker, keeping, earlier, commands | The page's state |
