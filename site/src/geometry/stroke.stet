@@ -56,8 +56,7 @@ pub fn lines_from(trail: [Vector], shape: Shape, symmetry: Symmetry, guides: Gui
 }
 
 // Whether the mirror image lies on the line or on one of its copies. One that's a hair away counts
-// too, unless their ends run apart. Each list has a copy, its mirror image, the next copy and so
-// on.
+// too, unless their ends run apart. In both lists, each copy is followed by its mirror image.
 fn has_twin(drawn: [Line], fitted: [Line]) -> Bool {
   for at in 0..drawn.size by 2 {
     is_near = coincide(drawn[1], drawn[at], twin_gap) and coincide(fitted[1], fitted[at], twin_gap)
