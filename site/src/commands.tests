@@ -1,4 +1,4 @@
-import test_tabs { BrowserTab, css, role }
+import test_tabs { BrowserTab, css, open_tab, role }
 import ./gestures { drag, five_notes, open_five_stripes, pane_count, point }
 
 with test_tabs
@@ -21,6 +21,14 @@ test "the keyboard alone can recolor, lock, draw and undo" {
   expect five_notes(tab) == "C G D E A" and pane_count(tab) == 5
   tab.press("ctrl+shift+z")
   expect five_notes(tab) == "C G E D A"
+}
+
+test "the arrows move a pointer, finely with Shift, and it stops just past the rim" {
+  tab = open_tab("/")
+  press_all(tab, "tab right shift+right")
+  expect ["cx", "cy"].map(name => tab.attribute(css(".cursor"), name)?.to_float()) == [60.0, 0.0]
+  for _ in 0..30 { tab.press("right") }
+  expect ["cx", "cy"].map(name => tab.attribute(css(".cursor"), name)?.to_float()) == [1020.0, 0.0]
 }
 
 test "Escape or another tool drops a line that's half drawn" {

@@ -69,6 +69,21 @@ fn open_with(text: Str, occasion: Occasion = :before_opening) -> BrowserTab {
   tab
 }
 
+test "the warning says where the text is, and goes at the second change" {
+  tab = open_tab("/")
+  tab.store(:local, key, "null")
+  tab.reload()
+  warning = "Your saved window couldn't be read."
+  expect tab.texts(role(:alert))
+    == ["{warning} It will be kept under Your earlier windows before anything replaces it."]
+  expect tab.count(css(".gallery")) == 0
+  tab.click("Shuffle")
+  expect tab.texts(role(:alert)) == ["{warning} It was put under Your earlier windows."]
+  expect tab.texts(css(".gallery li")) == ["Damaged"]
+  tab.click("Shuffle")
+  expect tab.count(role(:alert)) == 0 and tab.texts(css(".gallery li")) == ["Damaged"]
+}
+
 // What's stored, apart from the saved window.
 fn kept_texts(tab: BrowserTab) -> List<Text> {
   tab.stored_keys(:local).filter(it => it != key).filter_map(it => tab.stored(:local, it))

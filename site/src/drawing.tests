@@ -84,6 +84,24 @@ test "a line over an old one changes nothing, and says so" {
   expect pane_count(tab) == 1
 }
 
+test "a ring that would make over 250 panes is refused, and is no Undo step" {
+  set_time_limit(120s)
+  tab = open_bare()
+  for button in ["8 copies", "Mirror"] { tab.click(button) }
+
+  // This is a thirty-second of a turn past twelve o'clock.
+  drag(tab, [(0, 0), (195, -981)])
+  expect pane_count(tab) == 16
+  for button in ["Ring", "1 copy", "Mirror"] { tab.click(button) }
+  for radius in 200..=850 by 50 { drag(tab, [(0, 0), (radius, 0)]) }
+  expect pane_count(tab) == 240
+  drag(tab, [(0, 0), (900, 0)])
+  expect caption(tab) == "That's more lead than the window can hold, or over 250 panes."
+  expect pane_count(tab) == 240
+  tab.click("Undo")
+  expect pane_count(tab) == 224
+}
+
 test "an interrupted touch draws nothing, and a second finger doesn't disturb the first" {
   tab = open_bare()
   surface = css(".surface")

@@ -241,6 +241,23 @@ test "Back leaves an earlier window for one's own, and Forward returns to it" {
   }
 }
 
+test "Back from an earlier window that Undo came to shows the change that was undone" {
+  set_time_limit(120s)
+  tab = open_tab("/")
+  tab.click("Shuffle")
+  rose = saved_code(tab)
+  for button in ["Nautilus", "Shuffle"] { tab.click(button) }
+  nautilus = saved_code(tab)
+  for target in [listed(0), "Shuffle"] { tab.click(target) }
+  later_rose = saved_code(tab)
+  tab.click("Undo")
+  expect shown_code(tab) == rose and later_rose != rose
+  tab.back()
+  expect caption(tab) == "This is your own window again."
+  expect shown_code(tab) == later_rose and saved_code(tab) == later_rose
+  expect listed_codes(tab) == [nautilus, rose]
+}
+
 test "Back from a friend's link shows one's own window, even if there was no room to save it" {
   tab = open_own_window()
   tab.set_storage_full(true)

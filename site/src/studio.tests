@@ -1,5 +1,5 @@
 // Writing verses. Playing them is in speaker.tests, and keeping them is in keeping.tests.
-import test_tabs { BrowserTab, css }
+import test_tabs { BrowserTab, css, open_tab }
 import ./gestures {
   caption, click_at, color_quarters, drag, every_verse, expect_no_unisons, marked_verse, note_at,
   open_quarters, open_two_verses, pane_count, pane_drawn_at, quarter_notes, quarter_tunes,
@@ -72,6 +72,21 @@ test "verses can be added, moved and removed, up to eight" {
   tab.press("enter")
   expect verse_count(tab) == 8 and tab.is_disabled("Add verse")
   expect caption(tab) == "A window holds at most 8 verses."
+}
+
+test "an only verse can't be moved or removed, and trying is no change" {
+  tab = open_tab("/")
+  refusals = [
+    ("Move verse earlier", "This verse is already the first."),
+    ("Move verse later", "This verse is already the last."),
+    ("Remove verse", "A window needs at least one verse."),
+  ]
+  for (button, said) in refusals {
+    tab.press_in(button, "enter")
+    expect caption(tab) == said
+  }
+
+  expect tab.is_disabled("Undo") and tab.stored_keys(:local) == []
 }
 
 test "an erasure that one verse refuses changes none, and the page names that verse" {
