@@ -1,5 +1,6 @@
 // Small windows for other tests to use.
 import ../geometry/curves { circle, repeated, spoke }
+import ../geometry/grid { Point }
 import ../geometry/layout { Layout }
 import ../geometry/leadwork { Leadwork }
 import ../geometry/shapes { at, quarters, through }
@@ -8,6 +9,39 @@ import ./glass { Glass }
 import ./notes { Note, Scale }
 import ./piece { Piece }
 import ./refit
+
+// Colors the lead in C, D, E, G and A. `place_of` tells from a pane's heart which of `notes` it
+// has, and `locked` has the places that are locked.
+fn colored(
+  take leadwork: Leadwork,
+  notes: [Note],
+  place_of: fn(Point) -> Int,
+  locked: [Int] = [],
+) -> Glass {
+  layout = Frozen.of(Layout(leadwork))
+  places = layout.hearts.map(heart => place_of(heart))
+  Glass.of(
+    layout,
+    Scale.morning.palette(),
+    places.map(place => notes[place]),
+    places.map(place => locked.has(place)),
+  ) else panic("those notes break a rule")
+}
+
+// Which of that many equal wedges a point is in, from 0 and clockwise from twelve o'clock.
+fn wedge_of(point: Point, wedges: Int) -> Int {
+  (F64(wedges) * vector_to(point).turns()).to_int_clamped(0, wedges - 1)
+}
+
+fn strung_together(verses: [Glass]) -> Piece {
+  var piece = Piece(verses[0])
+  for at in 1..verses.size {
+    piece.copy_verse(at - 1)
+    piece.set_verse(at, verses[at])
+  }
+
+  piece
+}
 
 // Upright stripes, 400 wide and centered on -800, -400, 0, 400 and 800.
 pub fn stripes() -> Leadwork {
@@ -20,14 +54,7 @@ pub fn stripe(glass: Glass, number: Int) -> Int {
 
 // The stripes with these notes from left to right, in C, D, E, G and A.
 pub fn striped(notes: [Note; 5], locked: [Int] = []) -> Glass {
-  layout = Frozen.of(Layout(stripes()))
-  numbers = layout.hearts.map(heart => (heart.x + 1000) / 400)
-  Glass.of(
-    layout,
-    Scale.morning.palette(),
-    numbers.map(n => notes[n]),
-    numbers.map(n => locked.has(n)),
-  ) else panic("those notes break a rule")
+  colored(stripes(), notes, heart => (heart.x + 1000) / 400, locked)
 }
 
 pub fn left_to_right(glass: Glass) -> List<Note> {
@@ -36,25 +63,18 @@ pub fn left_to_right(glass: Glass) -> List<Note> {
 
 // The stripes, with a verse for each row of notes.
 pub fn piece_of(rows: [[Note; 5]], locked: [Int] = []) -> Piece {
-  var piece = Piece(striped(rows[0], locked))
-  for at in 1..rows.size {
-    piece.copy_verse(at - 1)
-    piece.set_verse(at, striped(rows[at], locked))
-  }
-
-  piece
+  strung_together(rows.map(row => striped(row, locked)))
 }
 
 // That many verses, each with a scale and a tune of its own.
 pub fn varied(leadwork: Leadwork, count: Int, seed: Int) -> Piece {
-  var piece = Piece(refit.glaze(leadwork, Scale.morning.palette(), seed))
+  var verses: List<Glass> = [refit.glaze(leadwork, Scale.morning.palette(), seed)]
   for at in 1..count {
-    piece.copy_verse(at - 1)
-    retuned = refit.retune(piece.verses[at], Scale.all[(seed + at) % 6].palette(), seed)
-    piece.set_verse(at, refit.shuffle(retuned, seed + at))
+    retuned = refit.retune(verses[at - 1], Scale.all[(seed + at) % 6].palette(), seed)
+    verses.push(refit.shuffle(retuned, seed + at))
   }
 
-  piece
+  strung_together(verses)
 }
 
 // Each verse's stripes from left to right, as in "CDCDC EGEGE".
@@ -64,29 +84,15 @@ pub fn tunes(piece: Piece) -> Text {
 
 // The quarters in C D E G and then D C E G, clockwise from twelve o'clock.
 pub fn quarters_in_two_verses() -> Piece {
-  var piece = Piece(quartered([:c, :d, :e, :g]))
-  piece.copy_verse(0)
-  piece.set_verse(1, quartered([:d, :c, :e, :g]))
-  piece
+  strung_together([quartered([:c, :d, :e, :g]), quartered([:d, :c, :e, :g])])
 }
 
-fn quartered(notes: [Note; 4]) -> Glass {
-  layout = Frozen.of(Layout(quarters()))
-  placed = layout.hearts.map(heart => notes[(4.0 * vector_to(heart).turns()).to_int_clamped(0, 3)])
-  Glass.of(layout, Scale.morning.palette(), placed, [false; 4])
-    else panic("those notes break a rule")
-}
+fn quartered(notes: [Note; 4]) -> Glass { colored(quarters(), notes, heart => wedge_of(heart, 4)) }
 
 // Eight wedges with these notes, clockwise from twelve o'clock. They're numbered from 1.
 pub fn eighths(notes: [Note; 8], locked: [Int] = []) -> Glass {
-  layout = Frozen.of(Layout(Leadwork().with_lines(repeated([spoke(0.0, 1050.0, 0.0)], 8))))
-  numbers = layout.hearts.map(heart => 1 + (8.0 * vector_to(heart).turns()).to_int_clamped(0, 7))
-  Glass.of(
-    layout,
-    Scale.morning.palette(),
-    numbers.map(n => notes[n - 1]),
-    numbers.map(n => locked.has(n)),
-  ) else panic("those notes break a rule")
+  spokes = Leadwork().with_lines(repeated([spoke(0.0, 1050.0, 0.0)], 8))
+  colored(spokes, notes, heart => wedge_of(heart, 8), locked.map(number => number - 1))
 }
 
 pub fn eighth(glass: Glass, number: Int) -> Int {
@@ -96,27 +102,14 @@ pub fn eighth(glass: Glass, number: Int) -> Int {
 
 // Six outer panes round a middle that's halved, with G on the right and C on the left. There's a
 // verse for each row of outer notes, which go clockwise from twelve o'clock.
-pub fn wheels(rows: [[Note; 6]]) -> Piece {
+pub fn wheels(rows: [[Note; 6]]) -> Piece { strung_together(rows.map(outer => wheel(outer))) }
+
+fn wheel(outer: [Note; 6]) -> Glass {
   hub = [through([(0, -1100), (0, 1100)]), circle(Vector {}, 300.0)].list()
-  layout = Frozen.of(Layout(Leadwork().with_lines(hub + repeated([spoke(290.0, 1100.0, 0.0)], 6))))
-  verses = rows.map(outer => {
-    notes = layout.hearts.map(heart => {
-      spot = vector_to(heart)
-      if spot.length() > 300.0 { return outer[(6.0 * spot.turns()).to_int_clamped(0, 5)] }
-      if heart.x > 0 { Note.g } else { Note.c }
-    })
-
-    Glass.of(layout, Scale.morning.palette(), notes, [false; 8])
-      else panic("those notes break a rule")
+  leadwork = Leadwork().with_lines(hub + repeated([spoke(290.0, 1100.0, 0.0)], 6))
+  colored(leadwork, outer.list() + [Note.g, :c], heart => {
+    if vector_to(heart).length() > 300.0 { wedge_of(heart, 6) } else { 6 + wedge_of(heart, 2) }
   })
-
-  var piece = Piece(verses[0])
-  for at in 1..rows.size {
-    piece.copy_verse(at - 1)
-    piece.set_verse(at, verses[at])
-  }
-
-  piece
 }
 
 // Ten wavy rings and 24 spokes, which is nearly as much lead and as many panes as a window holds.
