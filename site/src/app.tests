@@ -1,7 +1,8 @@
 import random
 import test_tabs { BrowserTab, css, open_blank_tab, open_tab, wait }
-import ./gestures { caption, expect_no_unisons, listed, open_five_stripes, open_with_earlier }
 import ./rules/windows { striped_code }
+import ./testing/openings { open_five_stripes, open_with_earlier }
+import ./testing/questions { caption, expect_no_unisons, listed }
 
 with test_tabs
 

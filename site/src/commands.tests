@@ -1,5 +1,7 @@
 import test_tabs { BrowserTab, css, open_tab, role }
-import ./gestures { drag, five_notes, open_five_stripes, pane_count, point }
+import ./testing/gestures { drag, point }
+import ./testing/openings { open_five_stripes }
+import ./testing/questions { five_notes, pane_count }
 
 with test_tabs
 

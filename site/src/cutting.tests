@@ -1,12 +1,13 @@
 // What a cut or an erasure does to the notes of the panes that it doesn't touch.
 import test_tabs { BrowserTab, css, open_tab, wait }
 import ./geometry/vector { polar }
-import ./gestures {
-  caption, click_at, corners_of, note_at, pane_attribute, pane_count, pane_drawn_at,
-}
 import ./rules/code { encode }
 import ./rules/notes { Note }
 import ./rules/windows { wheels }
+import ./testing/gestures { click_at }
+import ./testing/questions {
+  caption, corners_of, note_at, pane_attribute, pane_count, pane_drawn_at,
+}
 
 with test_tabs
 

@@ -1,8 +1,8 @@
 // A saved window that can't be read.
 import test_tabs { BrowserTab, css, open_blank_tab, open_tab, role, wait }
-import ./gestures { caption, listed, listed_codes, saved_code, shown_code }
 import ./rules/code
 import ./rules/windows { piece_of, striped_code }
+import ./testing/questions { caption, listed, listed_codes, saved_code, shown_code }
 
 with test_tabs
 

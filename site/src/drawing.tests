@@ -1,7 +1,8 @@
 import test_tabs { css }
-import ./gestures {
-  caption, click_at, drag, drawn_neighbors, expect_no_unisons, note_at, open_bare, pane_count,
-  pane_drawn_at, point,
+import ./testing/gestures { click_at, drag, point }
+import ./testing/openings { open_bare }
+import ./testing/questions {
+  caption, drawn_neighbors, expect_no_unisons, note_at, pane_count, pane_drawn_at,
 }
 
 with test_tabs

@@ -1,9 +1,8 @@
 import test_tabs { BrowserTab, css, open_blank_tab, open_tab, role, wait }
-import ./gestures {
-  caption, five_notes, listed, listed_codes, open_with_earlier, pane_count, saved_code,
-}
 import ./rules/code { encode }
 import ./rules/windows { piece_of, striped_code }
+import ./testing/openings { open_with_earlier }
+import ./testing/questions { caption, five_notes, listed, listed_codes, pane_count, saved_code }
 
 with test_tabs
 

@@ -1,13 +1,13 @@
 // Recoloring with Copies and Mirror. Recoloring one pane is in recoloring.tests.
 import test_tabs { BrowserTab, css, open_blank_tab, open_tab, role }
 import ./geometry/vector { polar }
-import ./gestures {
-  caption, click_at, drag, every_verse, note_at, open_bare, pane_count, pane_drawn_at, point,
-}
 import ./rules/code
 import ./rules/notes { Note }
 import ./rules/piece { Piece }
 import ./rules/windows { eighths }
+import ./testing/gestures { click_at, drag, point }
+import ./testing/openings { open_bare }
+import ./testing/questions { caption, every_verse, note_at, pane_count, pane_drawn_at }
 
 with test_tabs
 

@@ -2,12 +2,13 @@ import random
 import test_tabs { BrowserTab, becomes_true, css, open_blank_tab, open_tab, role, wait }
 import ./audio/listening { strength }
 import ./geometry/patterns { Pattern }
-import ./gestures {
-  caption, click_at, drag, drawn_notes, five_notes, listed, listed_codes, lock_middle, marked_verse,
-  note_at, open_bare, open_five_stripes, open_two_verses, open_with_earlier, pane_count,
-  quarter_tunes, saved_code, set_speed, shown_code, shown_speed, verse_count,
-}
 import ./rules/windows { left_to_right, piece_of, striped_code }
+import ./testing/gestures { click_at, drag, lock_middle, set_speed }
+import ./testing/openings { open_bare, open_five_stripes, open_two_verses, open_with_earlier }
+import ./testing/questions {
+  caption, drawn_notes, five_notes, listed, listed_codes, marked_verse, note_at, pane_count,
+  quarter_tunes, saved_code, shown_code, shown_speed, verse_count,
+}
 
 with test_tabs
 

@@ -1,6 +1,7 @@
 // The Lock tool. What a padlock refuses is tested with each change that it can refuse.
 import test_tabs { open_tab }
-import ./gestures { caption, click_at }
+import ./testing/gestures { click_at }
+import ./testing/questions { caption }
 
 with test_tabs
 

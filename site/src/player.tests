@@ -1,7 +1,7 @@
 import test_tabs { BrowserTab, css, open_tab, wait }
-import ./gestures {
-  listed, listed_codes, open_five_stripes, saved_code, set_speed, shown_code, shown_speed,
-}
+import ./testing/gestures { set_speed }
+import ./testing/openings { open_five_stripes }
+import ./testing/questions { listed, listed_codes, saved_code, shown_code, shown_speed }
 
 with test_tabs
 

@@ -1,7 +1,8 @@
 import test_tabs { BrowserTab, css, open_tab }
-import ./gestures {
-  caption, click_at, drag, drawn_neighbors, drawn_notes, expect_no_unisons, five_notes, note_at,
-  open_five_stripes, pane_drawn_at, point,
+import ./testing/gestures { click_at, drag, point }
+import ./testing/openings { open_five_stripes }
+import ./testing/questions {
+  caption, drawn_neighbors, drawn_notes, expect_no_unisons, five_notes, note_at, pane_drawn_at,
 }
 
 with test_tabs

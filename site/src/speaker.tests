@@ -2,13 +2,12 @@
 import random
 import test_tabs { BrowserTab, css, open_tab, wait }
 import ./audio/synth { Beam }
-import ./gestures {
-  five_notes, marked_verse, open_five_stripes, open_two_verses, quarter_notes, set_speed,
-  shown_speed, use_on_quarter, verse_count,
-}
 import ./rules/code
 import ./rules/notes { Note }
 import ./rules/windows { quarters_in_two_verses }
+import ./testing/gestures { set_speed, use_on_quarter }
+import ./testing/openings { open_five_stripes, open_two_verses }
+import ./testing/questions { five_notes, marked_verse, quarter_notes, shown_speed, verse_count }
 
 with test_tabs, Speaker = FakeSpeaker {}
 

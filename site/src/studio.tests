@@ -1,9 +1,10 @@
 // Writing verses. Playing them is in speaker.tests, and keeping them is in keeping.tests.
 import test_tabs { BrowserTab, css, open_tab }
-import ./gestures {
-  caption, click_at, color_quarters, drag, every_verse, expect_no_unisons, marked_verse, note_at,
-  open_quarters, open_two_verses, pane_count, pane_drawn_at, quarter_notes, quarter_tunes,
-  use_on_quarter, verse_count,
+import ./testing/gestures { click_at, drag, use_on_quarter }
+import ./testing/openings { color_quarters, open_quarters, open_two_verses }
+import ./testing/questions {
+  caption, every_verse, expect_no_unisons, marked_verse, note_at, pane_count, pane_drawn_at,
+  quarter_notes, quarter_tunes, verse_count,
 }
 
 with test_tabs

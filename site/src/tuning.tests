@@ -1,5 +1,7 @@
 import test_tabs { BrowserTab, css, open_tab }
-import ./gestures { caption, click_at, expect_no_unisons, note_at, open_stripes, stripe_notes }
+import ./testing/gestures { click_at }
+import ./testing/openings { open_stripes }
+import ./testing/questions { caption, expect_no_unisons, note_at, stripe_notes }
 
 with test_tabs
 

@@ -1,6 +1,7 @@
 // How far Undo goes. That a change is one step is tested with that change.
 import test_tabs { css, open_tab }
-import ./gestures { lock_middle, pane_count }
+import ./testing/gestures { lock_middle }
+import ./testing/questions { pane_count }
 
 with test_tabs
 

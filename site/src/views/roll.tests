@@ -1,5 +1,7 @@
 import test_tabs { BrowserTab, css, wait }
-import ../gestures { click_at, corners_of, open_five_stripes, open_stripes, pane_drawn_at }
+import ../testing/gestures { click_at }
+import ../testing/openings { open_five_stripes, open_stripes }
+import ../testing/questions { corners_of, pane_drawn_at }
 
 with test_tabs
 

@@ -1,7 +1,7 @@
 import test_tabs { BrowserTab, css, open_blank_tab, open_tab, role }
-import ../gestures { five_notes, marked_verse, pictured_stripes, verse_count }
 import ../rules/code
 import ../rules/windows { piece_of }
+import ../testing/questions { five_notes, marked_verse, pictured_stripes, verse_count }
 
 with test_tabs
 

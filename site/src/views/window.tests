@@ -1,5 +1,6 @@
 import test_tabs { css, wait }
-import ../gestures { corners_of, open_five_stripes, pane_attribute, pane_drawn_at }
+import ../testing/openings { open_five_stripes }
+import ../testing/questions { corners_of, pane_attribute, pane_drawn_at }
 
 with test_tabs
 

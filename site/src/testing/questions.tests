@@ -1,24 +1,7 @@
-// Steps and questions that the page tests share. Places are in the window's own units.
-import json
-import test_tabs { BrowserTab, css, open_blank_tab, open_tab, role }
-import ./rules/notes { Note }
-import ./rules/windows { striped_code }
-
-const surface = ".surface"
-
-pub fn point(tab: BrowserTab, x: Int, y: Int) { tab.point_at(css(surface), F64(x), F64(y)) }
-
-// Presses at the first place, and lets go at the last.
-pub fn drag(tab: BrowserTab, places: [(Int, Int)]) {
-  for i, (x, y) in places {
-    point(tab, x, y)
-    if i == 0 { tab.pointer_down() }
-  }
-
-  tab.pointer_up()
-}
-
-pub fn click_at(tab: BrowserTab, x: Int, y: Int) { drag(tab, [(x, y)]) }
+// What the page tests ask about the page. Places are in the window's own units.
+import test_tabs { BrowserTab, css, role }
+import ../rules/notes { Note }
+import ./gestures { quarter_spots }
 
 pub fn caption(tab: BrowserTab) -> Text { tab.texts(css(".caption")).join("") }
 
@@ -89,32 +72,14 @@ pub fn expect_no_unisons(tab: BrowserTab) {
   for (a, b) in drawn_neighbors(tab) { expect notes[a] != notes[b] }
 }
 
-// A bare window, with the straight tool in hand and no copies.
-pub fn open_bare() -> BrowserTab {
-  tab = open_tab("/")
-  for button in ["Bare", "Straight", "1 copy"] { tab.click(button) }
-  tab
-}
-
-// Three upright stripes, with C, G and C from left to right. The middle one is 600 wide.
-pub fn open_stripes() -> BrowserTab {
-  tab = open_bare()
-  for x in [-300, 300] { drag(tab, [(x, -300), (x, 300)]) }
-  for (x, note) in [(0, "G"), (-600, "C"), (600, "C")] {
-    tab.click("Recolor with {note}")
-    click_at(tab, x, 0)
-  }
-
-  tab
-}
-
 pub fn stripe_notes(tab: BrowserTab) -> List<Text> { [-600, 0, 600].map(x => note_at(tab, x, 0)) }
-
-// Five stripes in C, G, D, E and A, which are centered on -800, -400, 0, 400 and 800. G is locked.
-pub fn open_five_stripes() -> BrowserTab { open_tab("/#{striped_code}") }
 
 pub fn five_notes(tab: BrowserTab) -> Text {
   [-800, -400, 0, 400, 800].map(x => note_at(tab, x, 0)).join(" ")
+}
+
+pub fn quarter_notes(tab: BrowserTab) -> Text {
+  quarter_spots.map(((x, y)) => note_at(tab, x, y)).join(" ")
 }
 
 // The notes whose colors the five stripes have, in the small picture that's inside this element.
@@ -132,6 +97,8 @@ fn pictured_at(tab: BrowserTab, selector: Str, x: Int) -> Text {
     .join("+")
 }
 
+pub fn listed(place: Int) -> Text { css(".gallery li:nth-child({place + 1}) a") }
+
 // The codes of the windows under "Your earlier windows", in the order that they're shown.
 pub fn listed_codes(tab: BrowserTab) -> List<Text> {
   List.filled_by(tab.count(css("a")), i => {
@@ -140,73 +107,17 @@ pub fn listed_codes(tab: BrowserTab) -> List<Text> {
   })
 }
 
-// A first visit, but for these earlier windows, oldest first, as the page used to store them.
-pub fn open_with_earlier(codes: List<Text>) -> BrowserTab {
-  tab = open_blank_tab()
-  tab.store(:local, "stained-glass-set-aside", "\{\"codes\":{json.encode(codes)}}")
-  tab.visit("/")
-  tab
-}
-
-pub fn lock_middle(tab: BrowserTab) {
-  for key in ["l", "enter"] { tab.press_in(css(surface), key) }
-}
-
 pub fn saved_code(tab: BrowserTab) -> Text {
   (tab.stored(:local, "stained-glass-window") else "").replace("\"", "")
 }
-
-pub fn listed(place: Int) -> Text { css(".gallery li:nth-child({place + 1}) a") }
 
 pub fn shown_code(tab: BrowserTab) -> Text {
   tab.click("Copy link")
   (tab.copied()?.cut('#').1 else panic("no link was copied")).text()
 }
 
-pub fn set_speed(tab: BrowserTab, speed: Int) { tab.type("Turns a minute", "{speed}") }
-
 pub fn shown_speed(tab: BrowserTab) -> Int {
   tab.value("Turns a minute").to_int() else panic("the slider has no speed")
-}
-
-// These are clockwise from twelve o'clock.
-const quarter_spots = [(500, -500), (500, 500), (-500, 500), (-500, -500)]
-
-// Uses a tool or a swatch on a quarter, counted from 1.
-pub fn use_on_quarter(tab: BrowserTab, button: Str, quarter: Int) {
-  tab.click(button)
-  click_at(tab, quarter_spots[quarter - 1].0, quarter_spots[quarter - 1].1)
-}
-
-pub fn quarter_notes(tab: BrowserTab) -> Text {
-  quarter_spots.map(((x, y)) => note_at(tab, x, y)).join(" ")
-}
-
-// A chain can undo an earlier quarter's note, so this may take more than one round.
-pub fn color_quarters(tab: BrowserTab, notes: Str) {
-  for _ in 0..4 {
-    for i, note in notes.words().list() { use_on_quarter(tab, "Recolor with {note}", i + 1) }
-    if quarter_notes(tab) == notes { return }
-    tab.click("Shuffle")
-  }
-
-  panic("the quarters are {quarter_notes(tab)}")
-}
-
-pub fn open_quarters(notes: Str) -> BrowserTab {
-  tab = open_bare()
-  drag(tab, [(-500, 0), (500, 0)])
-  drag(tab, [(0, -500), (0, 500)])
-  color_quarters(tab, notes)
-  tab
-}
-
-// The quarters in C D E G and then D C E G, with the second verse showing.
-pub fn open_two_verses() -> BrowserTab {
-  tab = open_quarters("C D E G")
-  tab.click("Add verse")
-  use_on_quarter(tab, "Recolor with D", 1)
-  tab
 }
 
 pub fn verse_count(tab: BrowserTab) -> Int { tab.count(role(:tab)) }
