@@ -1,7 +1,7 @@
 import random
-import test_tabs { BrowserTab, css, open_blank_tab, open_tab, wait }
+import test_tabs { BrowserTab, css, open_tab, wait }
 import ./rules/windows { striped_code }
-import ./testing/openings { open_five_stripes, open_with_earlier }
+import ./testing/openings { open_five_stripes, open_touch_screen, open_with_earlier }
 import ./testing/questions { caption, expect_no_unisons, listed }
 
 with test_tabs
@@ -23,16 +23,10 @@ test "the page fits a phone, and the window is round and whole" {
   expect window.width.is_near(window.height, 0.5) and window.width > 320.0
 }
 
-fn open_on_phone() -> BrowserTab {
-  tab = open_blank_tab()
-  tab.add_touch_screen()
-  tab.resize(390, 664)
-  tab.visit("/")
-  tab
-}
+const phone = (390, 664)
 
 test "on a phone, the whole window, the swatches and Let the sun in are in sight together" {
-  tab = open_on_phone()
+  tab = open_touch_screen(phone)
   (window, swatches) = (tab.bounding_box(css(".window")), tab.bounding_boxes(css(".swatch")))
   expect window.y >= 0.0 and window.width > 350.0 and swatches.size == 5
   for swatch in swatches {
@@ -50,7 +44,7 @@ test "on a phone, the whole window, the swatches and Let the sun in are in sight
 }
 
 test "after playing on a phone, the page and Help fit, and a refusal at the foot is in sight" {
-  tab = open_on_phone()
+  tab = open_touch_screen(phone)
   tab.set_frame_rate(4)
   tab.tap("Let the sun in")
   wait(2.5s)

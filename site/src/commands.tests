@@ -1,25 +1,21 @@
-import test_tabs { BrowserTab, css, open_tab, role }
-import ./testing/gestures { drag, point }
+import test_tabs { css, open_tab, role }
+import ./testing/gestures { drag, point, press_keys }
 import ./testing/openings { open_five_stripes }
 import ./testing/questions { five_notes, pane_count }
 
 with test_tabs
 
-fn press_all(tab: BrowserTab, keys: Str) {
-  for key in keys.words() { tab.press(key) }
-}
-
 test "the keyboard alone can recolor, lock, draw and undo" {
   tab = open_five_stripes()
   for button in ["Straight", "1 copy"] { tab.press_in(button, "enter") }
   tab.focus(css(".surface"))
-  press_all(tab, "right right right right right 2 enter")
+  press_keys(tab, "right right right right right 2 enter")
   expect five_notes(tab) == "C G E D A"
-  press_all(tab, "l enter")
+  press_keys(tab, "l enter")
   expect tab.count(css(".padlock")) == 2
-  press_all(tab, "s down down down enter right right enter")
+  press_keys(tab, "s down down down enter right right enter")
   expect pane_count(tab) == 6
-  press_all(tab, "ctrl+z ctrl+z ctrl+z")
+  press_keys(tab, "ctrl+z ctrl+z ctrl+z")
   expect five_notes(tab) == "C G D E A" and pane_count(tab) == 5
   tab.press("ctrl+shift+z")
   expect five_notes(tab) == "C G E D A"
@@ -27,7 +23,7 @@ test "the keyboard alone can recolor, lock, draw and undo" {
 
 test "the arrows move a pointer, finely with Shift, and it stops just past the rim" {
   tab = open_tab("/")
-  press_all(tab, "tab right shift+right")
+  press_keys(tab, "tab right shift+right")
   expect ["cx", "cy"].map(name => tab.attribute(css(".cursor"), name)?.to_float()) == [60.0, 0.0]
   for _ in 0..30 { tab.press("right") }
   expect ["cx", "cy"].map(name => tab.attribute(css(".cursor"), name)?.to_float()) == [1020.0, 0.0]
@@ -50,7 +46,7 @@ test "Escape or another tool drops a line that's half drawn" {
 test "a line that the keyboard began doesn't outlast the window's focus" {
   tab = open_five_stripes()
   tab.focus(css(".surface"))
-  press_all(tab, "s enter right right")
+  press_keys(tab, "s enter right right")
   expect tab.count(css(".sketch")) == 1
   tab.press("tab")
   expect tab.count(css(".sketch")) == 0
@@ -60,7 +56,7 @@ test "the mouse takes over from a line that the keyboard began" {
   tab = open_five_stripes()
   for button in ["Straight", "1 copy"] { tab.click(button) }
   tab.focus(css(".surface"))
-  press_all(tab, "s enter right right")
+  press_keys(tab, "s enter right right")
   drag(tab, [(-100, 500), (500, 500)])
   expect pane_count(tab) == 7
 }

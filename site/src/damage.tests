@@ -2,11 +2,10 @@
 import test_tabs { BrowserTab, css, open_blank_tab, open_tab, role, wait }
 import ./rules/code
 import ./rules/windows { piece_of, striped_code }
-import ./testing/questions { caption, listed, listed_codes, saved_code, shown_code }
+import ./testing/questions { caption, listed, listed_codes, shown_code }
+import ./testing/saves { quoted, saved_code, saved_key, saved_text, store_text }
 
 with test_tabs
-
-const key = "stained-glass-window"
 
 fn warnings(tab: BrowserTab) -> Int {
   tab.texts(role(:alert)).count(text => text.starts_with("Your saved window couldn't be read"))
@@ -16,12 +15,8 @@ test "a saved window that's cut short is announced, and then kept as a damaged e
   tab = open_tab("/")
   first_rose = shown_code(tab)
   tab.click("Shuffle")
-  text = tab.stored(:local, key) else panic("nothing was saved")
-  tab.store(
-    :local,
-    key,
-    each(text.first_bytes(text.size - 3), text.first_bytes(text.size - 4) + "\""),
-  )
+  text = saved_text(tab) else panic("nothing was saved")
+  store_text(tab, each(text.first_bytes(text.size - 3), text.first_bytes(text.size - 4) + "\""))
   tab.reload()
   expect shown_code(tab) == first_rose and warnings(tab) == 1
   tab.click("Shuffle")
@@ -53,25 +48,25 @@ const unreadable: List<Text> = [
   `{"window": 3}`,
   "\"100% é#?\"",
   "\"{cut_code}",
-  "\"{cut_code}\"",
+  quoted(cut_code),
   cut_code,
-  "\"{striped_code.first_bytes(striped_code.size - 7)}\"",
+  quoted(striped_code.first_bytes(striped_code.size - 7)),
 ]
 
 type Occasion = before_opening | heard | unheard
 
 fn open_with(text: Str, occasion: Occasion = :before_opening) -> BrowserTab {
   tab = open_blank_tab()
-  tab.store(:local, key, if occasion == :before_opening { text } else { "\"{striped_code}\"" })
+  store_text(tab, if occasion == :before_opening { text } else { quoted(striped_code) })
   tab.visit("/")
-  if occasion != :before_opening { tab.store(:local, key, text, is_heard: occasion == :heard) }
+  if occasion != :before_opening { store_text(tab, text, is_heard: occasion == :heard) }
   wait(100ms)
   tab
 }
 
 test "the warning says where the text is, and goes at the second change" {
   tab = open_tab("/")
-  tab.store(:local, key, "null")
+  store_text(tab, "null")
   tab.reload()
   warning = "Your saved window couldn't be read."
   expect tab.texts(role(:alert))
@@ -86,7 +81,7 @@ test "the warning says where the text is, and goes at the second change" {
 
 // What's stored, apart from the saved window.
 fn kept_texts(tab: BrowserTab) -> List<Text> {
-  tab.stored_keys(:local).filter(it => it != key).filter_map(it => tab.stored(:local, it))
+  tab.stored_keys(:local).filter(it => it != saved_key).filter_map(it => tab.stored(:local, it))
 }
 
 test "whatever can't be read is announced, and kept before anything replaces it" {
@@ -95,7 +90,7 @@ test "whatever can't be read is announced, and kept before anything replaces it"
   text = unreadable[kind]
   tab = open_with(text, occasion)
   expect warnings(tab) == if occasion == :unheard { 0 } else { 1 }
-  expect tab.stored(:local, key) == text
+  expect saved_text(tab) == text
   way = (kind + Int(occasion)) % 4
   if way >= 2 {
     tab.visit("/#{code.encode(piece_of([[:d, :c, :d, :c, :d]]))}")
@@ -127,7 +122,7 @@ test "with no room to keep it, what can't be read stays the saved one until ther
   for _ in 0..2 {
     tab.reload()
     for button in ["Bare", "Shuffle"] { tab.click(button) }
-    expect tab.stored(:local, key) == text and listed_codes(tab) == []
+    expect saved_text(tab) == text and listed_codes(tab) == []
     expect warnings(tab) == 1 and tab.has_text(role(:alert), "couldn't save")
   }
 

@@ -1,8 +1,9 @@
-import test_tabs { BrowserTab, css, open_blank_tab, open_tab, role, wait }
+import test_tabs { BrowserTab, css, open_tab, role, wait }
 import ./rules/code { encode }
 import ./rules/windows { piece_of, striped_code }
-import ./testing/openings { open_with_earlier }
-import ./testing/questions { caption, five_notes, listed, listed_codes, pane_count, saved_code }
+import ./testing/openings { open_touch_screen, open_with_earlier }
+import ./testing/questions { caption, five_notes, listed, listed_codes, pane_count }
+import ./testing/saves { saved_code, saved_key, store_window }
 
 with test_tabs
 
@@ -15,7 +16,7 @@ fn numbered(number: Int) -> Text {
 // Has Start from put that window on the list, and gives its code.
 fn keep_window(tab: BrowserTab, number: Int) -> Text {
   text = numbered(number)
-  tab.store(:local, "stained-glass-window", "\"{text}\"")
+  store_window(tab, text)
   wait(100ms)
   tab.click("Bare")
   text
@@ -38,7 +39,7 @@ test "a window that's on the old list isn't stored again" {
   tab = open_with_earlier([numbered(0)])
   _ = keep_window(tab, 0)
   expect listed_codes(tab) == [numbered(0)]
-  expect tab.stored_keys(:local) == ["stained-glass-set-aside", "stained-glass-window"]
+  expect tab.stored_keys(:local) == ["stained-glass-set-aside", saved_key]
 }
 
 test "windows that two tabs stored at the same moment are all listed, and each only once" {
@@ -127,10 +128,7 @@ test "the keyboard can remove a window, and stays in the list" {
 }
 
 test "a finger can remove a window" {
-  tab = open_blank_tab()
-  tab.add_touch_screen()
-  tab.resize(360, 740)
-  tab.visit("/")
+  tab = open_touch_screen((360, 740))
   for number in 0..2 { _ = keep_window(tab, number) }
   cross = tab.bounding_box("Remove window 1, 5 panes")
   expect cross.width >= 24.0 and cross.height >= 24.0

@@ -1,13 +1,14 @@
 // Recoloring with Copies and Mirror. Recoloring one pane is in recoloring.tests.
-import test_tabs { BrowserTab, css, open_blank_tab, open_tab, role }
+import test_tabs { BrowserTab, css, open_tab, role }
 import ./geometry/vector { polar }
 import ./rules/code
 import ./rules/notes { Note }
 import ./rules/piece { Piece }
 import ./rules/windows { eighths }
-import ./testing/gestures { click_at, drag, point }
-import ./testing/openings { open_bare }
+import ./testing/gestures { click_at, click_each, drag, point }
+import ./testing/openings { open_bare, open_saved, open_touch_screen }
 import ./testing/questions { caption, every_verse, note_at, pane_count, pane_drawn_at }
+import ./testing/saves { store_window }
 
 with test_tabs
 
@@ -19,12 +20,8 @@ fn middle_of(number: Int) -> (Int, Int) {
   (middle.x, middle.y)
 }
 
-fn press_all(tab: BrowserTab, buttons: [Str]) {
-  for button in buttons { tab.click(button) }
-}
-
 fn use_on(tab: BrowserTab, buttons: [Str], number: Int) {
-  press_all(tab, buttons)
+  click_each(tab, buttons)
   click_at(tab, middle_of(number).0, middle_of(number).1)
 }
 
@@ -46,16 +43,8 @@ fn marked(tab: BrowserTab, selector: Str) -> Text {
 
 fn setting(tab: BrowserTab) -> Text { tab.texts(css(".symmetry [aria-pressed=true]")).join(" ") }
 
-// They're the saved window, so there's nothing to undo.
-fn open_eighths(
-  colors: [Note; 8] = [:c, :d, :e, :g, :c, :d, :e, :g],
-  has_touch: Bool = false,
-) -> BrowserTab {
-  tab = open_blank_tab()
-  if has_touch { tab.add_touch_screen() }
-  tab.store(:local, "stained-glass-window", "\"{code.encode(Piece(eighths(colors)))}\"")
-  tab.visit("/")
-  tab
+fn eighths_code(colors: [Note; 8] = [:c, :d, :e, :g, :c, :d, :e, :g]) -> Text {
+  code.encode(Piece(eighths(colors)))
 }
 
 fn expect_one_step_from_plain(tab: BrowserTab) {
@@ -68,13 +57,13 @@ test "Recolor has its own Copies and Mirror" {
   expect setting(tab) == "1"
   tab.click("Straight")
   expect setting(tab) == "6"
-  press_all(tab, ["Recolor", "2 copies", "Mirror"])
+  click_each(tab, ["Recolor", "2 copies", "Mirror"])
   for tool in ["Straight", "Erase", "Lock"] {
     tab.click(tool)
     expect setting(tab) == "6"
   }
 
-  press_all(tab, ["3 copies", "Recolor with D"])
+  click_each(tab, ["3 copies", "Recolor with D"])
   expect setting(tab) == "2 Mirror" and tab.is_disabled("Undo")
   tab.click("Ring")
   expect setting(tab) == "3"
@@ -97,8 +86,8 @@ test "one copy is an ordinary recoloring, on the eighths as they're made by hand
 }
 
 test "two copies swap the two chains that hovering showed, in one step" {
-  tab = open_eighths()
-  press_all(tab, ["2 copies", "Recolor with D"])
+  tab = open_saved(eighths_code())
+  click_each(tab, ["2 copies", "Recolor with D"])
   hover_on(tab, 1)
   expect marked(tab, ".preview:not(.blocked) .member") == "1256" and notes(tab) == plain
   expect marked(tab, ".surface .hovered") == "15"
@@ -110,13 +99,13 @@ test "two copies swap the two chains that hovering showed, in one step" {
 }
 
 test "Mirror picks the pane across from the clicked one" {
-  tab = open_eighths()
+  tab = open_saved(eighths_code())
   use_on(tab, ["Mirror", "Recolor with G"], 2)
   expect notes(tab) == "C G E G C D G E" and marked(tab, ".swapped .member") == "278"
 }
 
 test "the clicked pane may have the note already, and if they all do there's no step" {
-  tab = open_eighths()
+  tab = open_saved(eighths_code())
   use_on(tab, ["4 copies", "Recolor with E"], 3)
   expect notes(tab) == "E D E G E D E G"
   expect caption(tab) == "2 panes changed, and the 4 picked panes are E."
@@ -127,7 +116,7 @@ test "the clicked pane may have the note already, and if they all do there's no 
 }
 
 test "Lock takes one pane, and a padlock on a copy's chain refuses the whole click" {
-  tab = open_eighths()
+  tab = open_saved(eighths_code())
   use_on(tab, ["2 copies", "Lock"], 6)
   expect marked(tab, ".padlock") == "6" and marked(tab, ".surface .hovered") == "6"
   tab.click("Recolor with D")
@@ -142,7 +131,7 @@ test "Lock takes one pane, and a padlock on a copy's chain refuses the whole cli
 }
 
 test "only the showing verse changes, and the setting isn't saved" {
-  tab = open_eighths()
+  tab = open_saved(eighths_code())
   use_on(tab, ["Add verse", "4 copies", "Recolor with A"], 1)
   expect every_verse(tab, () => notes(tab)) == [plain, "A D A G A D A G"]
   tab.reload()
@@ -159,14 +148,14 @@ test "copies that all fall on one pane pick it once" {
   }
 
   expect note_at(tab, 0, 0) == "C" and note_at(tab, 700, 0) == "D"
-  press_all(tab, ["8 copies", "Mirror"])
+  click_each(tab, ["8 copies", "Mirror"])
   click_at(tab, 100, 50)
   expect note_at(tab, 0, 0) == "D" and note_at(tab, 700, 0) == "C"
   expect caption(tab) == "C and D changed places along a chain of 2 panes."
 }
 
 test "picked panes that share an edge are refused and crossed, until another verse shows" {
-  tab = open_eighths()
+  tab = open_saved(eighths_code())
   use_on(tab, ["Add verse", "Mirror", "Recolor with A"], 1)
   expect caption(tab) == "Refused: picked panes that share an edge can't both be A."
   expect marked(tab, ".refused .member") == "18" and marked(tab, ".clash") == "18"
@@ -178,7 +167,7 @@ test "picked panes that share an edge are refused and crossed, until another ver
 }
 
 test "a chain that takes the note from another picked pane is refused and shown" {
-  tab = open_eighths([:e, :c, :d, :c, :d, :g, :e, :g])
+  tab = open_saved(eighths_code([:e, :c, :d, :c, :d, :g, :e, :g]))
   use_on(tab, ["3 copies", "Recolor with D"], 2)
   expect caption(tab) == "Refused: the chain that gives D to one picked pane takes it from another."
   expect marked(tab, ".refused .member") == "2345" and marked(tab, ".clash") == "2"
@@ -186,7 +175,7 @@ test "a chain that takes the note from another picked pane is refused and shown"
 }
 
 test "every chain that's blocked is shown, and each padlock is counted once" {
-  tab = open_eighths([:c, :d, :c, :g, :e, :d, :e, :g])
+  tab = open_saved(eighths_code([:c, :d, :c, :g, :e, :d, :e, :g]))
   for number in [2, 6] { use_on(tab, ["Lock"], number) }
   use_on(tab, ["Recolor with D", "4 copies"], 1)
   expect caption(tab) == "Refused: giving D to the 4 picked panes would alter 2 locked panes."
@@ -194,7 +183,9 @@ test "every chain that's blocked is shown, and each padlock is counted once" {
 }
 
 test "a finger sees the chains while it's down, and the marks stay when it lifts" {
-  tab = open_eighths(has_touch: true)
+  tab = open_touch_screen()
+  store_window(tab, eighths_code(), is_heard: false)
+  tab.reload()
   for button in ["2 copies", "Recolor with D"] { tab.tap(button) }
   tab.finger_down(css(".surface"), 200.0, -500.0)
   expect marked(tab, ".preview .member") == "1256"
@@ -203,7 +194,7 @@ test "a finger sees the chains while it's down, and the marks stay when it lifts
 }
 
 test "the keyboard alone can repeat a recoloring" {
-  tab = open_eighths()
+  tab = open_saved(eighths_code())
   tab.press_in("Mirror", "space")
   tab.focus(css(".surface"))
   for key in ["4", "right", "right", "up"] { tab.press(key) }
@@ -215,7 +206,7 @@ test "the keyboard alone can repeat a recoloring" {
 }
 
 test "Help explains it" {
-  tab = open_eighths()
+  tab = open_saved(eighths_code())
   tab.click("Help")
   expect tab.has_text(role(:dialog), "Recolor has its own Copies and Mirror")
 }

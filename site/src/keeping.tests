@@ -4,11 +4,14 @@ import ./audio/listening { strength }
 import ./geometry/patterns { Pattern }
 import ./rules/windows { left_to_right, piece_of, striped_code }
 import ./testing/gestures { click_at, drag, lock_middle, set_speed }
-import ./testing/openings { open_bare, open_five_stripes, open_two_verses, open_with_earlier }
+import ./testing/openings {
+  open_bare, open_five_stripes, open_saved, open_two_verses, open_with_earlier,
+}
 import ./testing/questions {
   caption, drawn_notes, five_notes, listed, listed_codes, marked_verse, note_at, pane_count,
-  quarter_tunes, saved_code, shown_code, shown_speed, verse_count,
+  quarter_tunes, shown_code, shown_speed, verse_count,
 }
+import ./testing/saves { saved_code, store_window }
 
 with test_tabs
 
@@ -100,12 +103,7 @@ fn take_a_look(tab: BrowserTab, look: Look) {
 
 const own_code = code.encode(piece_of([[:d, :c, :d, :c, :d]]))
 
-fn open_own_window() -> BrowserTab {
-  tab = open_blank_tab()
-  tab.store(:local, "stained-glass-window", "\"{own_code}\"")
-  tab.visit("/")
-  tab
-}
+fn open_own_window() -> BrowserTab { open_saved(own_code) }
 
 test "however one looks at links, one's own window stays saved, and is where the page says" {
   set_time_limit(120s)
@@ -410,14 +408,14 @@ test "after a failed save, Start from keeps both that window and what another ta
 
 test "Start from keeps a window that another tab saved while this one wasn't listening" {
   tab = open_tab("/")
-  tab.store(:local, "stained-glass-window", "\"{own_code}\"", is_heard: false)
+  store_window(tab, own_code, is_heard: false)
   tab.click("Bare")
   expect pane_count(tab) == 1 and listed_codes(tab) == [own_code]
 }
 
 test "a link's window that another tab has saved is one's own, and is kept" {
   tab = open_five_stripes()
-  tab.store(:local, "stained-glass-window", "\"{striped_code}\"")
+  store_window(tab, striped_code)
   wait(100ms)
   tab.click("Bare")
   expect listed_codes(tab) == [striped_code]
@@ -525,7 +523,7 @@ test "the window that shows is the address's or one's own, and Back and Forward 
 
 test "a damaged link or save gives a window all the same" {
   tab = open_blank_tab()
-  tab.store(:local, "stained-glass-window", `"AQHo"`)
+  store_window(tab, "AQHo")
   tab.visit("/#{striped_code.first_bytes(200)}")
   expect pane_count(tab) == 79 and caption(tab).starts_with("That link is damaged")
 }

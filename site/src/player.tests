@@ -1,7 +1,8 @@
 import test_tabs { BrowserTab, css, open_tab, wait }
 import ./testing/gestures { set_speed }
 import ./testing/openings { open_five_stripes }
-import ./testing/questions { listed, listed_codes, saved_code, shown_code, shown_speed }
+import ./testing/questions { listed, listed_codes, shown_code, shown_speed }
+import ./testing/saves { saved_code }
 
 with test_tabs
 

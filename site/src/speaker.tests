@@ -8,6 +8,7 @@ import ./rules/windows { quarters_in_two_verses }
 import ./testing/gestures { set_speed, use_on_quarter }
 import ./testing/openings { open_five_stripes, open_two_verses }
 import ./testing/questions { five_notes, marked_verse, quarter_notes, shown_speed, verse_count }
+import ./testing/saves { saved_text, store_text }
 
 with test_tabs, Speaker = FakeSpeaker {}
 
@@ -382,11 +383,11 @@ test "a hidden tab plays on in its verse when another tab changes the verses and
   tab.set_frame_rate(50)
   for button in ["Add verse", "Vespers"] { tab.click(button) }
   set_speed(tab, 12)
-  theirs = tab.stored(:local, "stained-glass-window")
+  theirs = saved_text(tab) else panic("nothing was saved")
   for button in ["Undo", "Undo", "Undo", "Verse 1", "Let the sun in"] { tab.click(button) }
   tab.hide()
   wait(27s)
-  tab.store(:local, "stained-glass-window", theirs)
+  store_text(tab, theirs)
   wait(6s)
   expect listener.take_tune() == "C D E G D C E G E♭ C F"
   tab.show()

@@ -17,6 +17,15 @@ pub fn drag(tab: BrowserTab, places: [(Int, Int)]) {
 
 pub fn click_at(tab: BrowserTab, x: Int, y: Int) { drag(tab, [(x, y)]) }
 
+pub fn click_each(tab: BrowserTab, buttons: [Str]) {
+  for button in buttons { tab.click(button) }
+}
+
+// The keys have spaces between them.
+pub fn press_keys(tab: BrowserTab, keys: Str) {
+  for key in keys.words() { tab.press(key) }
+}
+
 pub fn lock_middle(tab: BrowserTab) {
   for key in ["l", "enter"] { tab.press_in(css(surface), key) }
 }

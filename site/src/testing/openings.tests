@@ -4,6 +4,7 @@ import test_tabs { BrowserTab, open_blank_tab, open_tab }
 import ../rules/windows { striped_code }
 import ./gestures { click_at, drag, use_on_quarter }
 import ./questions { quarter_notes }
+import ./saves { store_window }
 
 // A bare window, with the straight tool in hand and no copies.
 pub fn open_bare() -> BrowserTab {
@@ -59,5 +60,21 @@ pub fn open_with_earlier(codes: List<Text>) -> BrowserTab {
   tab = open_blank_tab()
   tab.store(:local, "stained-glass-set-aside", "\{\"codes\":{json.encode(codes)}}")
   tab.visit("/")
+  tab
+}
+
+// This is the saved window, so there's nothing to undo.
+pub fn open_saved(code: Str) -> BrowserTab {
+  tab = open_blank_tab()
+  store_window(tab, code)
+  tab.visit("/")
+  tab
+}
+
+pub fn open_touch_screen(size: (Int, Int)? = none, address: Str = "/") -> BrowserTab {
+  tab = open_blank_tab()
+  tab.add_touch_screen()
+  if size is some((width, height)) { tab.resize(width, height) }
+  tab.visit(address)
   tab
 }

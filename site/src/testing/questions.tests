@@ -107,10 +107,6 @@ pub fn listed_codes(tab: BrowserTab) -> List<Text> {
   })
 }
 
-pub fn saved_code(tab: BrowserTab) -> Text {
-  (tab.stored(:local, "stained-glass-window") else "").replace("\"", "")
-}
-
 pub fn shown_code(tab: BrowserTab) -> Text {
   tab.click("Copy link")
   (tab.copied()?.cut('#').1 else panic("no link was copied")).text()

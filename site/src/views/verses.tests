@@ -1,6 +1,7 @@
-import test_tabs { BrowserTab, css, open_blank_tab, open_tab, role }
+import test_tabs { BrowserTab, css, open_tab, role }
 import ../rules/code
 import ../rules/windows { piece_of }
+import ../testing/openings { open_touch_screen }
 import ../testing/questions { five_notes, marked_verse, pictured_stripes, verse_count }
 
 with test_tabs
@@ -32,10 +33,7 @@ test "the keyboard alone can choose, add, move and remove a verse" {
 }
 
 test "a finger can too, and eight verses fit a phone" {
-  tab = open_blank_tab()
-  tab.add_touch_screen()
-  tab.resize(360, 664)
-  tab.visit("/#{two_verses_code}")
+  tab = open_touch_screen((360, 664), "/#{two_verses_code}")
   for _ in 0..6 { tab.tap("Add verse") }
   expect not tab.overflows_horizontally(css("html"))
   expect not tab.overflows_horizontally(css(".verses .buttons button"))
