@@ -1,3 +1,4 @@
+// Recoloring one pane. With Copies or Mirror, it's in recoloring_copies.tests.
 import test_tabs { BrowserTab, css, open_tab }
 import ./testing/gestures { click_at, drag, point }
 import ./testing/openings { open_five_stripes }

@@ -1,7 +1,8 @@
 // Tabs that are open on a ready-made window, for the page tests to begin with.
 import json
 import test_tabs { BrowserTab, open_blank_tab, open_tab }
-import ../rules/windows { striped_code }
+import ../rules/code
+import ../rules/windows { piece_of, striped_code }
 import ./gestures { click_at, drag, use_on_quarter }
 import ./questions { quarter_notes }
 import ./saves { store_window }
@@ -64,9 +65,9 @@ pub fn open_with_earlier(codes: List<Text>) -> BrowserTab {
 }
 
 // This is the saved window, so there's nothing to undo.
-pub fn open_saved(code: Str) -> BrowserTab {
+pub fn open_saved(text: Str) -> BrowserTab {
   tab = open_blank_tab()
-  store_window(tab, code)
+  store_window(tab, text)
   tab.visit("/")
   tab
 }
@@ -78,3 +79,9 @@ pub fn open_touch_screen(size: (Int, Int)? = none, address: Str = "/") -> Browse
   tab.visit(address)
   tab
 }
+
+// Five stripes that stand for one's own saved window, and two verses of them for a second link.
+pub const own_code = code.encode(piece_of([[:d, :c, :d, :c, :d]]))
+pub const other_code = code.encode(piece_of([[:a, :e, :a, :e, :a], [:g, :e, :g, :e, :g]]))
+
+pub fn open_own_window() -> BrowserTab { open_saved(own_code) }

@@ -1,7 +1,8 @@
-// Writing verses. Playing them is in speaker.tests, and keeping them is in keeping.tests.
+// Writing verses. Playing them is in speaker.tests, and their pictures are in views/verses.tests.
 import test_tabs { BrowserTab, css, open_tab }
 import ./testing/gestures { click_at, drag, use_on_quarter }
-import ./testing/openings { color_quarters, open_quarters, open_two_verses }
+import ./testing/moves { Move }
+import ./testing/openings { color_quarters, open_own_window, open_quarters, open_two_verses }
 import ./testing/questions {
   caption, every_verse, expect_no_unisons, marked_verse, note_at, pane_count, pane_drawn_at,
   quarter_notes, quarter_tunes, verse_count,
@@ -141,4 +142,13 @@ test "a chain's marks go when another verse is chosen" {
   expect tab.count(css(".refused .member")) == 2 and tab.count(css(".blocker")) == 1
   tab.click("Verse 1")
   expect tab.count(css(".member, .blocker")) == 0 and caption(tab).starts_with("Click a pane")
+}
+
+test "Repeat this verse isn't a change, and isn't saved" {
+  tab = open_own_window()
+  tab.click("Repeat this verse")
+  expect tab.attribute("Repeat this verse", "aria-pressed") == "true" and tab.is_disabled("Undo")
+  tab.click("Add verse")
+  tab.reload()
+  expect tab.attribute("Repeat this verse", "aria-pressed") == "false"
 }
