@@ -49,7 +49,8 @@ test "the order matters, since each chain is found as the earlier swaps left the
   expect recolored(glass, [3, 1], :d) == "D E D G A G A G"
 }
 
-// The ticket's words, on plain lists. It gives none for a refusal.
+// Each picked pane that lacks the note swaps along its chain, in turn. This gives none for a
+// refusal, which is due if a chain has a locked pane or a picked pane ends up without the note.
 fn slow_model(glass: Glass, picked: [Int], note: Note) -> List<Note>? {
   var notes = copy glass.notes
   for pane in picked {
