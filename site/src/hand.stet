@@ -1,8 +1,10 @@
 // The tool that's in hand, and what the pointer is doing with it.
+import ./geometry/aiming { leads_near, panes_under }
 import ./geometry/curves { Line }
 import ./geometry/grid { Edge }
 import ./geometry/leadwork { radius }
-import ./geometry/stroke { Guides, Shape, Symmetry, leads_near, lines_from, panes_under }
+import ./geometry/stroke { Guides, Shape, lines_from }
+import ./geometry/symmetry { Symmetry }
 import ./geometry/vector { Vector }
 import ./report { Report }
 import ./rules/notes { Note }

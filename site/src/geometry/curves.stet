@@ -20,18 +20,19 @@ pub fn bow(from: Vector, control: Vector, to: Vector) -> Line {
 
 pub fn spoke(from: F64, to: F64, turns: F64) -> Line { [polar(from, turns), polar(to, turns)] }
 
-// The line and its reflection from left to right.
-pub fn mirrored(line: Line) -> List<Line> {
-  [line, line.map(spot => Vector { ..spot, x: -spot.x })]
-}
+// The line's reflection from left to right.
+pub fn reflected(line: Line) -> Line { line.map(spot => Vector { ..spot, x: -spot.x }) }
+
+pub fn turned(line: Line, turns: F64) -> Line { line.map(spot => spot.turned(turns)) }
+
+// The line and its reflection.
+pub fn mirrored(line: Line) -> List<Line> { [line, reflected(line)] }
 
 // That many copies of the lines, spaced evenly round the center.
 pub fn repeated(lines: [Line], copies: Int) -> List<Line> {
   var all = List<Line>()
   for i in 0..copies {
-    for line in lines {
-      all.push(line.map(spot => spot.turned(F64(i) / F64(copies))))
-    }
+    for line in lines { all.push(turned(line, F64(i) / F64(copies))) }
   }
 
   all

@@ -1,9 +1,9 @@
 // Turns what a hand drew into lines that will cut glass: smoothed, repeated round the center, and
 // with each end carried on to the next lead.
-import ./curves { Line, circle, mirrored, repeated }
+import ./curves { Line, circle }
 import ./grid { Edge, edges_along }
-import ./layout { Layout }
 import ./leadwork { Leadwork, radius }
+import ./symmetry { Image, Symmetry }
 import ./vector { Vector, vector_to }
 
 // An end that's this near to the center or to a junction was meant to be on it.
@@ -11,6 +11,9 @@ const snap_distance = 36.0
 
 // An end that's no further than this past a lead was meant to stop there.
 const overshoot = 60.0
+
+// A freehand line that ends this near to its start was meant to be a loop.
+const loop_gap = 60.0
 
 // Lines that are this close have no glass between them that's wide enough to see.
 const twin_gap = 16.0
@@ -22,12 +25,6 @@ const shortest_stroke = 50.0
 pub const spacing = 28.0
 
 pub type Shape = freehand | straight | ring
-
-pub data Symmetry { copies: Int = 1, is_mirrored: Bool = false }
-
-pub fn Symmetry.images(self, line: Line) -> List<Line> {
-  repeated(if @is_mirrored { mirrored(line) } else { [line] }, @copies)
-}
 
 // The lead that's already there, in the form that fitting needs.
 pub type Guides { edges: List<Edge>, junctions: List<Vector> }
@@ -48,19 +45,22 @@ pub fn lines_from(trail: [Vector], shape: Shape, symmetry: Symmetry, guides: Gui
   lines = guides.fitted(images)
 
   // A line and its twin would stop each other's ends, and leave nothing between them.
-  if symmetry.is_mirrored and has_twin(images, lines) {
-    return guides.fitted(repeated([line], symmetry.copies))
+  if has_twin(images, lines) {
+    return guides.fitted(Symmetry { ..symmetry, is_mirrored: false }.images(line))
   }
 
   lines
 }
 
 // Whether the mirror image lies on the line or on one of its copies. One that's a hair away counts
-// too, unless their ends run apart. In both lists, each copy is followed by its mirror image.
-fn has_twin(drawn: [Line], fitted: [Line]) -> Bool {
-  for at in 0..drawn.size by 2 {
-    is_near = coincide(drawn[1], drawn[at], twin_gap) and coincide(fitted[1], fitted[at], twin_gap)
-    if is_near or coincide(drawn[1], drawn[at], 1.0) { return true }
+// too, unless their ends run apart. `fitted` has the line that each image became.
+fn has_twin(images: [Image], fitted: [Line]) -> Bool {
+  mirror = images.find_where(image => image.is_reflected and image.place == 0) else return false
+  for at, image in images {
+    if image.is_reflected { continue }
+    is_near = coincide(images[mirror].line, image.line, twin_gap)
+      and coincide(fitted[mirror], fitted[at], twin_gap)
+    if is_near or coincide(images[mirror].line, image.line, 1.0) { return true }
   }
 
   false
@@ -79,13 +79,13 @@ fn passes_within(line: Line, spot: Vector, gap: F64) -> Bool {
 }
 
 // Carries on both ends of each image of a line, unless it's a loop.
-fn Guides.fitted(self, images: [Line]) -> List<Line> {
-  if images[0].first() == images[0].last() { return images }
+fn Guides.fitted(self, images: [Image]) -> List<Line> {
+  if images[0].line.first() == images[0].line.last() { return images.map(image => image.line) }
 
-  cuts = images.map(image => edges_along(image.map(spot => spot.nearest_point())))
+  cuts = images.map(image => edges_along(image.line.map(spot => spot.nearest_point())))
   List.filled_by(images.size, i => {
     others = cuts[..i].flat_map(it => it) + cuts[i + 1..].flat_map(it => it)
-    @carried_on(@carried_on(images[i], others).reversed(), others)
+    @carried_on(@carried_on(images[i].line, others).reversed(), others)
   })
 }
 
@@ -102,7 +102,7 @@ fn shaped(trail: [Vector], shape: Shape) -> Line? {
     :ring => circle(first, reach)
     :straight => straight_line(first, last)
     :freehand => {
-      is_loop = trail.size > 8 and (last - first).length() < overshoot
+      is_loop = trail.size > 8 and (last - first).length() < loop_gap
       smoothed([first].list() + trail[1..trail.size - 1] + [if is_loop { first } else { last }])
     }
   }
@@ -149,29 +149,4 @@ fn Guides.carried_on(self, line: Line, others: [Edge]) -> Line {
 
   // It goes a little too far, to be sure of crossing. The excess is trimmed with other loose ends.
   if gap < -4.0 { line } else { body + [tip + heading * (gap + 8.0)] }
-}
-
-// The nearest edge of lead to the spot and to each of its images, where there's one within reach.
-pub fn leads_near(leadwork: Leadwork, spot: Vector, symmetry: Symmetry) -> List<Edge> {
-  if lead_near(leadwork, spot) is none { return [] }
-  symmetry.images([spot]).filter_map(image => lead_near(leadwork, image[0]))
-}
-
-fn lead_near(leadwork: Leadwork, spot: Vector) -> Edge? {
-  nearest = try leadwork.leads.min_by(lead => spot.distance_to(lead))
-  if spot.distance_to(nearest) < overshoot { nearest } else { none }
-}
-
-// The panes under the spot and its copies clockwise, and then under its mirror image and that one's
-// copies. Each is listed once.
-pub fn panes_under(layout: Layout, spot: Vector, symmetry: Symmetry) -> List<Int> {
-  if layout.pane_at(spot.nearest_point()) is none { return [] }
-  var panes = List<Int>()
-  for side in Symmetry { ..symmetry, copies: 1 }.images([spot]) {
-    for image in repeated([side], symmetry.copies) {
-      panes.push_unique(layout.pane_at(image[0].nearest_point()) else continue)
-    }
-  }
-
-  panes
 }

@@ -1,11 +1,13 @@
 // Works on a window as a person would: strokes of each shape with symmetry, erasures and locks, on
 // top of a pattern. The other generated tests only add plain lines to a bare window.
 import random
+import ../geometry/aiming { leads_near }
 import ../geometry/leadwork { Leadwork }
 import ../geometry/patterns { Pattern }
 import ../geometry/slivers { longest_false_edge }
-import ../geometry/stroke { Guides, Shape, Symmetry, leads_near, lines_from }
+import ../geometry/stroke { Guides, Shape, lines_from }
 import ../geometry/sweep { expect_true_widths }
+import ../geometry/symmetry { Symmetry }
 import ../geometry/vector { Vector, polar, vector_to }
 import ./code
 import ./glass { Glass }

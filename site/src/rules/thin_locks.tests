@@ -4,7 +4,8 @@ import ../geometry/grid { Point }
 import ../geometry/layout { Layout }
 import ../geometry/pane { Pane }
 import ../geometry/patterns { Pattern }
-import ../geometry/stroke { Guides, Symmetry, lines_from }
+import ../geometry/stroke { Guides, lines_from }
+import ../geometry/symmetry { Symmetry }
 import ../geometry/vector { Vector, vector_to }
 import ./notes { Scale }
 import ./refit { cut, glaze }

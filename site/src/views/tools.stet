@@ -1,6 +1,6 @@
 // The tools, with Undo and Redo.
 import icons { Icon }
-import ../geometry/stroke { Symmetry }
+import ../geometry/symmetry { Symmetry }
 import ../hand { Tool }
 import ../studio
 
