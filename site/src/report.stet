@@ -1,4 +1,5 @@
 // What the page says and shows about the last thing that was tried.
+import ./counting { numbers_below }
 import ./geometry/lineage { Lineage, is_lineage, is_untouched }
 import ./rules/glass { Glass, Swap }
 import ./rules/piece { Piece, Veto }
@@ -54,7 +55,7 @@ fn altered_panes(lineage: Lineage, before: Glass, after: Glass) -> List<Int> {
   proved require is_lineage(lineage, before.layout.value, after.layout.value)
   claim lists_altered(result, before, after)
 
-  List.filled_by(after.size(), heir => Int(heir)).filter(heir => {
+  numbers_below(after.size()).filter(heir => {
     lineage.untouched[heir] is some(pane) and after.notes[heir] != before.notes[pane]
   })
 }
@@ -65,9 +66,8 @@ fn tally(altered: [List<Int>], showing: Int) -> Text? {
   claim (result is none) == altered.all(panes => panes.is_empty())
 
   count = altered[showing].size
-  others = List
-    .filled_by(altered.size, verse => Int(verse))
-    .filter(verse => verse != showing and not altered[verse].is_empty())
+  others =
+    numbers_below(altered.size).filter(verse => verse != showing and not altered[verse].is_empty())
   here = if altered.size > 1 { " in verse {showing + 1}" } else { "" }
   marked = "{count.with_noun("untouched pane", "untouched panes")} changed note{here}, "
     + "and {if count == 1 { "is" } else { "are" }} marked."

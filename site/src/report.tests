@@ -8,7 +8,7 @@ test "a pane that's swapped there and back is marked but not counted, and every 
   set_time_limit(120s)
   var glass = glaze(Pattern.rose.leadwork(), Scale.morning.palette(), 1)
   var rng = random.new(1), returns = 0
-  panes = List.filled_by(glass.size(), pane => Int(pane))
+  panes = numbers_below(glass.size())
   for _ in 0..1000 {
     picked = Set.of(List.filled_by(6, _ => rng.below(glass.size()))).into_list()
     before = copy glass

@@ -68,7 +68,7 @@ fn neighbors_of(panes: [Pane]) -> Graph {
       }
     }
 
-    others = panes_across(pane, owners, panes)
+    others = panes_bordering(pane, owners, panes)
 
     graph.join_all(a, others)
   }
@@ -77,7 +77,7 @@ fn neighbors_of(panes: [Pane]) -> Graph {
 }
 
 // The panes that have one of this pane's edges, reversed.
-fn panes_across(pane: Pane, owners: Map<Edge, List<Int>>, panes: [Pane]) -> List<Int> {
+fn panes_bordering(pane: Pane, owners: Map<Edge, List<Int>>, panes: [Pane]) -> List<Int> {
   proved require lists_owners(owners, panes)
   claim every b: Int {
     result.has(b) == (0 <= b < panes.size and share_an_edge(pane, panes[b]))

@@ -1,5 +1,6 @@
 // Glass that's thinner than the lead can't be seen. The panes on each side of it then seem to share
 // an edge, and yet could have the same note. This finds such glass, so that it can be taken out.
+import ../counting { numbers_below }
 import ./grid { Edge, edge_between }
 import ./pane { Pane }
 import ./vector { Vector, vector_to }
@@ -17,7 +18,7 @@ pub fn is_sliver(pane: Pane) -> Bool {
 
 // The leads to remove, so that each sliver joins the neighbor that it has the longest seam with.
 pub fn sliver_seams(panes: [Pane]) -> List<Edge> {
-  across = panes_across(panes)
+  across = far_sides(panes)
   var seams = List<Edge>()
   for i, pane in panes {
     if is_sliver(pane) { seams.append(longest_seam(pane, i, across[i])) }
@@ -27,7 +28,7 @@ pub fn sliver_seams(panes: [Pane]) -> List<Edge> {
 }
 
 // For each edge of each pane, the pane on its other side. At the rim there's none.
-fn panes_across(panes: [Pane]) -> List<List<Int?>> {
+fn far_sides(panes: [Pane]) -> List<List<Int?>> {
   var owners = Map<Edge, Int>()
   for i, pane in panes {
     for edge in pane.edges { owners[edge] = i }
@@ -57,7 +58,7 @@ data Probe { length: F64, pinch: Pinch? = none }
 // A pane that's wide elsewhere may still have a thin tail or neck. Where one keeps apart two panes
 // that aren't neighbors, this gives a cut at each end of it, which makes it a sliver of its own.
 pub fn neck_cuts(panes: [Pane]) -> List<Edge> {
-  across = panes_across(panes)
+  across = far_sides(panes)
   var cuts = List<Edge>()
   for i, pane in panes {
     var probes = List<Probe>()
@@ -79,7 +80,7 @@ pub fn neck_cuts(panes: [Pane]) -> List<Edge> {
 fn probe_along(pane: Pane, side: Int, beyond: [Int?], across: [List<Int?>]) -> List<Probe> {
   edge = pane.edges[side]
   near = beyond[side] else return [Probe { length: edge.length() }]
-  facing = List.filled_by(pane.edges.size, i => Int(i)).filter(i => {
+  facing = numbers_below(pane.edges.size).filter(i => {
     are_close(edge, pane.edges[i])
       and beyond[i] is some(far)
       and near < far

@@ -1,4 +1,5 @@
 // Finds the panes that a set of edges divides the plane into.
+import ../counting { numbers_below }
 import ./grid { Edge, Point, doubled_area, encloses }
 import ./pane { Pane }
 
@@ -20,8 +21,7 @@ pub fn trace_panes(edges: [Edge]) -> List<Pane> {
 
 // The smallest outline that has the point inside it, and not on it.
 fn innermost_around(outlines: [List<Edge>], point: Point) -> Int? {
-  List
-    .filled_by(outlines.size, i => Int(i))
+  numbers_below(outlines.size)
     .filter(i => encloses(outlines[i], point) and outlines[i].all(edge => edge.from != point))
     .min_by(i => doubled_area(outlines[i]))
 }

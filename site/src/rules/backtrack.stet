@@ -1,5 +1,6 @@
 // A search that tries every coloring that could work. It's for when locks have defeated the quick
 // one, and it's proved never to say that there's no coloring when there is one.
+import ../counting { numbers_below }
 import ./graph { Graph }
 
 // With locks, coloring is a hard problem, and a link could hold one that would take years.
@@ -97,7 +98,7 @@ fn next_pane<T: Equal>(graph: Graph, choices: [List<T>], ranks: [Int], draft: [T
     draft.all(color => color is not none)
   }
 
-  List.filled_by(draft.size, pane => Int(pane)).filter(pane => draft[pane] is none).min_by(pane => {
+  numbers_below(draft.size).filter(pane => draft[pane] is none).min_by(pane => {
     (ranks[pane], choices[pane].count(color => is_free(graph, draft, pane, color)))
   })
 }
@@ -105,7 +106,7 @@ fn next_pane<T: Equal>(graph: Graph, choices: [List<T>], ranks: [Int], draft: [T
 // A pane is easy if it has more choices than its neighbors could take. Setting it aside may make
 // others easy. Colored last, by rank, these never cause a dead end. The rest have a rank of 0.
 fn easy_ranks<T: Equal>(graph: Graph, choices: [List<T>]) -> List<Int> {
-  var ranks = List.filled(graph.size(), 0), left = List.filled_by(graph.size(), pane => Int(pane))
+  var ranks = List.filled(graph.size(), 0), left = numbers_below(graph.size())
   while left.first_where(pane => is_easy(graph, choices, ranks, pane)) is some(pane) {
     ranks[pane] = left.size
     left.retain(other => other != pane)

@@ -1,6 +1,7 @@
 // A quick search for notes that make all neighbors differ. Nothing here is proved, so refit.stet
 // checks each answer before it uses one, and asks backtrack.stet if there's none.
 import random
+import ../counting { numbers_below }
 import ./backtrack { is_free }
 import ./chain { chain_from, swapped }
 import ./graph { Graph }
@@ -37,7 +38,7 @@ fn fixed_note(wish: Wish) -> Note? {
 // An order in which no pane of a flat window has more than five neighbors before it. It comes from
 // setting aside the pane with the fewest neighbors again and again, and then going backward.
 fn crowded_first(graph: Graph) -> List<Int> {
-  var left = List.filled_by(graph.size(), pane => Int(pane))
+  var left = numbers_below(graph.size())
   var counts = graph.neighbors.map(others => Int(others.size))
   var order = List<Int>()
   while left.min_by(pane => counts[pane]) is some(pane) {

@@ -1,5 +1,6 @@
 // A colored window. Only this file can make or change one, so its claims hold for every window that
 // the page shows, plays or saves.
+import ../counting { numbers_below }
 import ../geometry/layout { Layout, share_an_edge }
 import ./chain { Chain, chain_from, has_only, is_connected, swapped }
 import ./notes { Note, Palette }
@@ -42,9 +43,7 @@ pub fn Glass.of(layout: Frozen<Layout>, palette: Palette, notes: [Note], locks: 
 
 pub fn Glass.size(self) -> Size { @notes.size }
 
-pub fn Glass.locked_panes(self) -> List<Int> {
-  List.filled_by(@size(), pane => Int(pane)).filter(pane => @locks[pane])
-}
+pub fn Glass.locked_panes(self) -> List<Int> { numbers_below(@size()).filter(pane => @locks[pane]) }
 
 pub fn Glass.set_lock(edit self, pane: Int, is_locked: Bool) {
   require 0 <= pane < @size()

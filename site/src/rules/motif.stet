@@ -1,6 +1,7 @@
 // Suggests notes as a glazier would choose colors: panes of one shape take turns among two or three
 // notes. A symmetrical window then looks planned, and its rings repeat at different rates.
 import random
+import ../counting { numbers_below }
 import ../geometry/layout { Layout }
 import ./notes { Note }
 
@@ -34,7 +35,7 @@ fn families(layout: Layout) -> List<List<Int>> {
   centers = layout.panes.map(pane => pane.center_of_mass())
   sizes = layout.panes.map(pane => pane.area().sqrt())
   var groups = List<List<Int>>()
-  for pane in List.filled_by(layout.size(), i => Int(i)).sorted_by(i => centers[i].length()) {
+  for pane in numbers_below(layout.size()).sorted_by(i => centers[i].length()) {
     found = groups.find_where(group => {
       sizes[group[0]].is_near(sizes[pane], 5.0)
         and centers[group[0]].length().is_near(centers[pane].length(), 8.0)

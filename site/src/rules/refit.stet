@@ -1,5 +1,6 @@
 // The changes after which the page has to choose notes itself: new lead, a new palette, a shuffle.
 // Each keeps the locked panes' notes, or else is refused.
+import ../counting { numbers_below }
 import ../geometry/layout { Layout }
 import ../geometry/leadwork { Leadwork }
 import ../geometry/lineage { Lineage, Remnant, is_lineage, is_untouched }
@@ -164,7 +165,7 @@ pub fn retune(glass: Glass, palette: Palette, seed: Int) -> Glass {
 
 // About a sixth of the unlocked panes, of which no two are neighbors.
 fn scattered_panes(glass: Glass) -> List<Int> {
-  unlocked = List.filled_by(glass.size(), pane => Int(pane)).filter(pane => not glass.locks[pane])
+  unlocked = numbers_below(glass.size()).filter(pane => not glass.locks[pane])
   var picked = List<Int>()
   for i in 0..unlocked.size by 6 {
     pane = unlocked[i]
@@ -441,7 +442,7 @@ fn inheritance(glass: Glass, heirs: [Int?], heir: Int) -> Wish {
     }
   }
 
-  forebears = List.filled_by(glass.size(), pane => Int(pane)).filter(pane => heirs[pane] == heir)
+  forebears = numbers_below(glass.size()).filter(pane => heirs[pane] == heir)
   if forebears.first_where(it => glass.locks[it]) is some(pane) { return :fixed(glass.notes[pane]) }
   largest = forebears.max_by(it => glass.layout.panes[it].area()) else return :anything
   :prefers(glass.notes[largest])

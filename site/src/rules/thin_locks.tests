@@ -1,5 +1,6 @@
 // Cuts that leave a locked pane so thin that its lock would pass to a neighbor.
 import random
+import ../counting { numbers_below }
 import ../geometry/grid { Point }
 import ../geometry/layout { Layout }
 import ../geometry/pane { Pane }
@@ -39,7 +40,7 @@ test "a cut is refused just when it would pass a lock on to other glass" {
   pattern = Pattern.all[each(0..3)]
   unlocked = glaze(pattern.leadwork(), Scale.morning.palette(), 1)
   (lead, panes) = (copy unlocked.layout.leadwork, copy unlocked.layout.panes)
-  smallest = List.filled_by(panes.size, i => Int(i)).sorted_by(i => panes[i].area())[..12].list()
+  smallest = numbers_below(panes.size).sorted_by(i => panes[i].area())[..12].list()
   var rng = random.new(1), refusals = 0
   for _ in 0..60 {
     pane = smallest[rng.below(smallest.size)]

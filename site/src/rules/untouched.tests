@@ -1,5 +1,6 @@
 // What random cuts and erasures on the patterns do to the notes of the panes that they don't touch.
 import random
+import ../counting { numbers_below }
 import ../geometry/lineage { Lineage }
 import ../geometry/patterns { Pattern }
 import ./backtrack { search }
@@ -29,8 +30,7 @@ fn expect_no_needless_change(before: Glass, after: Glass) -> Bool {
 
   // No other note that's lost could have gone on a piece of its pane, beside those that were kept.
   pieces = List.filled_by(before.size(), pane => {
-    List
-      .filled_by(after.size(), piece => Int(piece))
+    numbers_below(after.size())
       .filter(piece => lineage.heirs[pane] == piece or lineage.sources[piece] == pane)
   })
 

@@ -1,6 +1,7 @@
 // The verses as small numbered pictures, and the buttons that arrange them.
 import icons { Icon }
 import widgets/tabs
+import ../counting { numbers_below }
 import ../player
 import ../rules/piece { most_verses }
 import ../studio
@@ -15,7 +16,7 @@ pub view Verses(children: view()) {
       id="verses"
       class="pictures"
       aria-label="Verses"
-      items={List.filled_by(studio.verse_count, verse => Int(verse))}
+      items={numbers_below(studio.verse_count)}
       selected={studio.showing}
       on.select={studio.show_verse(value)}
     >
