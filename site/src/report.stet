@@ -2,9 +2,10 @@
 import ./counting { numbers_below }
 import ./geometry/lineage { Lineage, is_lineage, is_untouched }
 import ./rules/glass { Glass, Swap }
+import ./rules/limits { most_panes }
 import ./rules/piece { Piece, Veto }
 import ./rules/recoloring { Recoloring }
-import ./rules/refit { Refusal, most_panes }
+import ./rules/refusal { Refusal }
 
 // `swaps` are chains to draw, `blockers` are the locked panes that were in the way, and `clashes`
 // are picked panes that another one keeps from having the note. For each verse, `altered` has the

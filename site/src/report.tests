@@ -1,8 +1,8 @@
 import random
 import ./geometry/patterns { Pattern }
+import ./rules/glazing { glaze }
 import ./rules/notes { Scale }
 import ./rules/recoloring { recolor_all }
-import ./rules/refit { glaze }
 
 test "a pane that's swapped there and back is marked but not counted, and every refusal has marks" {
   set_time_limit(120s)

@@ -5,14 +5,16 @@ import ./geometry/grid { Edge }
 import ./geometry/patterns { Pattern }
 import ./keeping
 import ./report { Report, owns_up }
-import ./rules/glass { Glass }
+import ./rules/glass { Glass, keeps_lead_and_locks }
+import ./rules/glazing { glaze }
+import ./rules/limits { most_edges }
 import ./rules/notes { Note, Palette, Scale, palette_of }
 import ./rules/piece {
   Piece, Speed, differs_only_in, has_lock_set, keeps_locks_through_cut, locks_no_new_glass,
   most_verses, shares_lead_and_locks,
 }
 import ./rules/recoloring { due_after, is_outcome_of, recolor_all }
-import ./rules/refit { keeps_lead_and_locks }
+import ./rules/retuning
 
 // A pattern's window or a link's is only being looked at. Changing it makes it one's own.
 pub type Origin = pattern | link | own
@@ -61,9 +63,7 @@ pub fn tell(take news: Report) {
 }
 
 // This seed gives ruby and cobalt arches round a low C.
-fn first_window() -> Glass {
-  refit.glaze(Pattern.rose.leadwork(), Scale.morning.palette(), 351)
-}
+fn first_window() -> Glass { glaze(Pattern.rose.leadwork(), Scale.morning.palette(), 351) }
 
 fn fresh_seed() -> Int { Random.below(1_000_000) }
 
@@ -180,7 +180,7 @@ fn return_to(shown: Version, verse: Int, text: Str) {
 }
 
 pub fn start_from(pattern: Pattern) {
-  started = Piece(refit.glaze(pattern.leadwork(), @glass.palette, fresh_seed()), @piece.speed)
+  started = Piece(glaze(pattern.leadwork(), @glass.palette, fresh_seed()), @piece.speed)
   make_way()
   news = match keeping.prepare_to_save() {
     :nothing_to_keep => Report { text: "This is a new window. Undo brings back the last one." }
@@ -318,9 +318,7 @@ pub fn add_lead(lines: [Line]) {
   claim identical(@opened.piece, old @opened.piece)
     or owns_up(@last_report, old @opened.piece, @opened.piece)
 
-  if lines.sum(line => line.size) > refit.most_edges {
-    return tell(report.of_refusal(:too_intricate))
-  }
+  if lines.sum(line => line.size) > most_edges { return tell(report.of_refusal(:too_intricate)) }
 
   leadwork = @glass.layout.leadwork.with_lines(lines)
   if leadwork == @glass.layout.leadwork {
@@ -356,7 +354,7 @@ pub fn shuffle() {
   claim only_recolors(old @opened, @opened)
     and @opened.glass().palette == (old @opened).glass().palette
 
-  changed = refit.shuffle(@glass, fresh_seed())
+  changed = retuning.shuffle(@glass, fresh_seed())
   keep_verse(changed, Report {
     text: "The unlocked panes are colored afresh, over the same rhythm.",
   })
@@ -374,7 +372,7 @@ pub fn retune(palette: Palette) {
     @opened.glass().palette == palette
   }
 
-  changed = refit.retune(@glass, palette, fresh_seed()) catch refusal {
+  changed = retuning.retune(@glass, palette, fresh_seed()) catch refusal {
     return tell(report.of_refusal(refusal))
   }
 

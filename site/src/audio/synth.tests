@@ -1,8 +1,8 @@
 import ../geometry/patterns { Pattern }
 import ../geometry/sweep { Touch }
+import ../rules/glazing { glaze }
 import ../rules/notes { Note, Scale }
 import ../rules/piece { Piece }
-import ../rules/refit
 import ./listening { strength }
 
 const rate = 16_000.0
@@ -140,7 +140,7 @@ test "the beam jumps to catch up with the page, but not for a little drift acros
 test "a real window is loud enough to hear, and seldom needs limiting" {
   var synth = Synth(rate)
   synth.obey(
-    :play(score.score_of(Piece(refit.glaze(Pattern.rose.leadwork(), Scale.morning.palette(), 1))))
+    :play(score.score_of(Piece(glaze(Pattern.rose.leadwork(), Scale.morning.palette(), 1))))
   )
   synth.obey(:aim(Beam { speed: 1.0 / 6.0, is_lit: true }))
   heard = listen(edit synth, 6.0).map(sum => sum / 2.0)

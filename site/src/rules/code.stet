@@ -9,9 +9,9 @@ import ../geometry/leadwork { Leadwork }
 import ../geometry/pane { Pane }
 import ../geometry/trace { trace_panes }
 import ./glass { Glass }
+import ./limits { most_edges, most_panes }
 import ./notes { Note, palette_of }
 import ./piece { Piece, Speed, most_verses }
-import ./refit { most_edges, most_panes }
 
 const speed_of_version_1 = 3
 

@@ -1,6 +1,8 @@
 import ../geometry/patterns { Pattern }
 import ../geometry/shapes { line, quarters, scribbles }
+import ./glazing { glaze }
 import ./notes { Scale }
+import ./retuning { retune }
 import ./windows { left_to_right, piece_of, stripe, striped, striped_code, tunes, varied }
 
 fn bytes_of(piece: Piece) -> List<u8> {
@@ -15,7 +17,7 @@ test "any window reads back as it was" (strokes: List<List<(u8, u8)>>, seed: u16
   var leadwork = Leadwork()
   for stroke in scribbles(strokes) { leadwork = leadwork.with_lines([stroke]) }
   var piece = varied(leadwork, 1 + seed % 8, seed)
-  piece.set_verse(0, refit.retune(piece.verses[0], Scale.all[seed % 6].palette(), seed))
+  piece.set_verse(0, retune(piece.verses[0], Scale.all[seed % 6].palette(), seed))
   piece.set_lock(seed % piece.verses[0].size(), true)
   piece.set_speed(1 + seed / 8 % 12)
   expect decode(encode(piece)) == piece
@@ -26,7 +28,7 @@ test "any window reads back as it was" (strokes: List<List<(u8, u8)>>, seed: u16
 }
 
 test "every pattern reads back, and fits in a link" {
-  piece = Piece(refit.glaze(Pattern.all[each(0..4)].leadwork(), Scale.mist.palette(), 1))
+  piece = Piece(glaze(Pattern.all[each(0..4)].leadwork(), Scale.mist.palette(), 1))
   expect decode(encode(piece)) == piece and encode(piece).size < 5000
 }
 

@@ -1,4 +1,4 @@
-// A quick search for notes that make all neighbors differ. Nothing here is proved, so refit.stet
+// A quick search for notes that make all neighbors differ. Nothing here is proved, so granting.stet
 // checks each answer before it uses one, and asks backtrack.stet if there's none.
 import random
 import ../counting { numbers_below }

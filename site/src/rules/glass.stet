@@ -24,6 +24,15 @@ pub spec fn has_no_unisons(layout: Layout, notes: [Note]) -> Bool {
   }
 }
 
+// Whether only the notes of unlocked panes differ, or the palette.
+pub spec fn keeps_lead_and_locks(before: Glass, after: Glass) -> Bool {
+  identical(after.layout, before.layout)
+    and after.locks == before.locks
+    and every pane, note in before.notes {
+      if before.locks[pane] { after.notes[pane] == note }
+    }
+}
+
 // Accepts any coloring that keeps the rules, and no other.
 pub fn Glass.of(layout: Frozen<Layout>, palette: Palette, notes: [Note], locks: [Bool]) -> Glass? {
   spec fits = notes.size == layout.panes.size and locks.size == layout.panes.size

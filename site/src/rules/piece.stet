@@ -5,10 +5,11 @@ import ../geometry/leadwork { Leadwork }
 import ../geometry/lineage { Lineage }
 import ./backtrack { search }
 import ./glass { Glass }
-import ./refit {
-  Refusal, adds_no_locks, cannot_refit, changes_none_needlessly, inherits_locks,
-  locks_only_locked_glass,
+import ./refit
+import ./refit_spec {
+  adds_no_locks, cannot_refit, changes_none_needlessly, inherits_locks, locks_only_locked_glass,
 }
+import ./refusal { Refusal }
 
 pub const most_verses = 8
 

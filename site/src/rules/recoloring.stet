@@ -1,8 +1,7 @@
 // Gives several panes one note, by a swap for each. Either they all end up with it, or nothing
 // changes.
-import ./glass { Glass, Swap }
+import ./glass { Glass, Swap, keeps_lead_and_locks }
 import ./notes { Note }
-import ./refit { keeps_lead_and_locks }
 
 // `swaps` has one for each picked pane that lacked the note at its turn, and `missed` has the
 // picked panes that lacked it after the last turn.

@@ -1,7 +1,7 @@
 import random
 import ../geometry/patterns { Pattern }
+import ./glazing { glaze }
 import ./notes { Scale }
-import ./refit { glaze }
 import ./windows { eighth, eighths }
 
 // Gives the notes afterwards, clockwise, or else "refused".

@@ -11,9 +11,10 @@ import ../geometry/symmetry { Symmetry }
 import ../geometry/vector { Vector, polar, vector_to }
 import ./code
 import ./glass { Glass }
+import ./glazing { glaze }
 import ./notes { Scale }
 import ./piece { Piece }
-import ./refit { glaze, recut }
+import ./refit { recut }
 
 fn any_symmetry(edit rng: random.Rng) -> Symmetry {
   Symmetry { copies: [1, 1, 2, 3, 4, 6, 8][rng.below(7)], is_mirrored: rng.below(4) == 0 }

@@ -8,8 +8,9 @@ import ../geometry/patterns { Pattern }
 import ../geometry/stroke { Guides, lines_from }
 import ../geometry/symmetry { Symmetry }
 import ../geometry/vector { Vector, vector_to }
+import ./glazing { glaze }
 import ./notes { Scale }
-import ./refit { cut, glaze }
+import ./refit { cut }
 
 // The share of a pane's glass that's inside another outline, by counting points one at a time.
 fn share_inside(pane: Pane, other: Pane) -> F64 {

@@ -5,8 +5,9 @@ import ../geometry/lineage { Lineage }
 import ../geometry/patterns { Pattern }
 import ./backtrack { search }
 import ./glass { Glass }
+import ./glazing { glaze }
 import ./notes { Note, Scale }
-import ./refit { glaze, recut }
+import ./refit { recut }
 import ./sessions { any_cut_or_erasure }
 
 // Whether the window could be colored with these notes on these panes, and its locked notes kept.

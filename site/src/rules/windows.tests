@@ -1,4 +1,5 @@
 // Small windows for other tests to use.
+import random
 import ../geometry/curves { circle, repeated, spoke }
 import ../geometry/grid { Point }
 import ../geometry/layout { Layout }
@@ -6,9 +7,10 @@ import ../geometry/leadwork { Leadwork }
 import ../geometry/shapes { at, quarters, through }
 import ../geometry/vector { Vector, polar, vector_to }
 import ./glass { Glass }
+import ./glazing { glaze }
 import ./notes { Note, Scale }
 import ./piece { Piece }
-import ./refit
+import ./retuning { retune, shuffle }
 
 // Colors the lead in C, D, E, G and A. `place_of` tells from a pane's heart which of `notes` it
 // has, and `locked` has the places that are locked.
@@ -68,10 +70,10 @@ pub fn piece_of(rows: [[Note; 5]], locked: [Int] = []) -> Piece {
 
 // That many verses, each with a scale and a tune of its own.
 pub fn varied(leadwork: Leadwork, count: Int, seed: Int) -> Piece {
-  var verses: List<Glass> = [refit.glaze(leadwork, Scale.morning.palette(), seed)]
+  var verses: List<Glass> = [glaze(leadwork, Scale.morning.palette(), seed)]
   for at in 1..count {
-    retuned = refit.retune(verses[at - 1], Scale.all[(seed + at) % 6].palette(), seed)
-    verses.push(refit.shuffle(retuned, seed + at))
+    retuned = retune(verses[at - 1], Scale.all[(seed + at) % 6].palette(), seed)
+    verses.push(shuffle(retuned, seed + at))
   }
 
   strung_together(verses)
@@ -110,6 +112,17 @@ fn wheel(outer: [Note; 6]) -> Glass {
   colored(leadwork, outer.list() + [Note.g, :c], heart => {
     if vector_to(heart).length() > 300.0 { wedge_of(heart, 6) } else { 6 + wedge_of(heart, 2) }
   })
+}
+
+// The same lead with jumbled notes, and about this percentage of its panes locked.
+pub fn jumbled(take glass: Glass, percent: Int, seed: Int) -> Glass {
+  var rng = random.new(seed), out = glass
+  for _ in 0..200 {
+    _ = out.recolor(rng.below(out.size()), out.palette[rng.below(5)])
+  }
+
+  for pane in 0..out.size() { out.set_lock(pane, rng.below(100) < percent) }
+  out
 }
 
 // Ten wavy rings and 24 spokes, which is nearly as much lead and as many panes as a window holds.

@@ -1,9 +1,9 @@
 import test_tabs { BrowserTab, css, open_tab, wait }
 import ../geometry/leadwork { Leadwork }
 import ../geometry/shapes { quarters }
+import ../rules/glazing { glaze }
 import ../rules/notes { Scale }
 import ../rules/piece { Piece }
-import ../rules/refit { glaze }
 import ../rules/windows { piece_of, striped_code, web }
 import ../testing/openings { open_with_earlier }
 import ../testing/questions { listed, listed_codes, pictured_stripes }
