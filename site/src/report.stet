@@ -38,11 +38,11 @@ spec fn lists_altered(panes: [Int], before: Glass, after: Glass) -> Bool {
   }
 }
 
-pub fn of_new_lead(before: Piece, after: Piece, showing: Int) -> Report {
+pub fn of_new_lead(before: Piece, after: Piece, lineage: Lineage, showing: Int) -> Report {
   require before.verses.size == after.verses.size
+  proved require is_lineage(lineage, before.verses[0].layout.value, after.verses[0].layout.value)
   claim owns_up(result, before, after)
 
-  lineage = Lineage(before.verses[0].layout.value, after.verses[0].layout.value)
   altered = List.filled_by(after.verses.size, verse => {
     altered_panes(lineage, before.verses[verse], after.verses[verse])
   })

@@ -2,6 +2,7 @@
 import extra/undo
 import ./geometry/curves { Line }
 import ./geometry/grid { Edge }
+import ./geometry/leadwork { Leadwork }
 import ./geometry/patterns { Pattern }
 import ./keeping
 import ./report { Report, owns_up }
@@ -10,10 +11,11 @@ import ./rules/glazing { glaze }
 import ./rules/limits { most_edges }
 import ./rules/notes { Note, Palette, Scale, palette_of }
 import ./rules/piece {
-  Piece, Speed, differs_only_in, has_lock_set, keeps_locks_through_cut, locks_no_new_glass,
-  most_verses, shares_lead_and_locks,
+  Piece, Refitted, Speed, differs_only_in, has_lock_set, keeps_locks_through_cut,
+  locks_no_new_glass, most_verses, shares_lead_and_locks,
 }
 import ./rules/recoloring { due_after, is_outcome_of, recolor_all }
+import ./rules/refit { LeadChange }
 import ./rules/retuning
 
 // A pattern's window or a link's is only being looked at. Changing it makes it one's own.
@@ -325,11 +327,7 @@ pub fn add_lead(lines: [Line]) {
     return tell(Report { text: "That line cut no glass that's wide enough to keep." })
   }
 
-  changed = @piece.cut(leadwork, fresh_seed()) catch veto {
-    return tell(report.of_veto(veto, @verse_count))
-  }
-
-  keep(changed, @showing, report.of_new_lead(@piece, changed, @showing))
+  change_lead(leadwork, :cut)
 }
 
 pub fn remove_lead(leads: [Edge]) {
@@ -343,11 +341,15 @@ pub fn remove_lead(leads: [Edge]) {
     return tell(Report { text: "There's no lead there to take out." })
   }
 
-  changed = @piece.recut(leadwork, fresh_seed()) catch veto {
+  change_lead(leadwork, :erasure)
+}
+
+fn change_lead(take leadwork: Leadwork, change: LeadChange) {
+  Refitted { piece: changed, lineage } = @piece.refit(leadwork, change, fresh_seed()) catch veto {
     return tell(report.of_veto(veto, @verse_count))
   }
 
-  keep(changed, @showing, report.of_new_lead(@piece, changed, @showing))
+  keep(changed, @showing, report.of_new_lead(@piece, changed, lineage, @showing))
 }
 
 pub fn shuffle() {

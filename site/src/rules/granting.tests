@@ -6,7 +6,7 @@ import ../geometry/shapes { scribbles }
 import ../geometry/vector { Vector }
 import ./glazing { glaze }
 import ./notes { Scale }
-import ./refit { recut }
+import ./refit { refitted }
 import ./refusal { Refusal }
 import ./retuning { retune, shuffle }
 import ./windows { jumbled }
@@ -17,7 +17,7 @@ test "with nothing locked, no cut or palette is refused" (
 ) {
   var glass = glaze(Leadwork(), Scale.aurora.palette(), seed)
   for stroke in scribbles(strokes) {
-    glass = recut(glass, glass.layout.leadwork.with_lines([stroke]), seed)
+    glass = refitted(glass, glass.layout.leadwork.with_lines([stroke]), seed)
     glass = retune(glass, Scale.all[(seed + glass.size()) % Scale.all.size].palette(), seed)
   }
 
@@ -35,9 +35,9 @@ test "however a pattern is locked, the search decides each erasure, cut and smal
     lead = leadwork.leads[seed * 37 % leadwork.leads.size]
     erased = leadwork.without(leadwork.stretches_through([lead]))
     cut = leadwork.with_lines([circle(Vector { x: 20.0 * F64(seed) }, 500.0)])
-    _ = recut(glass, erased, seed) catch Refusal.locked(_) { copy glass }
-    expect recut(glass, leadwork, seed).notes == glass.notes
-    _ = recut(glass, cut, seed) catch Refusal.locked(_) { copy glass }
+    _ = refitted(glass, erased, seed) catch Refusal.locked(_) { copy glass }
+    expect refitted(glass, leadwork, seed).notes == glass.notes
+    _ = refitted(glass, cut, seed) catch Refusal.locked(_) { copy glass }
 
     var wide = jumbled(six, percent, seed)
     for pane, note in copy wide.notes {

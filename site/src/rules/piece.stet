@@ -2,10 +2,10 @@
 // make or change one, so its claims hold for every piece that the page shows, plays or saves.
 import ../geometry/layout { Layout }
 import ../geometry/leadwork { Leadwork }
-import ../geometry/lineage { Lineage }
+import ../geometry/lineage { Lineage, is_lineage }
 import ./backtrack { search }
 import ./glass { Glass }
-import ./refit
+import ./refit { LeadChange, fit_verse, trace_lead }
 import ./refit_spec {
   adds_no_locks, cannot_refit, changes_none_needlessly, inherits_locks, locks_only_locked_glass,
 }
@@ -147,66 +147,36 @@ spec fn is_over_limits(lead: Leadwork) -> Bool {
   lead.rim.size + lead.leads.size > 5000 or Layout(lead).size() > 250
 }
 
-// Fits every verse to new lead, as `refit.recut` fits one.
-pub fn Piece.recut(self, take leadwork: Leadwork, seed: Int) -> Piece {
+// A piece with new lead, and what has become of its old panes.
+pub data Refitted { piece: Piece, lineage: Lineage }
+
+// Fits every verse to new lead. They share the seed, so that verses which were alike stay alike.
+pub fn Piece.refit(self, take leadwork: Leadwork, change: LeadChange, seed: Int) -> Refitted {
   spec lead = old leadwork
   claim if succeeds {
-    result.verses[0].layout.leadwork == lead and keeps_locks_through_cut(self, result)
+    result.piece.verses[0].layout.leadwork == lead
+      and keeps_locks_through_cut(self, result.piece)
+      and is_lineage(result.lineage, @verses[0].layout.value, result.piece.verses[0].layout.value)
   }
 
-  claim if succeeds and search never failed { spares_every_verse(self, result) }
+  claim if succeeds and change == :cut { locks_no_new_glass(self, result.piece) }
+  claim if succeeds and search never failed { spares_every_verse(self, result.piece) }
   claim if fails Veto(veto) { is_just(veto, self, Layout(lead)) }
   claim (fails Veto { refusal: :too_intricate, .. }) == is_over_limits(lead)
 
-  first = refit.recut(@verses[0], leadwork, seed) catch refusal { fail Veto { verse: 0, refusal } }
-  @refit_after(first, seed)
-}
-
-// Fits every verse to lead that has had lines added, as `refit.cut` fits one.
-pub fn Piece.cut(self, take leadwork: Leadwork, seed: Int) -> Piece {
-  spec lead = old leadwork
-  claim if succeeds {
-    result.verses[0].layout.leadwork == lead
-      and keeps_locks_through_cut(self, result)
-      and locks_no_new_glass(self, result)
+  tracing = trace_lead(@verses[0], leadwork, change) catch refusal {
+    fail Veto { verse: 0, refusal }
   }
 
-  claim if succeeds and search never failed { spares_every_verse(self, result) }
-  claim if fails Veto(veto) { is_just(veto, self, Layout(lead)) }
-  claim (fails Veto { refusal: :too_intricate, .. }) == is_over_limits(lead)
-
-  first = refit.cut(@verses[0], leadwork, seed) catch refusal { fail Veto { verse: 0, refusal } }
-  @refit_after(first, seed)
-}
-
-// Gives the later verses the first one's new panes. They share its seed, so that verses which were
-// alike stay alike.
-fn Piece.refit_after(self, first: Glass, seed: Int) -> Piece {
-  proved require keeps_locks(@verses[0], first)
-  claim if succeeds {
-    identical(result.verses[0], first) and keeps_locks_through_cut(self, result)
-  }
-
-  claim if succeeds and search never failed and changes_none_needlessly(@verses[0], first) {
-    spares_every_verse(self, result)
-  }
-
-  claim if fails Veto(veto) { is_just(veto, self, first.layout.value) }
-
-  var verses: List<Glass> = [first]
-  if @verses.size == 1 { return Piece { verses, speed: @speed } }
-  lineage = Lineage(@verses[0].layout.value, first.layout.value)
-  for verse in 1..@verses.size {
+  var verses = List<Glass>()
+  for verse, glass in @verses {
     invariant if search never failed {
-      every at in 1..verse { changes_none_needlessly(@verses[at], verses[at]) }
+      every at in 0..verse { changes_none_needlessly(@verses[at], verses[at]) }
     }
 
-    fitted = refit.refit_to(@verses[verse], first.layout, lineage, seed) catch refusal {
-      fail Veto { verse, refusal }
-    }
-
+    fitted = fit_verse(glass, tracing, seed) catch refusal { fail Veto { verse, refusal } }
     verses.push(fitted)
   }
 
-  Piece { verses, speed: @speed }
+  Refitted { piece: Piece { verses, speed: @speed }, lineage: tracing.lineage }
 }

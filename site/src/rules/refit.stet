@@ -1,4 +1,5 @@
-// Fits one verse to new lead. It keeps the locked panes' notes, or else is refused.
+// Fits a verse to new lead, after a cut or an erasure. It keeps the locked panes' notes, or else is
+// refused.
 import ../counting { numbers_below }
 import ../geometry/layout { Layout }
 import ../geometry/leadwork { Leadwork }
@@ -15,55 +16,47 @@ import ./refit_spec {
 }
 import ./refusal { Refusal }
 
-// Fits the glass to new lead. Each old pane leaves its lock to whichever new pane has its heart,
-// which is where its padlock is drawn. Locked notes are kept first, then those of untouched panes,
-// and then those of panes that are divided or joined.
-pub fn recut(glass: Glass, take leadwork: Leadwork, seed: Int) -> Glass {
+// An erasure may join a locked pane to other glass, and a cut may not.
+pub type LeadChange = cut | erasure
+
+// What new lead does to the panes, which is the same in every verse. `too_thin` has the locked
+// panes that a cut would lose in a neighbor.
+pub data Tracing {
+  change: LeadChange,
+  layout: Frozen<Layout>,
+  lineage: Lineage,
+  too_thin: List<Int>,
+}
+
+pub spec fn is_tracing_for(tracing: Tracing, glass: Glass) -> Bool {
+  is_lineage(tracing.lineage, glass.layout.value, tracing.layout.value)
+    and (if tracing.change == :cut and tracing.too_thin.is_empty() {
+      locks_outlast(glass, tracing.layout.value)
+    })
+}
+
+pub fn trace_lead(glass: Glass, take leadwork: Leadwork, change: LeadChange) -> Tracing {
   spec lead = old leadwork
   claim if succeeds {
-    result.layout.leadwork == lead
-      and result.palette == glass.palette
-      and inherits_locks(glass, result)
-      and adds_no_locks(glass, result)
+    identical(result.layout.value, Layout(lead))
+      and result.layout.leadwork == lead
+      and result.change == change
+      and is_tracing_for(result, glass)
   }
 
-  claim if succeeds and search never failed { changes_none_needlessly(glass, result) }
-  claim (fails Refusal.too_intricate)
-    == (lead.rim.size + lead.leads.size > 5000 or Layout(lead).size() > 250)
-  claim if fails Refusal.locked(_) { cannot_refit(glass, Layout(lead)) }
+  claim fails == (lead.rim.size + lead.leads.size > 5000 or Layout(lead).size() > 250)
+  claim if fails Refusal(refusal) { refusal == :too_intricate }
 
   if leadwork.rim.size + leadwork.leads.size > most_edges { fail Refusal.too_intricate }
   layout = Frozen.of(Layout(leadwork))
   if layout.panes.size > most_panes { fail Refusal.too_intricate }
-  refit_to(glass, layout, Lineage(glass.layout.value, layout.value), seed)
-}
-
-// Fits the glass to lead that has had lines added. Unlike an erasure, that isn't meant to join a
-// locked pane to a neighbor.
-pub fn cut(glass: Glass, take leadwork: Leadwork, seed: Int) -> Glass {
-  spec lead = old leadwork
-  claim if succeeds {
-    result.layout.leadwork == lead
-      and result.palette == glass.palette
-      and inherits_locks(glass, result)
-      and adds_no_locks(glass, result)
-      and locks_only_locked_glass(glass, result)
-      and locks_outlast(glass, result.layout.value)
+  too_thin = match change {
+    :cut =>
+      glass.locked_panes().filter(pane => not outlasts(glass.layout.value, pane, layout.value))
+    :erasure => []
   }
 
-  claim if succeeds and search never failed { changes_none_needlessly(glass, result) }
-  claim (fails Refusal.too_intricate)
-    == (lead.rim.size + lead.leads.size > 5000 or Layout(lead).size() > 250)
-  claim if fails Refusal.locked(_) { cannot_refit(glass, Layout(lead)) }
-
-  changed = recut(glass, leadwork, seed)
-  lost = glass.locked_panes()
-    .filter(pane => not outlasts(glass.layout.value, pane, changed.layout.value))
-  if not lost.is_empty() { fail Refusal.too_thin(lost) }
-
-  // So each new locked pane is a piece of an old one.
-  prove locks_outlast(glass, changed.layout.value)
-  changed
+  Tracing { change, layout, lineage: Lineage(glass.layout.value, layout.value), too_thin }
 }
 
 // Whether the new pane that has an old one's heart is a piece of it, and not a neighbor.
@@ -72,14 +65,40 @@ fn outlasts(before: Layout, pane: Int, after: Layout) -> Bool {
     and after.panes[heir].lies_mostly_in(before.panes[pane])
 }
 
-pub spec fn locks_outlast(glass: Glass, after: Layout) -> Bool {
+spec fn locks_outlast(glass: Glass, after: Layout) -> Bool {
   every pane, is_locked in glass.locks {
     if is_locked { outlasts(glass.layout.value, pane, after) }
   }
 }
 
-// Colors panes that have been traced already, so that several verses can share that work.
-pub fn refit_to(glass: Glass, layout: Frozen<Layout>, lineage: Lineage, seed: Int) -> Glass {
+// Each old pane leaves its lock to whichever new pane has its heart, which is where its padlock is
+// drawn.
+pub fn fit_verse(glass: Glass, tracing: Tracing, seed: Int) -> Glass {
+  proved require is_tracing_for(tracing, glass)
+  claim if succeeds {
+    identical(result.layout, tracing.layout)
+      and result.palette == glass.palette
+      and inherits_locks(glass, result)
+      and adds_no_locks(glass, result)
+  }
+
+  claim if succeeds and tracing.change == :cut {
+    locks_only_locked_glass(glass, result) and locks_outlast(glass, result.layout.value)
+  }
+
+  claim if succeeds and search never failed { changes_none_needlessly(glass, result) }
+  claim if fails Refusal.locked(_) { cannot_refit(glass, tracing.layout.value) }
+  claim never fails Refusal.too_intricate
+
+  // If the locked notes can't be kept at all, that's the reason that is given.
+  fitted = color_new_panes(glass, tracing.layout, tracing.lineage, seed)
+  if not tracing.too_thin.is_empty() { fail Refusal.too_thin(tracing.too_thin) }
+  fitted
+}
+
+// Locked notes are kept first, then those of untouched panes, and then those of panes that are
+// divided or joined.
+fn color_new_panes(glass: Glass, layout: Frozen<Layout>, lineage: Lineage, seed: Int) -> Glass {
   proved require is_lineage(lineage, glass.layout.value, layout.value)
   claim if succeeds {
     identical(result.layout, layout)
@@ -124,6 +143,25 @@ fn inherited_wishes(glass: Glass, layout: Frozen<Layout>, heirs: [Int?]) -> List
   }
 
   wishes
+}
+
+// When several panes become one, a locked one decides its note, or else the largest.
+fn inheritance(glass: Glass, heirs: [Int?], heir: Int) -> Wish {
+  require heirs.size == glass.size()
+  claim if result is :fixed(note) {
+    any pane, it in heirs {
+      it == heir and glass.locks[pane] and glass.notes[pane] == note
+    }
+  } else {
+    every pane, it in heirs {
+      if it == heir { not glass.locks[pane] }
+    }
+  }
+
+  forebears = numbers_below(glass.size()).filter(pane => heirs[pane] == heir)
+  if forebears.first_where(it => glass.locks[it]) is some(pane) { return :fixed(glass.notes[pane]) }
+  largest = forebears.max_by(it => glass.layout.panes[it].area()) else return :anything
+  :prefers(glass.notes[largest])
 }
 
 spec fn fixes_just_locks(glass: Glass, heirs: [Int?], wishes: [Wish]) -> Bool {
@@ -205,23 +243,4 @@ spec fn keeps_settled(before: Glass, after: Glass) -> Bool {
   identical(after.layout, before.layout) and every pane, note in before.notes {
     if before.locks[pane] { after.locks[pane] and after.notes[pane] == note }
   }
-}
-
-// When several panes become one, a locked one decides its note, or else the largest.
-fn inheritance(glass: Glass, heirs: [Int?], heir: Int) -> Wish {
-  require heirs.size == glass.size()
-  claim if result is :fixed(note) {
-    any pane, it in heirs {
-      it == heir and glass.locks[pane] and glass.notes[pane] == note
-    }
-  } else {
-    every pane, it in heirs {
-      if it == heir { not glass.locks[pane] }
-    }
-  }
-
-  forebears = numbers_below(glass.size()).filter(pane => heirs[pane] == heir)
-  if forebears.first_where(it => glass.locks[it]) is some(pane) { return :fixed(glass.notes[pane]) }
-  largest = forebears.max_by(it => glass.layout.panes[it].area()) else return :anything
-  :prefers(glass.notes[largest])
 }

@@ -14,7 +14,7 @@ import ./glass { Glass }
 import ./glazing { glaze }
 import ./notes { Scale }
 import ./piece { Piece }
-import ./refit { recut }
+import ./refit { refitted }
 
 fn any_symmetry(edit rng: random.Rng) -> Symmetry {
   Symmetry { copies: [1, 1, 2, 3, 4, 6, 8][rng.below(7)], is_mirrored: rng.below(4) == 0 }
@@ -44,7 +44,7 @@ pub fn any_cut_or_erasure(lead: Leadwork, edit rng: random.Rng) -> Leadwork {
 fn work_on(edit glass: Glass, edit rng: random.Rng) {
   changed = any_cut_or_erasure(glass.layout.leadwork, edit rng)
   if rng.below(2) == 0 { glass.set_lock(rng.below(glass.size()), true) }
-  glass = recut(glass, changed, rng.below(1000)) catch refusal {
+  glass = refitted(glass, changed, rng.below(1000)) catch refusal {
     expect refusal is :too_intricate or (refusal is :locked(blockers) and blockers.size >= 2)
     return
   }

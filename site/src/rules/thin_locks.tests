@@ -10,7 +10,7 @@ import ../geometry/symmetry { Symmetry }
 import ../geometry/vector { Vector, vector_to }
 import ./glazing { glaze }
 import ./notes { Scale }
-import ./refit { cut }
+import ./refit { refitted }
 
 // The share of a pane's glass that's inside another outline, by counting points one at a time.
 fn share_inside(pane: Pane, other: Pane) -> F64 {
@@ -55,7 +55,7 @@ test "a cut is refused just when it would pass a lock on to other glass" {
     share = share_inside(layout.panes[heir], panes[pane])
 
     // The two ways of measuring may differ a little.
-    after = cut(glass, changed, 1) catch _ {
+    after = refitted(glass, changed, 1, change: :cut) catch _ {
       expect share < 0.55
       refusals += 1
       continue

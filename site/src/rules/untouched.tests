@@ -7,7 +7,7 @@ import ./backtrack { search }
 import ./glass { Glass }
 import ./glazing { glaze }
 import ./notes { Note, Scale }
-import ./refit { recut }
+import ./refit { refitted }
 import ./sessions { any_cut_or_erasure }
 
 // Whether the window could be colored with these notes on these panes, and its locked notes kept.
@@ -60,7 +60,7 @@ test "a cut or an erasure changes no note that it could have kept" {
     for _ in 0..2 {
       if seed % 2 == 0 { glass.set_lock(rng.below(glass.size()), true) }
       changed = any_cut_or_erasure(glass.layout.leadwork, edit rng)
-      after = recut(glass, changed, seed) catch refusal {
+      after = refitted(glass, changed, seed) catch refusal {
         expect refusal is :too_intricate | :locked(_)
         continue
       }
