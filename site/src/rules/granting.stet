@@ -3,6 +3,7 @@ import ../geometry/layout { Layout }
 import ./backtrack { is_solution, search }
 import ./coloring { Wish, find_coloring }
 import ./glass { Glass }
+import ./graph { Graph }
 import ./notes { Note, Palette }
 
 // The window has this lead and palette, and each fixed pane has its note.
@@ -15,8 +16,7 @@ pub spec fn grants(glass: Glass, layout: Frozen<Layout>, palette: Palette, wishe
     }
 }
 
-// Gives a window in which the fixed panes are locked, or none if there can't be one. The quick
-// search's answer is used if it obeys every rule, and otherwise the full search decides.
+// Gives a window in which the fixed panes are locked, or none if there can't be one.
 pub fn grant(layout: Frozen<Layout>, palette: Palette, wishes: [Wish], seed: Int) -> Glass? {
   require wishes.size == layout.size()
   claim if succeeds and result is some(glass) {
@@ -28,21 +28,38 @@ pub fn grant(layout: Frozen<Layout>, palette: Palette, wishes: [Wish], seed: Int
     every other: Glass { not grants(other, layout, palette, wishes) }
   }
 
+  notes = try find_notes(layout.graph, palette, wishes, seed)
+  Glass.of(layout, palette, notes, wishes.map(wish => wish is :fixed(_)))
+}
+
+// The notes are from the palette, no two neighbors have the same, and each fixed pane has its own.
+pub spec fn fulfills(notes: [Note], graph: Graph, palette: Palette, wishes: [Wish]) -> Bool {
+  notes.size == wishes.size and graph.is_proper(notes) and every pane, note in notes {
+    palette.has(note) and (if wishes[pane] is :fixed(only) { note == only })
+  }
+}
+
+// The quick search's answer is used if it obeys every rule, and otherwise the full search decides.
+pub fn find_notes(graph: Graph, palette: Palette, wishes: [Wish], seed: Int) -> List<Note>? {
+  require wishes.size == graph.size()
+  claim if succeeds and result is some(notes) { fulfills(notes, graph, palette, wishes) }
+  claim if succeeds and result is none {
+    every notes: List<Note> { not fulfills(notes, graph, palette, wishes) }
+  }
+
   choices = wishes.map(wish => choices_for(wish, palette))
 
-  // Any such window is a solution, so a search that finds no solution has ruled them all out.
-  prove every other: Glass {
-    if grants(other, layout, palette, wishes) { is_solution(layout.graph, choices, other.notes) }
+  // Any such notes are a solution, so a search that finds no solution has ruled them all out.
+  prove every notes: List<Note> {
+    if fulfills(notes, graph, palette, wishes) { is_solution(graph, choices, notes) }
   }
 
-  notes = if find_coloring(layout.graph, palette, wishes, seed) is some(quick)
-      and is_solution(layout.graph, choices, quick) {
-    quick
-  } else {
-    try search(layout.graph, choices)
+  if find_coloring(graph, palette, wishes, seed) is some(quick)
+      and is_solution(graph, choices, quick) {
+    return quick
   }
 
-  Glass.of(layout, palette, notes, wishes.map(wish => wish is :fixed(_)))
+  search(graph, choices)
 }
 
 // The notes that a pane may have, with its preference first.

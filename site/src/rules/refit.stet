@@ -7,7 +7,8 @@ import ../geometry/lineage { Lineage, Remnant, is_lineage }
 import ./backtrack { search }
 import ./coloring { Wish }
 import ./glass { Glass }
-import ./granting { grant, grants }
+import ./granting { find_notes, fulfills, grant, grants }
+import ./graph { Graph }
 import ./limits { most_edges, most_panes }
 import ./notes { Note }
 import ./refit_spec {
@@ -206,41 +207,44 @@ fn spare_untouched(
     if lineage.untouched[heir] is some(pane) { Wish.fixed(glass.notes[pane]) } else { wishes[heir] }
   })
 
-  draft = try grant(layout, glass.palette, strict, seed)
+  draft = try find_notes(layout.graph, glass.palette, strict, seed)
   remnants = lineage.remnants(glass.layout.value, layout.value)
-  notes = hand_down(glass.notes, remnants, draft, seed).notes
+  notes = hand_down(glass, remnants, layout.graph, strict, draft, seed)
   Glass.of(layout, glass.palette, notes, wishes.map(wish => wish is :fixed(_)))
 }
 
-// Gives each old pane's note to the first of its remnants that can have it. In `draft` and in the
-// result, a lock only means that the pane's note is settled.
-fn hand_down(old_notes: [Note], remnants: [Remnant], take draft: Glass, seed: Int) -> Glass {
-  claim result.palette == (old draft).palette and keeps_settled(old draft, result)
+// Alters the draft, to give each old pane's note to the first of its remnants that can have it. A
+// new pane is settled, and keeps its note, if its wish is fixed or once it has been handed one.
+fn hand_down(
+  before: Glass,
+  remnants: [Remnant],
+  graph: Graph,
+  wishes: [Wish],
+  take draft: List<Note>,
+  seed: Int,
+) -> List<Note> {
+  proved require fulfills(draft, graph, before.palette, wishes)
+  claim fulfills(result, graph, before.palette, wishes)
 
-  var glass = draft, handed_down = Set<Int>()
+  var notes = draft, handed_down = Set<Int>()
+  var is_settled = wishes.map(wish => wish is :fixed(_))
   for Remnant { pane, piece } in remnants {
     if handed_down.has(pane) { continue }
-    note = old_notes[pane]
-    if glass.notes[piece] != note {
-      if glass.locks[piece] { continue }
-      wishes = List.filled_by(glass.size(), other => {
-        wanted = if other == piece { note } else { glass.notes[other] }
-        if other == piece or glass.locks[other] { Wish.fixed(wanted) } else { Wish.prefers(wanted) }
+    note = before.notes[pane]
+    if notes[piece] != note {
+      if is_settled[piece] { continue }
+      trial = List.filled_by(notes.size, other => {
+        wanted = if other == piece { note } else { notes[other] }
+        if other == piece or is_settled[other] { Wish.fixed(wanted) } else { Wish.prefers(wanted) }
       })
 
-      granted = grant(glass.layout, glass.palette, wishes, seed) catch _ { return glass }
-      glass = granted else continue
+      found = find_notes(graph, before.palette, trial, seed) catch _ { return notes }
+      notes = found else continue
     }
 
-    glass.set_lock(piece, true)
+    is_settled[piece] = true
     handed_down.add(pane)
   }
 
-  glass
-}
-
-spec fn keeps_settled(before: Glass, after: Glass) -> Bool {
-  identical(after.layout, before.layout) and every pane, note in before.notes {
-    if before.locks[pane] { after.locks[pane] and after.notes[pane] == note }
-  }
+  notes
 }
