@@ -3,6 +3,7 @@ import widgets/dialog
 import widgets/tooltips { Tooltips }
 import ./commands
 import ./earlier
+import ./edits
 import ./hand
 import ./keeping
 import ./player
@@ -35,7 +36,7 @@ claim never uses player.place_beam except [roll.PianoRoll]
 claim never uses player.hold_beam except [roll.PianoRoll]
 claim never uses player.let_go_of_beam except [roll.PianoRoll]
 claim never uses player.try_speed except [transport.Transport]
-claim never uses studio.set_speed except [transport.Transport]
+claim never uses edits.set_speed except [transport.Transport]
 claim never uses player.play_or_pause except [transport.Transport, commands.run]
 
 // The beam is brought up to the clock at each frame, and before another tab's window is shown.
@@ -45,7 +46,7 @@ claim never uses player.catch_up except [player.move_beam, keeping.follow_other_
 claim never uses studio.show_verse except [verses.Verses, player.catch_up]
 
 // Only these write to storage, and only the action that asks first takes a window off the list.
-claim never uses earlier.remove except [keeping.ask_to_remove]
+claim never uses earlier.remove except [earlier.ask_to_remove]
 claim never uses Storage.set except [earlier.add, earlier.remove, keeping.save_edits]
 
 view Page() {

@@ -3,6 +3,9 @@
 import json { Json }
 import page
 import storage
+import widgets/dialog
+import ./report { Report }
+import ./studio
 
 // A key goes on with the window's number, which sorts it, and an id that no other tab can pick.
 const prefix = "stained-glass-earlier/"
@@ -38,7 +41,7 @@ pub fn add(code: Str) -> Bool {
 }
 
 // Returns false if the browser wouldn't let go of it.
-pub fn remove(code: Str) -> Bool {
+fn remove(code: Str) -> Bool {
   for key in stored_keys() {
     if Storage.get(:local, key) == code { _ = Storage.set(:local, key, none) }
   }
@@ -50,4 +53,17 @@ pub fn remove(code: Str) -> Bool {
   }
 
   not @stored.has(code)
+}
+
+pub action ask_to_remove(text: Text, name: Text) {
+  skip if running for text
+
+  question = "Remove {name} from your earlier windows?"
+  detail = "Undo won't put it back."
+  if not await dialog.confirm(question, detail, accept: "Remove", is_destructive: true) { return }
+  if remove(text) {
+    studio.tell(Report { text: "Removed one of your earlier windows." })
+  } else {
+    studio.tell(report.refused("This browser wouldn't remove that window."))
+  }
 }

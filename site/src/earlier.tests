@@ -51,7 +51,7 @@ test "windows that two tabs stored at the same moment are all listed, and each o
   expect listed_codes(tab) == [second, striped_code, first]
 }
 
-fn ask_to_remove(tab: BrowserTab, place: Int) { tab.click("Remove window {place}, 5 panes") }
+fn click_cross(tab: BrowserTab, place: Int) { tab.click("Remove window {place}, 5 panes") }
 
 // A, B and C, of which the first `old_count` are on the old list.
 fn open_with_three(old_count: Int) -> BrowserTab {
@@ -64,12 +64,12 @@ test "a window is removed only after a yes, in every tab and for good, and nothi
   (a, b, c) = (numbered(0), numbered(1), numbered(2))
   (tab, other) = (open_with_three(each(0..3)), open_tab("/"))
   saved = saved_code(tab)
-  ask_to_remove(tab, 2)
+  click_cross(tab, 2)
   expect tab.has_text(role(:dialog), "Remove window 2 (5 panes) from your earlier windows?")
   expect tab.attribute(css(".in-question a"), "href")?.ends_with(b) == true
   tab.click("Cancel")
   expect listed_codes(tab) == [c, b, a] and tab.count(css(".in-question")) == 0
-  ask_to_remove(tab, 2)
+  click_cross(tab, 2)
   tab.click("Remove")
   wait(100ms)
   expect listed_codes(tab) == [c, a] and listed_codes(other) == [c, a]
@@ -81,7 +81,7 @@ test "a window is removed only after a yes, in every tab and for good, and nothi
 test "removing the window that's showing leaves it showing, and the last one takes the list away" {
   tab = open_with_earlier([striped_code])
   tab.click(listed(0))
-  ask_to_remove(tab, 1)
+  click_cross(tab, 1)
   tab.click("Remove")
   expect five_notes(tab) == "C G D E A" and saved_code(tab) == ""
   expect caption(tab) == "Removed one of your earlier windows."
@@ -90,9 +90,9 @@ test "removing the window that's showing leaves it showing, and the last one tak
 
 test "two tabs that are both asking each remove the window that they asked about, and no other" {
   (tab, other) = (open_with_three(each(0, 3)), open_tab("/"))
-  ask_to_remove(tab, 2)
+  click_cross(tab, 2)
   added = keep_window(other, 3)
-  ask_to_remove(other, 2)
+  click_cross(other, 2)
   for it in [other, tab] { it.click("Remove") }
   wait(100ms)
   expect listed_codes(tab) == [added, numbered(0)] and listed_codes(other) == [added, numbered(0)]
@@ -100,7 +100,7 @@ test "two tabs that are both asking each remove the window that they asked about
 
 test "a removal spares a window that this tab hasn't heard of, and takes every copy of its own" {
   tab = open_with_three(each(0, 3))
-  ask_to_remove(tab, 2)
+  click_cross(tab, 2)
   tab.store(:local, "{prefix}0000000004 x", striped_code, is_heard: false)
   tab.store(:local, "{prefix}0000000004 y", numbered(1), is_heard: false)
   tab.click("Remove")
@@ -112,7 +112,7 @@ test "a window that was removed is kept again if Redo replaces it" {
   tab = open_tab("/")
   text = keep_window(tab, 0)
   tab.click("Undo")
-  ask_to_remove(tab, 1)
+  click_cross(tab, 1)
   for button in ["Remove", "Redo"] { tab.click(button) }
   expect pane_count(tab) == 1 and listed_codes(tab) == [text]
 }

@@ -1,4 +1,5 @@
 // The tool that's in hand, and what the pointer is doing with it.
+import ./edits
 import ./geometry/aiming { leads_near, panes_under }
 import ./geometry/curves { Line }
 import ./geometry/grid { Edge }
@@ -107,7 +108,7 @@ pub fn move_to(pointer_id: Int, spot: Vector) {
 }
 
 pub fn release(pointer_id: Int, spot: Vector) {
-  claim if old @tool == :recolor { studio.only_recolors(old studio.opened, studio.opened) }
+  claim if old @tool == :recolor { edits.only_recolors(old studio.opened, studio.opened) }
 
   if is_other(pointer_id) { return }
   @pointer = spot
@@ -120,14 +121,14 @@ pub fn release(pointer_id: Int, spot: Vector) {
 }
 
 fn draw(lines: [Line]) {
-  if lines.is_empty() { studio.tell(Report {}) } else { studio.add_lead(lines) }
+  if lines.is_empty() { studio.tell(Report {}) } else { edits.add_lead(lines) }
 }
 
 fn click() {
   match (@tool, @hovered_pane) {
-    (:recolor, some(_)) => studio.recolor(@picked_panes, @brush)
-    (:lock, some(pane)) => studio.toggle_lock(pane)
-    (:erase, _) => studio.remove_lead(@doomed_leads)
+    (:recolor, some(_)) => edits.recolor(@picked_panes, @brush)
+    (:lock, some(pane)) => edits.toggle_lock(pane)
+    (:erase, _) => edits.remove_lead(@doomed_leads)
     else => studio.tell(Report {})
   }
 }

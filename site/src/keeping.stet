@@ -1,14 +1,10 @@
-// Keeps the window in the browser between visits, and shares it as a link or a recording.
+// Keeps the window in the browser between visits.
 import browser
 import json
 import router
 import storage
-import worker
-import widgets/dialog
-import ./audio/recording { record }
 import ./earlier
 import ./player
-import ./report { Report }
 import ./rules/code
 import ./rules/piece { Piece }
 import ./studio
@@ -138,76 +134,9 @@ fn follow_other_tab() {
   take_link_from_address()
 }
 
-// Looking at a friend's window doesn't replace one's own until something is changed.
-task open_link {
-  restart on router.fragment()
-
-  text = router.fragment()
-  if text.is_empty() { return close_link() }
-  is_earlier = earlier.codes.has(text)
-  piece = code.decode(text) else {
-    why = if is_earlier {
-      "That earlier window is damaged, and can't be opened."
-    } else {
-      "That link is damaged or cut short, so this isn't its window."
-    }
-
-    return studio.tell(report.refused(why))
-  }
-
-  if not is_earlier {
-    studio.look_at(piece, "This window came from a link. Undo goes back to your own.")
-  } else if piece == studio.piece and studio.origin != :link {
-    studio.tell(Report { text: "This is one of your earlier windows, and it was showing already." })
-  } else {
-    studio.look_at(piece, "This is one of your earlier windows. Undo goes back to your latest.")
-  }
-}
-
 // The browser's Back or Forward has come to an address with no link.
-fn close_link() {
+pub fn close_link() {
   if studio.origin != :link { return }
   studio.leave_link()
   take_back(code.encode(studio.piece))
-}
-
-pub action ask_to_remove(text: Text, name: Text) {
-  skip if running for text
-
-  question = "Remove {name} from your earlier windows?"
-  detail = "Undo won't put it back."
-  if not await dialog.confirm(question, detail, accept: "Remove", is_destructive: true) { return }
-  if earlier.remove(text) {
-    studio.tell(Report { text: "Removed one of your earlier windows." })
-  } else {
-    studio.tell(report.refused("This browser wouldn't remove that window."))
-  }
-}
-
-pub action copy_link() {
-  skip if running
-
-  link = "{window.location.origin}{window.location.pathname}#{code.encode(studio.piece)}"
-  if await Clipboard.write(link) {
-    studio.tell(Report { text: "Copied a link to this window." })
-  } else {
-    studio.tell(report.refused("This browser wouldn't copy the link."))
-  }
-}
-
-pub action download_sound() {
-  skip if running
-
-  (score, turns_a_minute) = (copy player.score, player.turns_a_minute)
-  turns = if studio.verse_count == 1 {
-    "one turn of the beam"
-  } else {
-    "{studio.verse_count} verses"
-  }
-
-  file = await worker.run(() => record(score, turns_a_minute))
-    else return studio.tell(report.refused("The recording couldn't be made."))
-
-  Files.download(File([Uint8Array(file)], "stained-glass.wav", type: "audio/wav"))
-  studio.tell(Report { text: "Recorded {turns}." })
 }

@@ -1,5 +1,6 @@
 // The sunbeam: where it is, and whether it's shining.
 import ./audio/synth { Beam }
+import ./edits
 import ./geometry/sweep { step_at }
 import ./rules/notes { Note }
 import ./rules/piece { Speed }
@@ -48,7 +49,7 @@ pub fn toggle_repeat() { @repeats_verse = not @repeats_verse }
 pub fn try_speed(turns_a_minute: Speed) { @tried_speed = turns_a_minute }
 
 pub fn keep_speed() {
-  if @tried_speed.take() is some(tried) { studio.set_speed(tried) }
+  if @tried_speed.take() is some(tried) { edits.set_speed(tried) }
 }
 
 pub fn hold_beam(grip: Grip) {

@@ -1,22 +1,12 @@
-// The window that's being worked on, and every change that can be made to it.
+// The window that's being worked on, and its Undo steps.
 import extra/undo
-import ./geometry/curves { Line }
-import ./geometry/grid { Edge }
-import ./geometry/leadwork { Leadwork }
 import ./geometry/patterns { Pattern }
 import ./keeping
-import ./report { Report, owns_up }
-import ./rules/glass { Glass, keeps_lead_and_locks }
+import ./report { Report }
+import ./rules/glass { Glass }
 import ./rules/glazing { glaze }
-import ./rules/limits { most_edges }
-import ./rules/notes { Note, Palette, Scale, palette_of }
-import ./rules/piece {
-  Piece, Refitted, Speed, differs_only_in, has_lock_set, keeps_locks_through_cut,
-  locks_no_new_glass, most_verses, shares_lead_and_locks,
-}
-import ./rules/recoloring { due_after, is_outcome_of, recolor_all }
-import ./rules/refit { LeadChange }
-import ./rules/retuning
+import ./rules/notes { Scale }
+import ./rules/piece { Piece }
 
 // A pattern's window or a link's is only being looked at. Changing it makes it one's own.
 pub type Origin = pattern | link | own
@@ -24,7 +14,7 @@ pub type Origin = pattern | link | own
 // A piece, and the verse of it that's showing, counted from 0.
 pub data Opened { piece: Piece, verse: Int } where 0 <= verse < piece.verses.size
 
-fn Opened.glass(self) -> read Glass { @piece.verses[@verse] }
+pub fn Opened.glass(self) -> read Glass { @piece.verses[@verse] }
 
 pub var opened = Opened { piece: keeping.found_saved else Piece(first_window()), verse: 0 }
 pub live piece = @opened.piece
@@ -67,7 +57,7 @@ pub fn tell(take news: Report) {
 // This seed gives ruby and cobalt arches round a low C.
 fn first_window() -> Glass { glaze(Pattern.rose.leadwork(), Scale.morning.palette(), 351) }
 
-fn fresh_seed() -> Int { Random.below(1_000_000) }
+pub fn fresh_seed() -> Int { Random.below(1_000_000) }
 
 fn version() -> Version {
   Version { piece: @piece, origin: @origin, made_in: @made_in, left_in: @left_in }
@@ -76,7 +66,7 @@ fn version() -> Version {
 fn record_step(left_in: Int) { @history.record(Version { ..version(), left_in }) }
 
 // Makes a change as one step that can be undone, shows that verse of it, and has it saved.
-fn keep(take changed: Piece, verse: Int, take news: Report, origin: Origin = :own) {
+pub fn keep(take changed: Piece, verse: Int, take news: Report, origin: Origin = :own) {
   claim identical(@opened.piece, old changed)
     and @opened.verse == verse
     and identical(@last_report, old news)
@@ -91,17 +81,6 @@ fn keep(take changed: Piece, verse: Int, take news: Report, origin: Origin = :ow
   }
 
   tell(news)
-}
-
-fn keep_verse(verse: Glass, take news: Report) {
-  proved require shares_lead_and_locks(@opened.glass(), verse)
-  claim identical(@opened.glass(), verse) and identical(@last_report, old news)
-  claim @opened.verse == old @opened.verse
-    and differs_only_in(old @opened.piece, @opened.piece, @opened.verse)
-
-  var changed = copy @piece
-  changed.set_verse(@showing, verse)
-  keep(changed, @showing, news)
 }
 
 // One's own window is set aside whenever it makes way for one that wasn't made from it.
@@ -205,200 +184,4 @@ pub fn show_verse(verse: Int) {
   if verse == @showing { return }
   @opened.verse = verse
   if @last_report.marks_recoloring() { @last_report = Report {} }
-}
-
-pub fn add_verse() {
-  if @verse_count == most_verses {
-    return tell(report.refused("A window holds at most {most_verses} verses."))
-  }
-
-  var changed = copy @piece
-  changed.copy_verse(@showing)
-  keep(changed, @showing + 1, Report {
-    text: "Added verse {@showing + 2}, as a copy of verse {@showing + 1}.",
-  })
-}
-
-pub fn move_verse(to: Int) {
-  if not (0 <= to < @verse_count) {
-    return tell(
-      report.refused("This verse is already the {if to < 0 { "first" } else { "last" }}.")
-    )
-  }
-
-  var changed = copy @piece
-  changed.swap_verses(@showing, to)
-  keep(changed, to, Report { text: "Verse {@showing + 1} is now verse {to + 1}." })
-}
-
-pub fn remove_verse() {
-  if @verse_count == 1 {
-    return tell(report.refused("A window needs at least one verse."))
-  }
-
-  var changed = copy @piece
-  changed.remove_verse(@showing)
-  next = min(@showing, changed.verses.size - 1)
-  keep(changed, next, Report { text: "Removed verse {@showing + 1}. Undo brings it back." })
-}
-
-pub fn set_speed(speed: Speed) {
-  claim @opened.piece.speed == speed and identical(@opened.piece.verses, old @opened.piece.verses)
-
-  var changed = copy @piece
-  changed.set_speed(speed)
-  keep(changed, @showing, Report {
-    text: "The beam makes {speed.with_noun("turn", "turns")} a minute.",
-  })
-}
-
-// Only the showing verse differs, and not in its lead, its locks or a locked note.
-pub spec fn only_recolors(before: Opened, after: Opened) -> Bool {
-  after.verse == before.verse
-    and differs_only_in(before.piece, after.piece, before.verse)
-    and keeps_lead_and_locks(before.glass(), after.glass())
-}
-
-pub fn recolor(picked: [Int], note: Note) {
-  claim only_recolors(old @opened, @opened)
-    and @opened.glass().palette == (old @opened).glass().palette
-  claim if @last_report.is_refusal {
-    identical(@opened.piece, old @opened.piece)
-  } else {
-    every pane in picked { @opened.glass().notes[pane] == note }
-  }
-
-  claim identical(
-    due_after((old @opened).glass(), picked, note),
-    if @last_report.is_refusal { none } else { some(@opened.glass()) },
-  )
-
-  claim if picked.all(pane => (old @opened).glass().notes[pane] == note) {
-    not @last_report.is_refusal and identical(@opened.glass(), (old @opened).glass())
-  }
-
-  // One pane's swap is made on all of its chain or refused, and either way the chain is reported.
-  claim if picked.size == 1 and (old @opened).glass().notes[picked[0]] != note {
-    due = (old @opened).glass().plan_swap(picked[0], note)
-    is_outcome_of(due, (old @opened).glass(), @opened.glass())
-      and @last_report.is_refusal == due.is_refused()
-      and @last_report.swaps == [due]
-      and @last_report.blockers == due.blockers
-  }
-
-  var changed = copy @glass
-  recoloring = recolor_all(edit changed, picked, note)
-  keep_verse(changed, report.of_recoloring(recoloring, @glass, changed))
-}
-
-pub fn toggle_lock(pane: Int) {
-  claim @opened.piece.verses.size == old @opened.piece.verses.size
-  claim every at, was in old @opened.piece.verses {
-    has_lock_set(was, @opened.piece.verses[at], pane, not was.locks[pane])
-  }
-
-  was_locked = @glass.locks[pane]
-  var changed = copy @piece
-  changed.set_lock(pane, not was_locked)
-  text = if was_locked {
-    "Unlocked."
-  } else if @verse_count > 1 {
-    "Locked. That pane will keep the note that it has in each verse."
-  } else {
-    "Locked. That pane will stay {@glass.notes[pane].label}."
-  }
-
-  keep(changed, @showing, Report { text })
-}
-
-pub fn add_lead(lines: [Line]) {
-  // A refused cut leaves every verse as it was.
-  claim identical(@opened.piece, old @opened.piece)
-    or keeps_locks_through_cut(old @opened.piece, @opened.piece)
-  claim identical(@opened.piece, old @opened.piece)
-    or locks_no_new_glass(old @opened.piece, @opened.piece)
-  claim identical(@opened.piece, old @opened.piece)
-    or owns_up(@last_report, old @opened.piece, @opened.piece)
-
-  if lines.sum(line => line.size) > most_edges { return tell(report.of_refusal(:too_intricate)) }
-
-  leadwork = @glass.layout.leadwork.with_lines(lines)
-  if leadwork == @glass.layout.leadwork {
-    return tell(Report { text: "That line cut no glass that's wide enough to keep." })
-  }
-
-  change_lead(leadwork, :cut)
-}
-
-pub fn remove_lead(leads: [Edge]) {
-  claim identical(@opened.piece, old @opened.piece)
-    or keeps_locks_through_cut(old @opened.piece, @opened.piece)
-  claim identical(@opened.piece, old @opened.piece)
-    or owns_up(@last_report, old @opened.piece, @opened.piece)
-
-  leadwork = @glass.layout.leadwork.without(leads)
-  if leadwork == @glass.layout.leadwork {
-    return tell(Report { text: "There's no lead there to take out." })
-  }
-
-  change_lead(leadwork, :erasure)
-}
-
-fn change_lead(take leadwork: Leadwork, change: LeadChange) {
-  Refitted { piece: changed, lineage } = @piece.refit(leadwork, change, fresh_seed()) catch veto {
-    return tell(report.of_veto(veto, @verse_count))
-  }
-
-  keep(changed, @showing, report.of_new_lead(@piece, changed, lineage, @showing))
-}
-
-pub fn shuffle() {
-  claim only_recolors(old @opened, @opened)
-    and @opened.glass().palette == (old @opened).glass().palette
-
-  changed = retuning.shuffle(@glass, fresh_seed())
-  keep_verse(changed, Report {
-    text: "The unlocked panes are colored afresh, over the same rhythm.",
-  })
-}
-
-pub fn retune(palette: Palette) {
-  claim only_recolors(old @opened, @opened)
-  claim if @last_report.is_refusal {
-    identical(@opened.piece, old @opened.piece)
-  } else {
-    @opened.glass().palette == palette
-  }
-
-  claim if (old @opened).glass().notes.all(note => palette.has(note)) {
-    @opened.glass().palette == palette
-  }
-
-  changed = retuning.retune(@glass, palette, fresh_seed()) catch refusal {
-    return tell(report.of_refusal(refusal))
-  }
-
-  whose = if @verse_count > 1 { "Verse {@showing + 1}'s" } else { "The" }
-  labels = palette.map(note => note.label).join(" ")
-  keep_verse(changed, Report { text: "{whose} palette is {labels}." })
-}
-
-// Puts a note in the palette, or takes it out.
-pub fn toggle_note(note: Note) {
-  claim only_recolors(old @opened, @opened)
-
-  is_in = @glass.palette.has(note)
-  wanted = if is_in {
-    @glass.palette.filter(other => other != note)
-  } else {
-    @glass.palette + [note]
-  }
-
-  if palette_of(wanted) is some(palette) {
-    retune(palette)
-  } else if is_in {
-    tell(report.refused("A palette needs five notes. Add another before taking {note.label} out."))
-  } else {
-    tell(report.refused("A palette holds six notes. Take one out to make room for {note.label}."))
-  }
 }

@@ -1,7 +1,6 @@
 // One's earlier windows, as small pictures.
 import icons { Icon }
 import ../earlier
-import ../keeping
 import ../rules/code { Parts, read_parts }
 import ./paths { path_along }
 import ./picture { Picture }
@@ -36,7 +35,7 @@ view EarlierWindow(text: Str, place: Int, has_picture: Bool) {
   live verses = 1 + (@parts?.later_verses.size else 0)
   live size = if @verses > 1 { "{@panes}, {@verses} verses" } else { @panes }
 
-  <li class.in-question={keeping.ask_to_remove.running_for(text)}>
+  <li class.in-question={earlier.ask_to_remove.running_for(text)}>
     <a href="#{text}" aria-label="Window {place}, {@size}">
       if has_picture and @parts is some(parts) { <FirstVerse parts={parts}/> }
       if @parts is none {
@@ -47,7 +46,7 @@ view EarlierWindow(text: Str, place: Int, has_picture: Bool) {
     <button
       class="remove"
       aria-label="Remove window {place}, {@size}"
-      on.click={keeping.ask_to_remove(text, "window {place} ({@size})")}
+      on.click={earlier.ask_to_remove(text, "window {place} ({@size})")}
     >
       <Icon name={icons.x}/>
     </button>

@@ -1,6 +1,7 @@
 // The palette: its notes, one of which is on the brush, and the keyboard that they're picked from.
 import icons { Icon }
 import ../commands
+import ../edits
 import ../hand
 import ../player
 import ../rules/notes { Note, Scale }
@@ -21,7 +22,7 @@ pub view Swatches() {
       <button
         class="ghost small"
         data-tip="Color the unlocked panes afresh"
-        on.click={studio.shuffle()}
+        on.click={edits.shuffle()}
       >
         <Icon name={icons.shuffle}/>"Shuffle"
       </button>
@@ -54,7 +55,7 @@ pub view PalettePicker() {
         <button
           class="small scale"
           aria-pressed={studio.glass.palette == scale.palette()}
-          on.click={studio.retune(scale.palette())}
+          on.click={edits.retune(scale.palette())}
         >
           {scale.label}
         </button>
@@ -71,7 +72,7 @@ view PianoKey(note: Note) {
     aria-pressed={studio.glass.palette.has(note)}
     style.--glass={note.color}
     on.click={
-      studio.toggle_note(note)
+      edits.toggle_note(note)
       player.try_note(note)
     }
   >

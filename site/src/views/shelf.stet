@@ -3,7 +3,8 @@ import icons { Icon }
 import ../commands
 import ../earlier
 import ../geometry/patterns { Pattern }
-import ../keeping
+import ../links
+import ../recorder
 import ../studio
 import ./gallery { EarlierWindows }
 
@@ -17,13 +18,13 @@ pub view Shelf() {
     </div>
   </section>
   <footer class="choices">
-    <button class="ghost small" on.click={keeping.copy_link()}>
+    <button class="ghost small" on.click={links.copy_link()}>
       <Icon name={icons.link}/>"Copy link"
     </button>
     <button
       class="ghost small"
-      aria-busy={keeping.download_sound.running}
-      on.click={keeping.download_sound()}
+      aria-busy={recorder.download_sound.running}
+      on.click={recorder.download_sound()}
     >
       <Icon name={icons.download}/>"Save sound"
     </button>

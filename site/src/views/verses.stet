@@ -2,6 +2,7 @@
 import icons { Icon }
 import widgets/tabs
 import ../counting { numbers_below }
+import ../edits
 import ../player
 import ../rules/piece { most_verses }
 import ../studio
@@ -41,7 +42,7 @@ view Buttons() {
       class="ghost"
       data-tip="Put a copy after this verse"
       aria-disabled={studio.verse_count == most_verses}
-      on.click={studio.add_verse()}
+      on.click={edits.add_verse()}
     >
       <Icon name={icons.plus}/>"Add verse"
     </button>
@@ -49,7 +50,7 @@ view Buttons() {
       class="ghost"
       aria-label="Move verse earlier"
       aria-disabled={studio.showing == 0}
-      on.click={studio.move_verse(studio.showing - 1)}
+      on.click={edits.move_verse(studio.showing - 1)}
     >
       <Icon name={icons.arrow_left}/>"Earlier"
     </button>
@@ -57,7 +58,7 @@ view Buttons() {
       class="ghost"
       aria-label="Move verse later"
       aria-disabled={studio.showing == studio.verse_count - 1}
-      on.click={studio.move_verse(studio.showing + 1)}
+      on.click={edits.move_verse(studio.showing + 1)}
     >
       <Icon name={icons.arrow_right}/>"Later"
     </button>
@@ -65,7 +66,7 @@ view Buttons() {
       class="ghost"
       aria-label="Remove verse"
       aria-disabled={studio.verse_count == 1}
-      on.click={studio.remove_verse()}
+      on.click={edits.remove_verse()}
     >
       <Icon name={icons.trash_2}/>"Remove"
     </button>
