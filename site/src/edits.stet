@@ -15,15 +15,15 @@ import ./rules/refit { LeadChange }
 import ./rules/retuning
 import ./studio { Opened }
 
-fn keep_verse(verse: Glass, take news: Report) {
+fn change_verse(verse: Glass, take news: Report) {
   proved require shares_lead_and_locks(studio.opened.glass(), verse)
   claim identical(studio.opened.glass(), verse) and identical(studio.last_report, old news)
   claim studio.opened.verse == old studio.opened.verse
-    and differs_only_in(old studio.opened.piece, studio.opened.piece, studio.opened.verse)
+    and differs_only_in(old studio.opened.piece(), studio.opened.piece(), studio.opened.verse)
 
   var changed = copy studio.piece
   changed.set_verse(studio.showing, verse)
-  studio.keep(changed, studio.showing, news)
+  studio.make_change(changed, studio.showing, news)
 }
 
 pub fn add_verse() {
@@ -33,7 +33,7 @@ pub fn add_verse() {
 
   var changed = copy studio.piece
   changed.copy_verse(studio.showing)
-  studio.keep(changed, studio.showing + 1, Report {
+  studio.make_change(changed, studio.showing + 1, Report {
     text: "Added verse {studio.showing + 2}, as a copy of verse {studio.showing + 1}.",
   })
 }
@@ -47,7 +47,9 @@ pub fn move_verse(to: Int) {
 
   var changed = copy studio.piece
   changed.swap_verses(studio.showing, to)
-  studio.keep(changed, to, Report { text: "Verse {studio.showing + 1} is now verse {to + 1}." })
+  studio.make_change(changed, to, Report {
+    text: "Verse {studio.showing + 1} is now verse {to + 1}.",
+  })
 }
 
 pub fn remove_verse() {
@@ -58,18 +60,18 @@ pub fn remove_verse() {
   var changed = copy studio.piece
   changed.remove_verse(studio.showing)
   next = min(studio.showing, changed.verses.size - 1)
-  studio.keep(changed, next, Report {
+  studio.make_change(changed, next, Report {
     text: "Removed verse {studio.showing + 1}. Undo brings it back.",
   })
 }
 
 pub fn set_speed(speed: Speed) {
-  claim studio.opened.piece.speed == speed
-    and identical(studio.opened.piece.verses, old studio.opened.piece.verses)
+  claim studio.opened.piece().speed == speed
+    and identical(studio.opened.piece().verses, old studio.opened.piece().verses)
 
   var changed = copy studio.piece
   changed.set_speed(speed)
-  studio.keep(changed, studio.showing, Report {
+  studio.make_change(changed, studio.showing, Report {
     text: "The beam makes {speed.with_noun("turn", "turns")} a minute.",
   })
 }
@@ -77,7 +79,7 @@ pub fn set_speed(speed: Speed) {
 // Only the showing verse differs, and not in its lead, its locks or a locked note.
 pub spec fn only_recolors(before: Opened, after: Opened) -> Bool {
   after.verse == before.verse
-    and differs_only_in(before.piece, after.piece, before.verse)
+    and differs_only_in(before.piece(), after.piece(), before.verse)
     and keeps_lead_and_locks(before.glass(), after.glass())
 }
 
@@ -85,7 +87,7 @@ pub fn recolor(picked: [Int], note: Note) {
   claim only_recolors(old studio.opened, studio.opened)
     and studio.opened.glass().palette == (old studio.opened).glass().palette
   claim if studio.last_report.is_refusal {
-    identical(studio.opened.piece, old studio.opened.piece)
+    identical(studio.opened.piece(), old studio.opened.piece())
   } else {
     every pane in picked { studio.opened.glass().notes[pane] == note }
   }
@@ -111,13 +113,13 @@ pub fn recolor(picked: [Int], note: Note) {
 
   var changed = copy studio.glass
   recoloring = recolor_all(edit changed, picked, note)
-  keep_verse(changed, report.of_recoloring(recoloring, studio.glass, changed))
+  change_verse(changed, report.of_recoloring(recoloring, studio.glass, changed))
 }
 
 pub fn toggle_lock(pane: Int) {
-  claim studio.opened.piece.verses.size == old studio.opened.piece.verses.size
-  claim every at, was in old studio.opened.piece.verses {
-    has_lock_set(was, studio.opened.piece.verses[at], pane, not was.locks[pane])
+  claim studio.opened.piece().verses.size == old studio.opened.piece().verses.size
+  claim every at, was in old studio.opened.piece().verses {
+    has_lock_set(was, studio.opened.piece().verses[at], pane, not was.locks[pane])
   }
 
   was_locked = studio.glass.locks[pane]
@@ -131,17 +133,17 @@ pub fn toggle_lock(pane: Int) {
     "Locked. That pane will stay {studio.glass.notes[pane].label}."
   }
 
-  studio.keep(changed, studio.showing, Report { text })
+  studio.make_change(changed, studio.showing, Report { text })
 }
 
 pub fn add_lead(lines: [Line]) {
   // A refused cut leaves every verse as it was.
-  claim identical(studio.opened.piece, old studio.opened.piece)
-    or keeps_locks_through_cut(old studio.opened.piece, studio.opened.piece)
-  claim identical(studio.opened.piece, old studio.opened.piece)
-    or locks_no_new_glass(old studio.opened.piece, studio.opened.piece)
-  claim identical(studio.opened.piece, old studio.opened.piece)
-    or owns_up(studio.last_report, old studio.opened.piece, studio.opened.piece)
+  claim identical(studio.opened.piece(), old studio.opened.piece())
+    or keeps_locks_through_cut(old studio.opened.piece(), studio.opened.piece())
+  claim identical(studio.opened.piece(), old studio.opened.piece())
+    or locks_no_new_glass(old studio.opened.piece(), studio.opened.piece())
+  claim identical(studio.opened.piece(), old studio.opened.piece())
+    or owns_up(studio.last_report, old studio.opened.piece(), studio.opened.piece())
 
   if lines.sum(line => line.size) > most_edges {
     return studio.tell(report.of_refusal(:too_intricate))
@@ -156,10 +158,10 @@ pub fn add_lead(lines: [Line]) {
 }
 
 pub fn remove_lead(leads: [Edge]) {
-  claim identical(studio.opened.piece, old studio.opened.piece)
-    or keeps_locks_through_cut(old studio.opened.piece, studio.opened.piece)
-  claim identical(studio.opened.piece, old studio.opened.piece)
-    or owns_up(studio.last_report, old studio.opened.piece, studio.opened.piece)
+  claim identical(studio.opened.piece(), old studio.opened.piece())
+    or keeps_locks_through_cut(old studio.opened.piece(), studio.opened.piece())
+  claim identical(studio.opened.piece(), old studio.opened.piece())
+    or owns_up(studio.last_report, old studio.opened.piece(), studio.opened.piece())
 
   leadwork = studio.glass.layout.leadwork.without(leads)
   if leadwork == studio.glass.layout.leadwork {
@@ -178,7 +180,7 @@ fn change_lead(take leadwork: Leadwork, change: LeadChange) {
     return studio.tell(report.of_veto(veto, studio.verse_count))
   }
 
-  studio.keep(
+  studio.make_change(
     changed,
     studio.showing,
     report.of_new_lead(studio.piece, changed, lineage, studio.showing),
@@ -190,7 +192,7 @@ pub fn shuffle() {
     and studio.opened.glass().palette == (old studio.opened).glass().palette
 
   changed = retuning.shuffle(studio.glass, studio.fresh_seed())
-  keep_verse(changed, Report {
+  change_verse(changed, Report {
     text: "The unlocked panes are colored afresh, over the same rhythm.",
   })
 }
@@ -198,7 +200,7 @@ pub fn shuffle() {
 pub fn retune(palette: Palette) {
   claim only_recolors(old studio.opened, studio.opened)
   claim if studio.last_report.is_refusal {
-    identical(studio.opened.piece, old studio.opened.piece)
+    identical(studio.opened.piece(), old studio.opened.piece())
   } else {
     studio.opened.glass().palette == palette
   }
@@ -213,7 +215,7 @@ pub fn retune(palette: Palette) {
 
   whose = if studio.verse_count > 1 { "Verse {studio.showing + 1}'s" } else { "The" }
   labels = palette.map(note => note.label).join(" ")
-  keep_verse(changed, Report { text: "{whose} palette is {labels}." })
+  change_verse(changed, Report { text: "{whose} palette is {labels}." })
 }
 
 // Puts a note in the palette, or takes it out.

@@ -43,7 +43,7 @@ pub var unreadable: Unreadable? = if @found_saved is none and @saved.found is no
 var displaced: List<Text> = []
 
 var has_no_room = false
-pub live is_unable_to_save = @has_no_room and studio.origin != :link
+pub live is_unable_to_save = @has_no_room and not studio.shows_link
 
 fn code_in(text: Str) -> Text { json.try_decode<Text>(text) else "" }
 
@@ -92,7 +92,7 @@ task save_edits {
   text = code.encode(studio.piece)
 
   // A reload opens the link in the address if there is one, and otherwise the saved window.
-  if studio.origin == :link { return put_in_address("#{text}") }
+  if studio.shows_link { return put_in_address("#{text}") }
   take_link_from_address()
   take_back(text)
   if prepare_to_save() == :no_room { return }
@@ -136,7 +136,7 @@ fn follow_other_tab() {
 
 // The browser's Back or Forward has come to an address with no link.
 pub fn close_link() {
-  if studio.origin != :link { return }
+  if not studio.shows_link { return }
   studio.leave_link()
   take_back(code.encode(studio.piece))
 }

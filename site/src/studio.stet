@@ -8,44 +8,46 @@ import ./rules/glazing { glaze }
 import ./rules/notes { Scale }
 import ./rules/piece { Piece }
 
-// A pattern's window or a link's is only being looked at. Changing it makes it one's own.
-pub type Origin = pattern | link | own
+// Undo goes back through the history, and Redo goes forward.
+pub table Direction | opposite: Direction {
+  back              | :forward
+  forward           | :back
+}
 
-// A piece, and the verse of it that's showing, counted from 0.
-pub data Opened { piece: Piece, verse: Int } where 0 <= verse < piece.verses.size
+// A pattern's window or a link's is only being looked at. Changing it makes it one's own. The
+// window that last showed without a link is one step from a link's, and `way_home` says which way.
+pub type Origin = pattern | link(way_home: Direction) | own
 
-pub fn Opened.glass(self) -> read Glass { @piece.verses[@verse] }
+// A step of the history. Redo shows it at the verse that it was `made_in`, and Undo at the one that
+// it was `left_in` by the next change.
+pub data Version { piece: Piece, origin: Origin, made_in: Int = 0, left_in: Int = 0 }
 
-pub var opened = Opened { piece: keeping.found_saved else Piece(first_window()), verse: 0 }
-pub live piece = @opened.piece
+// The version that's showing, and which of its verses, counted from 0.
+pub data Opened { version: Version, verse: Int } where 0 <= verse < version.piece.verses.size
+
+pub fn Opened.piece(self) -> read Piece { @version.piece }
+pub fn Opened.glass(self) -> read Glass { @version.piece.verses[@verse] }
+
+pub var opened = Opened { version: first_version(), verse: 0 }
+pub live piece = @opened.version.piece
+pub live origin = @opened.version.origin
 pub live showing = @opened.verse
 pub live glass = @opened.glass()
 pub live verse_count = @piece.verses.size
+pub live shows_link = @origin is :link(_)
 
-pub var origin: Origin = if keeping.found_saved is none { :pattern } else { :own }
-pub var last_report = Report {}
-
-// This counts reports, so that the same one given twice is animated twice.
-pub var report_number = 0
+var history = undo.History<Version>.new(max_steps: 200)
+pub live can_undo = @history.can_undo()
+pub live can_redo = @history.can_redo()
 
 // This counts the changes that are to be saved. A task saves them, since a proof can't tell what a
 // call to the browser's storage leaves alone.
 pub var edit_count = 0
 
-// Redo shows a version at the verse that it was `made_in`, and Undo at the one that it was
-// `left_in` by the next change.
-data Version { piece: Piece, origin: Origin, made_in: Int, left_in: Int }
+pub var last_report = Report {}
 
-var history = undo.History<Version>.new(max_steps: 200)
-var made_in = 0
-var left_in = 0
-
-// While a link's window shows, one's own is a step away: the next if Undo came to the link, and
-// otherwise the one before.
-var came_by_undo = false
-
-pub live can_undo = @history.can_undo()
-pub live can_redo = @history.can_redo()
+// This counts reports, so that the same one given twice is animated twice.
+pub var report_number = 0
 
 pub fn tell(take news: Report) {
   claim identical(@last_report, old news) and identical(@opened, old @opened)
@@ -54,29 +56,31 @@ pub fn tell(take news: Report) {
   @report_number += 1
 }
 
-// This seed gives ruby and cobalt arches round a low C.
-fn first_window() -> Glass { glaze(Pattern.rose.leadwork(), Scale.morning.palette(), 351) }
+fn first_version() -> Version {
+  if keeping.found_saved is some(found) { return Version { piece: found, origin: :own } }
+
+  // This seed gives ruby and cobalt arches round a low C.
+  rose = glaze(Pattern.rose.leadwork(), Scale.morning.palette(), 351)
+  Version { piece: Piece(rose), origin: :pattern }
+}
 
 pub fn fresh_seed() -> Int { Random.below(1_000_000) }
 
-fn version() -> Version {
-  Version { piece: @piece, origin: @origin, made_in: @made_in, left_in: @left_in }
+// Shows a new version, from which Undo comes back to that verse of this one.
+fn advance(take version: Version, verse: Int, left_in: Int) {
+  @history.record(Version { ..@opened.version, left_in })
+  @opened = Opened { version, verse }
 }
 
-fn record_step(left_in: Int) { @history.record(Version { ..version(), left_in }) }
-
 // Makes a change as one step that can be undone, shows that verse of it, and has it saved.
-pub fn keep(take changed: Piece, verse: Int, take news: Report, origin: Origin = :own) {
-  claim identical(@opened.piece, old changed)
+pub fn make_change(take changed: Piece, verse: Int, take news: Report, origin: Origin = :own) {
+  claim identical(@opened.piece(), old changed)
     and @opened.verse == verse
     and identical(@last_report, old news)
 
   // Moving a verse past one just like it is a step too.
   if changed != @piece or verse != @showing {
-    record_step(@showing)
-    @opened = Opened { piece: changed, verse }
-    @made_in = verse
-    @origin = origin
+    advance(Version { piece: changed, origin, made_in: verse }, verse, @showing)
     @edit_count += 1
   }
 
@@ -93,14 +97,12 @@ fn make_way() {
 pub fn look_at(take linked: Piece, text: Str) {
   if linked == @piece { return }
   make_way()
-  if @origin != :link {
-    record_step(@showing)
-    @came_by_undo = false
+  if @shows_link {
+    @opened = Opened { version: Version { piece: linked, origin: @origin }, verse: 0 }
+  } else {
+    advance(Version { piece: linked, origin: :link(way_home: :back) }, 0, @showing)
   }
 
-  @opened = Opened { piece: linked, verse: 0 }
-  (@made_in, @left_in) = (0, 0)
-  @origin = :link
   tell(Report { text })
 }
 
@@ -108,56 +110,59 @@ pub fn look_at(take linked: Piece, text: Str) {
 pub fn leave_link() {
   claim @edit_count == old @edit_count
 
-  var shown = version()
-  has_moved = if @came_by_undo { @history.redo(edit shown) } else { @history.undo(edit shown) }
-  if not has_moved { panic("a link's window is next to one's own") }
-  verse = if @came_by_undo { shown.made_in } else { shown.left_in }
-  return_to(shown, verse, "This is your own window again.")
+  :link(way_home) = @origin else panic("no link's window is showing")
+  if walk(way_home) is none { panic("a link's window is next to one's own") }
+  tell(Report { text: "This is your own window again." })
 }
 
 // Shows the window that another tab has saved. This tab can't tell whether it has had any work.
 pub fn follow(take saved: Piece) {
-  if saved != @piece {
-    if not keeping.is_saved(@piece) { make_way() }
-
-    // Nor can it tell where the change was made, so that's taken to be the first verse that
-    // differs.
-    last = saved.verses.size - 1
-    changed_in = @piece.first_difference(saved) else @showing
-    record_step(min(changed_in, @verse_count - 1))
-    @opened = Opened { piece: saved, verse: min(@showing, last) }
-    @made_in = min(changed_in, last)
-    tell(Report { text: "This window was changed in another tab." })
+  if saved == @piece {
+    @opened.version.origin = :own
+    return
   }
 
-  @origin = :own
+  if not keeping.is_saved(@piece) { make_way() }
+
+  // Nor can it tell where the change was made, so that's taken to be the first verse that differs.
+  last = saved.verses.size - 1
+  changed_in = @piece.first_difference(saved) else @showing
+  version = Version { piece: saved, origin: :own, made_in: min(changed_in, last) }
+  advance(version, min(@showing, last), min(changed_in, @verse_count - 1))
+  tell(Report { text: "This window was changed in another tab." })
 }
 
 pub fn step_back() {
-  var shown = version()
-  if not @history.undo(edit shown) { return }
+  left = walk(:back) else return
 
   // A link's window isn't saved, so the change that's being undone stays saved behind it.
-  if shown.origin == :link and keeping.is_saved(@piece) { make_way() }
-  return_to(shown, shown.left_in, "Undone.")
-  @came_by_undo = true
+  if @shows_link and left.origin == :own and keeping.is_saved(left.piece) {
+    keeping.set_aside(left.piece)
+  }
+
+  tell(Report { text: "Undone." })
   @edit_count += 1
 }
 
 pub fn step_forward() {
-  var shown = version()
-  if not @history.redo(edit shown) { return }
-  if shown.origin != :own { make_way() }
-  return_to(shown, shown.made_in, "Redone.")
-  @came_by_undo = false
+  left = walk(:forward) else return
+  if @origin != :own and left.origin == :own { keeping.set_aside(left.piece) }
+  tell(Report { text: "Redone." })
   @edit_count += 1
 }
 
-fn return_to(shown: Version, verse: Int, text: Str) {
-  @origin = shown.origin
-  @opened = Opened { piece: shown.piece, verse }
-  (@made_in, @left_in) = (shown.made_in, shown.left_in)
-  tell(Report { text })
+// Shows the next version in that direction, if there is one, and gives the one that it left.
+fn walk(direction: Direction) -> Version? {
+  var version = copy @opened.version
+  has_moved = match direction {
+    :back => @history.undo(edit version)
+    :forward => @history.redo(edit version)
+  }
+
+  if not has_moved { return none }
+  if version.origin is :link(_) { version.origin = :link(way_home: direction.opposite) }
+  verse = if direction == :back { version.left_in } else { version.made_in }
+  replace(edit @opened, Opened { version, verse }).version
 }
 
 pub fn start_from(pattern: Pattern) {
@@ -170,15 +175,15 @@ pub fn start_from(pattern: Pattern) {
       report.refused("The page couldn't save this new window. Undo brings back the last one.")
   }
 
-  keep(started, 0, news, origin: :pattern)
+  make_change(started, 0, news, origin: :pattern)
 }
 
 // This isn't a change, so it makes no step, and the window stays whose it was.
 pub fn show_verse(verse: Int) {
   claim @opened.verse == verse
-    and identical(@opened.piece, old @opened.piece)
+    and identical(@opened.piece(), old @opened.piece())
     and identical(@history, old @history)
-  claim @origin == old @origin and @edit_count == old @edit_count
+  claim @opened.version.origin == old @opened.version.origin and @edit_count == old @edit_count
   claim if verse != old @opened.verse { not @last_report.marks_recoloring() }
 
   if verse == @showing { return }
