@@ -24,7 +24,7 @@ task open_link {
 
   text = router.fragment()
   if text.is_empty() { return keeping.close_link() }
-  is_earlier = earlier.codes.has(text)
+  is_earlier = earlier.entries.has(text)
   piece = code.decode(text) else {
     why = if is_earlier {
       "That earlier window is damaged, and can't be opened."

@@ -7,6 +7,7 @@ import ./rules/glass { Glass }
 import ./rules/glazing { glaze }
 import ./rules/notes { Scale }
 import ./rules/piece { Piece }
+import ./saved
 
 // Undo goes back through the history, and Redo goes forward.
 pub table Direction | opposite: Direction {
@@ -57,7 +58,7 @@ pub fn tell(take news: Report) {
 }
 
 fn first_version() -> Version {
-  if keeping.found_saved is some(found) { return Version { piece: found, origin: :own } }
+  if saved.at_opening is some(found) { return Version { piece: found.piece, origin: :own } }
 
   // This seed gives ruby and cobalt arches round a low C.
   rose = glaze(Pattern.rose.leadwork(), Scale.morning.palette(), 351)
@@ -116,8 +117,8 @@ pub fn leave_link() {
 }
 
 // Shows the window that another tab has saved. This tab can't tell whether it has had any work.
-pub fn follow(take saved: Piece) {
-  if saved == @piece {
+pub fn follow(take theirs: Piece) {
+  if theirs == @piece {
     @opened.version.origin = :own
     return
   }
@@ -125,9 +126,9 @@ pub fn follow(take saved: Piece) {
   if not keeping.is_saved(@piece) { make_way() }
 
   // Nor can it tell where the change was made, so that's taken to be the first verse that differs.
-  last = saved.verses.size - 1
-  changed_in = @piece.first_difference(saved) else @showing
-  version = Version { piece: saved, origin: :own, made_in: min(changed_in, last) }
+  last = theirs.verses.size - 1
+  changed_in = @piece.first_difference(theirs) else @showing
+  version = Version { piece: theirs, origin: :own, made_in: min(changed_in, last) }
   advance(version, min(@showing, last), min(changed_in, @verse_count - 1))
   tell(Report { text: "This window was changed in another tab." })
 }

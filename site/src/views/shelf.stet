@@ -32,5 +32,5 @@ pub view Shelf() {
       <Icon name={icons.circle_question_mark}/>"Help"
     </button>
   </footer>
-  if not earlier.codes.is_empty() { <EarlierWindows/> }
+  if not earlier.entries.is_empty() { <EarlierWindows/> }
 }
