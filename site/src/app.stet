@@ -45,6 +45,13 @@ claim never uses player.catch_up except [player.move_beam, keeping.follow_other_
 // So holding, dragging or nudging the beam never changes the verse.
 claim never uses studio.show_verse except [verses.Verses, player.catch_up]
 
+// A link, Undo, Redo or another tab replaces the window only through keeping.stet, which sets aside
+// what would be lost.
+claim never uses studio.show_link except [keeping.look_at]
+claim never uses studio.leave_link except [keeping.close_link]
+claim never uses studio.step except [keeping.undo, keeping.redo]
+claim never uses studio.follow except [keeping.follow_other_tab]
+
 // Only these write to storage, and only the action that asks first takes a window off the list.
 claim never uses earlier.remove except [earlier.ask_to_remove]
 claim never uses Storage.set except [earlier.add, earlier.remove, keeping.save_edits]

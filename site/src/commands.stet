@@ -1,6 +1,7 @@
 // The keyboard's shortcuts. One list feeds both the keys and the help.
 import widgets/shortcuts { Command }
 import ./hand { Tool }
+import ./keeping
 import ./player
 import ./rules/notes { Note }
 import ./studio
@@ -54,8 +55,8 @@ pub fn run(action: Action) {
       hand.choose_note(note)
       player.try_note(note)
     }
-    :undo => studio.step_back()
-    :redo => studio.step_forward()
+    :undo => keeping.undo()
+    :redo => keeping.redo()
     :name_notes => @shows_names = not @shows_names
     :drop => hand.pick_up(hand.tool)
     :help => @shows_help = not @shows_help

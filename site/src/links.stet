@@ -36,10 +36,10 @@ task open_link {
   }
 
   if not is_earlier {
-    studio.look_at(piece, "This window came from a link. Undo goes back to your own.")
+    keeping.look_at(piece, "This window came from a link. Undo goes back to your own.")
   } else if piece == studio.piece and not studio.shows_link {
     studio.tell(Report { text: "This is one of your earlier windows, and it was showing already." })
   } else {
-    studio.look_at(piece, "This is one of your earlier windows. Undo goes back to your latest.")
+    keeping.look_at(piece, "This is one of your earlier windows. Undo goes back to your latest.")
   }
 }

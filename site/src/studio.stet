@@ -1,7 +1,7 @@
-// The window that's being worked on, and its Undo steps.
+// The window that's showing, its Undo steps, and the last thing that the page said. Nothing here
+// stores a window or keeps one from being lost. That's all in keeping.stet.
 import extra/undo
 import ./geometry/patterns { Pattern }
-import ./keeping
 import ./report { Report }
 import ./rules/glass { Glass }
 import ./rules/glazing { glaze }
@@ -81,30 +81,21 @@ pub fn make_change(take changed: Piece, verse: Int, take news: Report, origin: O
 
   // Moving a verse past one just like it is a step too.
   if changed != @piece or verse != @showing {
-    advance(Version { piece: changed, origin, made_in: verse }, verse, @showing)
+    advance(Version { piece: changed, origin, made_in: verse }, verse, left_in: @showing)
     @edit_count += 1
   }
 
   tell(news)
 }
 
-// One's own window is set aside whenever it makes way for one that wasn't made from it.
-fn make_way() {
-  if @origin == :own { keeping.set_aside(@piece) }
-}
-
 // Shows a link's window, without saving it. One link takes the place of another, so that Undo goes
 // straight back to one's own window.
-pub fn look_at(take linked: Piece, text: Str) {
-  if linked == @piece { return }
-  make_way()
+pub fn show_link(take linked: Piece) {
   if @shows_link {
     @opened = Opened { version: Version { piece: linked, origin: @origin }, verse: 0 }
   } else {
-    advance(Version { piece: linked, origin: :link(way_home: :back) }, 0, @showing)
+    advance(Version { piece: linked, origin: :link(way_home: :back) }, 0, left_in: @showing)
   }
-
-  tell(Report { text })
 }
 
 // Goes back to the window that a link's took the place of, without saving it.
@@ -113,7 +104,6 @@ pub fn leave_link() {
 
   :link(way_home) = @origin else panic("no link's window is showing")
   if walk(way_home) is none { panic("a link's window is next to one's own") }
-  tell(Report { text: "This is your own window again." })
 }
 
 // Shows the window that another tab has saved. This tab can't tell whether it has had any work.
@@ -123,33 +113,19 @@ pub fn follow(take theirs: Piece) {
     return
   }
 
-  if not keeping.is_saved(@piece) { make_way() }
-
   // Nor can it tell where the change was made, so that's taken to be the first verse that differs.
   last = theirs.verses.size - 1
   changed_in = @piece.first_difference(theirs) else @showing
   version = Version { piece: theirs, origin: :own, made_in: min(changed_in, last) }
-  advance(version, min(@showing, last), min(changed_in, @verse_count - 1))
+  advance(version, min(@showing, last), left_in: min(changed_in, @verse_count - 1))
   tell(Report { text: "This window was changed in another tab." })
 }
 
-pub fn step_back() {
-  left = walk(:back) else return
-
-  // A link's window isn't saved, so the change that's being undone stays saved behind it.
-  if @shows_link and left.origin == :own and keeping.is_saved(left.piece) {
-    keeping.set_aside(left.piece)
-  }
-
-  tell(Report { text: "Undone." })
+// Undoes or redoes a step, and has that saved. It gives the version that it left, if it moved.
+pub fn step(direction: Direction) -> Version? {
+  left = try walk(direction)
   @edit_count += 1
-}
-
-pub fn step_forward() {
-  left = walk(:forward) else return
-  if @origin != :own and left.origin == :own { keeping.set_aside(left.piece) }
-  tell(Report { text: "Redone." })
-  @edit_count += 1
+  left
 }
 
 // Shows the next version in that direction, if there is one, and gives the one that it left.
@@ -164,19 +140,6 @@ fn walk(direction: Direction) -> Version? {
   if version.origin is :link(_) { version.origin = :link(way_home: direction.opposite) }
   verse = if direction == :back { version.left_in } else { version.made_in }
   replace(edit @opened, Opened { version, verse }).version
-}
-
-pub fn start_from(pattern: Pattern) {
-  started = Piece(glaze(pattern.leadwork(), @glass.palette, fresh_seed()), @piece.speed)
-  make_way()
-  news = match keeping.prepare_to_save() {
-    :nothing_to_keep => Report { text: "This is a new window. Undo brings back the last one." }
-    :kept => Report { text: "This is a new window. Your last one is under Your earlier windows." }
-    :no_room =>
-      report.refused("The page couldn't save this new window. Undo brings back the last one.")
-  }
-
-  make_change(started, 0, news, origin: :pattern)
 }
 
 // This isn't a change, so it makes no step, and the window stays whose it was.

@@ -3,9 +3,9 @@ import icons { Icon }
 import ../commands
 import ../earlier
 import ../geometry/patterns { Pattern }
+import ../keeping
 import ../links
 import ../recorder
-import ../studio
 import ./gallery { EarlierWindows }
 
 pub view Shelf() {
@@ -13,7 +13,7 @@ pub view Shelf() {
     <header><h2>"Start from"</h2></header>
     <div class="choices">
       for pattern in Pattern.all {
-        <button on.click={studio.start_from(pattern)}>{pattern.label}</button>
+        <button on.click={keeping.start_from(pattern)}>{pattern.label}</button>
       }
     </div>
   </section>

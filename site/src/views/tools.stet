@@ -2,17 +2,18 @@
 import icons { Icon }
 import ../geometry/symmetry { Symmetry }
 import ../hand { Tool }
+import ../keeping
 import ../studio
 
 pub view Tools() {
   <section aria-label="Tools">
     <header>
       <h2>"Tools"</h2>
-      <button class="ghost small" disabled={not studio.can_undo} on.click={studio.step_back()}>
+      <button class="ghost small" disabled={not studio.can_undo} on.click={keeping.undo()}>
         <Icon name={icons.undo_2}/>
         "Undo"
       </button>
-      <button class="ghost small" disabled={not studio.can_redo} on.click={studio.step_forward()}>
+      <button class="ghost small" disabled={not studio.can_redo} on.click={keeping.redo()}>
         <Icon name={icons.redo_2}/>
         "Redo"
       </button>
