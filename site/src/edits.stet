@@ -7,8 +7,8 @@ import ./rules/glass { Glass, keeps_lead_and_locks }
 import ./rules/limits { most_edges }
 import ./rules/notes { Note, Palette, palette_of }
 import ./rules/piece {
-  Refitted, Speed, differs_only_in, has_lock_set, keeps_locks_through_cut, locks_no_new_glass,
-  most_verses, shares_lead_and_locks,
+  Speed, differs_only_in, has_lock_set, keeps_locks_through_cut, locks_no_new_glass, most_verses,
+  shares_lead_and_locks,
 }
 import ./rules/recoloring { due_after, is_outcome_of, recolor_all }
 import ./rules/refit { LeadChange }
@@ -136,14 +136,17 @@ pub fn toggle_lock(pane: Int) {
   studio.make_change(changed, studio.showing, Report { text })
 }
 
+// A refusal leaves every verse as it was. Otherwise the locks hold, and the report lists the
+// untouched panes that changed.
+spec fn only_refits(before: Opened, after: Opened, news: Report, change: LeadChange) -> Bool {
+  identical(after.piece(), before.piece())
+    or (keeps_locks_through_cut(before.piece(), after.piece())
+      and (if change == :cut { locks_no_new_glass(before.piece(), after.piece()) })
+      and owns_up(news, before.piece(), after.piece()))
+}
+
 pub fn add_lead(lines: [Line]) {
-  // A refused cut leaves every verse as it was.
-  claim identical(studio.opened.piece(), old studio.opened.piece())
-    or keeps_locks_through_cut(old studio.opened.piece(), studio.opened.piece())
-  claim identical(studio.opened.piece(), old studio.opened.piece())
-    or locks_no_new_glass(old studio.opened.piece(), studio.opened.piece())
-  claim identical(studio.opened.piece(), old studio.opened.piece())
-    or owns_up(studio.last_report, old studio.opened.piece(), studio.opened.piece())
+  claim only_refits(old studio.opened, studio.opened, studio.last_report, :cut)
 
   if lines.sum(line => line.size) > most_edges {
     return studio.tell(report.of_refusal(:too_intricate))
@@ -158,10 +161,7 @@ pub fn add_lead(lines: [Line]) {
 }
 
 pub fn remove_lead(leads: [Edge]) {
-  claim identical(studio.opened.piece(), old studio.opened.piece())
-    or keeps_locks_through_cut(old studio.opened.piece(), studio.opened.piece())
-  claim identical(studio.opened.piece(), old studio.opened.piece())
-    or owns_up(studio.last_report, old studio.opened.piece(), studio.opened.piece())
+  claim only_refits(old studio.opened, studio.opened, studio.last_report, :erasure)
 
   leadwork = studio.glass.layout.leadwork.without(leads)
   if leadwork == studio.glass.layout.leadwork {
@@ -172,19 +172,14 @@ pub fn remove_lead(leads: [Edge]) {
 }
 
 fn change_lead(take leadwork: Leadwork, change: LeadChange) {
-  Refitted { piece: changed, lineage } = studio.piece.refit(
-    leadwork,
-    change,
-    studio.fresh_seed(),
-  ) catch veto {
+  claim only_refits(old studio.opened, studio.opened, studio.last_report, change)
+
+  refitted = studio.piece.refit(leadwork, change, studio.fresh_seed()) catch veto {
     return studio.tell(report.of_veto(veto, studio.verse_count))
   }
 
-  studio.make_change(
-    changed,
-    studio.showing,
-    report.of_new_lead(studio.piece, changed, lineage, studio.showing),
-  )
+  news = report.of_new_lead(studio.piece, refitted.piece, refitted.lineage, studio.showing)
+  studio.make_change(refitted.piece, studio.showing, news)
 }
 
 pub fn shuffle() {
