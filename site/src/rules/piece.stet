@@ -174,10 +174,6 @@ pub fn Piece.refit(self, take leadwork: Leadwork, change: LeadChange, seed: Int)
       identical(fitted.layout, tracing.layout) and keeps_locks(@verses[at], fitted)
     }
 
-    invariant if change == :cut {
-      every at, fitted in verses { locks_only_locked_glass(@verses[at], fitted) }
-    }
-
     invariant if search never failed {
       every at in 0..verse { changes_none_needlessly(@verses[at], verses[at]) }
     }

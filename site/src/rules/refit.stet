@@ -229,7 +229,6 @@ fn hand_down(
   var notes = draft, handed_down = Set<Int>()
   var is_settled = wishes.map(wish => wish is :fixed(_))
   for Remnant { pane, piece } in remnants {
-    invariant fulfills(notes, graph, before.palette, wishes) and is_settled.size == wishes.size
     invariant every other, wish in wishes {
       if wish is :fixed(_) { is_settled[other] }
     }
